@@ -1,0 +1,56 @@
+// The light and the wind at each place in the tree, once the wall and the leaves have had their
+// share.
+import ./canopy { Canopy }
+import ./skeleton { Percent }
+import ./space { Vec, origin, up }
+import ./wall { Wall }
+import ./weather { Weather }
+
+// The open sky gives this much light with no sun at all, and full sunshine gives the rest.
+const skylight = 45.0
+const shade_per_tuft = 0.085
+const shelter_per_tuft = 0.05
+
+data Ray { toward: Vec, light: F64 }
+
+pub data Light { amount: Percent, brightest_way: Vec }
+
+pub type Climate { weather: Weather, wall: Wall, canopy: Canopy, rays: List<Ray> }
+
+pub fn Climate.new(weather: Weather, wall: Wall, tufts: [Vec]) -> Climate {
+  Climate { weather, wall, canopy: Canopy(tufts), rays: sky_rays() + sun_rays(weather) }
+}
+
+fn sky_rays() -> List<Ray> {
+  ways = [up, Vec(0.8, 0.6, 0.0), Vec(-0.8, 0.6, 0.0), Vec(0.0, 0.6, 0.8), Vec(0.0, 0.6, -0.8)]
+  ways.map(toward => Ray { toward, light: skylight / 5.0 })
+}
+
+// Two rays stand for the sun's swing through the seasons, which softens the shadows of leaves.
+fn sun_rays(weather: Weather) -> List<Ray> {
+  light = (100.0 - skylight) * F64(weather.sunshine) / 200.0
+  [-0.2, 0.2].map(z => Ray { toward: Vec { ..weather.toward_sun(), z }.unit(), light })
+}
+
+pub fn Climate.light_at(self, place: Vec) -> Light {
+  var total = 0.0, pull = origin
+  neighbors = @canopy.tufts_beside(place)
+  for ray in @rays {
+    if @wall.hides(place, ray.toward) { continue }
+    tufts = neighbors + @canopy.tufts_along(place, ray.toward)
+    light = ray.light * (-shade_per_tuft * tufts).exp()
+    total += light
+    pull = pull.plus(ray.toward, times: light)
+  }
+
+  Light { amount: total.round().to_int_clamped(0, 100), brightest_way: pull.unit() }
+}
+
+// The push of the wind toward the east, from -1 to 1.
+pub fn Climate.wind_at(self, place: Vec) -> F64 {
+  if @weather.wind == 0 { return 0.0 }
+
+  downwind = @weather.downwind()
+  tufts = @canopy.tufts_along(place, Vec(-downwind, 0.0, 0.0))
+  @weather.gale() * @wall.wind_past(place, downwind) * (-shelter_per_tuft * tufts).exp()
+}
