@@ -8,19 +8,12 @@ pub type Percent = Int where 0 <= it <= 100
 // The foot of the trunk, which is never shed or sawn.
 pub const trunk = 0
 
-pub data Wood {
-  tip: Vec,
-  heading: Vec,
-  length: F64,
-  radius: F64 = 0.003,
-  born: Int = 0,
-  is_side_shoot: Bool = false,
-}
+pub data Wood { tip: Vec, heading: Vec, length: F64, radius: F64 = 0.003, born: Int = 0 }
 
 pub data Shoot {
   parent: Size,
   wood: Wood,
-  // The light on the brightest leaves of the limb that starts here.
+  // The light on the brightest bud of the limb that starts here.
   light: Percent,
   // For how many years running that light has been below the threshold.
   dim_years: Int = 0,

@@ -1,0 +1,102 @@
+// Where a tree can grow this year, and how much light each of those places gets.
+import ./climate { Climate, Light }
+import ./habit { Nature }
+import ./luck { luck }
+import ./skeleton { Percent, Shoot, Skeleton, trunk }
+import ./space { Vec }
+
+// A shoot keeps its leaves and its side buds for this long, unless it's the end of a twig.
+const leafy_years = 3
+const waking_chance = 0.02
+
+pub data Season { year: Int, seed: Int, nature: Nature, climate: Climate }
+
+// `vigor` is 1 at the top of the main stem, and less for each fork at which the bud's limb lost
+// out.
+pub data Bud { shoot: Size, is_at_end: Bool, vigor: F64, light: Light }
+
+// How many living shoots grow from each shoot, by id.
+pub fn count_children(skeleton: Skeleton) -> List<Int> {
+  var counts = List.filled(skeleton.fates.size, 0)
+  for id in skeleton.living()[1..] { counts[skeleton.shoot(id).parent] += 1 }
+  counts
+}
+
+pub fn is_leafy(shoot: Shoot, children: Int, year: Int) -> Bool {
+  children == 0 or year - shoot.wood.born <= leafy_years
+}
+
+pub fn find_tufts(skeleton: Skeleton, year: Int) -> List<Vec> {
+  children = count_children(skeleton)
+  leafy = skeleton.living().filter(id => is_leafy(skeleton.shoot(id), children[id], year))
+  leafy.map(id => skeleton.shoot(id).wood.tip)
+}
+
+// `wounds` are the shoots that were lately sawn through, each of which wakes two sleeping buds.
+pub fn find_buds(skeleton: Skeleton, season: Season, wounds: [Size]) -> List<Bud> {
+  children = count_children(skeleton)
+  vigors = find_vigors(skeleton, season)
+  var buds = List<Bud>()
+  for id in skeleton.living() {
+    shoot = skeleton.shoot(id)
+    if children[id] == 0 or has_side_bud(id, shoot, children[id], season) {
+      light = season.climate.light_at(shoot.wood.tip)
+      buds.push(Bud { shoot: id, is_at_end: children[id] == 0, vigor: vigors[id], light })
+    }
+  }
+
+  for id in wounds + wounds {
+    light = season.climate.light_at(skeleton.shoot(id).wood.tip)
+    buds.push(Bud { shoot: id, is_at_end: false, vigor: vigors[id], light })
+  }
+
+  buds
+}
+
+fn has_side_bud(id: Size, shoot: Shoot, children: Int, season: Season) -> Bool {
+  if children > season.nature.side_buds { return false }
+
+  if is_leafy(shoot, children, season.year) {
+    luck(season.seed, id, 0) < season.nature.branching
+  } else {
+    luck(season.seed, id, -season.year) < waking_chance
+  }
+}
+
+// The thickest branch at each fork leads. So if a leader is lost, another takes over.
+fn find_vigors(skeleton: Skeleton, season: Season) -> List<F64> {
+  leaders = find_leaders(skeleton)
+  var vigors = List.filled(skeleton.fates.size, 1.0)
+  for id in skeleton.living()[1..] {
+    parent = skeleton.shoot(id).parent
+    vigors[id] =
+      vigors[parent] * (if leaders[parent] == id { 1.0 } else { season.nature.side_vigor })
+  }
+
+  vigors
+}
+
+// Each shoot's thickest child, by id. The eldest wins a tie.
+pub fn find_leaders(skeleton: Skeleton) -> List<Size?> {
+  var leaders: List<Size?> = List.filled(skeleton.fates.size, none)
+  for id in skeleton.living()[1..] {
+    shoot = skeleton.shoot(id)
+    rival = leaders[shoot.parent].map(leader => skeleton.shoot(leader).wood.radius) else 0.0
+    if shoot.wood.radius > rival { leaders[shoot.parent] = id }
+  }
+
+  leaders
+}
+
+// Each limb's light, by id, which is that of its brightest bud.
+pub fn limb_lights(skeleton: Skeleton, buds: [Bud]) -> List<Percent> {
+  var lights: List<Percent> = List.filled(skeleton.fates.size, 0)
+  for bud in buds { lights[bud.shoot] = max(lights[bud.shoot], bud.light.amount) }
+  for id in reverse 1..skeleton.fates.size {
+    if skeleton.fates[id] is :living(shoot) {
+      lights[shoot.parent] = max(lights[shoot.parent], lights[id])
+    }
+  }
+
+  lights
+}

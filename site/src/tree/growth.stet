@@ -1,0 +1,69 @@
+// The buds compete for the year's energy, and each unit that one wins becomes a new shoot.
+import math { tau }
+import ./buds { Bud, Season }
+import ./energy { share_energy }
+import ./luck { luck, wobble }
+import ./skeleton { Skeleton, Wood, only_grew, trunk }
+import ./space { Vec, up }
+
+// The roots can only supply so much, however many leaves there are.
+const most_energy = 520.0
+const most_shoots_per_bud = 3
+
+pub fn grow_shoots(edit skeleton: Skeleton, buds: [Bud], season: Season, threshold: Int) {
+  claim only_grew(old skeleton, skeleton)
+
+  appetites = buds.map(bud => appetite(bud, threshold))
+  shares = share_energy(harvest(skeleton, buds), appetites)
+  for index, bud in buds {
+    grow_twig(edit skeleton, bud, min(shares[index], most_shoots_per_bud), season)
+  }
+}
+
+// The energy that the buds gather, and a little from the trunk's store, by which a stump can
+// regrow.
+fn harvest(skeleton: Skeleton, buds: [Bud]) -> Size {
+  gathered = F64(buds.sum(bud => Int(bud.light.amount))) / 100.0
+  stored = 2.0 + 60.0 * skeleton.shoot(trunk).wood.radius
+  (stored + most_energy * gathered / (gathered + most_energy)).to_int_clamped(0, 10_000)
+}
+
+// A bud in light that's below the threshold doesn't grow at all.
+fn appetite(bud: Bud, threshold: Int) -> Size {
+  light = bud.light.amount
+  if light < threshold { return 0 }
+  light * light * (bud.vigor * 100.0).to_int_clamped(1, 100)
+}
+
+fn grow_twig(edit skeleton: Skeleton, bud: Bud, shoots: Int, season: Season) {
+  claim only_grew(old skeleton, skeleton)
+
+  var end = bud.shoot
+  for step in 0..shoots {
+    id = skeleton.fates.size
+    parent = skeleton.shoot(end).wood
+    is_side_shoot = step == 0 and not bud.is_at_end
+    course = if is_side_shoot {
+      parent.heading.veered(season.nature.fork, tau * luck(season.seed, id, 1))
+    } else {
+      parent.heading
+    }
+
+    end = skeleton.sprout(end, new_wood(id, parent.tip, course, bud, season))
+  }
+}
+
+fn new_wood(id: Size, base: Vec, course: Vec, bud: Bud, season: Season) -> Wood {
+  (nature, seed) = (season.nature, season.seed)
+  whim = Vec(wobble(seed, id, 2), wobble(seed, id, 3), wobble(seed, id, 4))
+  heading = course
+    .plus(up, times: if bud.vigor == 1.0 { 0.3 } else { nature.rise })
+    .plus(bud.light.brightest_way, times: nature.light_seeking)
+    .plus(whim, times: nature.wander)
+    .unit()
+
+  // A shoot that grows into the wind is stunted.
+  headwind = max(-heading.x * season.climate.wind_at(base), 0.0)
+  length = nature.stride * (1.0 + 0.25 * wobble(seed, id, 5)) * (1.0 - 0.7 * headwind)
+  Wood { tip: base.plus(heading, times: length), heading, length, born: season.year }
+}

@@ -1,0 +1,52 @@
+import ./buds { find_buds, limb_lights }
+import ./climate { Climate, Light }
+import ./habit { Habit }
+import ./skeleton { Percent }
+import ./wall { Wall }
+import ./weather { Weather }
+
+fn spring() -> Season {
+  Season { year: 1, seed: 1, nature: Habit.oak.nature(), climate: Climate(Weather {}, Wall {}, []) }
+}
+
+// Limbs 1 to 3 grow from the trunk, and twigs 4 and 5 from limb 1.
+fn sapling() -> Skeleton {
+  wood = Wood { tip: up, heading: up, length: 1.0 }
+  var skeleton = Skeleton(wood)
+  for parent in [0, 0, 0, 1, 1] { _ = skeleton.sprout(parent, wood) }
+  skeleton
+}
+
+fn bud(shoot: Size, amount: Percent) -> Bud {
+  Bud { shoot, is_at_end: true, vigor: 1.0, light: Light { amount, brightest_way: up } }
+}
+
+test "the brighter bud wins more of the energy, and one below the threshold wins none" {
+  var skeleton = sapling()
+  grow_shoots(edit skeleton, [bud(2, 80), bud(3, 19), bud(4, 100)], spring(), 20)
+  parents = skeleton.living()[6..].map(id => skeleton.shoot(id).parent)
+
+  // Two units are gathered and two come from the store, and they're split one to three.
+  expect parents == [2, 4, 7, 8]
+}
+
+test "more light always means more appetite" (dim: Percent, bright: Percent) {
+  if 20 <= dim < bright {
+    expect appetite(bud(1, dim), 20) < appetite(bud(1, bright), 20)
+  }
+}
+
+test "a limb has the light of its brightest bud" {
+  buds = [bud(2, 10), bud(3, 90), bud(4, 60), bud(5, 30)]
+  expect limb_lights(sapling(), buds) == [90, 60, 10, 90, 60, 30]
+}
+
+test "every twig ends in a bud, and only the leader's has full vigor" {
+  ends = find_buds(sapling(), spring(), []).filter(it => it.is_at_end)
+  expect ends.map(it => (it.shoot, it.vigor == 1.0))
+    == [(2, false), (3, false), (4, true), (5, false)]
+}
+
+test "a wound wakes two more buds" {
+  expect find_buds(sapling(), spring(), [3]).count(it => it.shoot == 3) == 3
+}
