@@ -8,7 +8,7 @@ import ./weather { Weather }
 
 // The open sky gives this much light with no sun at all, and full sunshine gives the rest.
 const skylight = 45.0
-const shade_per_tuft = 0.085
+const shade_per_tuft = 0.2
 const shelter_per_tuft = 0.05
 
 data Ray { toward: Vec, light: F64 }

@@ -7,8 +7,9 @@ import ./skeleton { Skeleton, Wood, only_grew, trunk }
 import ./space { Vec, up }
 
 // The roots can only supply so much, however many leaves there are.
-const most_energy = 520.0
+const most_energy = 420.0
 const most_shoots_per_bud = 3
+const half_stride_height = 10.0
 
 pub fn grow_shoots(edit skeleton: Skeleton, buds: [Bud], season: Season, threshold: Int) {
   claim only_grew(old skeleton, skeleton)
@@ -62,8 +63,9 @@ fn new_wood(id: Size, base: Vec, course: Vec, bud: Bud, season: Season) -> Wood 
     .plus(whim, times: nature.wander)
     .unit()
 
-  // A shoot that grows into the wind is stunted.
+  // A shoot that grows into the wind is stunted, and so is one that the sap has far to climb to.
   headwind = max(-heading.x * season.climate.wind_at(base), 0.0)
-  length = nature.stride * (1.0 + 0.25 * wobble(seed, id, 5)) * (1.0 - 0.7 * headwind)
+  health = (1.0 - 0.7 * headwind) / (1.0 + (base.y / half_stride_height).pow(3.0))
+  length = nature.stride * health * (1.0 + 0.25 * wobble(seed, id, 5))
   Wood { tip: base.plus(heading, times: length), heading, length, born: season.year }
 }

@@ -1,0 +1,63 @@
+// Each year the wood gains a ring, and whatever is still thin gives way to the wind and its weight.
+import ./buds { Season, count_children, is_leafy }
+import ./skeleton { Skeleton, Wood, only_grew, trunk }
+import ./space { Vec, east, up }
+import ./wall { Wall }
+
+// Each tuft of leaves adds this much to the square of the radius of all the wood that carries it.
+const ring_per_tuft = 1.6e-6
+
+// Wood of this radius bends half as much as a new shoot, and from `stiff_radius` on it has set.
+const supple_radius = 0.012
+const stiff_radius = 0.06
+const wind_bend = 0.13
+const grass_height = 0.25
+
+pub fn thicken_and_bend(edit skeleton: Skeleton, season: Season, wall: Wall) {
+  claim only_grew(old skeleton, skeleton)
+
+  loads = count_tufts_carried(skeleton, season.year)
+  for id in skeleton.living() {
+    shoot = skeleton.shoot(id)
+    radius = (shoot.wood.radius * shoot.wood.radius + ring_per_tuft * loads[id]).sqrt()
+    var wood = Wood { ..shoot.wood, radius }
+    if id != trunk {
+      base = skeleton.shoot(shoot.parent).wood.tip
+      if radius < stiff_radius { wood.heading = bent_heading(wood, season) }
+      place(edit wood, base, wall)
+    }
+
+    skeleton.reshape(id, wood)
+  }
+}
+
+fn count_tufts_carried(skeleton: Skeleton, year: Int) -> List<F64> {
+  children = count_children(skeleton)
+  var loads = List.filled(skeleton.fates.size, 0.0)
+  for id in reverse skeleton.living() {
+    shoot = skeleton.shoot(id)
+    if is_leafy(shoot, children[id], year) { loads[id] += 1.0 }
+    if id != trunk { loads[shoot.parent] += loads[id] }
+  }
+
+  loads
+}
+
+fn bent_heading(wood: Wood, season: Season) -> Vec {
+  thickness = wood.radius / supple_radius
+  give = 1.0 / (1.0 + thickness * thickness)
+
+  // An upright shoot carries its own weight, and a level one feels all of it.
+  leverage = wood.heading.x.hypot(wood.heading.z)
+  wood.heading
+    .plus(east, times: give * wind_bend * season.climate.wind_at(wood.tip))
+    .plus(up, times: -give * season.nature.droop * leverage)
+    .unit()
+}
+
+// Sets a shoot on the end of its parent. If the wall or the ground is in its way, it turns aside.
+fn place(edit wood: Wood, base: Vec, wall: Wall) {
+  wanted = base.plus(wood.heading, times: wood.length)
+  wood.tip = wall.deflect(base, Vec { ..wanted, y: max(wanted.y, grass_height) })
+  if wood.tip != wanted { wood.heading = wood.tip.plus(base, times: -1.0).unit() }
+}

@@ -1,0 +1,55 @@
+// A pruning cut is a line across the picture, and takes off whatever crosses it in its year. It
+// names no limb, so it still means something when a dial is turned and another tree grows.
+import ./skeleton { Skeleton }
+import ./space { Vec }
+
+pub const last_year = 80
+
+pub type Year = Int where 1 <= it <= last_year
+
+// A place in the picture, in centimeters east of the foot of the tree and above the ground.
+pub data Spot { x: i16, y: i16 }
+
+pub data Cut { year: Year, from: Spot, to: Spot }
+
+pub fn Spot.near(place: Vec) -> Spot { Spot { x: centimeters(place.x), y: centimeters(place.y) } }
+
+fn centimeters(meters: F64) -> i16 {
+  i16((meters * 100.0).round().to_int_clamped(-30_000, 30_000))
+}
+
+pub fn Spot.place(self) -> Vec { Vec(F64(@x) / 100.0, F64(@y) / 100.0, 0.0) }
+
+// Whether each shoot crosses any of the cuts, by id.
+pub fn shoots_met(skeleton: Skeleton, cuts: [Cut]) -> List<Bool> {
+  claim result.size == skeleton.fates.size
+  claim if cuts.is_empty() {
+    every is_met in result { not is_met }
+  }
+
+  skeleton.fates.map(fate => {
+    :living(shoot) = fate else return false
+    cuts.any(cut => cut.crosses(skeleton.shoot(shoot.parent).wood.tip, shoot.wood.tip))
+  })
+}
+
+// The ids of all the shoots that these cuts would bring down.
+pub fn shoots_doomed(skeleton: Skeleton, cuts: [Cut]) -> List<Size> {
+  var is_doomed = shoots_met(skeleton, cuts)
+  living = skeleton.living()
+  for id in living {
+    is_doomed[id] = is_doomed[id] or is_doomed[skeleton.shoot(id).parent]
+  }
+
+  living.filter(id => is_doomed[id])
+}
+
+fn Cut.crosses(self, base: Vec, tip: Vec) -> Bool {
+  (from, to) = (@from.place(), @to.place())
+  is_left_of(base, from, to) != is_left_of(tip, from, to)
+    and is_left_of(from, base, tip) != is_left_of(to, base, tip)
+}
+
+fn is_left_of(place: Vec, from: Vec, to: Vec) -> Bool {
+  (to.x - from.x) * (place.y - from.y) > (to.y - from.y) * (place.x - from.x)
+}

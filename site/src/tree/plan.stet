@@ -1,0 +1,28 @@
+import ./cut { Cut }
+import ./habit { Habit }
+import ./wall { Wall }
+import ./weather { Weather }
+
+pub const highest_threshold = 60
+pub const most_patience = 12
+
+pub type Threshold = Int where 0 <= it <= highest_threshold
+pub type Patience = Int where 1 <= it <= most_patience
+
+// What holds for the whole of a tree's life. A limb is shed once its light has been below
+// `threshold` percent for `patience` years running.
+pub data Garden {
+  seed: u32 = 1,
+  habit: Habit = :oak,
+  weather: Weather = Weather {},
+  wall: Wall = Wall {},
+  threshold: Threshold = 25,
+  patience: Patience = 4,
+}
+
+// All that the gardener chooses. The same plan always grows the same tree.
+pub data Plan { garden: Garden = Garden {}, cuts: List<Cut> = [] }
+
+pub fn Plan.cuts_in(self, year: Int) -> List<Cut> { @cuts.filter(cut => cut.year == year) }
+
+pub fn Plan.with_cut(self, cut: Cut) -> Plan { Plan { ..self, cuts: @cuts + [cut] } }

@@ -1,0 +1,104 @@
+// A tree at the end of one year, and how it gets to the end of the next.
+import ./bending { thicken_and_bend }
+import ./buds { Season, find_buds, find_tufts, limb_lights }
+import ./climate { Climate }
+import ./cut { Cut, shoots_doomed, shoots_met }
+import ./growth { grow_shoots }
+import ./plan { Garden }
+import ./skeleton { Skeleton, Wood, trunk }
+import ./space { Vec, up }
+
+const seedling_height = 0.35
+const smallest_snag = 0.011
+const years_to_heal = 2
+
+// The stub of a lost limb. `on` is the living shoot that the limb grew from.
+pub data Scar { on: Size, wood: Wood, year: Int, is_sawn: Bool }
+
+// How many shoots a year added, how many it shed, and how many each of its cuts took.
+pub data Tally { grown: Int = 0, shed: Int = 0, sawn: List<Int> = [] }
+
+pub data Tree { year: Int, skeleton: Skeleton, scars: List<Scar> = [], tally: Tally = Tally {} }
+
+pub fn seedling() -> Tree {
+  wood = Wood { tip: Vec(0.0, seedling_height, 0.0), heading: up, length: seedling_height }
+  Tree { year: 0, skeleton: Skeleton(wood) }
+}
+
+// Starved limbs fall in winter, the rest grow in summer, and the saw comes in the fall.
+pub fn Tree.next_year(self, garden: Garden, cuts: [Cut]) -> Tree {
+  claim result.year == @year + 1
+  claim follows(@skeleton, result.skeleton, garden, not cuts.is_empty())
+
+  year = @year + 1
+  var skeleton = @skeleton
+  skeleton.shed(garden.patience)
+  shed = @skeleton.living().size - skeleton.living().size
+
+  climate = Climate(garden.weather, garden.wall, find_tufts(skeleton, year))
+  season = Season { year, seed: garden.seed, nature: garden.habit.nature(), climate }
+  buds = find_buds(skeleton, season, @wounds().filter(id => skeleton.has(id)))
+  skeleton.record_light(limb_lights(skeleton, buds), garden.threshold)
+  grow_shoots(edit skeleton, buds, season, garden.threshold)
+  thicken_and_bend(edit skeleton, season, garden.wall)
+
+  var pruned = skeleton
+  pruned.saw(shoots_met(skeleton, cuts))
+  scars = @scars + new_scars(@skeleton, skeleton, year) + new_scars(skeleton, pruned, year)
+  grown = skeleton.fates.size - @skeleton.fates.size
+  tally = Tally { grown, shed, sawn: count_sawn(skeleton, cuts) }
+  Tree { year, scars: scars.filter(scar => pruned.has(scar.on)), skeleton: pruned, tally }
+}
+
+// All that a year may do to a skeleton.
+pub spec fn follows(before: Skeleton, after: Skeleton, garden: Garden, has_cut: Bool) -> Bool {
+  before.fates.size <= after.fates.size and every id in 0..after.fates.size {
+    if before.has(id) {
+      is_fair(before, after, id, garden, has_cut)
+    } else if id < before.fates.size {
+      identical(after.fates[id], before.fates[id])
+    } else {
+      after.fates[id] is not :shed and (if after.has(id) { after.shoot(id).dim_years == 0 })
+    }
+  }
+}
+
+spec fn is_fair(before: Skeleton, after: Skeleton, id: Int, garden: Garden, has_cut: Bool) -> Bool {
+  require before.has(id), id < after.fates.size
+
+  was = before.shoot(id)
+  match after.fates[id] {
+    :living(now) => now.parent == was.parent
+      and (id == trunk or was.dim_years < garden.patience)
+      and now.dim_years == (if now.light < garden.threshold { was.dim_years + 1 } else { 0 })
+    :shed => was.dim_years >= garden.patience
+    :sawn => has_cut
+    :carried_off => not after.has(was.parent)
+  }
+}
+
+fn Tree.wounds(self) -> List<Size> {
+  @scars.filter(scar => scar.is_sawn and @year - scar.year < years_to_heal).map(scar => scar.on)
+}
+
+fn new_scars(before: Skeleton, after: Skeleton, year: Int) -> List<Scar> {
+  var scars = List<Scar>()
+  for id in before.living() {
+    shoot = before.shoot(id)
+    is_sawn = after.fates[id] is :sawn
+    if is_sawn or (after.fates[id] is :shed and shoot.wood.radius >= smallest_snag) {
+      scars.push(Scar { on: shoot.parent, wood: shoot.wood, year, is_sawn })
+    }
+  }
+
+  scars
+}
+
+// Wood that two cuts would each bring down is counted for the first.
+fn count_sawn(skeleton: Skeleton, cuts: [Cut]) -> List<Int> {
+  totals = List.filled_by(cuts.size, index => shoots_doomed(skeleton, cuts[..index + 1]).size)
+  List.filled_by(
+    cuts.size,
+    index => totals[index] - (if index == 0 { 0 } else { totals[index - 1] }),
+  )
+}

@@ -1,0 +1,65 @@
+import ./cut { Spot }
+import ./habit { Habit }
+import ./wall { Wall }
+import ./weather { Weather }
+
+fn grown(garden: Garden, years: Int) -> Tree {
+  var tree = seedling()
+  for _ in 0..years { tree = tree.next_year(garden, []) }
+  tree
+}
+
+fn tips(tree: Tree) -> List<Vec> {
+  tree.skeleton.living().map(id => tree.skeleton.shoot(id).wood.tip)
+}
+
+// How far east of its foot the middle of the tree is.
+fn lean(weather: Weather) -> F64 {
+  places = tips(grown(Garden { weather }, 20))
+  places.sum(tip => tip.x) / F64(places.size)
+}
+
+fn level_cut(height: i16) -> Cut {
+  Cut { year: 16, from: Spot { x: -2000, y: height }, to: Spot { x: 2000, y: height } }
+}
+
+test "a tree leans with the wind, and toward the sun" {
+  calm = lean(Weather {})
+  expect lean(Weather { wind: -50 }) < calm - 0.5 and lean(Weather { wind: 50 }) > calm + 0.5
+  expect lean(Weather { sun_angle: -70 }) < calm - 0.3
+    and lean(Weather { sun_angle: 70 }) > calm + 0.3
+}
+
+test "no shoot ends in the wall or the ground, even when a gale drives it there" {
+  wall = Wall { side: :east, distance: 8, height: 15 }
+  places = tips(grown(Garden { habit: each(Habit.all), wall, weather: Weather { wind: 60 } }, 25))
+  expect places.any(tip => tip.x > 1.5)
+  expect places.all(tip => tip.y > 0.0 and not (0.8 < tip.x < 1.5 and tip.y < 1.5))
+}
+
+test "limbs are shed in the shade, but none if no light is too dim" {
+  expect grown(Garden { threshold: 40 }, 25).skeleton.fates.any(fate => fate is :shed)
+  expect grown(Garden { threshold: 0 }, 25).skeleton.fates.all(fate => fate is :living(_))
+}
+
+test "a level cut takes all that's above it, and is counted as it was foretold" {
+  young = grown(Garden {}, 15)
+  uncut = young.next_year(Garden {}, [])
+  pruned = young.next_year(Garden {}, [level_cut(150), level_cut(200)])
+  lost = uncut.skeleton.living().filter(id => not pruned.skeleton.has(id))
+  expect tips(uncut).any(tip => tip.y > 2.0) and tips(pruned).all(tip => tip.y <= 1.5)
+  expect lost == shoots_doomed(uncut.skeleton, [level_cut(150)])
+  expect pruned.tally.sawn == [lost.size, 0]
+}
+
+test "a cut that stops short of the tree takes nothing" {
+  cut = Cut { year: 16, from: Spot { x: 900, y: 100 }, to: Spot { x: 2000, y: 100 } }
+  expect grown(Garden {}, 15).next_year(Garden {}, [cut]).tally.sawn == [0]
+}
+
+test "a felled tree comes back from its stump" {
+  var tree = grown(Garden {}, 15).next_year(Garden {}, [level_cut(36)])
+  expect tips(tree).all(tip => tip.y <= 0.36)
+  for _ in 0..5 { tree = tree.next_year(Garden {}, []) }
+  expect tree.skeleton.living().size > 20
+}
