@@ -31,7 +31,7 @@ pub fn Tree.next_year(self, garden: Garden, cuts: [Cut]) -> Tree {
   claim follows(@skeleton, result.skeleton, garden, not cuts.is_empty())
 
   year = @year + 1
-  var skeleton = @skeleton
+  var skeleton = copy @skeleton
   skeleton.shed(garden.patience)
   shed = @skeleton.living().size - skeleton.living().size
 

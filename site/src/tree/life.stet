@@ -1,0 +1,81 @@
+// A tree's years so far. It's grown a year at a time, so that the page can draw in between.
+import ./cut { Cut, last_year }
+import ./plan { Plan }
+import ./tree { Tree, follows, seedling }
+
+pub type Life { pub readonly plan: Plan, pub readonly years: List<Frozen<Tree>> }
+  claim 1 <= @years.size <= last_year + 1
+  // However the plan has changed, every year that's kept is just what this plan would grow.
+  claim identical(@years[0], Frozen.of(seedling()))
+  claim every year in 1..@years.size {
+    identical(
+      @years[year],
+      Frozen.of(@years[year - 1].next_year(@plan.garden, @plan.cuts_in(year))),
+    )
+  }
+  claim every year in 1..@years.size {
+    follows(
+      @years[year - 1].skeleton,
+      @years[year].skeleton,
+      @plan.garden,
+      not @plan.cuts_in(year).is_empty(),
+    )
+  }
+
+pub fn Life.new(take plan: Plan) -> Life { Life { plan, years: [Frozen.of(seedling())] } }
+
+// The latest year that has been grown.
+pub fn Life.age(self) -> Int { @years.size - 1 }
+
+pub fn Life.grow(edit self) {
+  require @age() < last_year
+  claim @age() == old @age() + 1
+
+  @years.push(Frozen.of(@years[@age()].next_year(@plan.garden, @plan.cuts_in(@years.size))))
+}
+
+// Takes up another plan, and forgets the years from the first one that it could change.
+pub fn Life.replan(edit self, take plan: Plan) {
+  claim identical(@plan, plan)
+
+  var kept = 1
+  while kept < @years.size
+      and plan.garden == @plan.garden
+      and plan.cuts_in(kept) == @plan.cuts_in(kept) {
+    kept += 1
+  }
+
+  @years.truncate(kept)
+  @plan = plan
+}
+
+pub proof fn a_cut_changes_no_earlier_year(uncut: Life, pruned: Life, cut: Cut, year: Size) {
+  require pruned.plan == uncut.plan.with_cut(cut)
+  require year < cut.year, year <= uncut.age(), year <= pruned.age()
+  claim identical(pruned.years[year], uncut.years[year])
+
+  if year > 0 { a_cut_changes_no_earlier_year(uncut, pruned, cut, year - 1) }
+}
+
+pub proof fn only_a_starved_limb_is_shed(life: Life, year: Size, id: Size) {
+  require 1 <= year <= life.age(), id < life.years[year].skeleton.fates.size
+  require life.years[year - 1].skeleton.has(id), life.years[year].skeleton.fates[id] is :shed
+  claim every earlier in year - life.plan.garden.patience..year { was_dim(life, earlier, id) }
+
+  dim_years_are_real(life, year - 1, id)
+}
+
+spec fn was_dim(life: Life, year: Int, id: Int) -> Bool {
+  1 <= year <= life.age()
+    and life.years[year].skeleton.has(id)
+    and life.years[year].skeleton.shoot(id).light < life.plan.garden.threshold
+}
+
+proof fn dim_years_are_real(life: Life, year: Size, id: Size) {
+  require year <= life.age(), life.years[year].skeleton.has(id)
+  claim every earlier in year - life.years[year].skeleton.shoot(id).dim_years + 1..=year {
+    was_dim(life, earlier, id)
+  }
+
+  if year > 0 and life.years[year - 1].skeleton.has(id) { dim_years_are_real(life, year - 1, id) }
+}
