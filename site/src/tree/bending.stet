@@ -5,12 +5,12 @@ import ./space { Vec, east, up }
 import ./wall { Wall }
 
 // Each tuft of leaves adds this much to the square of the radius of all the wood that carries it.
-const ring_per_tuft = 1.6e-6
+const ring_per_tuft = 2.4e-6
 
 // Wood of this radius bends half as much as a new shoot, and from `stiff_radius` on it has set.
-const supple_radius = 0.012
+const supple_radius = 0.01
 const stiff_radius = 0.06
-const wind_bend = 0.13
+const wind_bend = 0.1
 const grass_height = 0.25
 
 pub fn thicken_and_bend(edit skeleton: Skeleton, season: Season, wall: Wall) {
@@ -34,12 +34,11 @@ pub fn thicken_and_bend(edit skeleton: Skeleton, season: Season, wall: Wall) {
 fn count_tufts_carried(skeleton: Skeleton, year: Int) -> List<F64> {
   children = count_children(skeleton)
   var loads = List.filled(skeleton.fates.size, 0.0)
-  for id in reverse skeleton.living() {
-    shoot = skeleton.shoot(id)
-    if is_leafy(shoot, children[id], year) { loads[id] += 1.0 }
-    if id != trunk { loads[shoot.parent] += loads[id] }
+  for id in skeleton.living() {
+    if is_leafy(skeleton.shoot(id), children[id], year) { loads[id] = 1.0 }
   }
 
+  skeleton.add_up_limbs(edit loads)
   loads
 }
 
@@ -49,9 +48,12 @@ fn bent_heading(wood: Wood, season: Season) -> Vec {
 
   // An upright shoot carries its own weight, and a level one feels all of it.
   leverage = wood.heading.x.hypot(wood.heading.z)
+
+  // A young tree holds its twigs up, or a weeping one would never get off the ground.
+  maturity = ((F64(season.year) - 25.0) / 50.0).clamp(0.0, 1.0)
   wood.heading
     .plus(east, times: give * wind_bend * season.climate.wind_at(wood.tip))
-    .plus(up, times: -give * season.nature.droop * leverage)
+    .plus(up, times: -give * season.nature.droop * leverage * maturity)
     .unit()
 }
 

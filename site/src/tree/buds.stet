@@ -2,12 +2,15 @@
 import ./climate { Climate, Light }
 import ./habit { Nature }
 import ./luck { luck }
-import ./skeleton { Percent, Shoot, Skeleton, trunk }
+import ./skeleton { Percent, Shoot, Skeleton, Wood, trunk }
 import ./space { Vec }
 
 // A shoot keeps its leaves and its side buds for this long, unless it's the end of a twig.
 const leafy_years = 3
 const waking_chance = 0.02
+
+// Deer eat the side buds up to this height, which leaves the tree a clear trunk.
+const browse_line = 1.5
 
 pub data Season { year: Int, seed: Int, nature: Nature, climate: Climate }
 
@@ -39,6 +42,7 @@ pub fn find_buds(skeleton: Skeleton, season: Season, wounds: [Size]) -> List<Bud
   var buds = List<Bud>()
   for id in skeleton.living() {
     shoot = skeleton.shoot(id)
+    if is_trailing(shoot.wood) { continue }
     if children[id] == 0 or has_side_bud(id, shoot, children[id], season) {
       light = season.climate.light_at(shoot.wood.tip)
       buds.push(Bud { shoot: id, is_at_end: children[id] == 0, vigor: vigors[id], light })
@@ -53,8 +57,11 @@ pub fn find_buds(skeleton: Skeleton, season: Season, wounds: [Size]) -> List<Bud
   buds
 }
 
+// Rabbits eat the buds of a shoot that's heading into the grass.
+fn is_trailing(wood: Wood) -> Bool { wood.tip.y + wood.heading.y < 0.5 }
+
 fn has_side_bud(id: Size, shoot: Shoot, children: Int, season: Season) -> Bool {
-  if children > season.nature.side_buds { return false }
+  if children > season.nature.side_buds or shoot.wood.tip.y < browse_line { return false }
 
   if is_leafy(shoot, children, season.year) {
     luck(season.seed, id, 0) < season.nature.branching
@@ -88,15 +95,18 @@ pub fn find_leaders(skeleton: Skeleton) -> List<Size?> {
   leaders
 }
 
-// Each limb's light, by id, which is that of its brightest bud.
+// Each limb's light, by id, which is the average over all its buds.
 pub fn limb_lights(skeleton: Skeleton, buds: [Bud]) -> List<Percent> {
-  var lights: List<Percent> = List.filled(skeleton.fates.size, 0)
-  for bud in buds { lights[bud.shoot] = max(lights[bud.shoot], bud.light.amount) }
-  for id in reverse 1..skeleton.fates.size {
-    if skeleton.fates[id] is :living(shoot) {
-      lights[shoot.parent] = max(lights[shoot.parent], lights[id])
-    }
+  var totals = List.filled(skeleton.fates.size, 0.0), counts = List.filled(skeleton.fates.size, 0.0)
+  for bud in buds {
+    totals[bud.shoot] += F64(bud.light.amount)
+    counts[bud.shoot] += 1.0
   }
 
-  lights
+  skeleton.add_up_limbs(edit totals)
+  skeleton.add_up_limbs(edit counts)
+  List.filled_by(
+    totals.size,
+    id => (totals[id] / max(counts[id], 1.0)).floor().to_int_clamped(0, 100),
+  )
 }

@@ -1,59 +1,47 @@
-// The tree's leaves, counted into cubes, so that a ray of light or wind can be followed through
-// them.
-import ./space { Vec, origin }
+// The tree's leaves, counted into squares, so that a ray of light or wind can be followed through
+// them. Depth is left out. That way, what's shaded is just what looks shaded in the picture.
+import ./space { Vec }
 
-const cube_side = 0.5
+const square_side = 0.5
 
-pub type Canopy { corner: Vec, columns: Int, rows: Int, layers: Int, leaves: List<F64> }
+pub type Canopy { west: F64, columns: Int, rows: Int, tufts: List<F64> }
 
-// Each of `tufts` is the place of one shoot's leaves.
+// Each of `tufts` is the place of one shoot's leaves, and has to be above the ground.
 pub fn Canopy.new(tufts: [Vec]) -> Canopy {
-  var low = origin, high = origin
+  var low = 0.0, high = 0.0, top = 0.0
   for tuft in tufts {
-    low = Vec(min(low.x, tuft.x), min(low.y, tuft.y), min(low.z, tuft.z))
-    high = Vec(max(high.x, tuft.x), max(high.y, tuft.y), max(high.z, tuft.z))
+    low = min(low, tuft.x)
+    high = max(high, tuft.x)
+    top = max(top, tuft.y)
   }
 
-  // The cubes stay in the same places from year to year, so that a limb's light doesn't flicker.
-  corner = Vec(snapped(low.x), snapped(low.y), snapped(low.z))
-  size = high.plus(corner, times: -1.0)
-  (columns, rows, layers) = (cubes_in(size.x) + 1, cubes_in(size.y) + 1, cubes_in(size.z) + 1)
-  leaves = List.filled(columns * rows * layers, 0.0)
-  var canopy = Canopy { corner, columns, rows, layers, leaves }
+  // The squares stay in the same places from year to year, so that a limb's light doesn't flicker.
+  west = (low / square_side).floor() * square_side
+  (columns, rows) = (squares_in(high - west) + 1, squares_in(top) + 1)
+  var canopy = Canopy { west, columns, rows, tufts: List.filled(columns * rows, 0.0) }
   for tuft in tufts {
-    cube = canopy.cube_at(tuft.x, tuft.y, tuft.z) else panic("the canopy holds every tuft")
-    canopy.leaves[cube] += 1.0
+    square = canopy.square_at(tuft.x, tuft.y) else panic("the canopy holds every tuft")
+    canopy.tufts[square] += 1.0
   }
 
   canopy
 }
 
-fn snapped(meters: F64) -> F64 { (meters / cube_side).floor() * cube_side }
+fn squares_in(meters: F64) -> Int { (meters / square_side).floor().to_int_clamped(-1, 1000) }
 
-fn cubes_in(meters: F64) -> Int { (meters / cube_side).floor().to_int_clamped(-1, 1000) }
-
-fn Canopy.cube_at(self, x: F64, y: F64, z: F64) -> Int? {
-  column = cubes_in(x - @corner.x)
-  row = cubes_in(y - @corner.y)
-  layer = cubes_in(z - @corner.z)
-  if not (0 <= column < @columns and 0 <= row < @rows and 0 <= layer < @layers) { return none }
-  (layer * @rows + row) * @columns + column
+fn Canopy.square_at(self, x: F64, y: F64) -> Int? {
+  (column, row) = (squares_in(x - @west), squares_in(y))
+  if 0 <= column < @columns and 0 <= row < @rows { row * @columns + column } else { none }
 }
 
-// How many tufts a ray passes on its way out of the tree. A tuft doesn't shade itself.
+// How many tufts a ray passes on its way out of the tree. Of the others in the square where it
+// starts, half are taken to be in its way.
 pub fn Canopy.tufts_along(self, from: Vec, toward: Vec) -> F64 {
-  own_cube = @cube_at(from.x, from.y, from.z) else return 0.0
-  var tufts = 0.0, reach = 0.0
+  start = @square_at(from.x, from.y) else return 0.0
+  var passed = max(@tufts[start] - 1.0, 0.0) / 2.0, reach = 0.0
   loop {
-    reach += cube_side
-    (x, y, z) = (from.x + toward.x * reach, from.y + toward.y * reach, from.z + toward.z * reach)
-    cube = @cube_at(x, y, z) else return tufts
-    if cube != own_cube { tufts += @leaves[cube] }
+    reach += square_side
+    square = @square_at(from.x + toward.x * reach, from.y + toward.y * reach) else return passed
+    if square != start { passed += @tufts[square] }
   }
-}
-
-// How many other tufts share a tuft's cube.
-pub fn Canopy.tufts_beside(self, place: Vec) -> F64 {
-  cube = @cube_at(place.x, place.y, place.z) else return 0.0
-  max(@leaves[cube] - 1.0, 0.0)
 }

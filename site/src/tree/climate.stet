@@ -2,14 +2,14 @@
 // share.
 import ./canopy { Canopy }
 import ./skeleton { Percent }
-import ./space { Vec, origin, up }
+import ./space { Vec, origin, skyward }
 import ./wall { Wall }
 import ./weather { Weather }
 
 // The open sky gives this much light with no sun at all, and full sunshine gives the rest.
 const skylight = 45.0
-const shade_per_tuft = 0.2
-const shelter_per_tuft = 0.05
+const shade_per_tuft = 0.042
+const shelter_per_tuft = 0.012
 
 data Ray { toward: Vec, light: F64 }
 
@@ -22,22 +22,20 @@ pub fn Climate.new(weather: Weather, wall: Wall, tufts: [Vec]) -> Climate {
 }
 
 fn sky_rays() -> List<Ray> {
-  ways = [up, Vec(0.8, 0.6, 0.0), Vec(-0.8, 0.6, 0.0), Vec(0.0, 0.6, 0.8), Vec(0.0, 0.6, -0.8)]
-  ways.map(toward => Ray { toward, light: skylight / 5.0 })
+  [-56, -28, 0, 28, 56].map(angle => Ray { toward: skyward(angle), light: skylight / 5.0 })
 }
 
-// Two rays stand for the sun's swing through the seasons, which softens the shadows of leaves.
+// Two rays stand for the sun's swing through the seasons, which softens the shadows.
 fn sun_rays(weather: Weather) -> List<Ray> {
   light = (100.0 - skylight) * F64(weather.sunshine) / 200.0
-  [-0.2, 0.2].map(z => Ray { toward: Vec { ..weather.toward_sun(), z }.unit(), light })
+  [-6, 6].map(swing => Ray { toward: skyward(weather.sun_angle + swing), light })
 }
 
 pub fn Climate.light_at(self, place: Vec) -> Light {
   var total = 0.0, pull = origin
-  neighbors = @canopy.tufts_beside(place)
   for ray in @rays {
     if @wall.hides(place, ray.toward) { continue }
-    tufts = neighbors + @canopy.tufts_along(place, ray.toward)
+    tufts = @canopy.tufts_along(place, ray.toward)
     light = ray.light * (-shade_per_tuft * tufts).exp()
     total += light
     pull = pull.plus(ray.toward, times: light)

@@ -10,15 +10,15 @@ test "a lone bud gets the whole sky, and as much of the sun as shines" {
   expect light(Weather { sunshine: 0 }) == 45
 }
 
-test "a wall takes a fifth of the sky, and the sun too if that's behind it" {
+test "a wall takes two fifths of the sky, and the sun too if that's behind it" {
   wall = Wall { side: :west, distance: 10, height: 50 }
-  expect light(Weather { sun_angle: 60, sunshine: 100 }, wall: wall) == 91
-  expect light(Weather { sun_angle: -60, sunshine: 100 }, wall: wall) == 36
+  expect light(Weather { sun_angle: 60, sunshine: 100 }, wall: wall) == 82
+  expect light(Weather { sun_angle: -60, sunshine: 100 }, wall: wall) == 27
 }
 
 test "leaves shade what's below them, and not what's above" {
   noon = Weather { sunshine: 100 }
-  expect light(noon, tufts: List.filled(200, Vec(0.25, 2.25, 0.25))) == 36
+  expect light(noon, tufts: List.filled(200, Vec(0.25, 2.75, 0.25))) == 36
   expect light(noon, tufts: List.filled(200, Vec(0.25, 0.25, 0.25))) == 100
 }
 
@@ -28,7 +28,7 @@ test "a bud is drawn toward the sun" {
 }
 
 test "leaves only shelter what's downwind of them" {
-  tufts = List.filled(100, Vec(-1.25, 1.25, 0.25)) + [bud]
+  tufts = List.filled(200, Vec(-1.25, 1.25, 0.25)) + [bud]
   expect 0.0 < Climate(Weather { wind: 60 }, Wall {}, tufts).wind_at(bud) < 0.1
   expect Climate(Weather { wind: -30 }, Wall {}, tufts).wind_at(bud) == -0.5
 }

@@ -23,11 +23,11 @@ fn bud(shoot: Size, amount: Percent) -> Bud {
 
 test "the brighter bud wins more of the energy, and one below the threshold wins none" {
   var skeleton = sapling()
-  grow_shoots(edit skeleton, [bud(2, 80), bud(3, 19), bud(4, 100)], spring(), 20)
+  grow_shoots(edit skeleton, [bud(2, 60), bud(3, 19), bud(4, 100)], spring(), 20)
   parents = skeleton.living()[6..].map(id => skeleton.shoot(id).parent)
 
-  // Two units are gathered and two come from the store, and they're split one to three.
-  expect parents == [2, 4, 7, 8]
+  // Five units are split one to four, but a bud can only use two.
+  expect parents == [2, 4, 7]
 }
 
 test "more light always means more appetite" (dim: Percent, bright: Percent) {
@@ -36,9 +36,9 @@ test "more light always means more appetite" (dim: Percent, bright: Percent) {
   }
 }
 
-test "a limb has the light of its brightest bud" {
+test "a limb has the light of its average bud" {
   buds = [bud(2, 10), bud(3, 90), bud(4, 60), bud(5, 30)]
-  expect limb_lights(sapling(), buds) == [90, 60, 10, 90, 60, 30]
+  expect limb_lights(sapling(), buds) == [47, 45, 10, 90, 60, 30]
 }
 
 test "every twig ends in a bud, and only the leader's has full vigor" {

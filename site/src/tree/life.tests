@@ -1,6 +1,5 @@
 import ./cut { Spot }
 import ./plan { Garden }
-import ./skeleton { trunk }
 
 type EarlyYear = Int where 1 <= it <= 14
 

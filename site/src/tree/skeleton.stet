@@ -13,7 +13,7 @@ pub data Wood { tip: Vec, heading: Vec, length: F64, radius: F64 = 0.003, born: 
 pub data Shoot {
   parent: Size,
   wood: Wood,
-  // The light on the brightest bud of the limb that starts here.
+  // The light on the average bud of the limb that starts here.
   light: Percent,
   // For how many years running that light has been below the threshold.
   dim_years: Int = 0,
@@ -55,6 +55,15 @@ pub fn Skeleton.living(self) -> List<Size> {
   }
 
   ids
+}
+
+// Turns an amount for each shoot into the total for the limb that starts there.
+pub fn Skeleton.add_up_limbs(self, edit amounts: List<F64>) {
+  require amounts.size == @fates.size
+
+  for id in reverse 1..@fates.size {
+    if @fates[id] is :living(shoot) { amounts[shoot.parent] += amounts[id] }
+  }
 }
 
 // Whether `later` has lost no shoot, and has only new wood or wood of another shape.

@@ -1,5 +1,6 @@
 // Places and directions in the garden, in meters from the foot of the tree. East is +x and up is
 // +y. The gardener looks north, so z, which points toward her, doesn't show in the picture.
+import math { pi }
 
 pub data Vec { x: F64, y: F64, z: F64 }
 
@@ -8,6 +9,12 @@ pub const up = Vec(0.0, 1.0, 0.0)
 pub const east = Vec(1.0, 0.0, 0.0)
 
 pub fn Vec.new(x: F64, y: F64, z: F64) -> Vec { Vec { x, y, z } }
+
+// The direction that's this many degrees east of overhead.
+pub fn skyward(degrees: Int) -> Vec {
+  angle = F64(degrees) * pi / 180.0
+  Vec(angle.sin(), angle.cos(), 0.0)
+}
 
 pub fn Vec.plus(self, other: Vec, times: F64 = 1.0) -> Vec {
   Vec(@x + other.x * times, @y + other.y * times, @z + other.z * times)

@@ -18,6 +18,9 @@ pub data Scar { on: Size, wood: Wood, year: Int, is_sawn: Bool }
 // How many shoots a year added, how many it shed, and how many each of its cuts took.
 pub data Tally { grown: Int = 0, shed: Int = 0, sawn: List<Int> = [] }
 
+// How far a tree reaches, in meters from its foot. `west` is 0 or less.
+pub data Extent { west: F64 = 0.0, east: F64 = 0.0, height: F64 = 0.0 }
+
 pub data Tree { year: Int, skeleton: Skeleton, scars: List<Scar> = [], tally: Tally = Tally {} }
 
 pub fn seedling() -> Tree {
@@ -74,6 +77,24 @@ spec fn is_fair(before: Skeleton, after: Skeleton, id: Int, garden: Garden, has_
     :shed => was.dim_years >= garden.patience
     :sawn => has_cut
     :carried_off => not after.has(was.parent)
+  }
+}
+
+pub fn Tree.extent(self) -> Extent {
+  var extent = Extent {}
+  for id in @skeleton.living() {
+    tip = @skeleton.shoot(id).wood.tip
+    extent = extent.with_room_for(Extent { west: tip.x, east: tip.x, height: tip.y })
+  }
+
+  extent
+}
+
+pub fn Extent.with_room_for(self, other: Extent) -> Extent {
+  Extent {
+    west: min(@west, other.west),
+    east: max(@east, other.east),
+    height: max(@height, other.height),
   }
 }
 

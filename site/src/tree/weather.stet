@@ -1,6 +1,4 @@
-import math { pi }
 import ./skeleton { Percent }
-import ./space { Vec }
 
 pub const lowest_sun = 70
 pub const strongest_wind = 60
@@ -12,11 +10,6 @@ pub type SunAngle = Int where -lowest_sun <= it <= lowest_sun
 pub type Wind = Int where -strongest_wind <= it <= strongest_wind
 
 pub data Weather { sun_angle: SunAngle = 0, sunshine: Percent = 70, wind: Wind = 0 }
-
-pub fn Weather.toward_sun(self) -> Vec {
-  angle = F64(@sun_angle) * pi / 180.0
-  Vec(angle.sin(), angle.cos(), 0.0)
-}
 
 // The wind on a scale from -1 to 1.
 pub fn Weather.gale(self) -> F64 { F64(@wind) / F64(strongest_wind) }

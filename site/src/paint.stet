@@ -1,0 +1,40 @@
+// Puts a drawing on a canvas of any size.
+import browser
+import math { tau }
+import ./picture/marks { Layer, Mark, Point, paper, sheet_height, sheet_width }
+
+pub fn paint(canvas: HTMLCanvasElement, layers: [Layer]) {
+  pen = canvas.get_context("2d") else return
+  scale = F64(canvas.width) / sheet_width
+  pen.set_transform(scale, 0, 0, scale, 0, 0)
+  pen.line_cap = :round
+  pen.line_join = :round
+  pen.global_alpha = 1
+  pen.fill_style = paper
+  pen.fill_rect(0, 0, sheet_width, sheet_height)
+  for layer in layers {
+    pen.global_alpha = layer.opacity
+    pen.fill_style = layer.color
+    pen.stroke_style = layer.color
+    for mark in layer.marks { paint_mark(pen, mark) }
+  }
+}
+
+fn paint_mark(pen: CanvasRenderingContext2D, mark: Mark) {
+  pen.begin_path()
+  match mark {
+    :line(points, width) => {
+      for point in points { pen.line_to(point.x, point.y) }
+      pen.line_width = width
+      pen.stroke()
+    }
+    :shape(outline) => {
+      for point in outline { pen.line_to(point.x, point.y) }
+      pen.fill()
+    }
+    :dab(center, radius) => {
+      pen.arc(center.x, center.y, radius, 0, tau)
+      pen.fill()
+    }
+  }
+}

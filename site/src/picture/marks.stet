@@ -1,0 +1,38 @@
+// A drawing is plain data, a list of layers from back to front, so it can be tested without a
+// canvas.
+
+pub const sheet_width = 1200.0
+pub const sheet_height = 880.0
+
+pub const paper = "#f7f1e1"
+pub const ink = "#26211c"
+pub const red_ink = "#b5402a"
+
+// A place on the sheet, from its top left corner.
+pub data Point { x: F64, y: F64 }
+
+pub type Mark =
+  | line(points: List<Point>, width: F64)
+  | shape(outline: List<Point>)
+  | dab(center: Point, radius: F64)
+
+pub data Layer { color: Text, opacity: F64, marks: List<Mark> }
+
+pub fn Layer.new(color: Str, opacity: F64, take marks: List<Mark>) -> Layer {
+  Layer { color, opacity, marks }
+}
+
+pub fn Point.new(x: F64, y: F64) -> Point { Point { x, y } }
+
+pub fn Point.moved(self, right: F64, down: F64) -> Point { Point(@x + right, @y + down) }
+
+pub fn Point.toward(self, other: Point, share: F64) -> Point {
+  Point(blend(@x, other.x, share), blend(@y, other.y, share))
+}
+
+pub fn Point.distance_to(self, other: Point) -> F64 {
+  (right, down) = (other.x - @x, other.y - @y)
+  (right * right + down * down).sqrt()
+}
+
+pub fn blend(from: F64, to: F64, share: F64) -> F64 { from + (to - from) * share }
