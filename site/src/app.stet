@@ -1,9 +1,7 @@
 import browser
 import ./paint { paint }
-import ./picture/bark { draw_wood }
+import ./picture/portrait { draw_portrait }
 import ./picture/camera { Camera }
-import ./picture/marks { Point }
-import ./picture/pose { pose }
 import ./tree/life { Life }
 import ./tree/plan { Plan }
 
@@ -12,7 +10,7 @@ fn draw_tree(canvas: HTMLCanvasElement) {
   for _ in 0..80 { life.grow() }
   tree = life.years[80]
   camera = Camera.fitting(tree.extent(), life.plan.garden.wall)
-  paint(canvas, draw_wood(pose(tree, camera), Point(0.0, -1.0)))
+  paint(canvas, draw_portrait(tree, life.plan.garden, camera))
 }
 
 view Page() {

@@ -7,7 +7,7 @@ import ./pose { Branch }
 
 const hairline = 0.2
 const least_radius_with_bark = 2.2
-const pale_bark = "#e4d7ba"
+const pale_bark = "#cfc1a2"
 
 // A place on a branch's center line. `across` is a unit step toward its right-hand edge.
 data Ring { center: Point, across: Point, radius: F64 }
@@ -79,7 +79,7 @@ fn outline(rings: [Ring]) -> List<Point> {
 }
 
 fn lit_part(ring: Ring, sun: Point) -> Ring {
-  edge = 1.3 + ring.radius * 0.04
+  edge = 1.5 + ring.radius * 0.04
   center = ring.at(0.5 * edge * ring.facing(sun) / ring.radius)
   Ring { ..ring, center, radius: ring.radius - edge }
 }
@@ -89,7 +89,7 @@ fn bark_lines(rings: [Ring], sun: Point, id: Int) -> List<Mark> {
   var lines = List<Mark>()
   for at in 0..rings.size - 1 {
     run = rings[at..min(at + 3, rings.size)]
-    for line in 0..(rings[at].radius * 0.9).to_int_clamped(0, 40) {
+    for line in 0..(rings[at].radius * 1.3).to_int_clamped(0, 40) {
       share = 0.92 * wobble(id, at, line)
       shade = 0.3 + 0.35 * share * share - 0.5 * share * rings[at].facing(sun)
       if luck(id, at, line + 100) > shade { continue }

@@ -7,10 +7,10 @@ import ./wall { Wall }
 // Each tuft of leaves adds this much to the square of the radius of all the wood that carries it.
 const ring_per_tuft = 2.4e-6
 
-// Wood of this radius bends half as much as a new shoot, and from `stiff_radius` on it has set.
+// Wood of this radius bends half as much as a new shoot.
 const supple_radius = 0.01
-const stiff_radius = 0.06
-const wind_bend = 0.1
+const years_to_set = 12
+const wind_bend = 0.12
 const grass_height = 0.25
 
 pub fn thicken_and_bend(edit skeleton: Skeleton, season: Season, wall: Wall) {
@@ -23,7 +23,7 @@ pub fn thicken_and_bend(edit skeleton: Skeleton, season: Season, wall: Wall) {
     var wood = Wood { ..shoot.wood, radius }
     if id != trunk {
       base = skeleton.shoot(shoot.parent).wood.tip
-      if radius < stiff_radius { wood.heading = bent_heading(wood, season) }
+      if season.year - wood.born < years_to_set { wood.heading = bent_heading(wood, season) }
       place(edit wood, base, wall)
     }
 

@@ -9,7 +9,7 @@ import ./space { Vec, up }
 // The roots can only supply so much, however many leaves there are.
 const most_energy = 200.0
 const most_shoots_per_bud = 2
-const half_stride_reach = 11.0
+const half_stride_reach = 14.0
 
 pub fn grow_shoots(edit skeleton: Skeleton, buds: [Bud], season: Season, threshold: Int) {
   claim only_grew(old skeleton, skeleton)
@@ -58,7 +58,7 @@ fn grow_twig(edit skeleton: Skeleton, bud: Bud, shoots: Int, season: Season) {
 fn new_wood(id: Size, base: Vec, course: Vec, bud: Bud, season: Season) -> Wood {
   (nature, seed) = (season.nature, season.seed)
   whim = Vec(wobble(seed, id, 2), wobble(seed, id, 3), wobble(seed, id, 4))
-  is_stem = bud.vigor == 1.0 and base.y < nature.stem_height
+  is_stem = bud.is_on_stem and base.y < nature.stem_height
 
   // Branches turn a little toward the plane of the picture, where they can be seen.
   heading = Vec { ..course, z: course.z * 0.92 }

@@ -18,7 +18,13 @@ fn sapling() -> Skeleton {
 }
 
 fn bud(shoot: Size, amount: Percent) -> Bud {
-  Bud { shoot, is_at_end: true, vigor: 1.0, light: Light { amount, brightest_way: up } }
+  Bud {
+    shoot,
+    is_at_end: true,
+    is_on_stem: false,
+    vigor: 1.0,
+    light: Light { amount, brightest_way: up },
+  }
 }
 
 test "the brighter bud wins more of the energy, and one below the threshold wins none" {
@@ -41,9 +47,9 @@ test "a limb has the light of its average bud" {
   expect limb_lights(sapling(), buds) == [47, 45, 10, 90, 60, 30]
 }
 
-test "every twig ends in a bud, and only the leader's has full vigor" {
+test "every twig ends in a bud, and only the leader's is on the main stem" {
   ends = find_buds(sapling(), spring(), []).filter(it => it.is_at_end)
-  expect ends.map(it => (it.shoot, it.vigor == 1.0))
+  expect ends.map(it => (it.shoot, it.is_on_stem))
     == [(2, false), (3, false), (4, true), (5, false)]
 }
 

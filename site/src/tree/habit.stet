@@ -94,7 +94,7 @@ pub fn Habit.nature(self) -> Nature {
       leveling: 0.08,
       light_seeking: 0.13,
       wander: 0.24,
-      droop: 0.36,
+      droop: 0.5,
     }
   }
 }

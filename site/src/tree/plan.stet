@@ -16,7 +16,7 @@ pub data Garden {
   habit: Habit = :oak,
   weather: Weather = Weather {},
   wall: Wall = Wall {},
-  threshold: Threshold = 25,
+  threshold: Threshold = 30,
   patience: Patience = 4,
 }
 

@@ -1,0 +1,73 @@
+// Foliage is a pale wash behind the wood, with single leaves picked out over it.
+import math { pi }
+import ../tree/habit { Habit }
+import ../tree/luck { luck, wobble }
+import ./marks { Layer, Mark, Point }
+import ./pose { Part }
+
+const sunlit_green = "#76843f"
+const shaded_green = "#2f4a36"
+const rust = "#b0692c"
+const sunlit_from = 48
+
+// A leaf's size is in meters, and is larger than life. It points within `spread` of `angle`, which
+// is in radians clockwise from straight up.
+data LeafShape { length: F64, width: F64, angle: F64, spread: F64 }
+
+table leaf_shape(habit: Habit) -> LeafShape {
+  :oak    => LeafShape { length: 0.14, width: 0.095, angle: 0.0, spread: 2.6 }
+  :elm    => LeafShape { length: 0.18, width: 0.1, angle: 0.0, spread: 2.2 }
+  :cedar  => LeafShape { length: 0.26, width: 0.05, angle: 0.0, spread: 1.0 }
+  :poplar => LeafShape { length: 0.24, width: 0.16, angle: 0.0, spread: 2.0 }
+  :willow => LeafShape { length: 0.34, width: 0.06, angle: pi, spread: 0.6 }
+}
+
+// `scale` is the length of a meter on the sheet.
+pub fn draw_wash(tufts: [Part], scale: F64) -> List<Layer> {
+  washed = tufts.filter(tuft => tuft.id % 2 == 0)
+  by_color(washed, 0.05, (tuft, edit marks) => {
+    marks.push(:dab(tuft.tip, scale * (0.25 + 0.3 * luck(tuft.id, 0, 0))))
+  })
+}
+
+// `gale` is the wind toward the right, from -1 to 1.
+pub fn draw_leaves(tufts: [Part], habit: Habit, scale: F64, gale: F64) -> List<Layer> {
+  shape = leaf_shape(habit)
+  by_color(tufts, 0.7, (tuft, edit marks) => {
+    for leaf in 1..=3 {
+      angle = shape.angle + shape.spread * wobble(tuft.id, leaf, 0)
+      way = Point(angle.sin() + 0.4 * gale, -angle.cos())
+      stalk = shape.width * scale * 2.2 * luck(tuft.id, leaf, 1)
+      start = tuft.base.toward(tuft.tip, F64(leaf - 1) / 2.0).moved(way.x * stalk, way.y * stalk)
+      marks.push(draw_leaf(start, way, shape.length * scale, shape.width * scale))
+    }
+  })
+}
+
+fn draw_leaf(start: Point, way: Point, length: F64, width: F64) -> Mark {
+  end = start.moved(way.x * length, way.y * length)
+  middle = start.toward(end, 0.45)
+  (right, down) = (way.y * width / 2.0, -way.x * width / 2.0)
+  :shape([start, middle.moved(right, down), end, middle.moved(-right, -down)])
+}
+
+fn by_color(tufts: [Part], opacity: F64, draw: fn(Part, edit List<Mark>)) -> List<Layer> {
+  var starving = List<Mark>(), shaded = List<Mark>(), sunlit = List<Mark>()
+  for tuft in tufts {
+    edit marks = if tuft.is_starving {
+      starving
+    } else if tuft.light < sunlit_from {
+      shaded
+    } else {
+      sunlit
+    }
+
+    draw(tuft, edit marks)
+  }
+
+  [
+    Layer(rust, opacity, starving),
+    Layer(shaded_green, opacity, shaded),
+    Layer(sunlit_green, opacity, sunlit),
+  ]
+}

@@ -1,0 +1,33 @@
+import ../tree/wall { Wall }
+import ../tree/weather { Weather }
+import ./camera { ground_line }
+import ./sky { sun_point }
+
+const close_up = Camera { scale: 100.0, foot: 600.0 }
+
+// The left, right and top edges of a layer's shapes, to the nearest unit.
+fn bounds(layer: Layer) -> (F64?, F64?, F64?) {
+  points = layer.marks.flat_map(mark => if mark is :shape(outline) { outline } else { [] })
+  (xs, ys) = (points.map(point => point.x.round()), points.map(point => point.y.round()))
+  (xs.min(), xs.max(), ys.min())
+}
+
+test "the wall is drawn where it stands, under a cap that juts out by 5 cm" {
+  wall = Wall { side: :west, distance: 20, height: 30 }
+  expect bounds(draw_wall(wall, close_up)[0]) == (325.0, 405.0, ground_line - 300.0)
+  expect draw_wall(Wall { ..wall, side: :nowhere }, close_up).is_empty()
+}
+
+test "the wall's shade falls away from the sun" {
+  wall = Wall { side: :east, distance: 20, height: 30 }
+  morning = draw_wall_shade(wall, Weather { sun_angle: 45 }, close_up)
+  evening = draw_wall_shade(wall, Weather { sun_angle: -45 }, close_up)
+  expect bounds(morning[0]) == (500.0, 800.0, ground_line - 300.0)
+  expect bounds(evening[0]) == (870.0, 1170.0, ground_line - 300.0)
+}
+
+test "a western sun is on the left, and a calm sky has no gusts" {
+  expect sun_point(Weather { sun_angle: -30 }).x.round() == 330.0
+  expect draw_sky(Weather { wind: 0 })[2].marks.size == 0
+  expect draw_sky(Weather { wind: -40 })[2].marks.size == 10
+}
