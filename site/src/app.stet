@@ -1,24 +1,15 @@
-import browser
-import ./paint { paint }
-import ./picture/portrait { draw_portrait }
-import ./picture/camera { Camera }
-import ./tree/life { Life }
-import ./tree/plan { Plan }
-
-fn draw_tree(canvas: HTMLCanvasElement) {
-  var life = Life(Plan {})
-  for _ in 0..80 { life.grow() }
-  tree = life.years[80]
-  camera = Camera.fitting(tree.extent(), life.plan.garden.wall)
-  paint(canvas, draw_portrait(tree, life.plan.garden, camera))
-}
+import ./views/sheet { Sheet }
+import ./views/timeline { Timeline }
 
 view Page() {
-  <canvas
-    width="1200"
-    height="880"
-    role="img"
-    aria-label="An oak"
-    on.mount={draw_tree(element)}
-  ></canvas>
+  <main class="light">
+    <header>
+      <h1>"Wind and Sun Tree"</h1>
+      <p>"Give a tree a hard life, then draw its portrait."</p>
+    </header>
+    <div class="easel">
+      <Sheet/>
+      <Timeline/>
+    </div>
+  </main>
 }

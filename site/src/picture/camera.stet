@@ -1,5 +1,7 @@
+import ../tree/cut { last_year, year_at }
+import ../tree/life { Life }
 import ../tree/space { Vec }
-import ../tree/tree { Extent }
+import ../tree/tree { Tree }
 import ../tree/wall { Wall }
 import ./marks { Point, blend, sheet_width }
 
@@ -7,18 +9,29 @@ pub const ground_line = 735.0
 
 const room_across = 1060.0
 const room_above = 630.0
-const least_height = 4.5
+const least_height = 6.0
+const headroom = 2.5
 
 // `scale` is the length of a meter on the sheet, and `foot` is how far across the tree stands.
 pub data Camera { scale: F64, foot: F64 }
 
-// The closest view that takes in the tree and the wall.
-pub fn Camera.fitting(extent: Extent, wall: Wall) -> Camera {
-  wall_x = wall.far_face() * wall.side.sign
-  (west, east) = (min(min(extent.west, wall_x), -2.0), max(max(extent.east, wall_x), 2.0))
+// The camera draws back as the tree grows. It never looks at a later year, so a cut can't change
+// even the framing of an earlier one.
+pub fn Camera.following(life: Life, time: F64) -> Camera {
+  (year, wall) = (year_at(time), life.plan.garden.wall)
+  (from, to) = (fitting(life.years[year - 1], wall), fitting(life.years[year], wall))
+  progress = time - F64(year - 1)
+  Camera { scale: blend(from.scale, to.scale, progress), foot: blend(from.foot, to.foot, progress) }
+}
+
+// Takes in the tree and the wall, and leaves a young tree some sky to grow into.
+fn fitting(tree: Tree, wall: Wall) -> Camera {
+  wall_x = (wall.far_face() + 1.0) * wall.side.sign
+  wall_height = if wall.is_built() { wall.top() + 1.0 } else { 0.0 }
+  (west, east) = (min(min(tree.room.west, wall_x), -3.0), max(max(tree.room.east, wall_x), 3.0))
   height =
-    max(max(extent.height, least_height), if wall.is_built() { wall.top() + 1.0 } else { 0.0 })
-  scale = min(room_across / (east - west), room_above / height)
+    max(tree.room.height + headroom * F64(last_year - tree.year) / F64(last_year), least_height)
+  scale = min(room_across / (east - west), room_above / max(height, wall_height))
   Camera { scale, foot: sheet_width / 2.0 - scale * (west + east) / 2.0 }
 }
 

@@ -1,7 +1,8 @@
 // The whole drawing, from the sky to the grass.
+import ../tree/cut { year_at }
+import ../tree/life { Life }
 import ../tree/plan { Garden }
 import ../tree/space { skyward }
-import ../tree/tree { Tree }
 import ./bark { draw_wood }
 import ./camera { Camera }
 import ./ground { draw_gardener, draw_grass, draw_hills, draw_shadow }
@@ -12,8 +13,8 @@ import ./pose { pose }
 import ./sky { draw_sky }
 import ./stubs { draw_saw_marks, draw_snags }
 
-pub fn draw_portrait(tree: Tree, garden: Garden, camera: Camera) -> List<Layer> {
-  draw_setting(garden, camera) + draw_tree(tree, garden, camera)
+pub fn draw_portrait(life: Life, time: F64, camera: Camera) -> List<Layer> {
+  draw_setting(life.plan.garden, camera) + draw_tree(life, time, camera)
 }
 
 pub fn draw_setting(garden: Garden, camera: Camera) -> List<Layer> {
@@ -26,8 +27,9 @@ pub fn draw_setting(garden: Garden, camera: Camera) -> List<Layer> {
     + draw_grass(garden.weather)
 }
 
-pub fn draw_tree(tree: Tree, garden: Garden, camera: Camera) -> List<Layer> {
-  branches = pose(tree, camera)
+pub fn draw_tree(life: Life, time: F64, camera: Camera) -> List<Layer> {
+  (tree, garden) = (life.years[year_at(time)], life.plan.garden)
+  branches = pose(life, time, camera)
   tufts = branches.flat_map(branch => branch.parts.filter(part => part.is_leafy))
   sun = skyward(garden.weather.sun_angle)
   draw_shadow(tufts, garden.weather)

@@ -1,16 +1,15 @@
+import ../helpers { grown }
 import ../tree/habit { Habit }
-import ../tree/plan { Garden }
-import ../tree/tree { seedling }
+import ../tree/plan { Garden, Plan }
 import ../tree/weather { Weather }
 import ./marks { sheet_height, sheet_width }
 
 test "every living shoot is posed once, on the sheet, and joined to the one before it" {
   garden = Garden { habit: each(Habit.all), weather: Weather { wind: each(-60, 0) } }
-  var tree = seedling()
-  for _ in 0..40 { tree = tree.next_year(garden, []) }
-  branches = pose(tree, Camera.fitting(tree.extent(), garden.wall))
+  (life, time) = (grown(Plan { garden }, 40), each(39.3, 40.0))
+  branches = pose(life, time, Camera.following(life, time))
   parts = branches.flat_map(branch => branch.parts)
-  expect parts.map(part => part.id).sorted() == tree.skeleton.living()
+  expect parts.map(part => part.id).sorted() == life.years[40].skeleton.living()
   expect parts.all(part => 0.0 < part.tip.x < sheet_width and 0.0 < part.tip.y < sheet_height)
   for branch in branches {
     for at in 1..branch.parts.size { expect branch.parts[at].base == branch.parts[at - 1].tip }

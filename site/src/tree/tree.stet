@@ -21,7 +21,14 @@ pub data Tally { grown: Int = 0, shed: Int = 0, sawn: List<Int> = [] }
 // How far a tree reaches, in meters from its foot. `west` is 0 or less.
 pub data Extent { west: F64 = 0.0, east: F64 = 0.0, height: F64 = 0.0 }
 
-pub data Tree { year: Int, skeleton: Skeleton, scars: List<Scar> = [], tally: Tally = Tally {} }
+// `room` is the most that it has reached in any year so far, before pruning.
+pub data Tree {
+  year: Int,
+  skeleton: Skeleton,
+  room: Extent = Extent {},
+  scars: List<Scar> = [],
+  tally: Tally = Tally {},
+}
 
 pub fn seedling() -> Tree {
   wood = Wood { tip: Vec(0.0, seedling_height, 0.0), heading: up, length: seedling_height }
@@ -50,7 +57,8 @@ pub fn Tree.next_year(self, garden: Garden, cuts: [Cut]) -> Tree {
   scars = @scars + new_scars(@skeleton, skeleton, year) + new_scars(skeleton, pruned, year)
   grown = skeleton.fates.size - @skeleton.fates.size
   tally = Tally { grown, shed, sawn: count_sawn(skeleton, cuts) }
-  Tree { year, scars: scars.filter(scar => pruned.has(scar.on)), skeleton: pruned, tally }
+  room = @room.with_room_for(extent_of(skeleton))
+  Tree { year, room, scars: scars.filter(scar => pruned.has(scar.on)), skeleton: pruned, tally }
 }
 
 // All that a year may do to a skeleton.
@@ -80,17 +88,17 @@ spec fn is_fair(before: Skeleton, after: Skeleton, id: Int, garden: Garden, has_
   }
 }
 
-pub fn Tree.extent(self) -> Extent {
+pub fn extent_of(skeleton: Skeleton) -> Extent {
   var extent = Extent {}
-  for id in @skeleton.living() {
-    tip = @skeleton.shoot(id).wood.tip
+  for id in skeleton.living() {
+    tip = skeleton.shoot(id).wood.tip
     extent = extent.with_room_for(Extent { west: tip.x, east: tip.x, height: tip.y })
   }
 
   extent
 }
 
-pub fn Extent.with_room_for(self, other: Extent) -> Extent {
+fn Extent.with_room_for(self, other: Extent) -> Extent {
   Extent {
     west: min(@west, other.west),
     east: max(@east, other.east),

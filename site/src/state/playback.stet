@@ -1,0 +1,69 @@
+// The life that's on show, and how far through it the picture is.
+import ../tree/cut { Year, last_year, year_at }
+import ../tree/life { Life }
+import ../tree/plan { Plan }
+
+const years_a_second = 7.0
+
+// Growing stops for a frame after it has gone over this many shoots, to keep the page responsive.
+const shoots_a_frame = 12_000
+
+pub var life = sapling(Plan {})
+pub var is_playing = not Window.matches_media("(prefers-reduced-motion: reduce)")
+
+// The time that was asked for, in years. It's only between two years while playing.
+var wanted = if @is_playing { 1.0 } else { F64(last_year) }
+
+pub live time = min(@wanted, F64(@life.age()))
+pub live year: Year = year_at(@time)
+pub live wanted_year: Year = year_at(@wanted)
+
+fn sapling(plan: Plan) -> Life {
+  var young = Life(plan)
+  young.grow()
+  young
+}
+
+task regrow {
+  var next = copy @life
+  while next.age() < last_year {
+    grow_for_a_frame(edit next)
+    @life = next
+    _ = await Window.next_frame()
+  }
+}
+
+fn grow_for_a_frame(edit next: Life) {
+  var shoots = 0
+  while shoots < shoots_a_frame and next.age() < last_year {
+    next.grow()
+    shoots += next.years[next.age()].skeleton.fates.size
+  }
+}
+
+task advance {
+  run while @is_playing
+
+  var last_frame = await Window.next_frame()
+  while @time < F64(last_year) {
+    now = await Window.next_frame()
+    seconds = min(now - last_frame, 250.0) / 1000.0
+    last_frame = now
+    @wanted = min(@wanted + seconds * years_a_second, F64(last_year))
+  }
+
+  @is_playing = false
+}
+
+// Plays on from the year that's shown, or from the start if that's the last.
+pub fn play() {
+  if @wanted_year == last_year { @wanted = 1.0 }
+  @is_playing = true
+}
+
+pub fn pause() { go_to(@wanted_year) }
+
+pub fn go_to(chosen: Year) {
+  @is_playing = false
+  @wanted = F64(chosen)
+}
