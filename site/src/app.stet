@@ -1,3 +1,5 @@
+import widgets/tooltips { Tooltips }
+import ./views/bench { Bench }
 import ./views/sheet { Sheet }
 import ./views/timeline { Timeline }
 
@@ -11,5 +13,7 @@ view Page() {
       <Sheet/>
       <Timeline/>
     </div>
+    <Bench/>
+    <Tooltips/>
   </main>
 }

@@ -1,10 +1,13 @@
-import test_tabs { BrowserTab, open_tab, wait }
+import json
+import test_tabs { BrowserTab, css, open_blank_tab, wait }
 import ./tree/life { Life }
 import ./tree/plan { Plan }
 
-// Opens the page, stopped at a year.
-pub fn open_at(year: Int) -> BrowserTab {
-  tab = open_tab("/")
+// Opens the page on a saved plan, stopped at a year.
+pub fn open_at(year: Int, plan: Plan = Plan {}) -> BrowserTab {
+  tab = open_blank_tab()
+  tab.store(:local, "plan", json.encode(plan))
+  tab.visit("/")
   tab.type("Year", "{year}")
   wait(100ms)
   tab
@@ -14,4 +17,17 @@ pub fn grown(plan: Plan, age: Int) -> Life {
   var life = Life(plan)
   for _ in 0..age { life.grow() }
   life
+}
+
+pub fn saved_plan(tab: BrowserTab) -> Plan {
+  json.try_decode<Plan>(tab.stored(:local, "plan") else "") else panic("no plan is saved")
+}
+
+// Whether the timeline shows the figures of this life's latest year.
+pub fn shows_tally_of(tab: BrowserTab, life: Life) -> Bool {
+  tally = life.years[life.age()].tally
+  figures =
+    tab.texts(css(".tally li")).map(text => text.cut(' ').0.replace(",", "").to_int() else -1)
+  tab.texts(css(".timeline h2")) == ["Year {life.age()}"]
+    and figures == [tally.grown, tally.shed, tally.sawn.sum()]
 }

@@ -9,9 +9,7 @@ pub fn paint(canvas: HTMLCanvasElement, layers: [Layer]) {
   pen.set_transform(scale, 0, 0, scale, 0, 0)
   pen.line_cap = :round
   pen.line_join = :round
-  pen.global_alpha = 1
-  pen.fill_style = paper
-  pen.fill_rect(0, 0, sheet_width, sheet_height)
+  pen.clear_rect(0, 0, sheet_width, sheet_height)
   for layer in layers {
     pen.global_alpha = layer.opacity
     pen.fill_style = layer.color

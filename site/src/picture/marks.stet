@@ -22,6 +22,16 @@ pub fn Layer.new(color: Str, opacity: F64, take marks: List<Mark>) -> Layer {
   Layer { color, opacity, marks }
 }
 
+pub fn blank_sheet() -> Layer {
+  corners = [
+    Point(0.0, 0.0),
+    Point(sheet_width, 0.0),
+    Point(sheet_width, sheet_height),
+    Point(0.0, sheet_height),
+  ]
+  Layer(paper, 1.0, [:shape(corners)])
+}
+
 pub fn Point.new(x: F64, y: F64) -> Point { Point { x, y } }
 
 pub fn Point.moved(self, right: F64, down: F64) -> Point { Point(@x + right, @y + down) }

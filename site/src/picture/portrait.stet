@@ -7,7 +7,7 @@ import ./bark { draw_wood }
 import ./camera { Camera }
 import ./ground { draw_gardener, draw_grass, draw_hills, draw_shadow }
 import ./leaves { draw_leaves, draw_wash }
-import ./marks { Layer, Point }
+import ./marks { Layer, Point, blank_sheet }
 import ./masonry { draw_wall, draw_wall_beyond, draw_wall_shade }
 import ./pose { pose }
 import ./sky { draw_sky }
@@ -18,7 +18,8 @@ pub fn draw_portrait(life: Life, time: F64, camera: Camera) -> List<Layer> {
 }
 
 pub fn draw_setting(garden: Garden, camera: Camera) -> List<Layer> {
-  draw_sky(garden.weather)
+  [blank_sheet()]
+    + draw_sky(garden.weather)
     + draw_hills()
     + draw_wall_shade(garden.wall, garden.weather, camera)
     + draw_wall_beyond(garden.wall, camera)

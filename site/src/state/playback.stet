@@ -2,13 +2,14 @@
 import ../tree/cut { Year, last_year, year_at }
 import ../tree/life { Life }
 import ../tree/plan { Plan }
+import ./planner
 
 const years_a_second = 7.0
 
 // Growing stops for a frame after it has gone over this many shoots, to keep the page responsive.
 const shoots_a_frame = 12_000
 
-pub var life = sapling(Plan {})
+pub var life = sapling(planner.plan)
 pub var is_playing = not Window.matches_media("(prefers-reduced-motion: reduce)")
 
 // The time that was asked for, in years. It's only between two years while playing.
@@ -17,6 +18,7 @@ var wanted = if @is_playing { 1.0 } else { F64(last_year) }
 pub live time = min(@wanted, F64(@life.age()))
 pub live year: Year = year_at(@time)
 pub live wanted_year: Year = year_at(@wanted)
+pub live is_out_of_date = @life.plan != planner.plan
 
 fn sapling(plan: Plan) -> Life {
   var young = Life(plan)
@@ -24,11 +26,16 @@ fn sapling(plan: Plan) -> Life {
   young
 }
 
+// The old tree stays on show until the new one is as old.
 task regrow {
+  restart on planner.plan
+
   var next = copy @life
-  while next.age() < last_year {
+  next.replan(planner.plan)
+  loop {
     grow_for_a_frame(edit next)
-    @life = next
+    if next.age() >= @year { @life = next }
+    if next.age() == last_year { return }
     _ = await Window.next_frame()
   }
 }

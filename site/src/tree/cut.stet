@@ -1,5 +1,6 @@
 // A pruning cut is a line across the picture, and takes off whatever crosses it in its year. It
 // names no limb, so it still means something when a dial is turned and another tree grows.
+import json { Json }
 import ./skeleton { Skeleton }
 import ./space { Vec }
 
@@ -12,8 +13,10 @@ pub fn year_at(time: F64) -> Year { time.ceil().to_int_clamped(1, last_year) }
 
 // A place in the picture, in centimeters east of the foot of the tree and above the ground.
 pub data Spot { x: i16, y: i16 }
+Spot is Json
 
 pub data Cut { year: Year, from: Spot, to: Spot }
+Cut is Json
 
 pub fn Spot.near(place: Vec) -> Spot { Spot { x: centimeters(place.x), y: centimeters(place.y) } }
 

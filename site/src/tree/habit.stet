@@ -1,4 +1,5 @@
 // The ways in which a tree can branch.
+import json { Json }
 
 pub table Habit | label: Str | manner: Str {
   oak           | "Oak"      | "spreading"
@@ -7,6 +8,8 @@ pub table Habit | label: Str | manner: Str {
   poplar        | "Poplar"   | "upright"
   willow        | "Willow"   | "weeping"
 }
+
+Habit is Json
 
 pub data Nature {
   // The length of a shoot, in meters.

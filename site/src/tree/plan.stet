@@ -1,3 +1,4 @@
+import json { Json }
 import ./cut { Cut }
 import ./habit { Habit }
 import ./wall { Wall }
@@ -20,8 +21,11 @@ pub data Garden {
   patience: Patience = 4,
 }
 
+Garden is Json
+
 // All that the gardener chooses. The same plan always grows the same tree.
 pub data Plan { garden: Garden = Garden {}, cuts: List<Cut> = [] }
+Plan is Json
 
 pub fn Plan.cuts_in(self, year: Int) -> List<Cut> { @cuts.filter(cut => cut.year == year) }
 

@@ -1,4 +1,5 @@
 // The wall runs from north to south, so the picture shows it end on.
+import json { Json }
 import ./space { Vec }
 
 pub const thickness = 0.7
@@ -9,6 +10,8 @@ pub table Side | label: Str | sign: F64 {
   east         | "East"     | 1.0
 }
 
+Side is Json
+
 // These are in tenths of a meter.
 pub const nearest = 8
 pub const farthest = 60
@@ -18,6 +21,7 @@ pub type Distance = Int where nearest <= it <= farthest
 pub type Height = Int where lowest <= it <= highest
 
 pub data Wall { side: Side = :nowhere, distance: Distance = 20, height: Height = 35 }
+Wall is Json
 
 pub fn Wall.is_built(self) -> Bool { @side != :nowhere }
 

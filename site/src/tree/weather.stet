@@ -1,3 +1,4 @@
+import json { Json }
 import ./skeleton { Percent }
 
 pub const lowest_sun = 70
@@ -10,6 +11,7 @@ pub type SunAngle = Int where -lowest_sun <= it <= lowest_sun
 pub type Wind = Int where -strongest_wind <= it <= strongest_wind
 
 pub data Weather { sun_angle: SunAngle = 0, sunshine: Percent = 70, wind: Wind = 0 }
+Weather is Json
 
 // The wind on a scale from -1 to 1.
 pub fn Weather.gale(self) -> F64 { F64(@wind) / F64(strongest_wind) }

@@ -1,7 +1,9 @@
 .sheet {
   position: relative;
+  display: grid;
   background: var(--paper);
   box-shadow: 0 1px 2px #26211c30, 0 8px 24px #26211c20;
 }
 
-canvas { display: block; width: 100%; height: auto }
+canvas { position: relative; grid-area: 1 / 1; width: 100%; height: auto; transition: opacity 0.2s }
+.faded { opacity: 0.4 }

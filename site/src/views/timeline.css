@@ -15,7 +15,7 @@ rect { fill: var(--tone) }
 .track { position: relative; height: 3.5rem; container-type: inline-size }
 svg, input { position: absolute; inset: 0; width: 100%; height: 100%; margin: 0 }
 svg { background: #f7f1e180; border-radius: var(--radius) }
-input { appearance: none; background: none; cursor: ew-resize }
+input { appearance: none; background: none; overflow: visible; cursor: ew-resize }
 input::-webkit-slider-runnable-track { height: 100%; background: none }
 input::-moz-range-track { background: none }
 
@@ -24,19 +24,17 @@ input::-webkit-slider-thumb {
   width: 1.25cqw;
   height: 3.5rem;
   margin: 0;
-  border: 0;
+  border: 2px solid var(--ink);
   border-radius: 2px;
   background: none;
-  box-shadow: 0 0 0 2.5px var(--ink);
 }
 
 input::-moz-range-thumb {
   width: 1.25cqw;
   height: 3.5rem;
-  border: 0;
+  border: 2px solid var(--ink);
   border-radius: 2px;
   background: none;
-  box-shadow: 0 0 0 2.5px var(--ink);
 }
 
 @media (max-width: 32rem) {

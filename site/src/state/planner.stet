@@ -1,0 +1,47 @@
+// The gardener's plan, which is kept in the browser, and its earlier versions for Undo.
+import storage
+import extra/undo { History }
+import ../tree/plan { Garden, Plan }
+
+var history = History<Plan>.new()
+live saved = storage.slot("plan", Plan {}, on.outside_change: @history.clear())
+
+// The garden while a control is being dragged. The whole drag is saved as one step when it ends.
+var draft: Garden? = none
+
+pub live garden = @draft else @saved.value.garden
+pub live plan = Plan { garden: @garden, cuts: @saved.value.cuts }
+pub live can_undo = @history.can_undo()
+pub live can_redo = @history.can_redo()
+
+pub fn try_out(change: fn(edit Garden)) {
+  var changed = copy @garden
+  change(edit changed)
+  @draft = changed
+}
+
+pub fn settle() { adopt(copy @plan) }
+
+pub fn choose(change: fn(edit Garden)) {
+  try_out(change)
+  settle()
+}
+
+pub fn adopt(next: Plan) {
+  @draft = none
+  if next == @saved.value { return }
+  @history.record(@saved.value)
+  @saved.set(next)
+}
+
+pub fn step_back() {
+  settle()
+  var earlier = copy @plan
+  if @history.undo(edit earlier) { @saved.set(earlier) }
+}
+
+pub fn step_forward() {
+  settle()
+  var later = copy @plan
+  if @history.redo(edit later) { @saved.set(later) }
+}

@@ -1,0 +1,6 @@
+.dials { display: grid; grid-template-columns: repeat(3, minmax(0, 1fr)) }
+.slider { display: grid; grid-template-columns: 6rem 1fr 3.6rem; gap: 0.5rem; align-items: center; font-size: 1rem; font-weight: 400 }
+.slider > * { grid-column: auto }
+.slider input { min-width: 0; accent-color: var(--primary-text) }
+.reading { color: var(--faint-ink); font-style: italic; text-align: right; white-space: nowrap }
+.unused { opacity: 0.5 }

@@ -1,0 +1,75 @@
+import test_tabs { css, open_tab, wait }
+import ../helpers { grown, open_at, saved_plan, shows_tally_of }
+import ../tree/plan { Garden, Plan }
+import ../tree/wall { Wall }
+import ../tree/weather { Weather }
+
+with test_tabs
+
+const wind_knob = ".dial:last-child .knob"
+
+test "each control sets its own part of the plan, which regrows the tree and outlasts a reload" {
+  tab = open_at(20)
+  tab.click("Cedar tiered")
+  tab.click("East")
+  for (label, setting) in [
+    ("Sun", "-40"), ("Sunshine", "85"), ("Wind", "-25"), ("Distance", "12"), ("Height", "55"),
+    ("stays below", "45"), ("for as long as", "1"),
+  ] {
+    tab.type(label, setting)
+  }
+
+  wait(100ms)
+  garden = Garden {
+    habit: :cedar,
+    weather: Weather { sun_angle: -40, sunshine: 85, wind: -25 },
+    wall: Wall { side: :east, distance: 12, height: 55 },
+    threshold: 45,
+    patience: 1,
+  }
+
+  expect saved_plan(tab) == Plan { garden }
+  expect shows_tally_of(tab, grown(Plan { garden }, 20))
+  tab.reload()
+  expect tab.texts(css(".reading"))
+    == ["40° west", "85% of days", "25 km/h easterly", "1.2 m", "5.5 m", "45%", "1 year"]
+}
+
+test "a dial follows the pointer while it's held, and the whole turn is one step to undo" {
+  tab = open_at(5)
+  tab.point_at(css(wind_knob), 2.0, 42.0)
+  tab.pointer_down()
+  expect tab.value("Wind") == "-40"
+  tab.point_at(css(wind_knob), 60.0, 120.0)
+  tab.pointer_up()
+  tab.point_at(css(wind_knob), 42.0, 10.0)
+  expect tab.value("Wind") == "60"
+  tab.click("Undo")
+  expect tab.value("Wind") == "0" and tab.is_disabled("Undo")
+  tab.click("Redo")
+  expect tab.value("Wind") == "60" and tab.is_disabled("Redo")
+}
+
+test "choosing what's already chosen is no step, and another seed changes only the seed" {
+  tab = open_at(5)
+  tab.click("No wall")
+  expect tab.is_disabled("Undo") and tab.is_disabled("Height")
+  tab.click("Another seed")
+  seed = saved_plan(tab).garden.seed
+  expect seed != 1 and saved_plan(tab) == Plan { garden: Garden { seed } }
+}
+
+test "Undo can't erase what another tab has done" {
+  (first, second) = (open_at(5), open_at(5))
+  first.click("West")
+  second.click("Elm fanning")
+  expect first.is_disabled("Undo")
+  expect saved_plan(first).garden == Garden { habit: :elm, wall: Wall { side: :west } }
+}
+
+test "a saved plan that's out of range is set aside" {
+  tab = open_at(5)
+  tab.store(:local, "plan", `{"garden": {"patience": 0}}`)
+  tab.reload()
+  expect tab.value("for as long as") == "4"
+}
