@@ -47,3 +47,5 @@ main.light {
 header > .choices { width: 14rem }
 .choices small { color: inherit; font-size: 0.8rem; font-style: italic; opacity: 0.8 }
 .choices [aria-pressed="true"] { background: var(--ink); border-color: var(--ink); color: var(--paper) }
+
+.hint { color: var(--faint-ink); font-size: 0.95rem; font-style: italic; line-height: 1.35 }

@@ -38,3 +38,7 @@ fn fitting(tree: Tree, wall: Wall) -> Camera {
 pub fn Camera.point(self, place: Vec) -> Point {
   Point(@foot + place.x * @scale, ground_line - place.y * @scale)
 }
+
+pub fn Camera.place(self, point: Point) -> Vec {
+  Vec((point.x - @foot) / @scale, (ground_line - point.y) / @scale, 0.0)
+}

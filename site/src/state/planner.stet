@@ -34,6 +34,12 @@ pub fn adopt(next: Plan) {
   @saved.set(next)
 }
 
+pub fn remove_cut(index: Size) {
+  var next = copy @plan
+  _ = next.cuts.remove(index)
+  adopt(next)
+}
+
 pub fn step_back() {
   settle()
   var earlier = copy @plan

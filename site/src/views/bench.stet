@@ -1,11 +1,24 @@
 // The panel beside the picture.
 import icons { Icon }
+import widgets/tabs
+import ../state/hand { Job }
 import ../state/planner
 import ./planting { Planting }
+import ./pruning_panel { PruningPanel }
 
 pub view Bench() {
   <div class="bench">
     <div class="bar">
+      <tabs.Tabs
+        id="jobs"
+        class="jobs"
+        aria-label="Jobs"
+        items={Job.all}
+        selected={hand.job}
+        on.select={hand.take_up(value)}
+      >
+        view label(job) { {job.label} }
+      </tabs.Tabs>
       <button
         class="ghost icon"
         aria-label="Undo"
@@ -25,6 +38,11 @@ pub view Bench() {
         <Icon name={icons.redo_2}/>
       </button>
     </div>
-    <div class="panel"><Planting/></div>
+    <tabs.Panel id="jobs" class="panel">
+      match hand.job {
+        :plant => <Planting/>
+        :prune => <PruningPanel/>
+      }
+    </tabs.Panel>
   </div>
 }

@@ -1,37 +1,82 @@
+// The picture is three canvases, one over another. That lets the setting follow a dial, and the
+// notes follow the pointer, without the tree's thousands of strokes being drawn again.
 import browser
 import ../paint { paint }
-import ../picture/camera { Camera }
+import ../picture/marks { Layer, red_ink }
+import ../picture/notes { draw_cut_line, trace_shoots }
 import ../picture/portrait { draw_setting, draw_tree }
+import ../state/hand
 import ../state/planner
 import ../state/playback
+import ../tree/cut { shoots_doomed }
 
-// The setting has a canvas of its own, so that it can follow a dial while the tree is regrown.
 pub view Sheet() {
-  live framing = Camera.following(playback.life, playback.time)
-
-  task paint_setting {
-    restart on planner.garden, @framing
-
-    await next_draw()
-    paint(document.element("canvas#setting"), draw_setting(planner.garden, @framing))
-  }
-
-  task paint_tree {
-    restart on playback.time, playback.life.plan
-
-    await next_draw()
-    paint(document.element("canvas#tree"), draw_tree(playback.life, playback.time, @framing))
-  }
-
-  <div class="sheet">
-    <canvas id="setting" width="1800" height="1320" aria-hidden="true"></canvas>
-    <canvas
-      id="tree"
-      class.faded={playback.is_out_of_date}
-      width="1800"
-      height="1320"
-      role="img"
-      aria-label="The tree"
-    ></canvas>
+  <div
+    class="sheet"
+    class.sawing={hand.job == :prune}
+    on.pointerdown={hand.press(event)}
+    on.pointermove={hand.move(event)}
+    on.pointerup={hand.release(event)}
+    on.pointerleave={hand.leave()}
+    on.pointercancel={hand.drop()}
+  >
+    <Setting/>
+    <Subject/>
+    <Notes/>
   </div>
+}
+
+view Setting() {
+  task repaint {
+    restart on planner.garden, hand.framing
+
+    await next_draw()
+    paint(document.element("canvas#setting"), draw_setting(planner.garden, hand.framing))
+  }
+
+  <canvas id="setting" width="1800" height="1320" aria-hidden="true"></canvas>
+}
+
+view Subject() {
+  task repaint {
+    restart on playback.life.plan, playback.time, hand.framing
+
+    await next_draw()
+    paint(document.element("canvas#tree"), draw_tree(playback.life, playback.time, hand.framing))
+  }
+
+  <canvas
+    id="tree"
+    class.faded={playback.is_out_of_date}
+    width="1800"
+    height="1320"
+    role="img"
+    aria-label="The tree"
+  ></canvas>
+}
+
+view Notes() {
+  task repaint {
+    restart on playback.life.plan, playback.year, hand.framing, hand.job, hand.aimed_cut
+
+    await next_draw()
+    paint(document.element("canvas#notes"), draw_notes())
+  }
+
+  <canvas id="notes" width="1800" height="1320" aria-hidden="true"></canvas>
+}
+
+fn draw_notes() -> List<Layer> {
+  skeleton = playback.life.years[playback.year].skeleton
+  if hand.job != :prune { return [] }
+
+  var layers =
+    playback.life.plan.cuts_in(playback.year).map(made => draw_cut_line(made, hand.framing))
+  if hand.aimed_cut is some(aimed) {
+    doomed = shoots_doomed(skeleton, [aimed])
+    layers.push(Layer(red_ink, 1.0, trace_shoots(skeleton, doomed, hand.framing, 1.6)))
+    layers.push(draw_cut_line(aimed, hand.framing))
+  }
+
+  layers
 }

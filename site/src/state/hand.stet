@@ -1,0 +1,109 @@
+// What the gardener is doing to the picture with her pointer.
+import widgets/toasts
+import ../picture/camera { Camera }
+import ../picture/marks { Point, sheet_width }
+import ../tree/cut { Cut, Spot, shoots_doomed }
+import ../tree/pruning { cut_across, shoot_near }
+import ./planner
+import ./playback
+
+// These are lengths on the sheet. A stroke that's shorter than `shortest_stroke` is a click.
+const reach = 18.0
+const shortest_stroke = 8.0
+
+pub table Job | label: Str {
+  plant       | "Plant"
+  prune       | "Prune"
+}
+
+data Grip { pointer: Int, start: Point }
+
+pub var job = Job.plant
+var pointer: Point? = none
+var grip: Grip? = none
+
+pub live framing = Camera.following(playback.life, playback.time)
+
+// The shoot that she's pointing at.
+pub live target = find_target()
+
+// The cut that she'd make by letting go, or by clicking.
+pub live aimed_cut = aim()
+
+fn find_target() -> Size? {
+  if playback.is_playing { return none }
+  shoot_near(
+    playback.life.years[playback.year].skeleton,
+    @framing.place(try @pointer),
+    reach / @framing.scale,
+  )
+}
+
+fn aim() -> Cut? {
+  if @job != :prune { return none }
+
+  end = try @pointer
+  if @grip is some(held) and held.start.distance_to(end) >= shortest_stroke {
+    return Cut {
+      year: playback.year,
+      from: Spot.near(@framing.place(held.start)),
+      to: Spot.near(@framing.place(end)),
+    }
+  }
+
+  cut_across(playback.life.years[playback.year].skeleton, try @target, playback.year)
+}
+
+pub fn take_up(chosen: Job) {
+  drop()
+  @job = chosen
+  if chosen == :prune { playback.pause() }
+}
+
+fn point_of(event: PointerEvent) -> Point {
+  scale = sheet_width / max(event.width, 1.0)
+  Point(event.x * scale, event.y * scale)
+}
+
+pub fn press(event: PointerEvent) {
+  if event.button != 0 or @grip is not none { return }
+
+  @pointer = point_of(event)
+  if @job == :prune {
+    playback.pause()
+    @grip = Grip { pointer: event.id, start: point_of(event) }
+  }
+}
+
+pub fn move(event: PointerEvent) {
+  if @grip is some(held) and held.pointer != event.id { return }
+  @pointer = point_of(event)
+}
+
+pub fn release(event: PointerEvent) {
+  if @grip?.pointer != event.id { return }
+
+  cut = copy @aimed_cut
+  drop()
+  schedule(cut)
+}
+
+pub fn leave() {
+  if @grip is none { @pointer = none }
+}
+
+// Ends a gesture without cutting anything.
+pub fn drop() {
+  @grip = none
+  @pointer = none
+}
+
+// Adds a cut to the plan, unless it would take nothing from the tree that's on show.
+pub fn schedule(aimed: Cut?) {
+  skeleton = playback.life.years[playback.year].skeleton
+  if aimed is some(cut) and not shoots_doomed(skeleton, [cut]).is_empty() {
+    planner.adopt(planner.plan.with_cut(cut))
+  } else {
+    toasts.show("The saw met no limb there, so no cut was added.")
+  }
+}

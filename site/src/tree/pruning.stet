@@ -1,0 +1,81 @@
+// Ways to aim a cut, and what each scheduled cut came to.
+import ./cut { Cut, Spot, Year }
+import ./life { Life }
+import ./plan { Plan }
+import ./skeleton { Skeleton }
+import ./space { Vec }
+import ./tree { Extent }
+
+// A shoot that points at the gardener looks shorter than this, which is too short to aim at.
+const shortest_target = 0.03
+
+pub table Trim | label: Str {
+  west         | "Trim the west"
+  top          | "Take the top"
+  east         | "Trim the east"
+}
+
+// Takes a third off the tree's reach in one direction.
+pub fn Trim.cut(self, extent: Extent, year: Year) -> Cut {
+  (west, east, height) = (extent.west / 1.5, extent.east / 1.5, extent.height / 1.5)
+  (from, to) = match self {
+    :west => (Vec(min(west, -0.3), 0.0, 0.0), Vec(min(west, -0.3), extent.height + 0.5, 0.0))
+    :east => (Vec(max(east, 0.3), 0.0, 0.0), Vec(max(east, 0.3), extent.height + 0.5, 0.0))
+    :top => (Vec(extent.west - 0.5, height, 0.0), Vec(extent.east + 0.5, height, 0.0))
+  }
+
+  Cut { year, from: Spot.near(from), to: Spot.near(to) }
+}
+
+// The shoot whose bark is nearest to a place in the picture, if any is within reach.
+pub fn shoot_near(skeleton: Skeleton, place: Vec, reach: F64) -> Size? {
+  var nearest: Size? = none, least_gap = reach
+  for id in skeleton.living() {
+    (middle, run) = as_seen(skeleton, id)
+    gap = middle.plus(place, times: -1.0).length() - skeleton.shoot(id).wood.radius
+    if gap < least_gap and run.length() >= shortest_target {
+      nearest = id
+      least_gap = gap
+    }
+  }
+
+  nearest
+}
+
+// A short cut, straight across one shoot.
+pub fn cut_across(skeleton: Skeleton, id: Size, year: Year) -> Cut {
+  (middle, run) = as_seen(skeleton, id)
+  across = Vec(run.y, -run.x, 0.0).unit()
+  reach = skeleton.shoot(id).wood.radius + 0.02
+  Cut {
+    year,
+    from: Spot.near(middle.plus(across, times: -reach)),
+    to: Spot.near(middle.plus(across, times: reach)),
+  }
+}
+
+// A shoot's middle, and the step from its base to its tip, both without depth.
+fn as_seen(skeleton: Skeleton, id: Size) -> (Vec, Vec) {
+  shoot = skeleton.shoot(id)
+  (base, tip) = (skeleton.shoot(shoot.parent).wood.tip, shoot.wood.tip)
+  (
+    Vec((base.x + tip.x) / 2.0, (base.y + tip.y) / 2.0, 0.0),
+    Vec(tip.x - base.x, tip.y - base.y, 0.0),
+  )
+}
+
+// `index` is the cut's place in the plan. `shoots` is none until its year has been regrown.
+pub data Outcome { key index: Size, year: Year, shoots: Int? }
+
+// The plan's cuts, in order of their years.
+pub fn outcomes(plan: Plan, life: Life) -> List<Outcome> {
+  var found = List<Outcome>()
+  for index, cut in plan.cuts {
+    turn = plan.cuts[..index].count(earlier => earlier.year == cut.year)
+    is_known = life.plan == plan and cut.year <= life.age()
+    shoots = if is_known { some(life.years[cut.year].tally.sawn[turn]) } else { none }
+    found.push(Outcome { index, year: cut.year, shoots })
+  }
+
+  found.sorted_by(outcome => outcome.year)
+}

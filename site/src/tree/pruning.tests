@@ -1,0 +1,21 @@
+import ../helpers { grown }
+import ./cut { shoots_doomed }
+import ./habit { Habit }
+
+test "a cut that's aimed at a shoot always takes it" {
+  skeleton = grown(Plan { garden: plan.Garden { habit: each(Habit.all) } }, 16).years[16].skeleton
+  for id in skeleton.living() {
+    target = shoot_near(skeleton, Vec { ..skeleton.shoot(id).wood.tip, z: 0.0 }, 1.0) else never
+    expect shoots_doomed(skeleton, [cut_across(skeleton, target, 16)]).has(target)
+  }
+
+  expect shoot_near(skeleton, Vec(20.0, 1.0, 0.0), 1.0) is none
+}
+
+test "a trim takes a third off, and keeps clear of the trunk" {
+  extent = Extent { west: 0.0, east: 6.0, height: 9.0 }
+  expect Trim.top.cut(extent, 5)
+    == Cut { year: 5, from: Spot { x: -50, y: 600 }, to: Spot { x: 650, y: 600 } }
+  expect Trim.east.cut(extent, 5).to == Spot { x: 400, y: 950 }
+  expect Trim.west.cut(extent, 5).to == Spot { x: -30, y: 950 }
+}

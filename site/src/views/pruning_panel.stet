@@ -1,0 +1,56 @@
+import icons { Icon }
+import ../state/hand
+import ../state/planner
+import ../state/playback
+import ../tree/pruning { Outcome, Trim, outcomes }
+import ../tree/tree { extent_of }
+
+pub view PruningPanel() {
+  live schedule = outcomes(planner.plan, playback.life)
+
+  fn make(trim: Trim) {
+    playback.pause()
+    hand.schedule(trim.cut(extent_of(playback.life.years[playback.year].skeleton), playback.year))
+  }
+
+  <section class="group">
+    <h2>"Cut in year {playback.year}"</h2>
+    <p>
+      "Pick a year on the timeline. Then click a limb, or drag the saw across several. What will fall turns red."
+    </p>
+    <div class="choices">
+      for trim in Trim.all { <button on.click={make(trim)}>{trim.label}</button> }
+    </div>
+  </section>
+  <section class="group" tabindex="-1">
+    <h2>"Scheduled cuts"</h2>
+    <ul>
+      for outcome in @schedule { <ScheduledCut outcome={outcome}/> }
+    </ul>
+    <p class="hint">
+      if @schedule.is_empty() { "None yet. " }
+      "A cut never changes the years before it. It stays at its place in the garden, so it may miss a tree that grows another way."
+    </p>
+  </section>
+}
+
+view ScheduledCut(outcome: Outcome) {
+  <li>
+    <Icon name={icons.scissors}/>
+    <button class="link" on.click={playback.go_to(outcome.year)}>"Year {outcome.year}"</button>
+    <span class="outcome">
+      match outcome.shoots {
+        none => "regrowing…"
+        some(0) => "misses this tree"
+        some(shoots) => "takes {shoots.with_noun("shoot", "shoots")}"
+      }
+    </span>
+    <button
+      class="ghost icon small"
+      aria-label="Remove the cut in year {outcome.year}"
+      on.click={planner.remove_cut(outcome.index)}
+    >
+      <Icon name={icons.x}/>
+    </button>
+  </li>
+}

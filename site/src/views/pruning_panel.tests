@@ -1,0 +1,112 @@
+import test_tabs { BrowserTab, css, wait }
+import ../helpers { color_of, grown, open_at, point_to, saved_plan, screen_point, shows_tally_of }
+import ../picture/camera { Camera }
+import ../tree/plan { Plan }
+
+with test_tabs
+
+const life_of_15 = grown(Plan {}, 15)
+const framing = Camera.following(life_of_15, 15.0)
+
+// The trunk is a single stem this low, and its shoots are numbered from the ground up.
+const on_third_shoot = framing.point(life_of_15.years[15].skeleton.shoot(2).wood.tip)
+  .toward(framing.point(life_of_15.years[15].skeleton.shoot(3).wood.tip), 0.5)
+
+const shoots_from_third = life_of_15.years[15].skeleton.living().size - 3
+const higher_up = framing.point(life_of_15.years[15].skeleton.shoot(5).wood.tip)
+
+fn pick_up_saw() -> BrowserTab {
+  tab = open_at(15)
+  tab.click("Prune")
+  tab
+}
+
+fn draw_saw_across_trunk(tab: BrowserTab) {
+  point_to(tab, on_third_shoot.moved(-30.0, 0.0))
+  tab.pointer_down()
+  point_to(tab, on_third_shoot.moved(30.0, 0.0))
+}
+
+test "a stroke shows in red what will fall, and letting go takes it off" {
+  set_time_limit(120s)
+  tab = pick_up_saw()
+  draw_saw_across_trunk(tab)
+  expect color_of(tab, "#notes", higher_up).r > 150 and color_of(tab, "#tree", higher_up).a == 255
+  tab.pointer_up()
+  expect tab.texts(css(".outcome")) == ["takes {shoots_from_third} shoots"]
+  expect tab.is_visible("{shoots_from_third} sawn off")
+  expect color_of(tab, "#notes", higher_up).a == 0 and color_of(tab, "#tree", higher_up).a == 0
+}
+
+test "a click cuts the limb under it, and a click on the sky cuts nothing" {
+  set_time_limit(120s)
+  tab = pick_up_saw()
+  for point in [on_third_shoot.moved(-400.0, -300.0), on_third_shoot] {
+    point_to(tab, point)
+    tab.pointer_down()
+    tab.pointer_up()
+  }
+
+  expect tab.is_visible("The saw met no limb there, so no cut was added.")
+  expect tab.texts(css(".outcome")) == ["takes {shoots_from_third} shoots"]
+}
+
+test "nothing is cut after Escape, by an interrupted touch, or without the saw" {
+  set_time_limit(120s)
+  tab = pick_up_saw()
+  draw_saw_across_trunk(tab)
+  tab.press("escape")
+  tab.pointer_up()
+
+  touched = screen_point(tab, on_third_shoot)
+  tab.finger_down(css(".sheet"), touched.x, touched.y)
+  tab.cancel_touch()
+
+  tab.click("Plant")
+  draw_saw_across_trunk(tab)
+  tab.pointer_up()
+  expect saved_plan(tab).cuts == []
+}
+
+test "a cut leaves the year before it alone, and regrows the years after" {
+  tab = pick_up_saw()
+  tab.click("Take the top")
+  wait(100ms)
+  tab.type("Year", "14")
+  expect shows_tally_of(tab, grown(Plan {}, 14))
+  tab.type("Year", "16")
+  expect shows_tally_of(tab, grown(saved_plan(tab), 16))
+  expect not shows_tally_of(tab, grown(Plan {}, 16))
+}
+
+test "cuts are listed by year, and each can be visited, removed and brought back" {
+  tab = pick_up_saw()
+  tab.click("Take the top")
+  tab.click("Trim the east")
+  tab.type("Year", "14")
+  tab.click("Trim the west")
+  wait(100ms)
+  life = grown(saved_plan(tab), 15)
+  sawn = life.years[14].tally.sawn + life.years[15].tally.sawn
+  expect tab.texts(css("li .link")) == ["Year 14", "Year 15", "Year 15"]
+  expect tab.texts(css(".outcome")) == sawn.map(shoots => "takes {shoots} shoots")
+  expect tab.count(css("rect.sawn")) == 2
+
+  tab.type("Year", "3")
+  tab.click(css(".link", text: "Year 14"))
+  expect tab.value("Year") == "14"
+  tab.click("Remove the cut in year 14")
+  expect saved_plan(tab).cuts == life.plan.cuts[..2]
+  tab.click("Undo")
+  expect saved_plan(tab) == life.plan
+}
+
+test "a cut says so if the tree no longer reaches it" {
+  tab = pick_up_saw()
+  tab.click("Take the top")
+  tab.type("Year", "14")
+  tab.click("Take the top")
+  tab.click("Take the top")
+  wait(100ms)
+  expect tab.texts(css(".outcome")).last() == "misses this tree"
+}
