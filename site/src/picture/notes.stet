@@ -1,5 +1,6 @@
 // Marks in red over the picture, which are never part of the saved drawing.
 import ../tree/cut { Cut }
+import ../tree/route { route }
 import ../tree/skeleton { Skeleton, trunk }
 import ../tree/space { origin }
 import ./camera { Camera }
@@ -20,6 +21,12 @@ pub fn trace_shoots(
     width = max(shoot.wood.radius * camera.scale * 1.5, least_width)
     Mark.line([camera.point(base), camera.point(shoot.wood.tip)], width)
   })
+}
+
+// One line from a twig, by way of every fork, down to the ground.
+pub fn trace_route(skeleton: Skeleton, twig: Size, camera: Camera) -> Mark {
+  places = route(skeleton, twig).map(id => skeleton.shoot(id).wood.tip) + [origin]
+  :line(places.map(place => camera.point(place)), 3.0)
 }
 
 pub fn draw_cut_line(cut: Cut, camera: Camera) -> Layer {

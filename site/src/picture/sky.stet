@@ -1,6 +1,7 @@
+import math { pi }
 import ../tree/luck { luck }
 import ../tree/space { skyward }
-import ../tree/weather { Weather }
+import ../tree/weather { SunAngle, Weather, lowest_sun }
 import ./marks { Layer, Mark, Point, sheet_width }
 
 const sun_color = "#dd6b35"
@@ -14,6 +15,13 @@ const orbit_height = 515.0
 pub fn sun_point(weather: Weather) -> Point {
   way = skyward(weather.sun_angle)
   orbit_center.moved(way.x * orbit_width, -way.y * orbit_height)
+}
+
+// The angle of a sun that's at this point, to the nearest five degrees, as on its dial.
+pub fn sun_angle_at(point: Point) -> SunAngle {
+  angle =
+    ((point.x - orbit_center.x) / orbit_width).atan2((orbit_center.y - point.y) / orbit_height)
+  ((angle * 36.0 / pi).round() * 5.0).to_int_clamped(-lowest_sun, lowest_sun)
 }
 
 pub fn draw_sky(weather: Weather) -> List<Layer> {

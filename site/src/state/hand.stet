@@ -1,8 +1,10 @@
 // What the gardener is doing to the picture with her pointer.
 import widgets/toasts
 import ../picture/camera { Camera }
+import ../picture/handles { Handle, handle_at }
 import ../picture/marks { Point, sheet_width }
 import ../tree/cut { Cut, Spot, shoots_doomed }
+import ../tree/plan { Garden }
 import ../tree/pruning { cut_across, shoot_near }
 import ./planner
 import ./playback
@@ -16,13 +18,23 @@ pub table Job | label: Str {
   prune       | "Prune"
 }
 
-data Grip { pointer: Int, start: Point }
+// A handle comes with the garden and the camera as they were when she took hold of it.
+type Held = saw | handle(handle: Handle, garden: Garden, camera: Camera)
+
+data Grip { pointer: Int, start: Point, held: Held }
 
 pub var job = Job.plant
 var pointer: Point? = none
 var grip: Grip? = none
 
-pub live framing = Camera.following(playback.life, playback.time)
+// The camera keeps still during a drag, or the wall would slide out from under the pointer.
+pub live framing = if @grip?.held is some(:handle(_, _, still)) {
+  still
+} else {
+  Camera.following(playback.life, playback.time)
+}
+
+pub live handle = find_handle()
 
 // The shoot that she's pointing at.
 pub live target = find_target()
@@ -30,8 +42,13 @@ pub live target = find_target()
 // The cut that she'd make by letting go, or by clicking.
 pub live aimed_cut = aim()
 
+fn find_handle() -> Handle? {
+  if @job != :plant { return none }
+  handle_at(try @pointer, planner.garden, @framing)
+}
+
 fn find_target() -> Size? {
-  if playback.is_playing { return none }
+  if playback.is_playing or @handle is not none { return none }
   shoot_near(
     playback.life.years[playback.year].skeleton,
     @framing.place(try @pointer),
@@ -43,10 +60,10 @@ fn aim() -> Cut? {
   if @job != :prune { return none }
 
   end = try @pointer
-  if @grip is some(held) and held.start.distance_to(end) >= shortest_stroke {
+  if @grip is some(grip) and grip.start.distance_to(end) >= shortest_stroke {
     return Cut {
       year: playback.year,
-      from: Spot.near(@framing.place(held.start)),
+      from: Spot.near(@framing.place(grip.start)),
       to: Spot.near(@framing.place(end)),
     }
   }
@@ -71,29 +88,37 @@ pub fn press(event: PointerEvent) {
   @pointer = point_of(event)
   if @job == :prune {
     playback.pause()
-    @grip = Grip { pointer: event.id, start: point_of(event) }
+    @grip = Grip { pointer: event.id, start: point_of(event), held: :saw }
+  } else if @handle is some(handle) {
+    held = Held.handle(handle, planner.garden, @framing)
+    @grip = Grip { pointer: event.id, start: point_of(event), held }
   }
 }
 
 pub fn move(event: PointerEvent) {
-  if @grip is some(held) and held.pointer != event.id { return }
+  if @grip is some(grip) and grip.pointer != event.id { return }
+
   @pointer = point_of(event)
+  if @grip is some(grip) and grip.held is :handle(held, garden, still) {
+    planner.try_out((edit it) => it = held.dragged(garden, grip.start, point_of(event), still))
+  }
 }
 
 pub fn release(event: PointerEvent) {
   if @grip?.pointer != event.id { return }
 
-  cut = copy @aimed_cut
+  if @grip?.held is some(:saw) { schedule(copy @aimed_cut) } else { planner.settle() }
   drop()
-  schedule(cut)
 }
 
-pub fn leave() {
-  if @grip is none { @pointer = none }
+// A finger leaves as soon as it lifts, and the limb that it tapped should stay picked out.
+pub fn leave(event: PointerEvent) {
+  if @grip is none and not event.touch { @pointer = none }
 }
 
-// Ends a gesture without cutting anything.
+// Ends a gesture, and forgets whatever it hasn't finished.
 pub fn drop() {
+  planner.discard_draft()
   @grip = none
   @pointer = none
 }

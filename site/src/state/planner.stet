@@ -22,6 +22,8 @@ pub fn try_out(change: fn(edit Garden)) {
 
 pub fn settle() { adopt(copy @plan) }
 
+pub fn discard_draft() { @draft = none }
+
 pub fn choose(change: fn(edit Garden)) {
   try_out(change)
   settle()

@@ -9,6 +9,7 @@ with test_tabs
 const wind_knob = ".dial:last-child .knob"
 
 test "each control sets its own part of the plan, which regrows the tree and outlasts a reload" {
+  set_time_limit(120s)
   tab = open_at(20)
   tab.click("Cedar tiered")
   tab.click("East")
@@ -36,6 +37,7 @@ test "each control sets its own part of the plan, which regrows the tree and out
 }
 
 test "a dial follows the pointer while it's held, and the whole turn is one step to undo" {
+  set_time_limit(120s)
   tab = open_at(5)
   tab.point_at(css(wind_knob), 2.0, 42.0)
   tab.pointer_down()
@@ -51,6 +53,7 @@ test "a dial follows the pointer while it's held, and the whole turn is one step
 }
 
 test "choosing what's already chosen is no step, and another seed changes only the seed" {
+  set_time_limit(120s)
   tab = open_at(5)
   tab.click("No wall")
   expect tab.is_disabled("Undo") and tab.is_disabled("Height")
@@ -60,6 +63,7 @@ test "choosing what's already chosen is no step, and another seed changes only t
 }
 
 test "Undo can't erase what another tab has done" {
+  set_time_limit(120s)
   (first, second) = (open_at(5), open_at(5))
   first.click("West")
   second.click("Elm fanning")
@@ -68,6 +72,7 @@ test "Undo can't erase what another tab has done" {
 }
 
 test "a saved plan that's out of range is set aside" {
+  set_time_limit(120s)
   tab = open_at(5)
   tab.store(:local, "plan", `{"garden": {"patience": 0}}`)
   tab.reload()

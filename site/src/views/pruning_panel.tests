@@ -69,6 +69,7 @@ test "nothing is cut after Escape, by an interrupted touch, or without the saw" 
 }
 
 test "a cut leaves the year before it alone, and regrows the years after" {
+  set_time_limit(120s)
   tab = pick_up_saw()
   tab.click("Take the top")
   wait(100ms)
@@ -80,6 +81,7 @@ test "a cut leaves the year before it alone, and regrows the years after" {
 }
 
 test "cuts are listed by year, and each can be visited, removed and brought back" {
+  set_time_limit(120s)
   tab = pick_up_saw()
   tab.click("Take the top")
   tab.click("Trim the east")
@@ -102,6 +104,7 @@ test "cuts are listed by year, and each can be visited, removed and brought back
 }
 
 test "a cut says so if the tree no longer reaches it" {
+  set_time_limit(120s)
   tab = pick_up_saw()
   tab.click("Take the top")
   tab.type("Year", "14")

@@ -2,6 +2,7 @@
   position: relative;
   display: grid;
   user-select: none;
+  touch-action: pan-y pinch-zoom;
   background: var(--paper);
   box-shadow: 0 1px 2px #26211c30, 0 8px 24px #26211c20;
 }
@@ -9,3 +10,16 @@
 canvas { position: relative; grid-area: 1 / 1; width: 100%; height: auto; transition: opacity 0.2s }
 .faded { opacity: 0.4 }
 .sawing { cursor: crosshair; touch-action: none }
+.movable { cursor: move }
+
+.note {
+  position: absolute;
+  inset: 0 0 auto;
+  width: fit-content;
+  margin: 0.6rem auto;
+  padding: 0.15rem 0.7rem;
+  background: #f7f1e1e8;
+  color: var(--red-ink);
+  text-align: center;
+  pointer-events: none;
+}

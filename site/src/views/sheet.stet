@@ -3,21 +3,23 @@
 import browser
 import ../paint { paint }
 import ../picture/marks { Layer, red_ink }
-import ../picture/notes { draw_cut_line, trace_shoots }
+import ../picture/notes { draw_cut_line, trace_route, trace_shoots }
 import ../picture/portrait { draw_setting, draw_tree }
 import ../state/hand
 import ../state/planner
 import ../state/playback
 import ../tree/cut { shoots_doomed }
+import ../words { describe_limb }
 
 pub view Sheet() {
   <div
     class="sheet"
     class.sawing={hand.job == :prune}
+    class.movable={hand.handle is not none}
     on.pointerdown={hand.press(event)}
     on.pointermove={hand.move(event)}
     on.pointerup={hand.release(event)}
-    on.pointerleave={hand.leave()}
+    on.pointerleave={hand.leave(event)}
     on.pointercancel={hand.drop()}
   >
     <Setting/>
@@ -57,18 +59,29 @@ view Subject() {
 
 view Notes() {
   task repaint {
-    restart on playback.life.plan, playback.year, hand.framing, hand.job, hand.aimed_cut
+    restart on playback.life.plan,
+      playback.year,
+      hand.framing,
+      hand.job,
+      hand.target,
+      hand.aimed_cut
 
     await next_draw()
     paint(document.element("canvas#notes"), draw_notes())
   }
 
   <canvas id="notes" width="1800" height="1320" aria-hidden="true"></canvas>
+  if hand.target is some(id) {
+    <p class="note">{describe_limb(playback.life, playback.year, id)}</p>
+  }
 }
 
 fn draw_notes() -> List<Layer> {
   skeleton = playback.life.years[playback.year].skeleton
-  if hand.job != :prune { return [] }
+  if hand.job != :prune {
+    twig = hand.target else return []
+    return [Layer(red_ink, 1.0, [trace_route(skeleton, twig, hand.framing)])]
+  }
 
   var layers =
     playback.life.plan.cuts_in(playback.year).map(made => draw_cut_line(made, hand.framing))

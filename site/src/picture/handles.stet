@@ -1,0 +1,45 @@
+// The sun and the wall can be dragged about in the picture.
+import ../tree/plan { Garden }
+import ../tree/wall { Wall, farthest, highest, lowest, nearest, thickness }
+import ./camera { Camera }
+import ./marks { Point }
+import ./sky { sun_angle_at, sun_point }
+
+const sun_reach = 50.0
+
+// This is in meters.
+const wall_reach = 0.3
+
+pub type Handle = sun | wall
+
+pub fn handle_at(point: Point, garden: Garden, camera: Camera) -> Handle? {
+  if is_on_wall(point, garden.wall, camera) { return :wall }
+  if point.distance_to(sun_point(garden.weather)) < sun_reach { :sun } else { none }
+}
+
+fn is_on_wall(point: Point, wall: Wall, camera: Camera) -> Bool {
+  place = camera.place(point)
+  wall.near_face() - wall_reach < place.x * wall.side.sign < wall.far_face() + wall_reach
+    and 0.0 < place.y < wall.top() + wall_reach
+}
+
+// The garden once this handle has been dragged from one point to another.
+pub fn Handle.dragged(self, garden: Garden, from: Point, to: Point, camera: Camera) -> Garden {
+  (right, down) = (to.x - from.x, to.y - from.y)
+  var moved = copy garden
+  match self {
+    :sun => moved.weather.sun_angle = sun_angle_at(sun_point(garden.weather).moved(right, down))
+    :wall => moved.wall = moved_wall(garden.wall, right / camera.scale, -down / camera.scale)
+  }
+
+  moved
+}
+
+fn moved_wall(wall: Wall, eastward: F64, upward: F64) -> Wall {
+  middle = (wall.near_face() + thickness / 2.0) * wall.side.sign + eastward
+  Wall {
+    side: if middle < 0.0 { :west } else { :east },
+    distance: ((middle.abs() - thickness / 2.0) * 10.0).round().to_int_clamped(nearest, farthest),
+    height: ((wall.top() + upward) * 10.0).round().to_int_clamped(lowest, highest),
+  }
+}

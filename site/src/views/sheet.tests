@@ -1,0 +1,55 @@
+import test_tabs { BrowserTab, css }
+import ../helpers { color_of, grown, open_at, point_to, saved_plan }
+import ../picture/camera { Camera }
+import ../picture/marks { Point }
+import ../tree/plan { Garden, Plan }
+import ../tree/space { Vec }
+import ../tree/wall { Wall }
+
+with test_tabs
+
+const walled = Plan { garden: Garden { wall: Wall { side: :west, distance: 20, height: 30 } } }
+const sapling = grown(walled, 10)
+const framing = Camera.following(sapling, 10.0)
+const on_wall = framing.point(Vec(-2.35, 1.0, 0.0))
+
+fn drag(tab: BrowserTab, from: Point, to: Point) {
+  point_to(tab, from)
+  tab.pointer_down()
+  point_to(tab, to)
+}
+
+test "the wall can be dragged to the other side and raised, as one step" {
+  set_time_limit(120s)
+  tab = open_at(10, plan: walled)
+  drag(tab, on_wall, framing.point(Vec(-5.0, 6.0, 0.0)))
+  point_to(tab, framing.point(Vec(3.35, 2.5, 0.0)))
+  tab.pointer_up()
+  expect saved_plan(tab).garden.wall == Wall { side: :east, distance: 30, height: 45 }
+  tab.click("Undo")
+  expect saved_plan(tab) == walled
+}
+
+test "the sun and its dial follow a drag, and Escape puts them back" {
+  set_time_limit(120s)
+  tab = open_at(10, plan: walled)
+  west_by_30 = Point(330.0, 154.0)
+  drag(tab, Point(600.0, 85.0), west_by_30)
+  expect tab.value("Sun") == "-30" and color_of(tab, "#setting", west_by_30).b < 150
+  tab.press("escape")
+  tab.pointer_up()
+  expect tab.value("Sun") == "0" and color_of(tab, "#setting", west_by_30).b > 200
+  expect tab.is_disabled("Undo")
+}
+
+test "pointing at a limb tells its story, and traces it to the ground" {
+  set_time_limit(120s)
+  tab = open_at(10, plan: walled)
+  skeleton = sapling.years[10].skeleton
+  tips = List.filled_by(6, id => framing.point(skeleton.shoot(id).wood.tip))
+  point_to(tab, tips[2].toward(tips[3], 0.5))
+  light = skeleton.shoot(3).light
+  expect tab.texts(css(".note"))
+    == ["This limb sprouted in year 2, and gets {light}% of full light."]
+  expect color_of(tab, "#notes", tips[0]).a == 255 and color_of(tab, "#notes", tips[5]).a == 0
+}
