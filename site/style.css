@@ -17,7 +17,8 @@
   --radius: 4px;
 }
 
-body { background: var(--desk) }
+html { background: var(--desk) }
+body { background: none }
 h1, h2, p { margin: 0 }
 
 /* Ink needs pale paper, so the page stays light on a dark device. */
@@ -49,3 +50,4 @@ header > .choices { width: 14rem }
 .choices [aria-pressed="true"] { background: var(--ink); border-color: var(--ink); color: var(--paper) }
 
 .hint { color: var(--faint-ink); font-size: 0.95rem; font-style: italic; line-height: 1.35 }
+button.large { height: 2.75rem; font-size: 1rem }

@@ -1,11 +1,12 @@
 main {
   display: grid;
   /* The sheet is as large as it can be with the timeline still in the window. */
-  grid-template-columns: minmax(0, max(34rem, (100dvh - 11.5rem) * 1200 / 880)) 22.5rem;
+  grid-template-columns: minmax(0, max(34rem, (100dvh - 9rem) * 1200 / 880)) 22.5rem;
   grid-template-rows: auto 1fr;
   grid-template-areas: "easel title" "easel bench";
   justify-content: center;
   gap: 0.75rem 2rem;
+  min-height: 100dvh;
   padding: 1.25rem 1.5rem;
 }
 

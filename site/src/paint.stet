@@ -3,17 +3,22 @@ import browser
 import math { tau }
 import ./picture/marks { Layer, Mark, Point, paper, sheet_height, sheet_width }
 
+const typeface = `"Iowan Old Style", "Palatino Linotype", Palatino, Georgia, serif`
+const widest_text = 1080.0
+
 pub fn paint(canvas: HTMLCanvasElement, layers: [Layer]) {
   pen = canvas.get_context("2d") else return
   scale = F64(canvas.width) / sheet_width
   pen.set_transform(scale, 0, 0, scale, 0, 0)
+  pen.text_align = :center
   pen.line_cap = :round
   pen.line_join = :round
   pen.clear_rect(0, 0, sheet_width, sheet_height)
   for layer in layers {
     pen.global_alpha = layer.opacity
-    pen.fill_style = layer.color
-    pen.stroke_style = layer.color
+    color = "#{layer.color.hex(6)}"
+    pen.fill_style = color
+    pen.stroke_style = color
     for mark in layer.marks { paint_mark(pen, mark) }
   }
 }
@@ -33,6 +38,10 @@ fn paint_mark(pen: CanvasRenderingContext2D, mark: Mark) {
     :dab(center, radius) => {
       pen.arc(center.x, center.y, radius, 0, tau)
       pen.fill()
+    }
+    :lettering(text, center, size) => {
+      pen.font = "italic {size}px {typeface}"
+      pen.fill_text(text, center.x, center.y, max_width: widest_text)
     }
   }
 }

@@ -1,5 +1,8 @@
 // How the page puts a garden and its tree into words.
 import ./tree/life { Life }
+import ./tree/plan { Garden }
+import ./tree/skeleton { trunk }
+import ./tree/tree { extent_of }
 
 pub fn describe_sun(angle: Int) -> Text {
   if angle == 0 { "overhead" } else { "{angle.abs()}° {if angle < 0 { "west" } else { "east" }}" }
@@ -15,6 +18,33 @@ pub fn describe_wind(wind: Int) -> Text {
 }
 
 pub fn meters(length: F64) -> Text { "{length.to_fixed(1)} m" }
+
+pub fn name_tree(life: Life, year: Int) -> Text {
+  "{life.plan.garden.habit.label}, {year.with_noun("year", "years")} old"
+}
+
+pub fn describe_garden(garden: Garden) -> Text {
+  (weather, wall) = (garden.weather, garden.wall)
+  sky = "Sun {describe_sun(weather.sun_angle)} on {weather.sunshine}% of days. Wind {describe_wind(weather.wind)}."
+  if wall.is_built() {
+    "{sky} A wall {meters(wall.top())} high to the {wall.side.name}."
+  } else {
+    sky
+  }
+}
+
+pub fn describe_life(life: Life, year: Int) -> Text {
+  skeleton = life.years[year].skeleton
+  light = skeleton.shoot(trunk).light
+  if skeleton.living().size == 1 and light < life.plan.garden.threshold {
+    return "It’s too dark to grow here. The tree gets {light}% of full light, and needs {life.plan.garden.threshold}%."
+  }
+
+  shed = life.years[..year + 1].sum(tree => tree.tally.shed)
+  sawn = life.years[..year + 1].sum(tree => tree.tally.sawn.sum())
+  story = "It stands {meters(extent_of(skeleton).height)} tall, and has lost {shed.with_noun("shoot", "shoots")} to shade"
+  if sawn == 0 { "{story}." } else { "{story} and {sawn.with_commas()} to the saw." }
+}
 
 pub fn describe_limb(life: Life, year: Int, id: Size) -> Text {
   shoot = life.years[year].skeleton.shoot(id)

@@ -1,5 +1,8 @@
 import ./helpers { grown }
 import ./tree/plan { Plan }
+import ./tree/cut { Cut, Spot }
+import ./tree/wall { Wall }
+import ./tree/weather { Weather }
 
 test "a starving limb's story counts down to the year in which it falls" {
   life = grown(Plan {}, 30)
@@ -8,4 +11,23 @@ test "a starving limb's story counts down to the year in which it falls" {
   expect describe_limb(life, 25, id).ends_with("of full light.")
   expect describe_limb(life, 26, id).ends_with("It has starved for 1 year, and falls after 3 more.")
   expect describe_limb(life, 29, id).ends_with("It has starved for 4 years, and falls next year.")
+}
+
+test "the caption gives the height that's left, and the losses up to its year" {
+  cut = Cut { year: 26, from: Spot { x: -900, y: 36 }, to: Spot { x: 900, y: 36 } }
+  life = grown(Plan { cuts: [cut] }, 28)
+  uncut = grown(Plan {}, 26).years[26].skeleton
+  (shed, sawn) = (uncut.fates.size - uncut.living().size, uncut.living().size - 1)
+  expect describe_life(life, 26)
+    == "It stands 0.3 m tall, and has lost {shed} shoots to shade and {sawn.with_commas()} to the saw."
+  expect describe_life(life, 2).ends_with("has lost 0 shoots to shade.")
+}
+
+test "the caption says why a seedling in the dark stays one" {
+  weather = Weather { sun_angle: 60, sunshine: 50, wind: 10 }
+  garden = Garden { weather, wall: Wall { side: :east, distance: 8, height: 80 } }
+  expect describe_garden(garden)
+    == "Sun 60° east on 50% of days. Wind 10 km/h westerly. A wall 8.0 m high to the east."
+  expect describe_life(grown(Plan { garden }, 9), 9)
+    == "It’s too dark to grow here. The tree gets 27% of full light, and needs 30%."
 }

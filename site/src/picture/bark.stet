@@ -7,7 +7,7 @@ import ./pose { Branch }
 
 const hairline = 0.2
 const least_radius_with_bark = 2.2
-const pale_bark = "#cfc1a2"
+const pale_bark = 0xcfc1a2
 
 // A place on a branch's center line. `across` is a unit step toward its right-hand edge.
 data Ring { center: Point, across: Point, radius: F64 }

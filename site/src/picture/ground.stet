@@ -11,8 +11,8 @@ fn across(share: F64) -> F64 { blend(margin, sheet_width - margin, share) }
 
 pub fn draw_hills() -> List<Layer> {
   [
-    Layer("#6f8585", 0.1, [ridge(-90.0, 1.0), ridge(-52.0, 4.2)]),
-    Layer("#8c8a4a", 0.12, [ridge(34.0, 2.0), ridge(18.0, 5.0)]),
+    Layer(0x6f8585, 0.1, [ridge(-90.0, 1.0), ridge(-52.0, 4.2)]),
+    Layer(0x8c8a4a, 0.12, [ridge(34.0, 2.0), ridge(18.0, 5.0)]),
   ]
 }
 

@@ -5,9 +5,9 @@ import ../tree/luck { luck, wobble }
 import ./marks { Layer, Mark, Point }
 import ./pose { Part }
 
-const sunlit_green = "#76843f"
-const shaded_green = "#2f4a36"
-const rust = "#b0692c"
+const sunlit_green = 0x76843f
+const shaded_green = 0x2f4a36
+const rust = 0xb0692c
 const sunlit_from = 48
 
 // A leaf's size is in meters, and is larger than life. It points within `spread` of `angle`, which
@@ -15,7 +15,7 @@ const sunlit_from = 48
 data LeafShape { length: F64, width: F64, angle: F64, spread: F64 }
 
 table leaf_shape(habit: Habit) -> LeafShape {
-  :oak    => LeafShape { length: 0.14, width: 0.095, angle: 0.0, spread: 2.6 }
+  :oak    => LeafShape { length: 0.16, width: 0.115, angle: 0.0, spread: 2.6 }
   :elm    => LeafShape { length: 0.18, width: 0.1, angle: 0.0, spread: 2.2 }
   :cedar  => LeafShape { length: 0.26, width: 0.05, angle: 0.0, spread: 1.0 }
   :poplar => LeafShape { length: 0.24, width: 0.16, angle: 0.0, spread: 2.0 }

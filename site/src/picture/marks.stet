@@ -4,9 +4,9 @@
 pub const sheet_width = 1200.0
 pub const sheet_height = 880.0
 
-pub const paper = "#f7f1e1"
-pub const ink = "#26211c"
-pub const red_ink = "#b5402a"
+pub const paper = 0xf7f1e1
+pub const ink = 0x26211c
+pub const red_ink = 0xb5402a
 
 // A place on the sheet, from its top left corner.
 pub data Point { x: F64, y: F64 }
@@ -15,12 +15,30 @@ pub type Mark =
   | line(points: List<Point>, width: F64)
   | shape(outline: List<Point>)
   | dab(center: Point, radius: F64)
+  | lettering(text: Text, center: Point, size: F64)
 
-pub data Layer { color: Text, opacity: F64, marks: List<Mark> }
+// A color is written as 0xRRGGBB.
+pub data Layer { color: Int, opacity: F64, marks: List<Mark> }
 
-pub fn Layer.new(color: Str, opacity: F64, take marks: List<Mark>) -> Layer {
+pub fn Layer.new(color: Int, opacity: F64, take marks: List<Mark>) -> Layer {
   Layer { color, opacity, marks }
 }
+
+// Black ink, thinned until it's as pale as this color.
+pub fn in_black(color: Int) -> Int {
+  paleness = (brightness(color) - brightness(ink)) / (brightness(paper) - brightness(ink))
+  var gray = 0
+  for shift in [16, 8, 0] {
+    gray = gray * 256
+      + blend(channel(ink, shift), channel(paper, shift), paleness).round().to_int_clamped(0, 255)
+  }
+
+  gray
+}
+
+fn brightness(color: Int) -> F64 { channel(color, 16) + channel(color, 8) + channel(color, 0) }
+
+fn channel(color: Int, shift: Int) -> F64 { F64((color >> shift) & 255) }
 
 pub fn blank_sheet() -> Layer {
   corners = [

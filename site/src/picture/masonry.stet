@@ -19,7 +19,7 @@ pub fn draw_wall_shade(wall: Wall, weather: Weather, camera: Camera) -> List<Lay
     Vec(x, wall.top(), 0.0),
     Vec(x - wall.top() * sun.x / sun.y, 0.0, 0.0),
   ]
-  [Layer("#45506b", 0.1, [:shape(corners.map(corner => camera.point(corner)))])]
+  [Layer(0x45506b, 0.1, [:shape(corners.map(corner => camera.point(corner)))])]
 }
 
 // The wall's length, fading into the distance on the side away from the tree.
@@ -47,7 +47,7 @@ pub fn draw_wall_beyond(wall: Wall, camera: Camera) -> List<Layer> {
     }
   }
 
-  [Layer("#b8ab8f", 0.11, washes), Layer(ink, 0.45, joints)]
+  [Layer(0xb8ab8f, 0.11, washes), Layer(ink, 0.45, joints)]
 }
 
 fn count_courses(wall: Wall) -> Int { (wall.top() / course_height).round().to_int_clamped(1, 100) }
@@ -65,7 +65,7 @@ pub fn draw_wall(wall: Wall, camera: Camera) -> List<Layer> {
   }
 
   [
-    Layer("#ddd2ba", 1.0, stones.map(stone => Mark.shape(stone))),
+    Layer(0xddd2ba, 1.0, stones.map(stone => Mark.shape(stone))),
     Layer(ink, 0.16, weathered),
     Layer(ink, 0.9, stones.map(stone => Mark.line(stone + [stone[0]], 1.1))),
   ]

@@ -8,21 +8,6 @@ import ./marks { Layer, Mark, red_ink }
 
 const dash_length = 12.0
 
-// A plain line along each of these shoots.
-pub fn trace_shoots(
-  skeleton: Skeleton,
-  ids: [Size],
-  camera: Camera,
-  least_width: F64,
-) -> List<Mark> {
-  ids.map(id => {
-    shoot = skeleton.shoot(id)
-    base = if id == trunk { origin } else { skeleton.shoot(shoot.parent).wood.tip }
-    width = max(shoot.wood.radius * camera.scale * 1.5, least_width)
-    Mark.line([camera.point(base), camera.point(shoot.wood.tip)], width)
-  })
-}
-
 // One line from a twig, by way of every fork, down to the ground.
 pub fn trace_route(skeleton: Skeleton, twig: Size, camera: Camera) -> Mark {
   places = route(skeleton, twig).map(id => skeleton.shoot(id).wood.tip) + [origin]

@@ -1,42 +1,82 @@
 // The whole drawing, from the sky to the grass.
+import json { Json }
 import ../tree/cut { year_at }
 import ../tree/life { Life }
 import ../tree/plan { Garden }
 import ../tree/space { skyward }
+import ../words { describe_garden, describe_life, name_tree }
 import ./bark { draw_wood }
 import ./camera { Camera }
 import ./ground { draw_gardener, draw_grass, draw_hills, draw_shadow }
 import ./leaves { draw_leaves, draw_wash }
-import ./marks { Layer, Point, blank_sheet }
+import ./losses { draw_fading, draw_ghosts }
+import ./marks { Layer, Point, blank_sheet, in_black, ink, sheet_width }
 import ./masonry { draw_wall, draw_wall_beyond, draw_wall_shade }
 import ./pose { pose }
 import ./sky { draw_sky }
 import ./stubs { draw_saw_marks, draw_snags }
 
-pub fn draw_portrait(life: Life, time: F64, camera: Camera) -> List<Layer> {
-  draw_setting(life.plan.garden, camera) + draw_tree(life, time, camera)
+// How the gardener wants her tree drawn. None of this changes how it grows.
+pub data Style {
+  title: Text = "",
+  has_leaves: Bool = true,
+  has_color: Bool = true,
+  has_ghosts: Bool = false,
 }
 
-pub fn draw_setting(garden: Garden, camera: Camera) -> List<Layer> {
-  [blank_sheet()]
-    + draw_sky(garden.weather)
-    + draw_hills()
-    + draw_wall_shade(garden.wall, garden.weather, camera)
-    + draw_wall_beyond(garden.wall, camera)
-    + draw_wall(garden.wall, camera)
-    + draw_gardener(if garden.wall.side == :east { -2.6 } else { 2.6 }, camera)
-    + draw_grass(garden.weather)
+Style is Json
+
+pub fn draw_portrait(life: Life, time: F64, style: Style) -> List<Layer> {
+  camera = Camera.following(life, time)
+  draw_setting(life.plan.garden, camera, style) + draw_tree(life, time, camera, style)
 }
 
-pub fn draw_tree(life: Life, time: F64, camera: Camera) -> List<Layer> {
-  (tree, garden) = (life.years[year_at(time)], life.plan.garden)
-  branches = pose(life, time, camera)
-  tufts = branches.flat_map(branch => branch.parts.filter(part => part.is_leafy))
+pub fn draw_setting(garden: Garden, camera: Camera, style: Style) -> List<Layer> {
+  var layers: List<Layer> = [blank_sheet()]
+  layers.append(draw_sky(garden.weather))
+  layers.append(draw_hills())
+  layers.append(draw_wall_shade(garden.wall, garden.weather, camera))
+  layers.append(draw_wall_beyond(garden.wall, camera))
+  layers.append(draw_wall(garden.wall, camera))
+  layers.append(draw_gardener(if garden.wall.side == :east { -2.6 } else { 2.6 }, camera))
+  layers.append(draw_grass(garden.weather))
+  style.tint(layers)
+}
+
+pub fn draw_tree(life: Life, time: F64, camera: Camera, style: Style) -> List<Layer> {
+  year = year_at(time)
+  garden = life.plan.garden
   sun = skyward(garden.weather.sun_angle)
-  draw_shadow(tufts, garden.weather)
-    + draw_wash(tufts, camera.scale)
-    + draw_snags(tree, camera)
-    + draw_wood(branches, Point(sun.x, -sun.y))
-    + draw_saw_marks(tree, camera)
-    + draw_leaves(tufts, garden.habit, camera.scale, garden.weather.gale())
+  branches = pose(life, time, camera)
+  tufts =
+    branches.flat_map(branch => branch.parts.filter(part => part.is_leafy and style.has_leaves))
+
+  var layers = draw_shadow(tufts, garden.weather)
+  if style.has_ghosts { layers.push(draw_ghosts(life, year, camera)) }
+  layers.append(draw_fading(life, time, camera))
+  layers.append(draw_wash(tufts, camera.scale))
+  layers.append(draw_snags(life.years[year], camera))
+  layers.append(draw_wood(branches, Point(sun.x, -sun.y)))
+  layers.append(draw_saw_marks(life.years[year], camera))
+  layers.append(draw_leaves(tufts, garden.habit, camera.scale, garden.weather.gale()))
+  layers.push(draw_caption(life, year, style))
+  style.tint(layers)
+}
+
+fn draw_caption(life: Life, year: Int, style: Style) -> Layer {
+  title = if style.title.is_blank() { name_tree(life, year) } else { style.title.trim() }
+  middle = sheet_width / 2.0
+  Layer(ink, 0.9, [
+    :lettering(title, Point(middle, 806.0), 28.0),
+    :lettering(describe_garden(life.plan.garden), Point(middle, 833.0), 17.0),
+    :lettering(describe_life(life, year), Point(middle, 855.0), 17.0),
+  ])
+}
+
+fn Style.tint(self, take layers: List<Layer>) -> List<Layer> {
+  if not @has_color {
+    for edit layer in layers { layer.color = in_black(layer.color) }
+  }
+
+  layers
 }

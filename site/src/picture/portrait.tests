@@ -1,3 +1,5 @@
+import ../helpers { grown }
+import ../tree/plan { Plan }
 import ../tree/wall { Wall }
 import ../tree/weather { Weather }
 import ./camera { ground_line }
@@ -30,4 +32,20 @@ test "a western sun is on the left, and a calm sky has no gusts" {
   expect sun_point(Weather { sun_angle: -30 }).x.round() == 330.0
   expect draw_sky(Weather { wind: 0 })[2].marks.size == 0
   expect draw_sky(Weather { wind: -40 })[2].marks.size == 10
+}
+
+test "there's one ghost for each shoot that's gone, and a winter tree has fewer marks" {
+  life = grown(Plan {}, 30)
+  lost = life.years[28].skeleton.fates.count(fate => fate is not :living(_))
+  counts = [Style {}, Style { has_ghosts: true }, Style { has_leaves: false }].map(style => {
+    draw_portrait(life, 28.0, style).sum(layer => Int(layer.marks.size))
+  })
+
+  expect lost > 0 and counts[1] == counts[0] + lost and counts[2] < counts[0]
+}
+
+test "a blank title gives way to the tree's kind and age" {
+  (title, shown) = each((" ", "Oak, 3 years old"), ("Old Tom ", "Old Tom"))
+  caption = draw_caption(grown(Plan {}, 3), 3, Style { title })
+  expect caption.marks[0] is :lettering(text, _, _) and text == shown
 }

@@ -5,7 +5,7 @@ import ../tree/life { Life }
 import ../tree/skeleton { Skeleton, trunk }
 import ../tree/space { origin }
 import ./camera { Camera }
-import ./marks { Point }
+import ./marks { Mark, Point }
 
 // One shoot as it's seen.
 pub data Part {
@@ -61,4 +61,19 @@ fn tips_between(earlier: Skeleton, later: Skeleton, progress: F64, camera: Camer
   }
 
   tips
+}
+
+// A plain line along each of these shoots.
+pub fn trace_shoots(
+  skeleton: Skeleton,
+  ids: [Size],
+  camera: Camera,
+  least_width: F64,
+) -> List<Mark> {
+  ids.map(id => {
+    shoot = skeleton.shoot(id)
+    base = if id == trunk { origin } else { skeleton.shoot(shoot.parent).wood.tip }
+    width = max(shoot.wood.radius * camera.scale * 1.5, least_width)
+    Mark.line([camera.point(base), camera.point(shoot.wood.tip)], width)
+  })
 }

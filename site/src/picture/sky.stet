@@ -4,8 +4,8 @@ import ../tree/space { skyward }
 import ../tree/weather { SunAngle, Weather, lowest_sun }
 import ./marks { Layer, Mark, Point, sheet_width }
 
-const sun_color = "#dd6b35"
-const wind_color = "#56707d"
+const sun_color = 0xdd6b35
+const wind_color = 0x56707d
 
 // The sun travels along the top of an ellipse.
 const orbit_center = Point(sheet_width / 2.0, 600.0)

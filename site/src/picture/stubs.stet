@@ -4,7 +4,7 @@ import ../tree/tree { Scar, Tree }
 import ./camera { Camera }
 import ./marks { Layer, Mark, Point, ink }
 
-const sawn_wood = "#d9a05b"
+const sawn_wood = 0xd9a05b
 
 // These go behind the wood, so only what sticks out of it shows.
 pub fn draw_snags(tree: Tree, camera: Camera) -> List<Layer> {

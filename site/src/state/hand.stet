@@ -16,6 +16,7 @@ const shortest_stroke = 8.0
 pub table Job | label: Str {
   plant       | "Plant"
   prune       | "Prune"
+  draw        | "Draw"
 }
 
 // A handle comes with the garden and the camera as they were when she took hold of it.

@@ -4,6 +4,7 @@ import widgets/tabs
 import ../state/hand { Job }
 import ../state/planner
 import ./planting { Planting }
+import ./portrait_panel { PortraitPanel }
 import ./pruning_panel { PruningPanel }
 
 pub view Bench() {
@@ -42,6 +43,7 @@ pub view Bench() {
       match hand.job {
         :plant => <Planting/>
         :prune => <PruningPanel/>
+        :draw => <PortraitPanel/>
       }
     </tabs.Panel>
   </div>

@@ -3,13 +3,15 @@
 import browser
 import ../paint { paint }
 import ../picture/marks { Layer, red_ink }
-import ../picture/notes { draw_cut_line, trace_route, trace_shoots }
+import ../picture/notes { draw_cut_line, trace_route }
 import ../picture/portrait { draw_setting, draw_tree }
+import ../picture/pose { trace_shoots }
 import ../state/hand
 import ../state/planner
 import ../state/playback
+import ../state/studio
 import ../tree/cut { shoots_doomed }
-import ../words { describe_limb }
+import ../words { describe_life, describe_limb, name_tree }
 
 pub view Sheet() {
   <div
@@ -30,10 +32,13 @@ pub view Sheet() {
 
 view Setting() {
   task repaint {
-    restart on planner.garden, hand.framing
+    restart on planner.garden, hand.framing, studio.style
 
     await next_draw()
-    paint(document.element("canvas#setting"), draw_setting(planner.garden, hand.framing))
+    paint(
+      document.element("canvas#setting"),
+      draw_setting(planner.garden, hand.framing, studio.style),
+    )
   }
 
   <canvas id="setting" width="1800" height="1320" aria-hidden="true"></canvas>
@@ -41,10 +46,13 @@ view Setting() {
 
 view Subject() {
   task repaint {
-    restart on playback.life.plan, playback.time, hand.framing
+    restart on playback.life.plan, playback.time, hand.framing, studio.style
 
     await next_draw()
-    paint(document.element("canvas#tree"), draw_tree(playback.life, playback.time, hand.framing))
+    paint(
+      document.element("canvas#tree"),
+      draw_tree(playback.life, playback.time, hand.framing, studio.style),
+    )
   }
 
   <canvas
@@ -53,7 +61,7 @@ view Subject() {
     width="1800"
     height="1320"
     role="img"
-    aria-label="The tree"
+    aria-label="{name_tree(playback.life, playback.year)}. {describe_life(playback.life, playback.year)}"
   ></canvas>
 }
 

@@ -1,6 +1,5 @@
 .timeline { display: grid; grid-template-columns: 7.5rem minmax(0, 1fr); gap: 0.25rem 1rem; align-items: center }
 h2 { font-size: 1.25rem; font-weight: 500; text-align: center }
-button { height: 2.75rem; font-size: 1rem }
 
 .grown { --tone: var(--leaf) }
 .shed { --tone: var(--rust) }

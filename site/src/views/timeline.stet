@@ -34,7 +34,7 @@ pub view Timeline() {
 
 view PlayButton() {
   <button
-    class="primary"
+    class="primary large"
     on.click={if playback.is_playing { playback.pause() } else { playback.play() }}
   >
     if playback.is_playing {
