@@ -1,10 +1,11 @@
 // The gardener's plan, which is kept in the browser, and its earlier versions for Undo.
 import storage
 import extra/undo { History }
+import ../tree/examples { Example }
 import ../tree/plan { Garden, Plan }
 
 var history = History<Plan>.new()
-live saved = storage.slot("plan", Plan {}, on.outside_change: @history.clear())
+live saved = storage.slot("plan", Example.farm.plan(), on.outside_change: @history.clear())
 
 // The garden while a control is being dragged. The whole drag is saved as one step when it ends.
 var draft: Garden? = none

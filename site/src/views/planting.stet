@@ -1,6 +1,7 @@
 // The controls for what holds through a tree's whole life.
 import icons { Icon }
 import ../state/planner
+import ../tree/examples { Example }
 import ../tree/habit { Habit }
 import ../tree/plan { highest_threshold, most_patience }
 import ../tree/wall { Side }
@@ -9,10 +10,30 @@ import ../words { describe_sun, describe_wind, meters }
 import ./dial { Dial }
 
 pub view Planting() {
+  <ExampleChoice/>
   <HabitChoice/>
   <WeatherDials/>
   <WallControls/>
   <ShadeControls/>
+  <p class="hint">
+    "You can drag the sun and the wall in the picture. Rust-colored leaves are starving. Point at a limb to see its light."
+  </p>
+}
+
+view ExampleChoice() {
+  <section class="group">
+    <h2>"Start from"</h2>
+    <div class="choices">
+      for example in Example.all {
+        <button
+          aria-pressed={planner.plan == example.plan()}
+          on.click={planner.adopt(example.plan())}
+        >
+          {example.label}
+        </button>
+      }
+    </div>
+  </section>
 }
 
 view HabitChoice() {

@@ -1,5 +1,6 @@
 import test_tabs { css, open_tab, wait }
 import ../helpers { grown, open_at, saved_plan, shows_tally_of }
+import ../tree/examples { Example }
 import ../tree/plan { Garden, Plan }
 import ../tree/wall { Wall }
 import ../tree/weather { Weather }
@@ -77,4 +78,17 @@ test "a saved plan that's out of range is set aside" {
   tab.store(:local, "plan", `{"garden": {"patience": 0}}`)
   tab.reload()
   expect tab.value("for as long as") == "4"
+}
+
+test "a first visit opens on the hill farm, and another example replaces the whole plan" {
+  set_time_limit(120s)
+  tab = open_tab("/")
+  tab.click("Pause")
+  expect tab.attribute("Hill farm", "aria-pressed") == "true"
+  tab.click("Pollard")
+  expect saved_plan(tab) == Example.pollard.plan()
+  tab.click("Sea cliff")
+  expect saved_plan(tab).cuts == [] and tab.value("Wind") == "-60"
+  tab.type("Wind", "-55")
+  expect tab.attribute("Sea cliff", "aria-pressed") == "false"
 }

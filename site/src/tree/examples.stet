@@ -1,0 +1,50 @@
+// Hard lives to start from.
+import ./cut { Cut, Spot, Year }
+import ./plan { Garden, Plan }
+import ./wall { Wall }
+import ./weather { Weather }
+
+pub table Example | label: Str {
+  farm            | "Hill farm"
+  cliff           | "Sea cliff"
+  courtyard       | "Courtyard"
+  pollard         | "Pollard"
+}
+
+pub fn Example.plan(self) -> Plan {
+  match self {
+    :farm => Plan { garden: farm_oak }
+    :cliff => Plan { garden: cliff_cedar }
+    :courtyard => Plan { garden: courtyard_elm }
+    :pollard => Plan { garden: lane_elm, cuts: [lop(24, 260), lop(44, 300), lop(62, 350)] }
+  }
+}
+
+const farm_oak = Garden {
+  seed: 3,
+  weather: Weather { sun_angle: -40, wind: 45 },
+  wall: Wall { side: :west, distance: 18, height: 35 },
+  threshold: 33,
+}
+
+const cliff_cedar = Garden {
+  seed: 4,
+  habit: :cedar,
+  weather: Weather { sun_angle: 20, wind: -60 },
+  threshold: 36,
+}
+
+const courtyard_elm = Garden {
+  seed: 3,
+  habit: :elm,
+  weather: Weather { sun_angle: 50, sunshine: 90 },
+  wall: Wall { side: :east, distance: 14, height: 60 },
+  threshold: 20,
+}
+
+const lane_elm = Garden { seed: 2, habit: :elm, weather: Weather { sun_angle: 35, wind: -10 } }
+
+// Takes off all that's above a height, in centimeters.
+fn lop(year: Year, height: i16) -> Cut {
+  Cut { year, from: Spot { x: -900, y: height }, to: Spot { x: 900, y: height } }
+}
