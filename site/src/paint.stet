@@ -35,6 +35,10 @@ fn paint_mark(pen: CanvasRenderingContext2D, mark: Mark) {
       for point in outline { pen.line_to(point.x, point.y) }
       pen.fill()
     }
+    :blot(outline) => {
+      trace_rounded(pen, outline)
+      pen.fill()
+    }
     :dab(center, radius) => {
       pen.arc(center.x, center.y, radius, 0, tau)
       pen.fill()
@@ -43,5 +47,15 @@ fn paint_mark(pen: CanvasRenderingContext2D, mark: Mark) {
       pen.font = "italic {size}px {typeface}"
       pen.fill_text(text, center.x, center.y, max_width: widest_text)
     }
+  }
+}
+
+// Curves from the middle of each side to the middle of the next.
+fn trace_rounded(pen: CanvasRenderingContext2D, corners: [Point]) {
+  start = corners[corners.size - 1].toward(corners[0], 0.5)
+  pen.move_to(start.x, start.y)
+  for at, corner in corners {
+    middle = corner.toward(corners[(at + 1) % corners.size], 0.5)
+    pen.quadratic_curve_to(corner.x, corner.y, middle.x, middle.y)
   }
 }

@@ -1,5 +1,5 @@
 // Foliage is a pale wash behind the wood, with single leaves picked out over it.
-import math { pi }
+import math { pi, tau }
 import ../tree/habit { Habit }
 import ../tree/luck { luck, wobble }
 import ./marks { Layer, Mark, Point }
@@ -25,9 +25,14 @@ table leaf_shape(habit: Habit) -> LeafShape {
 // `scale` is the length of a meter on the sheet.
 pub fn draw_wash(tufts: [Part], scale: F64) -> List<Layer> {
   washed = tufts.filter(tuft => tuft.id % 2 == 0)
-  by_color(washed, 0.05, (tuft, edit marks) => {
-    marks.push(:dab(tuft.tip, scale * (0.25 + 0.3 * luck(tuft.id, 0, 0))))
-  })
+  by_color(washed, 0.06, (tuft, edit marks) => marks.push(draw_puddle(tuft, scale)))
+}
+
+fn draw_puddle(tuft: Part, scale: F64) -> Mark {
+  :blot(List.filled_by(7, corner => {
+    (angle, reach) = (F64(corner) * tau / 7.0, scale * (0.15 + 0.55 * luck(tuft.id, corner, 4)))
+    tuft.tip.moved(1.2 * reach * angle.cos(), 0.8 * reach * angle.sin())
+  }))
 }
 
 // `gale` is the wind toward the right, from -1 to 1.
@@ -46,9 +51,16 @@ pub fn draw_leaves(tufts: [Part], habit: Habit, scale: F64, gale: F64) -> List<L
 
 fn draw_leaf(start: Point, way: Point, length: F64, width: F64) -> Mark {
   end = start.moved(way.x * length, way.y * length)
-  middle = start.toward(end, 0.45)
-  (right, down) = (way.y * width / 2.0, -way.x * width / 2.0)
-  :shape([start, middle.moved(right, down), end, middle.moved(-right, -down)])
+  (belly, shoulder) = (start.toward(end, 0.25), start.toward(end, 0.6))
+  (right, down) = (way.y * width * 0.4, -way.x * width * 0.4)
+  :shape([
+    start,
+    belly.moved(right, down),
+    shoulder.moved(right, down),
+    end,
+    shoulder.moved(-right, -down),
+    belly.moved(-right, -down),
+  ])
 }
 
 fn by_color(tufts: [Part], opacity: F64, draw: fn(Part, edit List<Mark>)) -> List<Layer> {

@@ -14,6 +14,7 @@ pub data Point { x: F64, y: F64 }
 pub type Mark =
   | line(points: List<Point>, width: F64)
   | shape(outline: List<Point>)
+  | blot(outline: List<Point>)  // A shape with its corners rounded off.
   | dab(center: Point, radius: F64)
   | lettering(text: Text, center: Point, size: F64)
 

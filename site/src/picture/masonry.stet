@@ -29,8 +29,8 @@ pub fn draw_wall_beyond(wall: Wall, camera: Camera) -> List<Layer> {
   foot = camera.point(Vec(wall.far_face() * wall.side.sign, 0.0, 0.0))
   top = foot.moved(0.0, -wall.top() * camera.scale)
   vanishing = foot.moved(wall.side.sign * camera.scale * 7.0, -12.0)
-  washes = List.filled_by(8, coat => {
-    share = F64(coat + 1) * 0.07
+  washes = List.filled_by(14, coat => {
+    share = F64(coat + 1) * 0.04
     Mark.shape([foot, top, top.toward(vanishing, share), foot.toward(vanishing, share)])
   })
 
@@ -47,7 +47,7 @@ pub fn draw_wall_beyond(wall: Wall, camera: Camera) -> List<Layer> {
     }
   }
 
-  [Layer(0xb8ab8f, 0.11, washes), Layer(ink, 0.45, joints)]
+  [Layer(0xb8ab8f, 0.065, washes), Layer(ink, 0.45, joints)]
 }
 
 fn count_courses(wall: Wall) -> Int { (wall.top() / course_height).round().to_int_clamped(1, 100) }

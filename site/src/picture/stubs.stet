@@ -1,5 +1,6 @@
 // What's left of lost limbs: a splintered snag if one was shed, and a clean face if it was sawn.
 import ../tree/luck { luck }
+import ../tree/space { Vec }
 import ../tree/tree { Scar, Tree }
 import ./camera { Camera }
 import ./marks { Layer, Mark, Point, ink }
@@ -34,9 +35,17 @@ pub fn draw_saw_marks(tree: Tree, camera: Camera) -> List<Layer> {
     radius = scar.wood.radius * camera.scale
     if not scar.is_sawn or radius < 1.0 { continue }
     center = camera.point(tree.skeleton.shoot(scar.on).wood.tip)
-    rims.push(:dab(center, radius + 0.8))
-    faces.push(:dab(center, radius - 0.3))
+    rims.push(draw_face(center, scar.wood.heading, radius + 1.0))
+    faces.push(draw_face(center, scar.wood.heading, radius - 0.6))
   }
 
   [Layer(ink, 1.0, rims), Layer(sawn_wood, 1.0, faces)]
+}
+
+// An oval that lies across the limb.
+fn draw_face(center: Point, heading: Vec, radius: F64) -> Mark {
+  angle = heading.x.atan2(heading.y)
+  (cos, sin) = (radius * angle.cos(), radius * angle.sin())
+  corners = [(-1.0, -0.55), (1.0, -0.55), (1.0, 0.55), (-1.0, 0.55)]
+  :blot(corners.map(((x, y)) => center.moved(x * cos - y * sin, x * sin + y * cos)))
 }

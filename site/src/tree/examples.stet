@@ -16,7 +16,7 @@ pub fn Example.plan(self) -> Plan {
     :farm => Plan { garden: farm_oak }
     :cliff => Plan { garden: cliff_cedar }
     :courtyard => Plan { garden: courtyard_elm }
-    :pollard => Plan { garden: lane_elm, cuts: [lop(24, 260), lop(44, 300), lop(62, 350)] }
+    :pollard => Plan { garden: lane_elm, cuts: [lop(22, 260), lop(40, 300), lop(58, 350)] }
   }
 }
 
