@@ -18,7 +18,11 @@ header p { color: var(--faint-ink); font-style: italic }
 @media (max-width: 56rem) {
   main {
     grid-template-columns: minmax(0, 1fr);
-    grid-template-areas: "title" "easel" "bench";
+    grid-template-rows: none;
+    grid-template-areas: "title" "sheet" "timeline" "bench";
+    align-content: start;
     padding: 0.75rem;
   }
+
+  .easel { display: contents }
 }

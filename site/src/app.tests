@@ -1,5 +1,5 @@
-import test_tabs { css, open_tab, wait }
-import ./helpers { grown, open_at }
+import test_tabs { css, open_blank_tab, open_tab, wait }
+import ./helpers { grown, open_at, saved_plan }
 import ./tree/plan { Plan }
 
 with test_tabs
@@ -20,6 +20,7 @@ test "the tree grows to eighty by itself, and can be regrown and paused" {
 }
 
 test "a year's figures are the difference between its tree and the one before" {
+  set_time_limit(120s)
   tab = open_at(25)
   life = grown(Plan {}, 25)
   (before, after) = (life.years[24].skeleton, life.years[25].skeleton)
@@ -27,4 +28,53 @@ test "a year's figures are the difference between its tree and the one before" {
   lost = before.living().count(id => not after.has(id))
   expect gained > lost > 0
   expect tab.texts(css(".tally li")) == ["{gained} shoots grown", "{lost} shed", "0 sawn off"]
+
+  // The chart has two bars a year, whose lengths go by the square root.
+  for (bar, shoots) in [(49, gained), (50, lost)] {
+    height = tab.attribute(css(".track rect:nth-of-type({bar})"), "height")?.to_float() else 0.0
+    expect (height / 1.4).pow(2.0).round() == F64(shoots)
+  }
+}
+
+test "someone who asks for less motion gets the grown tree, standing still" {
+  set_time_limit(120s)
+  tab = open_blank_tab()
+  tab.set_reduced_motion(true)
+  tab.visit("/")
+  expect tab.value("Year") == "80" and tab.is_visible("Regrow")
+}
+
+test "the keyboard undoes and redoes" {
+  set_time_limit(120s)
+  tab = open_at(5)
+  tab.click("Elm fanning")
+  tab.press("ctrl+z")
+  expect saved_plan(tab).garden.habit == :oak
+  tab.press("ctrl+shift+z")
+  expect saved_plan(tab).garden.habit == :elm
+}
+
+test "a tree that can't grow says what to do, until that's done" {
+  set_time_limit(120s)
+  tab = open_at(5)
+  tab.type("Sunshine", "0")
+  tab.type("stays below", "50")
+  expect tab.has_text(css(".note"), "The tree gets 45% of full light, and needs 50%.")
+  tab.type("Sunshine", "100")
+  expect tab.count(css(".note")) == 0
+}
+
+test "each job's controls fit a phone" {
+  set_time_limit(120s)
+  tab = open_at(5)
+  tab.resize(360, 740)
+  for job in ["Prune", "Draw", "Plant"] {
+    tab.click(job)
+    expect not tab.overflows_horizontally(css("html"))
+  }
+}
+
+test "aimless clicking and typing breaks nothing" {
+  set_time_limit(300s)
+  open_at(12).run_random_steps(30)
 }

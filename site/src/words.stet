@@ -33,16 +33,19 @@ pub fn describe_garden(garden: Garden) -> Text {
   }
 }
 
-pub fn describe_life(life: Life, year: Int) -> Text {
+// Says why there's no tree, if there's nothing but a stem that's too dim to grow.
+pub fn explain_darkness(life: Life, year: Int) -> Text? {
   skeleton = life.years[year].skeleton
-  light = skeleton.shoot(trunk).light
-  if skeleton.living().size == 1 and light < life.plan.garden.threshold {
-    return "It’s too dark to grow here. The tree gets {light}% of full light, and needs {life.plan.garden.threshold}%."
-  }
+  (light, threshold) = (skeleton.shoot(trunk).light, life.plan.garden.threshold)
+  if light >= threshold or skeleton.living().size > 1 { return none }
+  "It’s too dark to grow here. The tree gets {light}% of full light, and needs {threshold}%."
+}
 
+pub fn describe_life(life: Life, year: Int) -> Text {
+  height = meters(extent_of(life.years[year].skeleton).height)
   shed = life.years[..year + 1].sum(tree => tree.tally.shed)
   sawn = life.years[..year + 1].sum(tree => tree.tally.sawn.sum())
-  story = "It stands {meters(extent_of(skeleton).height)} tall, and has lost {shed.with_noun("shoot", "shoots")} to shade"
+  story = "It stands {height} tall, and has lost {shed.with_noun("shoot", "shoots")} to shade"
   if sawn == 0 { "{story}." } else { "{story} and {sawn.with_commas()} to the saw." }
 }
 

@@ -23,11 +23,12 @@ test "the caption gives the height that's left, and the losses up to its year" {
   expect describe_life(life, 2).ends_with("has lost 0 shoots to shade.")
 }
 
-test "the caption says why a seedling in the dark stays one" {
+test "the page says why a seedling in the dark stays one" {
   weather = Weather { sun_angle: 60, sunshine: 50, wind: 10 }
   garden = Garden { weather, wall: Wall { side: :east, distance: 8, height: 80 } }
   expect describe_garden(garden)
     == "Sun 60° east on 50% of days. Wind 10 km/h westerly. A wall 8.0 m high to the east."
-  expect describe_life(grown(Plan { garden }, 9), 9)
+  expect explain_darkness(grown(Plan {}, 1), 1) is none
+  expect explain_darkness(grown(Plan { garden }, 9), 9)
     == "It’s too dark to grow here. The tree gets 27% of full light, and needs 30%."
 }

@@ -5,7 +5,7 @@ import ../tree/examples { Example }
 import ../tree/plan { Garden, Plan }
 
 var history = History<Plan>.new()
-live saved = storage.slot("plan", Example.farm.plan(), on.outside_change: @history.clear())
+live saved = storage.slot("plan", Example.farm.plan(), on.outside_change: follow_other_tab())
 
 // The garden while a control is being dragged. The whole drag is saved as one step when it ends.
 var draft: Garden? = none
@@ -14,6 +14,12 @@ pub live garden = @draft else @saved.value.garden
 pub live plan = Plan { garden: @garden, cuts: @saved.value.cuts }
 pub live can_undo = @history.can_undo()
 pub live can_redo = @history.can_redo()
+
+// A step from before another tab's change would erase that change.
+fn follow_other_tab() {
+  @history.clear()
+  discard_draft()
+}
 
 pub fn try_out(change: fn(edit Garden)) {
   var changed = copy @garden

@@ -23,3 +23,9 @@ canvas { position: relative; grid-area: 1 / 1; width: 100%; height: auto; transi
   text-align: center;
   pointer-events: none;
 }
+
+/* On a phone, the picture stays in view above the controls that change it. */
+@media (max-width: 56rem) and (max-aspect-ratio: 2 / 3) {
+  .sheet { position: sticky; top: 0; z-index: 1 }
+  .note { margin-top: 0.2rem; font-size: 0.8rem; line-height: 1.2 }
+}

@@ -11,7 +11,7 @@ import ../state/planner
 import ../state/playback
 import ../state/studio
 import ../tree/cut { shoots_doomed }
-import ../words { describe_life, describe_limb, name_tree }
+import ../words { describe_life, describe_limb, explain_darkness, name_tree }
 
 pub view Sheet() {
   <div
@@ -79,7 +79,11 @@ view Notes() {
   }
 
   <canvas id="notes" width="1800" height="1320" aria-hidden="true"></canvas>
-  if hand.target is some(id) {
+  if explain_darkness(playback.life, playback.year) is some(reason) {
+    <p class="note" role="status">
+      "{reason} Let in more sun, or lower the light that a limb needs."
+    </p>
+  } else if hand.target is some(id) {
     <p class="note">{describe_limb(playback.life, playback.year, id)}</p>
   }
 }
