@@ -32,3 +32,10 @@ test "the page says why a seedling in the dark stays one" {
   expect explain_darkness(grown(Plan { garden }, 9), 9)
     == "It’s too dark to grow here. The tree gets 27% of full light, and needs 30%."
 }
+
+test "a stump isn't blamed on the dark because the crown that was sawn off it was dim" {
+  cut = Cut { year: 20, from: Spot { x: -900, y: 36 }, to: Spot { x: 900, y: 36 } }
+  life = grown(Plan { garden: Garden { threshold: 60, patience: 12 }, cuts: [cut] }, 20)
+  expect life.years[20].skeleton.shoot(trunk).light < 60
+  expect explain_darkness(life, 20) is none
+}

@@ -1,4 +1,6 @@
 import ../helpers { grown }
+import ../tree/examples { Example }
+import ../tree/habit { Habit }
 import ../tree/plan { Plan }
 import ../tree/wall { Wall }
 import ../tree/weather { Weather }
@@ -48,4 +50,39 @@ test "a blank title gives way to the tree's kind and age" {
   (title, shown) = each((" ", "Oak, 3 years old"), ("Old Tom ", "Old Tom"))
   caption = draw_caption(grown(Plan {}, 3), 3, Style { title })
   expect caption.marks[0] is :lettering(text, _, _) and text == shown
+}
+
+const extreme_plans = [
+  Plan {
+    garden: Garden { threshold: 0, weather: Weather { sun_angle: 70, sunshine: 100, wind: 60 } },
+  },
+  Plan { garden: Garden { threshold: 60, patience: 1, weather: Weather { sunshine: 30 } } },
+  Plan {
+    garden: Garden {
+      weather: Weather { sun_angle: 70, wind: -60 },
+      wall: Wall { side: :west, distance: 8, height: 80 },
+    },
+  },
+  Example.pollard.plan(),
+]
+
+test "the most extreme lives reach eighty, on the sheet and above the ground" {
+  set_time_limit(120s)
+  var extreme = copy extreme_plans[each(0..4)]
+  extreme.garden.habit = each(Habit.all)
+  life = grown(extreme, 80)
+  expect draw_portrait(life, 80.0, Style { has_ghosts: true }).size > 20
+  for branch in pose(life, 80.0, Camera.following(life, 80.0)) {
+    expect branch.parts.all(
+      part => 0.0 < part.tip.x < sheet_width and 0.0 < part.tip.y < ground_line
+    )
+  }
+}
+
+test "each starving tuft has three rust-colored leaves, and no other tuft has any" {
+  life = grown(Plan {}, 30)
+  tufts = pose(life, 30.0, close_up).flat_map(branch => branch.parts.filter(part => part.is_leafy))
+  starving = tufts.count(tuft => life.years[30].skeleton.shoot(tuft.id).dim_years > 0)
+  rusty = draw_leaves(tufts, :oak, 100.0, 0.0).filter(layer => layer.color == 0xb0692c)
+  expect 0 < starving < tufts.size / 2 and rusty[0].marks.size == 3 * starving
 }

@@ -1,4 +1,4 @@
-// The buds compete for the year's energy, and each unit that one wins becomes a new shoot.
+// The buds compete for the year's energy, and a new shoot costs one unit of it.
 import math { tau }
 import ./buds { Bud, Season }
 import ./energy { share_energy }

@@ -65,12 +65,24 @@ pub proof fn only_a_starved_limb_is_shed(life: Life, year: Size, id: Size) {
   dim_years_are_real(life, year - 1, id)
 }
 
+// The harm that a gardener fears is losing a healthy limb that she never asked to have cut.
+pub proof fn a_sunlit_limb_stays(life: Life, year: Size, id: Size) {
+  require 1 <= year <= life.age(), life.years[year - 1].skeleton.has(id)
+  require life.years[year - 1].skeleton.shoot(id).light >= life.plan.garden.threshold
+  require life.years[year].skeleton.has(life.years[year - 1].skeleton.shoot(id).parent)
+  require every cut in life.plan.cuts { cut.year != year }
+  claim life.years[year].skeleton.has(id)
+
+  dim_years_are_real(life, year - 1, id)
+}
+
 spec fn was_dim(life: Life, year: Int, id: Int) -> Bool {
   1 <= year <= life.age()
     and life.years[year].skeleton.has(id)
     and life.years[year].skeleton.shoot(id).light < life.plan.garden.threshold
 }
 
+// A shoot's count of dim years agrees with the light that those years recorded.
 proof fn dim_years_are_real(life: Life, year: Size, id: Size) {
   require year <= life.age(), life.years[year].skeleton.has(id)
   claim every earlier in year - life.years[year].skeleton.shoot(id).dim_years + 1..=year {

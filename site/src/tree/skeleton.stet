@@ -134,9 +134,12 @@ fn Skeleton.drop_limbs(edit self, is_chosen: [Bool], cause: Fate) {
   require is_chosen.size == @fates.size, cause is :shed | :sawn
   claim @fates.size == old @fates.size and identical(@fates[trunk], old @fates[trunk])
   claim every id in 1..@fates.size { is_settled(old @fates[id], @fates, id, is_chosen[id], cause) }
+  claim is_chosen.has(true) or identical(@fates, old @fates)
 
   // A parent comes before its children, so one pass takes off whole limbs.
   for id in 1..@fates.size {
+    invariant is_chosen.has(true) or identical(@fates, old @fates)
+
     :living(shoot) = @fates[id] else continue
     if not is_living(@fates, shoot.parent) {
       @fates[id] = :carried_off

@@ -69,7 +69,8 @@ pub spec fn follows(before: Skeleton, after: Skeleton, garden: Garden, has_cut: 
     } else if id < before.fates.size {
       identical(after.fates[id], before.fates[id])
     } else {
-      after.fates[id] is not :shed and (if after.has(id) { after.shoot(id).dim_years == 0 })
+      after.fates[id] is not :shed
+        and (if after.has(id) { after.shoot(id).dim_years == 0 } else { has_cut })
     }
   }
 }
