@@ -1,4 +1,5 @@
 import ../helpers { grown }
+import ../tree/cut { Cut, Spot }
 import ../tree/examples { Example }
 import ../tree/habit { Habit }
 import ../tree/plan { Plan }
@@ -85,4 +86,18 @@ test "each starving tuft has three rust-colored leaves, and no other tuft has an
   starving = tufts.count(tuft => life.years[30].skeleton.shoot(tuft.id).dim_years > 0)
   rusty = draw_leaves(tufts, :oak, 100.0, 0.0).filter(layer => layer.color == 0xb0692c)
   expect 0 < starving < tufts.size / 2 and rusty[0].marks.size == 3 * starving
+}
+
+test "an easterly's gusts are a westerly's in a mirror" {
+  (left, right, _) = bounds(draw_sky(Weather { wind: 40 })[2])
+  (mirror_left, mirror_right, _) = bounds(draw_sky(Weather { wind: -40 })[2])
+  expect (mirror_right, mirror_left) == (left.map(x => 1200.0 - x), right.map(x => 1200.0 - x))
+}
+
+test "a felled trunk has a sawn face, and only shed limbs leave snags" {
+  cut = Cut { year: 40, from: Spot { x: -900, y: 36 }, to: Spot { x: 900, y: 36 } }
+  life = grown(Plan { cuts: [cut] }, 40)
+  expect [39, 40].map(year => draw_saw_marks(life.years[year], close_up)[1].marks.size) == [0, 1]
+  expect [39, 40].map(year => draw_snags(life.years[year], close_up)[0].marks.is_empty())
+    == [false, true]
 }

@@ -63,3 +63,16 @@ test "a felled tree comes back from its stump" {
   for _ in 0..5 { tree = tree.next_year(Garden {}, []) }
   expect tree.skeleton.living().size > 20
 }
+
+// How far the first shoot turns toward the east in the year after it grew.
+fn second_year_bend(garden: Garden) -> F64 {
+  heading = [1, 2].map(age => grown(garden, age).skeleton.shoot(1).wood.heading.x)
+  heading[1] - heading[0]
+}
+
+test "an exposed shoot bends downwind, and a sheltered one hardly moves" {
+  westerly = Weather { wind: 60 }
+  expect second_year_bend(Garden { weather: westerly }) > 0.05
+  expect second_year_bend(Garden { weather: Weather { wind: -60 } }) < -0.05
+  expect second_year_bend(Garden { weather: westerly, wall: Wall { side: :west } }) < 0.02
+}

@@ -13,11 +13,14 @@ test "saving gives a large PNG of the year on show, in the chosen style" {
   tab.type("Title", "Old Tom")
   tab.click("Save the ink drawing")
   expect becomes_true(5s, () => tab.downloads().size == 2)
+  tab.type("Year", "13")
+  tab.click("Save the ink drawing")
+  expect becomes_true(5s, () => tab.downloads().size == 3)
 
-  [plain, titled] = tab.downloads() else never
+  [plain, titled, older] = tab.downloads() else never
   expect plain.name == "oak-year-12.png" and plain.body[1..4] == "PNG".bytes
   expect (plain.body.be32(16), plain.body.be32(20)) == (3600, 2640)
-  expect titled.body != plain.body
+  expect titled.body != plain.body and older.body != titled.body
 }
 
 test "saving in the middle of a regrowth waits for the new tree" {

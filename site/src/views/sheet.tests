@@ -22,7 +22,11 @@ fn drag(tab: BrowserTab, from: Point, to: Point) {
 test "the wall can be dragged to the other side and raised, as one step" {
   set_time_limit(120s)
   tab = open_at(10, plan: walled)
-  drag(tab, on_wall, framing.point(Vec(-5.0, 6.0, 0.0)))
+  drag(tab, on_wall, framing.point(Vec(-6.0, 6.0, 0.0)))
+
+  // The camera keeps still, so the wall's stone is under the pointer, and there's paper beside it.
+  expect color_of(tab, "#setting", framing.point(Vec(-6.0, 6.0, 0.0))).b < 200
+  expect color_of(tab, "#setting", framing.point(Vec(-5.4, 6.0, 0.0))).b > 220
   point_to(tab, framing.point(Vec(3.35, 2.5, 0.0)))
   tab.pointer_up()
   expect saved_plan(tab).garden.wall == Wall { side: :east, distance: 30, height: 45 }
