@@ -3,6 +3,7 @@ import ../tree/plan { Garden }
 import ../tree/wall { Wall, farthest, highest, lowest, nearest, thickness }
 import ./camera { Camera }
 import ./marks { Point }
+import ./masonry { vanishing_distance }
 import ./sky { sun_angle_at, sun_point }
 
 const sun_reach = 50.0
@@ -13,14 +14,18 @@ const wall_reach = 0.3
 pub type Handle = sun | wall
 
 pub fn handle_at(point: Point, garden: Garden, camera: Camera) -> Handle? {
-  if is_on_wall(point, garden.wall, camera) { return :wall }
-  if point.distance_to(sun_point(garden.weather)) < sun_reach { :sun } else { none }
+  if point.distance_to(sun_point(garden.weather)) < sun_reach { return :sun }
+  if is_on_wall(point, garden.wall, camera) { :wall } else { none }
 }
 
+// That's on its end, or on the nearer half of its length, which tapers into the distance.
 fn is_on_wall(point: Point, wall: Wall, camera: Camera) -> Bool {
   place = camera.place(point)
-  wall.near_face() - wall_reach < place.x * wall.side.sign < wall.far_face() + wall_reach
-    and 0.0 < place.y < wall.top() + wall_reach
+  out = place.x * wall.side.sign
+  receded = max(out - wall.far_face(), 0.0) / vanishing_distance
+  out > wall.near_face() - wall_reach
+    and receded < 0.5
+    and 0.0 < place.y < wall.top() * (1.0 - receded) + wall_reach
 }
 
 // The garden once this handle has been dragged from one point to another.

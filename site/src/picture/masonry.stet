@@ -8,6 +8,9 @@ import ./marks { Layer, Mark, Point, ink }
 
 const course_height = 0.27
 
+// The wall's lines meet this many meters to one side of it.
+pub const vanishing_distance = 7.0
+
 pub fn draw_wall_shade(wall: Wall, weather: Weather, camera: Camera) -> List<Layer> {
   if not wall.is_built() { return [] }
 
@@ -28,7 +31,7 @@ pub fn draw_wall_beyond(wall: Wall, camera: Camera) -> List<Layer> {
 
   foot = camera.point(Vec(wall.far_face() * wall.side.sign, 0.0, 0.0))
   top = foot.moved(0.0, -wall.top() * camera.scale)
-  vanishing = foot.moved(wall.side.sign * camera.scale * 7.0, -12.0)
+  vanishing = foot.moved(wall.side.sign * camera.scale * vanishing_distance, -12.0)
   washes = List.filled_by(14, coat => {
     share = F64(coat + 1) * 0.04
     Mark.shape([foot, top, top.toward(vanishing, share), foot.toward(vanishing, share)])
@@ -47,7 +50,7 @@ pub fn draw_wall_beyond(wall: Wall, camera: Camera) -> List<Layer> {
     }
   }
 
-  [Layer(0xb8ab8f, 0.065, washes), Layer(ink, 0.45, joints)]
+  [Layer(0xb0ab88, 0.065, washes), Layer(ink, 0.45, joints)]
 }
 
 fn count_courses(wall: Wall) -> Int { (wall.top() / course_height).round().to_int_clamped(1, 100) }
