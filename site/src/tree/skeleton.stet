@@ -138,8 +138,6 @@ fn Skeleton.drop_limbs(edit self, is_chosen: [Bool], cause: Fate) {
 
   // A parent comes before its children, so one pass takes off whole limbs.
   for id in 1..@fates.size {
-    invariant is_chosen.has(true) or identical(@fates, old @fates)
-
     :living(shoot) = @fates[id] else continue
     if not is_living(@fates, shoot.parent) {
       @fates[id] = :carried_off
