@@ -2,6 +2,7 @@ import test_tabs { BrowserTab, css }
 import ../helpers { color_of, grown, open_at, point_to, saved_plan }
 import ../picture/camera { Camera }
 import ../picture/marks { Point }
+import ../tree/examples { Example }
 import ../tree/plan { Garden, Plan }
 import ../tree/space { Vec }
 import ../tree/wall { Wall }
@@ -56,4 +57,15 @@ test "pointing at a limb tells its story, and traces it to the ground" {
   expect tab.texts(css(".note"))
     == ["This limb sprouted in year 2, and gets {light}% of full light."]
   expect color_of(tab, "#notes", tips[0]).a == 255 and color_of(tab, "#notes", tips[5]).a == 0
+}
+
+test "pointing at a limb that hangs toward the grass gives the light that reaches it" {
+  set_time_limit(120s)
+  plan = Plan { garden: Garden { ..Example.farm.plan().garden, wall: Wall {} } }
+  life = grown(plan, 25)
+  camera = Camera.following(life, 25.0)
+  ends = [637, 734].map(id => camera.point(life.years[25].skeleton.shoot(id).wood.tip))
+  tab = open_at(25, plan: plan)
+  point_to(tab, ends[0].toward(ends[1], 0.5))
+  expect tab.texts(css(".note")) == ["This limb sprouted in year 21, and gets 43% of full light."]
 }

@@ -1,0 +1,113 @@
+import ../helpers { grown }
+import ../words { describe_life, describe_limb }
+import ./buds { find_tufts }
+import ./climate { Climate }
+import ./examples { Example }
+import ./plan { Garden, Plan }
+import ./skeleton { Skeleton, Wood, trunk }
+import ./space { Vec, up }
+import ./tree { Tree }
+import ./wall { Wall }
+import ./weather { Weather }
+
+// Each of these sheds a limb after 4 years below 33%.
+const farm = Example.farm.plan().garden
+const open_farm = Garden { ..farm, wall: Wall {} }
+const walled_willow = Garden { ..farm, habit: :willow }
+const open_willow = Garden { ..open_farm, habit: :willow }
+const calm_willow = Garden { ..open_willow, weather: Weather { ..farm.weather, wind: 0 } }
+
+data Spread { darkest: Int = 100, brightest: Int = 0 }
+
+// The light on each limb's darkest and brightest shoot, by id, in the year after this tree's.
+fn next_spreads(tree: Tree, garden: Garden) -> List<Spread> {
+  var skeleton = copy tree.skeleton
+  skeleton.shed(garden.patience)
+  climate = Climate(garden.weather, garden.wall, find_tufts(skeleton, tree.year + 1))
+  var spreads = List.filled(skeleton.fates.size, Spread {})
+  for id in reverse skeleton.living() {
+    light = climate.light_at(skeleton.shoot(id).wood.tip).amount
+    (darkest, brightest) = (min(spreads[id].darkest, light), max(spreads[id].brightest, light))
+    for limb in [id, skeleton.shoot(id).parent] {
+      spreads[limb].darkest = min(spreads[limb].darkest, darkest)
+      spreads[limb].brightest = max(spreads[limb].brightest, brightest)
+    }
+  }
+
+  spreads
+}
+
+// Shoot 1 hangs from a short trunk toward the grass, and is too old to bend.
+fn weeping_stump() -> Tree {
+  var skeleton = Skeleton(Wood { tip: up, heading: up, length: 1.0 })
+  wood = Wood { tip: Vec(-0.3, 0.6, 0.0), heading: Vec(-0.6, -0.8, 0.0), length: 0.5 }
+  _ = skeleton.sprout(trunk, wood)
+  Tree { year: 20, skeleton }
+}
+
+test "a limb that hangs toward the grass in open sun reads all of it, and stays" {
+  garden = Garden { ..open_farm, weather: Weather { sunshine: 20 } }
+  var tree = weeping_stump()
+  for _ in 0..6 {
+    tree = tree.next_year(garden, [])
+    expect (tree.skeleton.shoot(1).light, tree.skeleton.shoot(1).dim_years) == (56, 0)
+    expect tree.tally.grown == 0
+  }
+}
+
+test "a limb that hangs toward the grass in the wall's shadow starves for four years, and falls" {
+  var tree = weeping_stump()
+  for years in 1..=4 {
+    tree = tree.next_year(farm, [])
+
+    // The wall hides the sun, and two fifths of the sky's 45%.
+    expect (tree.skeleton.shoot(1).light, tree.skeleton.shoot(1).dim_years) == (27, years)
+  }
+
+  expect tree.next_year(farm, []).skeleton.fates[1] is :shed
+}
+
+test "an oak's low limb in the sun is never called starving, and stays" {
+  (life, limb) = (grown(Plan { garden: open_farm }, 26), 637)
+  start = life.years[25].skeleton.shoot(limb).wood.tip
+  expect "{start.x.to_fixed(1)} east, {start.y.to_fixed(1)} up" == "2.1 east, 1.6 up"
+  for year in 22..=25 {
+    expect life.years[year].skeleton.shoot(limb).light > 40
+    expect describe_limb(life, year, limb).ends_with("of full light.")
+  }
+
+  expect life.years[26].skeleton.has(limb)
+}
+
+test "a willow sheds no limb that was lately all in the light, and keeps none that stayed dark" {
+  set_time_limit(120s)
+  garden = each(calm_willow, open_willow, walled_willow)
+  life = grown(Plan { garden }, 80)
+  spreads = life.years.map(tree => next_spreads(tree, garden))
+  var wrongly_shed = 0, wrongly_kept = 0, starved = 0
+  for year in 5..=80 {
+    for id in life.years[year - 5].skeleton.living() {
+      if not life.years[year - 1].skeleton.has(id) { continue }
+      last_four = spreads[year - 5..year - 1].map(limbs => limbs[id])
+      fate = life.years[year].skeleton.fates[id]
+      if fate is :shed and last_four.any(spread => spread.darkest >= 33) { wrongly_shed += 1 }
+      if last_four.all(spread => spread.brightest < 33) {
+        if fate is :living(_) { wrongly_kept += 1 } else { starved += 1 }
+      }
+    }
+  }
+
+  expect (wrongly_shed, wrongly_kept) == (0, 0)
+  expect starved > 1000
+}
+
+test "the examples grow to their known heights and losses" {
+  set_time_limit(120s)
+  (example, story) = each(
+    (Example.farm, "It stands 12.0 m tall, and has lost 4,729 shoots to shade."),
+    (Example.cliff, "It stands 12.1 m tall, and has lost 5,146 shoots to shade."),
+    (Example.courtyard, "It stands 15.1 m tall, and has lost 1,198 shoots to shade."),
+  )
+
+  expect describe_life(grown(example.plan(), 80), 80) == story
+}
