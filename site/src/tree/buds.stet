@@ -99,19 +99,3 @@ pub fn find_leaders(skeleton: Skeleton) -> List<Size?> {
 
   leaders
 }
-
-// Each limb's light, by id, which is the average over all its buds.
-pub fn limb_lights(skeleton: Skeleton, buds: [Bud]) -> List<Percent> {
-  var totals = List.filled(skeleton.fates.size, 0.0), counts = List.filled(skeleton.fates.size, 0.0)
-  for bud in buds {
-    totals[bud.shoot] += F64(bud.light.amount)
-    counts[bud.shoot] += 1.0
-  }
-
-  skeleton.add_up_limbs(edit totals)
-  skeleton.add_up_limbs(edit counts)
-  List.filled_by(
-    totals.size,
-    id => (totals[id] / max(counts[id], 1.0)).floor().to_int_clamped(0, 100),
-  )
-}

@@ -1,6 +1,7 @@
-import ./buds { find_buds, limb_lights }
+import ./buds { find_buds }
 import ./climate { Climate, Light }
 import ./habit { Habit }
+import ./limb_light { limb_lights }
 import ./skeleton { Percent }
 import ./wall { Wall }
 import ./weather { Weather }

@@ -2,7 +2,10 @@ import ../helpers { grown }
 import ../words { describe_life, describe_limb }
 import ./buds { find_tufts }
 import ./climate { Climate }
+import ./cut { Cut, Spot }
 import ./examples { Example }
+import ./habit { Habit }
+import ./life { Life }
 import ./plan { Garden, Plan }
 import ./skeleton { Skeleton, Wood, trunk }
 import ./space { Vec, up }
@@ -35,6 +38,34 @@ fn next_spreads(tree: Tree, garden: Garden) -> List<Spread> {
   }
 
   spreads
+}
+
+fn expect_true_readings(life: Life) {
+  for year in 1..=life.age() {
+    for id, spread in next_spreads(life.years[year - 1], life.plan.garden) {
+      :living(shoot) = life.years[year].skeleton.fates[id] else continue
+      expect spread.darkest <= shoot.light <= spread.brightest
+    }
+  }
+}
+
+test "in any garden, pruned or not, a limb reads between its darkest and brightest shoots" (
+  garden: Garden,
+  height: u8?,
+) {
+  set_time_limit(120s)
+  var plan = Plan { garden }
+  if height is some(y) {
+    plan.cuts.push(Cut { year: 12, from: Spot { x: -900, y }, to: Spot { x: 900, y } })
+  }
+
+  expect_true_readings(grown(plan, 24))
+}
+
+// Twigs only droop to the grass late in life, which the generated gardens stop short of.
+test "every habit's limbs read true for all eighty years" {
+  set_time_limit(120s)
+  expect_true_readings(grown(Plan { garden: Garden { ..farm, habit: each(Habit.all) } }, 80))
 }
 
 // Shoot 1 hangs from a short trunk toward the grass, and is too old to bend.

@@ -1,9 +1,10 @@
 // A tree at the end of one year, and how it gets to the end of the next.
 import ./bending { thicken_and_bend }
-import ./buds { Season, find_buds, find_tufts, limb_lights }
+import ./buds { Season, find_buds, find_tufts }
 import ./climate { Climate }
 import ./cut { Cut, shoots_doomed, shoots_met }
 import ./growth { grow_shoots }
+import ./limb_light { limb_lights, reaches_limb }
 import ./plan { Garden }
 import ./skeleton { Skeleton, Wood, trunk }
 import ./space { Vec, up }
@@ -39,13 +40,18 @@ pub fn seedling() -> Tree {
 pub fn Tree.next_year(self, garden: Garden, cuts: [Cut]) -> Tree {
   claim result.year == @year + 1
   claim follows(@skeleton, result.skeleton, garden, not cuts.is_empty())
+  spec standing = @after_winter(garden)
+  claim every id in 0..@skeleton.fates.size {
+    if result.skeleton.fates[id] is :living(shoot) {
+      reaches_limb(standing, climate_in(standing, garden, result.year), id, shoot.light)
+    }
+  }
 
   year = @year + 1
-  var skeleton = copy @skeleton
-  skeleton.shed(garden.patience)
+  var skeleton = @after_winter(garden)
   shed = @skeleton.living().size - skeleton.living().size
 
-  climate = Climate(garden.weather, garden.wall, find_tufts(skeleton, year))
+  climate = climate_in(skeleton, garden, year)
   season = Season { year, seed: garden.seed, nature: garden.habit.nature(), climate }
   buds = find_buds(skeleton, season, @wounds().filter(id => skeleton.has(id)))
   skeleton.record_light(limb_lights(skeleton, buds), garden.threshold)
@@ -59,6 +65,16 @@ pub fn Tree.next_year(self, garden: Garden, cuts: [Cut]) -> Tree {
   tally = Tally { grown, shed, sawn: count_sawn(skeleton, cuts) }
   room = @room.with_room_for(extent_of(skeleton))
   Tree { year, room, scars: scars.filter(scar => pruned.has(scar.on)), skeleton: pruned, tally }
+}
+
+fn Tree.after_winter(self, garden: Garden) -> Skeleton {
+  var skeleton = copy @skeleton
+  skeleton.shed(garden.patience)
+  skeleton
+}
+
+fn climate_in(skeleton: Skeleton, garden: Garden, year: Int) -> Climate {
+  Climate(garden.weather, garden.wall, find_tufts(skeleton, year))
 }
 
 // All that a year may do to a skeleton.
