@@ -20,7 +20,7 @@ The tree is regrown after every change, and Regrow plays its life from the start
 
 These hold for every setting and any cuts. Their proofs are in site/src/tree.
 
-1. **A limb is shed only after its light stays below the threshold for the set number of years.** It's proved that a shed limb's recorded light was below the threshold in each of that many years, just before it fell, and that a limb whose count of such years runs out does fall. It's also proved that in a year with no cut, a limb that had enough light stays as long as the wood that it grows from does. Measuring the light is only tested. (life.stet, tree.stet)
+1. **A limb is shed only after its light stays below the threshold for the set number of years.** It's proved that a shed limb's recorded light was below the threshold in each of that many years, just before it fell, and that a limb whose count of such years runs out does fall. It's also proved that in a year with no cut, a limb that had enough light stays as long as the wood that it grows from does. In each year after the one in which a limb sprouts, its recorded light is proved to be no less than its darkest shoot gets, and no more than its brightest. So a year in which all its shoots get the threshold never counts toward shedding it, and one in which none does always counts. How much light gets past the wall and the leaves to a shoot, and that a limb's figure is the average described below, are only tested. (life.stet, tree.stet, limb_light.stet)
 2. **Every living twig has exactly one unbroken route to the trunk.** It's proved that there's a route through living wood, and that there's no other. That the drawing shows every living shoot is only tested. (skeleton.stet, route.stet)
 3. **Adding a cut never changes any year before it.** It's proved that the trees of those years are identical with and without the cut, whether they're kept or grown again. That the page shows the right year is only tested. (life.stet)
 
@@ -28,9 +28,16 @@ It's also proved that the function that divides a year's energy hands all of it 
 
 The proofs are about years that finish growing. That growing never panics is only tested, on generated and extreme plans. So are the wind, the wall, which limbs a cut meets, the drawing, the figures, the controls and saving.
 
+## How a limb's light is measured
+
+A limb is a shoot with all that grows from it. Light is measured once a year, after the starved limbs have fallen and before anything grows, bends or is sawn. A shoot's light is what gets past the wall and the leaves to its tip, as a percentage of open sky in full sunshine.
+
+- A limb that has buds gets the average over those buds, rounded down.
+- A limb with no buds gets the average over its leafy shoots, rounded down. Those are the ends of its twigs, and any shoots up to three years old, so every limb has one. A limb has no buds when all its twigs trail toward the grass, where rabbits eat them.
+
 ## What the brief left open
 
-- A limb's light is the average over its buds, as a percentage of open sky in full sunshine. When a limb falls, so does all that grows on it, even a twig that had enough.
+- When a limb falls, so does all that grows on it, even a twig that had enough.
 - A bud's appetite goes by the square of its light, and is nothing below the threshold. The habit, the wind and the bud's place on the tree weigh in too. A bud grows two shoots a year at most.
 - Shade and shelter are worked out in the plane of the picture.
 - A cut is a line in the garden, made at the end of its year. If you change the garden or an earlier cut, it takes whatever crosses that line on the new tree, and the list says if that's nothing.

@@ -29,10 +29,13 @@ pub fn is_leafy(shoot: Shoot, children: Int, year: Int) -> Bool {
   children == 0 or year - shoot.wood.born <= leafy_years
 }
 
-pub fn find_tufts(skeleton: Skeleton, year: Int) -> List<Vec> {
+pub fn find_leafy_shoots(skeleton: Skeleton, year: Int) -> List<Size> {
   children = count_children(skeleton)
-  leafy = skeleton.living().filter(id => is_leafy(skeleton.shoot(id), children[id], year))
-  leafy.map(id => skeleton.shoot(id).wood.tip)
+  skeleton.living().filter(id => is_leafy(skeleton.shoot(id), children[id], year))
+}
+
+pub fn find_tufts(skeleton: Skeleton, year: Int) -> List<Vec> {
+  find_leafy_shoots(skeleton, year).map(id => skeleton.shoot(id).wood.tip)
 }
 
 // `wounds` are the shoots that were lately sawn through, each of which wakes two sleeping buds.

@@ -45,7 +45,7 @@ test "more light always means more appetite" (dim: Percent, bright: Percent) {
 
 test "a limb has the light of its average bud" {
   buds = [bud(2, 10), bud(3, 90), bud(4, 60), bud(5, 30)]
-  expect limb_lights(sapling(), buds) == [47, 45, 10, 90, 60, 30]
+  expect limb_lights(sapling(), buds, spring()) == [47, 45, 10, 90, 60, 30]
 }
 
 test "every twig ends in a bud, and only the leader's is on the main stem" {

@@ -1,6 +1,6 @@
 import ../helpers { grown }
 import ../words { describe_life, describe_limb }
-import ./buds { find_tufts }
+import ./buds { find_buds, find_tufts }
 import ./climate { Climate }
 import ./cut { Cut, Spot }
 import ./examples { Example }
@@ -98,6 +98,22 @@ test "a limb that hangs toward the grass in the wall's shadow starves for four y
   expect tree.next_year(farm, []).skeleton.fates[1] is :shed
 }
 
+test "a limb goes by its buds if it has any, and otherwise by its leaves and not its bare wood" {
+  // Close to this wall a shoot gets 27%, and far from it 100%.
+  wall = Wall { side: :west, distance: 10, height: 50 }
+  climate = Climate(Weather { sun_angle: -60, sunshine: 100 }, wall, [])
+  season = Season { year: 20, seed: 1, nature: Habit.oak.nature(), climate }
+  (shade, sun, down) = (Vec(0.0, 1.0, 0.0), Vec(20.0, 1.0, 0.0), Vec(0.0, -1.0, 0.0))
+
+  // Twigs 2 and 3 hang from the bare shoot 1, and only twig 4 has a bud.
+  var skeleton = Skeleton(Wood { tip: shade, heading: up, length: 1.0 })
+  for (parent, tip, heading) in [(0, sun, down), (1, sun, down), (1, shade, down), (0, shade, up)] {
+    _ = skeleton.sprout(parent, Wood { tip, heading, length: 1.0 })
+  }
+
+  expect limb_lights(skeleton, find_buds(skeleton, season, []), season) == [27, 63, 100, 27, 27]
+}
+
 test "an oak's low limb in the sun is never called starving, and stays" {
   (life, limb) = (grown(Plan { garden: open_farm }, 26), 637)
   start = life.years[25].skeleton.shoot(limb).wood.tip
@@ -129,7 +145,7 @@ test "a willow sheds no limb that was lately all in the light, and keeps none th
   }
 
   expect (wrongly_shed, wrongly_kept) == (0, 0)
-  expect starved > 1000
+  expect starved > 500
 }
 
 test "the examples grow to their known heights and losses" {

@@ -13,7 +13,7 @@ pub data Wood { tip: Vec, heading: Vec, length: F64, radius: F64 = 0.003, born: 
 pub data Shoot {
   parent: Size,
   wood: Wood,
-  // The light on the average bud of the limb that starts here.
+  // The light on the limb that starts here, as limb_light.stet measures it.
   light: Percent,
   // For how many years running that light has been below the threshold.
   dim_years: Int = 0,

@@ -54,7 +54,7 @@ pub fn Tree.next_year(self, garden: Garden, cuts: [Cut]) -> Tree {
   climate = climate_in(skeleton, garden, year)
   season = Season { year, seed: garden.seed, nature: garden.habit.nature(), climate }
   buds = find_buds(skeleton, season, @wounds().filter(id => skeleton.has(id)))
-  skeleton.record_light(limb_lights(skeleton, buds), garden.threshold)
+  skeleton.record_light(limb_lights(skeleton, buds, season), garden.threshold)
   grow_shoots(edit skeleton, buds, season, garden.threshold)
   thicken_and_bend(edit skeleton, season, garden.wall)
 
