@@ -37,6 +37,13 @@ test "the brighter bud wins more of the energy, and one below the threshold wins
   expect parents == [2, 4, 7]
 }
 
+test "a new shoot has the light of its own bud, and not that of the limb that it grows from" {
+  var skeleton = sapling()
+  skeleton.record_light([25; 6], 20)
+  grow_shoots(edit skeleton, [Bud { ..bud(1, 70), is_at_end: false }], spring(), 20)
+  expect skeleton.living()[6..].map(id => skeleton.shoot(id).light) == [70, 70]
+}
+
 test "more light always means more appetite" (dim: Percent, bright: Percent) {
   if 20 <= dim < bright {
     expect appetite(bud(1, dim), 20) < appetite(bud(1, bright), 20)
