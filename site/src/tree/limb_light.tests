@@ -22,11 +22,17 @@ const calm_willow = Garden { ..open_willow, weather: Weather { ..farm.weather, w
 
 data Spread { darkest: Int = 100, brightest: Int = 0 }
 
-// The light on each limb's darkest and brightest shoot, by id, in the year after this tree's.
-fn next_spreads(tree: Tree, garden: Garden) -> List<Spread> {
+// What stands when the light is measured in the year after this tree's, and the climate around it.
+fn next_spring(tree: Tree, garden: Garden) -> (Skeleton, Climate) {
   var skeleton = copy tree.skeleton
   skeleton.shed(garden.patience)
   climate = Climate(garden.weather, garden.wall, find_tufts(skeleton, tree.year + 1))
+  (skeleton, climate)
+}
+
+// The light on each limb's darkest and brightest shoot, by id, in the year after this tree's.
+fn next_spreads(tree: Tree, garden: Garden) -> List<Spread> {
+  (skeleton, climate) = next_spring(tree, garden)
   var spreads = List.filled(skeleton.fates.size, Spread {})
   for id in reverse skeleton.living() {
     light = climate.light_at(skeleton.shoot(id).wood.tip).amount
@@ -46,10 +52,23 @@ fn expect_true_readings(life: Life) {
       :living(shoot) = life.years[year].skeleton.fates[id] else continue
       expect spread.darkest <= shoot.light <= spread.brightest
     }
+
+    expect_true_first_readings(life, year)
   }
 }
 
-test "in any garden, pruned or not, a limb reads between its darkest and brightest shoots" (
+// Each of a year's new shoots has the light that reached the place where its twig set out.
+fn expect_true_first_readings(life: Life, year: Int) {
+  (standing, climate) = next_spring(life.years[year - 1], life.plan.garden)
+  skeleton = life.years[year].skeleton
+  for id in skeleton.living().filter(it => not standing.has(it)) {
+    var source = id
+    while not standing.has(source) { source = skeleton.shoot(source).parent }
+    expect skeleton.shoot(id).light == climate.light_at(standing.shoot(source).wood.tip).amount
+  }
+}
+
+test "in any garden, pruned or not, every limb reads light that reaches it" (
   garden: Garden,
   height: u8?,
 ) {
