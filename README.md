@@ -20,7 +20,7 @@ The tree is regrown after every change, and Regrow plays its life from the start
 
 These hold for every setting and any cuts. Their proofs are in site/src/tree.
 
-1. **A limb is shed only after its light stays below the threshold for the set number of years.** It's proved that a shed limb's recorded light was below the threshold in each of that many years, just before it fell, and that a limb whose count of such years runs out does fall. It's also proved that in a year with no cut, a limb that had enough light stays as long as the wood that it grows from does. In each year after the one in which a limb sprouts, its recorded light is proved to be no less than its darkest shoot gets, and no more than its brightest. So a year in which all its shoots get the threshold never counts toward shedding it, and one in which none does always counts. How much light gets past the wall and the leaves to a shoot, and that a limb's figure is the average described below, are only tested. (life.stet, tree.stet, limb_light.stet)
+1. **A limb is shed only after its light stays below the threshold for the set number of years.** It's proved that a shed limb's recorded light was below the threshold in each of that many years, just before it fell, and that a limb whose count of such years runs out does fall. It's also proved that in a year with no cut, a limb that had enough light stays as long as the wood that it grows from does. In each year after the one in which a limb sprouts, its recorded light is proved to be no less than its darkest shoot gets, and no more than its brightest. So a year in which all its shoots get the threshold never counts toward shedding it, and one in which none does always counts. How much light gets past the wall and the leaves to a shoot is only tested, and so is the exact figure described below, including a new shoot's. (life.stet, tree.stet, limb_light.stet)
 2. **Every living twig has exactly one unbroken route to the trunk.** It's proved that there's a route through living wood, and that there's no other. That the drawing shows every living shoot is only tested. (skeleton.stet, route.stet)
 3. **Adding a cut never changes any year before it.** It's proved that the trees of those years are identical with and without the cut, whether they're kept or grown again. That the page shows the right year is only tested. (life.stet)
 
@@ -34,6 +34,7 @@ A limb is a shoot with all that grows from it. Light is measured once a year, af
 
 - A limb that has buds gets the average over those buds, rounded down.
 - A limb with no buds gets the average over its leafy shoots, rounded down. Those are the ends of its twigs, and any shoots up to three years old, so every limb has one. A limb has no buds when all its twigs trail toward the grass, where rabbits eat them.
+- A limb that sprouted this year came too late to be measured. It shows the light of the bud that it grew from, and that year never counts toward shedding it.
 
 ## What the brief left open
 

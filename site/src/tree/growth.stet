@@ -51,7 +51,7 @@ fn grow_twig(edit skeleton: Skeleton, bud: Bud, shoots: Int, season: Season) {
       parent.heading
     }
 
-    end = skeleton.sprout(end, new_wood(id, parent.tip, course, bud, season))
+    end = skeleton.sprout(end, new_wood(id, parent.tip, course, bud, season), bud.light.amount)
   }
 }
 

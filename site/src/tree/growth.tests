@@ -14,7 +14,7 @@ fn spring() -> Season {
 fn sapling() -> Skeleton {
   wood = Wood { tip: up, heading: up, length: 1.0 }
   var skeleton = Skeleton(wood)
-  for parent in [0, 0, 0, 1, 1] { _ = skeleton.sprout(parent, wood) }
+  for parent in [0, 0, 0, 1, 1] { _ = skeleton.sprout(parent, wood, 100) }
   skeleton
 }
 

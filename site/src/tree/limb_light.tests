@@ -91,7 +91,7 @@ test "every habit's limbs read true for all eighty years" {
 fn weeping_stump() -> Tree {
   var skeleton = Skeleton(Wood { tip: up, heading: up, length: 1.0 })
   wood = Wood { tip: Vec(-0.3, 0.6, 0.0), heading: Vec(-0.6, -0.8, 0.0), length: 0.5 }
-  _ = skeleton.sprout(trunk, wood)
+  _ = skeleton.sprout(trunk, wood, 100)
   Tree { year: 20, skeleton }
 }
 
@@ -127,7 +127,7 @@ test "a limb goes by its buds if it has any, and otherwise by its leaves and not
   // Twigs 2 and 3 hang from the bare shoot 1, and only twig 4 has a bud.
   var skeleton = Skeleton(Wood { tip: shade, heading: up, length: 1.0 })
   for (parent, tip, heading) in [(0, sun, down), (1, sun, down), (1, shade, down), (0, shade, up)] {
-    _ = skeleton.sprout(parent, Wood { tip, heading, length: 1.0 })
+    _ = skeleton.sprout(parent, Wood { tip, heading, length: 1.0 }, 100)
   }
 
   expect limb_lights(skeleton, find_buds(skeleton, season, []), season) == [27, 63, 100, 27, 27]

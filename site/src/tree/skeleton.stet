@@ -13,7 +13,8 @@ pub data Wood { tip: Vec, heading: Vec, length: F64, radius: F64 = 0.003, born: 
 pub data Shoot {
   parent: Size,
   wood: Wood,
-  // The light on the limb that starts here, as limb_light.stet measures it.
+  // The light on the limb that starts here, as limb_light.stet measures it. In the year that it
+  // sprouts, it has its bud's.
   light: Percent,
   // For how many years running that light has been below the threshold.
   dim_years: Int = 0,
@@ -81,12 +82,12 @@ pub spec fn only_grew(earlier: Skeleton, later: Skeleton) -> Bool {
 }
 
 // Returns the new shoot's id.
-pub fn Skeleton.sprout(edit self, parent: Size, wood: Wood) -> Size {
+pub fn Skeleton.sprout(edit self, parent: Size, wood: Wood, light: Percent) -> Size {
   require @has(parent)
   claim only_grew(old self, self)
   claim result == old @fates.size and @has(result) and @shoot(result).parent == parent
 
-  @fates.push(:living(Shoot { parent, wood, light: @shoot(parent).light }))
+  @fates.push(:living(Shoot { parent, wood, light }))
   @fates.size - 1
 }
 

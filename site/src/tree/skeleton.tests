@@ -5,7 +5,7 @@ import ./space { up }
 fn forked() -> Skeleton {
   wood = Wood { tip: up, heading: up, length: 1.0 }
   var skeleton = Skeleton(wood)
-  for parent in [0, 0, 1, 3] { _ = skeleton.sprout(parent, wood) }
+  for parent in [0, 0, 1, 3] { _ = skeleton.sprout(parent, wood, 100) }
   skeleton
 }
 
