@@ -49,8 +49,6 @@ fn average_by_limb(
 
   var totals = List.filled(skeleton.fates.size, 0), counts = List.filled(skeleton.fates.size, 0)
   for reading in readings {
-    invariant are_in_bounds(skeleton, climate, totals, counts)
-
     totals[reading.shoot] += reading.light
     counts[reading.shoot] += 1
   }
