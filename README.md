@@ -33,7 +33,7 @@ The proofs are about years that finish growing. That growing never panics is onl
 A limb is a shoot with all that grows from it. Light is measured once a year, after the starved limbs have fallen and before anything grows, bends or is sawn. A shoot's light is what gets past the wall and the leaves to its tip, as a percentage of open sky in full sunshine.
 
 - A limb that has buds gets the average over those buds, rounded down.
-- A limb with no buds gets the average over its leafy shoots, rounded down. Those are the ends of its twigs, and any shoots up to three years old, so every limb has one. A limb has no buds when all its twigs trail toward the grass, where rabbits eat them.
+- A limb whose twigs all trail toward the grass may have no buds, since rabbits eat them. It then gets the average over its leafy shoots, rounded down. Those are the ends of its twigs, and any shoots up to three years old, so every limb has one.
 - A limb that sprouted this year came too late to be measured. It shows the light of the bud that it grew from, and that year never counts toward shedding it.
 
 ## What the brief left open
