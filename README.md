@@ -40,7 +40,7 @@ A limb is a shoot with all that grows from it. Light is measured once a year, af
 
 - When a limb falls, so does all that grows on it, even a twig that had enough.
 - A bud's appetite goes by the square of its light, and is nothing below the threshold. The habit, the wind and the bud's place on the tree weigh in too. A bud grows two shoots a year at most.
-- Shade and shelter are worked out in the plane of the picture.
+- Shade and shelter are worked out in the plane of the picture. Leaves shade whatever is behind them, but only shelter what's inside the box around them all, so bare wood that bows out past that feels all the wind that the wall lets by.
 - A cut is a line in the garden, made at the end of its year. If you change the garden or an earlier cut, it takes whatever crosses that line on the new tree, and the list says if that's nothing.
 - The foot of the trunk is never shed or sawn. A felled tree sprouts again, and a seedling in too dark a place stays a seedling, which the page explains.
 

@@ -34,14 +34,24 @@ fn Canopy.square_at(self, x: F64, y: F64) -> Int? {
   if 0 <= column < @columns and 0 <= row < @rows { row * @columns + column } else { none }
 }
 
+// Whether a place is in the box of squares around all the leaves and the foot of the tree.
+pub fn Canopy.surrounds(self, place: Vec) -> Bool { @square_at(place.x, place.y) is not none }
+
 // How many tufts a ray passes on its way out of the tree. Of the others in the square where it
-// starts, half are taken to be in its way.
+// starts, half are taken to be in its way. It may start beyond all the leaves, as it does from bare
+// wood that bows out past them, but it mustn't point downward.
 pub fn Canopy.tufts_along(self, from: Vec, toward: Vec) -> F64 {
-  start = @square_at(from.x, from.y) else return 0.0
-  var passed = max(@tufts[start] - 1.0, 0.0) / 2.0, reach = 0.0
+  start = @square_at(from.x, from.y)
+  var passed = 0.0, reach = 0.0
+  if start is some(square) { passed = max(@tufts[square] - 1.0, 0.0) / 2.0 }
   loop {
     reach += square_side
-    square = @square_at(from.x + toward.x * reach, from.y + toward.y * reach) else return passed
-    if square != start { passed += @tufts[square] }
+    (x, y) = (from.x + toward.x * reach, from.y + toward.y * reach)
+    if @square_at(x, y) is some(square) {
+      if square != start { passed += @tufts[square] }
+    } else {
+      is_nearing_leaves = (@west - x) * toward.x > 0.0 and squares_in(y) < @rows
+      if not is_nearing_leaves { return passed }
+    }
   }
 }

@@ -44,11 +44,14 @@ pub fn Climate.light_at(self, place: Vec) -> Light {
   Light { amount: total.round().to_int_clamped(0, 100), brightest_way: pull.unit() }
 }
 
-// The push of the wind toward the east, from -1 to 1.
+// The push of the wind toward the east, from -1 to 1. Leaves only shelter what's among them.
 pub fn Climate.wind_at(self, place: Vec) -> F64 {
   if @weather.wind == 0 { return 0.0 }
 
   downwind = @weather.downwind()
+  wind = @weather.gale() * @wall.wind_past(place, downwind)
+  if not @canopy.surrounds(place) { return wind }
+
   tufts = @canopy.tufts_along(place, Vec(-downwind, 0.0, 0.0))
-  @weather.gale() * @wall.wind_past(place, downwind) * (-shelter_per_tuft * tufts).exp()
+  wind * (-shelter_per_tuft * tufts).exp()
 }

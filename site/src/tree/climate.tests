@@ -32,3 +32,54 @@ test "leaves only shelter what's downwind of them" {
   expect 0.0 < Climate(Weather { wind: 60 }, Wall {}, tufts).wind_at(bud) < 0.1
   expect Climate(Weather { wind: -30 }, Wall {}, tufts).wind_at(bud) == -0.5
 }
+
+test "each tuft in a ray's way takes about 4% of the light that's left" {
+  // These are in the way of the sun's 55% and of the 9% from overhead. The other 36% gets by.
+  (tufts, amount) = each((1, 97), (10, 78), (33, 52))
+  expect light(Weather { sunshine: 100 }, tufts: List.filled(tufts, Vec(0.25, 2.75, 0.0))) == amount
+}
+
+test "leaves to one side shade a bud from a sun on that side, and turn it the other way" {
+  side = each(-1, 1)
+  bush = List.filled(200, Vec(0.25 + F64(side), 2.25, 0.0))
+  sun_behind_bush = Weather { sun_angle: 45 * side, sunshine: 100 }
+  expect light(sun_behind_bush, tufts: bush) == 36
+  expect light(Weather { ..sun_behind_bush, sun_angle: -45 * side }, tufts: bush) == 91
+  expect Climate(sun_behind_bush, Wall {}, bush).light_at(bud).brightest_way.x * F64(side) < -0.2
+}
+
+test "bare wood that's beyond all the leaves is in their shade, though it feels the whole wind" {
+  side = each(-1, 1)
+  weather = Weather { sun_angle: -45 * side, sunshine: 100, wind: 60 * side }
+  climate = Climate(weather, Wall {}, List.filled(200, Vec(0.25 * F64(side), 2.25, 0.0)))
+  expect climate.light_at(Vec(1.25 * F64(side), 1.25, 0.0)).amount == 36
+  expect climate.wind_at(Vec(3.25 * F64(side), 2.25, 0.0)) == F64(side)
+}
+
+// Some tufts within 4 m of the trunk. They're never on the edge of a square.
+data Clump { across: u8, height: u8, tufts: u8 }
+
+fn Clump.place(self) -> Vec {
+  Vec(F64(@across % 32) / 4.0 - 3.87, F64(@height % 16) / 4.0 + 0.11, 0.0)
+}
+
+fn tufts_of(clumps: [Clump]) -> List<Vec> {
+  clumps.flat_map(clump => List.filled(clump.tufts, clump.place()))
+}
+
+test "more leaves never brighten a place, and those below it never dim it" (
+  weather: Weather,
+  wall: Wall,
+  crown: List<Clump>,
+  added: Clump,
+) {
+  sparse = Climate(weather, wall, tufts_of(crown))
+  dense = Climate(weather, wall, tufts_of(crown + [added]))
+  for across in 0..32 {
+    for height in 0..16 {
+      place = Clump { across: u8(across), height: u8(height), tufts: 0 }.place()
+      expect dense.light_at(place).amount <= sparse.light_at(place).amount
+      if added.place().y + 0.5 < place.y { expect dense.light_at(place) == sparse.light_at(place) }
+    }
+  }
+}
