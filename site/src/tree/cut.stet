@@ -1,7 +1,7 @@
 // A pruning cut is a line across the picture, and takes off whatever crosses it in its year. It
 // names no limb, so it still means something when a dial is turned and another tree grows.
 import json { Json }
-import ./skeleton { Skeleton }
+import ./skeleton { Skeleton, trunk }
 import ./space { Vec }
 
 pub const last_year = 80
@@ -26,12 +26,48 @@ fn centimeters(meters: F64) -> i16 {
 
 pub fn Spot.place(self) -> Vec { Vec(F64(@x) / 100.0, F64(@y) / 100.0, 0.0) }
 
-// Whether each shoot crosses any of the cuts, by id.
-pub fn shoots_met(skeleton: Skeleton, cuts: [Cut]) -> List<Bool> {
-  claim result.size == skeleton.fates.size
-  claim if cuts.is_empty() {
-    every is_met in result { not is_met }
+// Whether a cut's line crosses this living shoot. The foot of the trunk is never sawn.
+pub spec fn is_crossed(skeleton: Skeleton, cuts: [Cut], id: Int) -> Bool {
+  id != trunk and skeleton.has(id) and any cut in cuts {
+    cut.crosses(skeleton.shoot(skeleton.shoot(id).parent).wood.tip, skeleton.shoot(id).wood.tip)
   }
+}
+
+// Whether a cut's line crosses this living shoot, or any that it grows from.
+pub spec fn is_cut_off(skeleton: Skeleton, cuts: [Cut], id: Int) -> Bool {
+  decreases id
+
+  id != trunk
+    and skeleton.has(id)
+    and (is_crossed(skeleton, cuts, id) or is_cut_off(skeleton, cuts, skeleton.shoot(id).parent))
+}
+
+// Whether `after` has lost just what these cuts cut off, and is otherwise exactly as it was. Only a
+// shoot that leaves a stub counts as sawn.
+pub spec fn is_pruned(before: Skeleton, after: Skeleton, cuts: [Cut]) -> Bool {
+  after.fates.size == before.fates.size and every id, fate in after.fates {
+    if not is_cut_off(before, cuts, id) {
+      identical(fate, before.fates[id])
+    } else if after.has(before.shoot(id).parent) {
+      fate is :sawn
+    } else {
+      fate is :carried_off
+    }
+  }
+}
+
+pub fn prune(take skeleton: Skeleton, cuts: [Cut]) -> Skeleton {
+  claim is_pruned(old skeleton, result, cuts)
+  claim if cuts.is_empty() { identical(result, old skeleton) }
+
+  skeleton.saw(shoots_met(skeleton, cuts))
+  skeleton
+}
+
+// Whether each shoot crosses any of the cuts, by id.
+fn shoots_met(skeleton: Skeleton, cuts: [Cut]) -> List<Bool> {
+  claim result.size == skeleton.fates.size
+  claim every id, is_met in result { is_met == is_crossed(skeleton, cuts, id) }
 
   skeleton.fates.map(fate => {
     :living(shoot) = fate else return false

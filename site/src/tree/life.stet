@@ -1,5 +1,5 @@
 // A tree's years so far. It's grown a year at a time, so that the page can draw in between.
-import ./cut { Cut, last_year }
+import ./cut { Cut, is_pruned, last_year }
 import ./plan { Plan }
 import ./tree { Tree, follows, seedling }
 
@@ -55,6 +55,18 @@ pub proof fn a_cut_changes_no_earlier_year(uncut: Life, pruned: Life, cut: Cut, 
   claim identical(pruned.years[year], uncut.years[year])
 
   if year > 0 { a_cut_changes_no_earlier_year(uncut, pruned, cut, year - 1) }
+}
+
+// A year's tree is the one that would have stood with no cut that year, less what's cut off.
+pub proof fn a_cut_takes_just_what_it_crosses(life: Life, year: Size) {
+  require 1 <= year <= life.age()
+
+  spec before = life.years[year - 1]
+  spec cuts = life.plan.cuts_in(year)
+  claim if before.next_year(life.plan.garden, cuts) returns _
+      and before.next_year(life.plan.garden, []) returns uncut {
+    is_pruned(uncut.skeleton, life.years[year].skeleton, cuts)
+  }
 }
 
 pub proof fn only_a_starved_limb_is_shed(life: Life, year: Size, id: Size) {

@@ -26,6 +26,7 @@ pub type Fate = living(Shoot) | shed | sawn | carried_off
 // A shoot's id is its place in `fates`, and is never given to another.
 pub type Skeleton { pub readonly fates: List<Fate> }
   claim is_living(@fates, trunk)
+  claim @fates[trunk] is :living(foot) and foot.parent == trunk
   // Each living shoot grows from one older shoot, which is living too.
   claim every id in 1..@fates.size {
     if @fates[id] is :living(shoot) { shoot.parent < id and is_living(@fates, shoot.parent) }

@@ -2,7 +2,7 @@
 import ./bending { thicken_and_bend }
 import ./buds { Season, find_buds, find_tufts }
 import ./climate { Climate }
-import ./cut { Cut, shoots_doomed, shoots_met }
+import ./cut { Cut, is_pruned, prune, shoots_doomed }
 import ./growth { grow_shoots }
 import ./limb_light { limb_lights, reaches_limb }
 import ./plan { Garden }
@@ -41,6 +41,9 @@ pub fn Tree.next_year(self, garden: Garden, cuts: [Cut]) -> Tree {
   claim result.year == @year + 1
   claim follows(@skeleton, result.skeleton, garden, not cuts.is_empty())
   spec standing = @after_winter(garden)
+  spec uncut = @after_summer(standing, garden)
+  claim is_pruned(uncut, result.skeleton, cuts)
+  claim if cuts.is_empty() { identical(result.skeleton, uncut) }
   claim every id in 0..@skeleton.fates.size {
     if result.skeleton.fates[id] is :living(shoot) {
       reaches_limb(standing, climate_in(standing, garden, result.year), id, shoot.light)
@@ -48,18 +51,11 @@ pub fn Tree.next_year(self, garden: Garden, cuts: [Cut]) -> Tree {
   }
 
   year = @year + 1
-  var skeleton = @after_winter(garden)
-  shed = @skeleton.living().size - skeleton.living().size
+  survivors = @after_winter(garden)
+  shed = @skeleton.living().size - survivors.living().size
+  skeleton = @after_summer(survivors, garden)
+  pruned = prune(skeleton, cuts)
 
-  climate = climate_in(skeleton, garden, year)
-  season = Season { year, seed: garden.seed, nature: garden.habit.nature(), climate }
-  buds = find_buds(skeleton, season, @wounds().filter(id => skeleton.has(id)))
-  skeleton.record_light(limb_lights(skeleton, buds, season), garden.threshold)
-  grow_shoots(edit skeleton, buds, season, garden.threshold)
-  thicken_and_bend(edit skeleton, season, garden.wall)
-
-  var pruned = skeleton
-  pruned.saw(shoots_met(skeleton, cuts))
   scars = @scars + new_scars(@skeleton, skeleton, year) + new_scars(skeleton, pruned, year)
   grown = skeleton.fates.size - @skeleton.fates.size
   tally = Tally { grown, shed, sawn: count_sawn(skeleton, cuts) }
@@ -70,6 +66,18 @@ pub fn Tree.next_year(self, garden: Garden, cuts: [Cut]) -> Tree {
 fn Tree.after_winter(self, garden: Garden) -> Skeleton {
   var skeleton = copy @skeleton
   skeleton.shed(garden.patience)
+  skeleton
+}
+
+// What the wood that survived the winter has become by the time that the saw comes.
+fn Tree.after_summer(self, take skeleton: Skeleton, garden: Garden) -> Skeleton {
+  year = @year + 1
+  climate = climate_in(skeleton, garden, year)
+  season = Season { year, seed: garden.seed, nature: garden.habit.nature(), climate }
+  buds = find_buds(skeleton, season, @wounds().filter(id => skeleton.has(id)))
+  skeleton.record_light(limb_lights(skeleton, buds, season), garden.threshold)
+  grow_shoots(edit skeleton, buds, season, garden.threshold)
+  thicken_and_bend(edit skeleton, season, garden.wall)
   skeleton
 }
 
