@@ -77,13 +77,19 @@ fn shoots_met(skeleton: Skeleton, cuts: [Cut]) -> List<Bool> {
 
 // The ids of all the shoots that these cuts would bring down.
 pub fn shoots_doomed(skeleton: Skeleton, cuts: [Cut]) -> List<Size> {
+  claim every id: Size { result.has(id) == is_cut_off(skeleton, cuts, id) }
+
   var is_doomed = shoots_met(skeleton, cuts)
-  living = skeleton.living()
-  for id in living {
-    is_doomed[id] = is_doomed[id] or is_doomed[skeleton.shoot(id).parent]
+  for id, fate in skeleton.fates {
+    invariant every earlier in 0..id { is_doomed[earlier] == is_cut_off(skeleton, cuts, earlier) }
+    invariant every later in id..is_doomed.size {
+      is_doomed[later] == is_crossed(skeleton, cuts, later)
+    }
+
+    if fate is :living(shoot) and is_doomed[shoot.parent] { is_doomed[id] = true }
   }
 
-  living.filter(id => is_doomed[id])
+  skeleton.living().filter(id => is_doomed[id])
 }
 
 fn Cut.crosses(self, base: Vec, tip: Vec) -> Bool {

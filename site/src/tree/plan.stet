@@ -27,6 +27,10 @@ Garden is Json
 pub data Plan { garden: Garden = Garden {}, cuts: List<Cut> = [] }
 Plan is Json
 
-pub fn Plan.cuts_in(self, year: Int) -> List<Cut> { @cuts.filter(cut => cut.year == year) }
+pub fn Plan.cuts_in(self, year: Int) -> List<Cut> {
+  claim every cut: Cut { result.has(cut) == (@cuts.has(cut) and cut.year == year) }
+
+  @cuts.filter(cut => cut.year == year)
+}
 
 pub fn Plan.with_cut(self, cut: Cut) -> Plan { Plan { ..self, cuts: @cuts + [cut] } }

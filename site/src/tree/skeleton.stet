@@ -51,6 +51,8 @@ pub fn Skeleton.shoot(self, id: Int) -> read Shoot {
 
 // The ids of the living shoots. Each comes after its parent.
 pub fn Skeleton.living(self) -> List<Size> {
+  claim every id: Size { result.has(id) == @has(id) }
+
   var ids = List<Size>()
   for id, fate in @fates {
     if fate is :living(_) { ids.push(id) }
