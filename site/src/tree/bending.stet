@@ -13,11 +13,30 @@ const years_to_set = 12
 const wind_bend = 0.12
 const grass_height = 0.25
 
+pub spec fn is_upright(skeleton: Skeleton) -> Bool { skeleton.shoot(trunk).wood.tip.x == 0.0 }
+
+// Whether no part of any living shoot is in the wall.
+pub spec fn stands_clear(skeleton: Skeleton, wall: Wall) -> Bool {
+  is_upright(skeleton) and every id in 1..skeleton.fates.size { is_clear(skeleton, wall, id) }
+}
+
+spec fn is_clear(skeleton: Skeleton, wall: Wall, id: Int) -> Bool {
+  if not skeleton.has(id) { return true }
+  shoot = skeleton.shoot(id)
+  not wall.blocks(skeleton.shoot(shoot.parent).wood.tip, shoot.wood.tip)
+}
+
 pub fn thicken_and_bend(edit skeleton: Skeleton, season: Season, wall: Wall) {
   claim only_grew(old skeleton, skeleton)
+  claim if is_upright(old skeleton) { stands_clear(skeleton, wall) }
 
   loads = count_tufts_carried(skeleton, season.year)
-  for id in skeleton.living() {
+  for id in 0..skeleton.fates.size {
+    invariant if is_upright(old skeleton) {
+      is_upright(skeleton) and every placed in 1..id { is_clear(skeleton, wall, placed) }
+    }
+
+    if not skeleton.has(id) { continue }
     shoot = skeleton.shoot(id)
     radius = (shoot.wood.radius * shoot.wood.radius + ring_per_tuft * loads[id]).sqrt()
     var wood = Wood { ..shoot.wood, radius }

@@ -13,6 +13,7 @@ const half_stride_reach = 14.0
 
 pub fn grow_shoots(edit skeleton: Skeleton, buds: [Bud], season: Season, threshold: Int) {
   claim only_grew(old skeleton, skeleton)
+  claim identical(skeleton.fates[trunk], old skeleton.fates[trunk])
 
   appetites = buds.map(bud => appetite(bud, threshold))
   shares = share_energy(harvest(skeleton, buds), appetites)
@@ -39,6 +40,7 @@ fn appetite(bud: Bud, threshold: Int) -> Size {
 
 fn grow_twig(edit skeleton: Skeleton, bud: Bud, shoots: Int, season: Season) {
   claim only_grew(old skeleton, skeleton)
+  claim identical(skeleton.fates[trunk], old skeleton.fates[trunk])
 
   var end = bud.shoot
   for step in 0..shoots {

@@ -1,4 +1,5 @@
 // A tree's years so far. It's grown a year at a time, so that the page can draw in between.
+import ./bending { stands_clear }
 import ./cut { Cut, is_pruned, last_year }
 import ./plan { Plan }
 import ./tree { Tree, follows, seedling }
@@ -21,6 +22,7 @@ pub type Life { pub readonly plan: Plan, pub readonly years: List<Frozen<Tree>> 
       not @plan.cuts_in(year).is_empty(),
     )
   }
+  claim every tree in @years { stands_clear(tree.skeleton, @plan.garden.wall) }
 
 pub fn Life.new(take plan: Plan) -> Life { Life { plan, years: [Frozen.of(seedling())] } }
 

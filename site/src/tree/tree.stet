@@ -1,5 +1,5 @@
 // A tree at the end of one year, and how it gets to the end of the next.
-import ./bending { thicken_and_bend }
+import ./bending { is_upright, stands_clear, thicken_and_bend }
 import ./buds { Season, find_buds, find_tufts }
 import ./climate { Climate }
 import ./cut { Cut, is_pruned, prune, shoots_doomed }
@@ -40,6 +40,7 @@ pub fn seedling() -> Tree {
 pub fn Tree.next_year(self, garden: Garden, cuts: [Cut]) -> Tree {
   claim result.year == @year + 1
   claim follows(@skeleton, result.skeleton, garden, not cuts.is_empty())
+  claim if is_upright(@skeleton) { stands_clear(result.skeleton, garden.wall) }
   spec standing = @after_winter(garden)
   spec uncut = @after_summer(standing, garden)
   claim is_pruned(uncut, result.skeleton, cuts)

@@ -52,15 +52,27 @@ pub fn Wall.wind_past(self, place: Vec, downwind: F64) -> F64 {
   (1.0 + place.y - calm_height).clamp(0.1, 1.0)
 }
 
+// Whether straight wood between two places may be in the wall. It isn't if both of its ends are on
+// one side of the wall, or both are over its top.
+pub spec fn Wall.blocks(self, from: Vec, to: Vec) -> Bool {
+  (start, end) = (from.x * @side.sign, to.x * @side.sign)
+  @is_built()
+    and (start > @near_face() or end > @near_face())
+    and (start < @far_face() or end < @far_face())
+    and not (from.y >= @top() and to.y >= @top())
+}
+
 // Where a shoot that reaches from one place for another ends up. It slides along the wall's face or
 // its top, and never goes through.
 pub fn Wall.deflect(self, from: Vec, to: Vec) -> Vec {
+  claim if not @blocks(from, from) { not @blocks(from, result) }
+
   if not @is_built() { return to }
 
   (start, end) = (from.x * @side.sign, to.x * @side.sign)
   is_clear = max(start, end) <= @near_face() or min(start, end) >= @far_face()
   if is_clear { return to }
-  if from.y >= @top() { return Vec(to.x, max(to.y, @top()), to.z) }
+  if from.y >= @top() { return Vec(to.x, to.y.max_ignoring_nan(@top()), to.z) }
 
   face = if start <= @near_face() { @near_face() } else { @far_face() }
   Vec(face * @side.sign, to.y, to.z)

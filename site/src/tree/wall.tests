@@ -1,3 +1,4 @@
+import ../helpers { goes_through }
 import ./space { up }
 
 // It stands from 2 m to 2.7 m west of the tree, and is 3 m high.
@@ -23,4 +24,15 @@ test "a shoot slides along either face or the top, and may pass over" {
   expect wall.deflect(Vec(-2.8, 1.0, 0.0), Vec(-2.6, 0.9, 0.0)) == Vec(-2.7, 0.9, 0.0)
   expect wall.deflect(Vec(-2.2, 3.1, 0.0), Vec(-2.3, 2.9, 0.0)) == Vec(-2.3, 3.0, 0.0)
   expect wall.deflect(Vec(-1.9, 3.1, 0.0), Vec(-2.1, 3.2, 0.0)) == Vec(-2.1, 3.2, 0.0)
+}
+
+test "a shoot can't cut a corner of the wall or leap through it, though both its ends are outside" {
+  (from, to, stopped) = each(
+    (Vec(-1.9, 2.8, 0.0), Vec(-2.2, 3.1, 0.0), Vec(-2.0, 3.1, 0.0)),
+    (Vec(-2.6, 3.1, 0.0), Vec(-2.8, 2.7, 0.0), Vec(-2.8, 3.0, 0.0)),
+    (Vec(-1.9, 1.0, 0.0), Vec(-2.8, 1.0, 0.0), Vec(-2.0, 1.0, 0.0)),
+  )
+
+  expect goes_through(wall, from, to) and not goes_through(wall, from, stopped)
+  expect wall.deflect(from, to) == stopped
 }
