@@ -1,10 +1,14 @@
 import json
+import random
 import test_tabs { BrowserTab, TestColor, css, open_blank_tab, wait }
 import ./picture/marks { Point, sheet_width }
+import ./tree/cut { Cut, Spot, Year }
 import ./tree/life { Life }
 import ./tree/plan { Plan }
+import ./tree/pruning { Trim, cut_across }
 import ./tree/skeleton { Skeleton }
 import ./tree/space { Vec }
+import ./tree/tree { extent_of }
 import ./tree/wall { Wall }
 
 // Opens the page on a saved plan, stopped at a year.
@@ -21,6 +25,39 @@ pub fn grown(plan: Plan, age: Int) -> Life {
   var life = Life(plan)
   for _ in 0..age { life.grow() }
   life
+}
+
+// Grows a plan to eighty, and adds cuts on the way, as a gardener would. A generated Cut seldom
+// meets the tree, so these are aimed at it. One whim in four adds none.
+pub fn tended(plan: Plan, whim: u32) -> Life {
+  var life = Life(plan), dice = random.new(whim)
+  for year in 1..=80 {
+    life.grow()
+    if dice.below(40) >= whim % 4 { continue }
+    for _ in 0..=dice.below(2) {
+      cut = aim_at(life.years[year].skeleton, year, dice.below(1_000_000))
+      life.replan(life.plan.with_cut(cut))
+      life.grow()
+    }
+  }
+
+  life
+}
+
+// A trim, a click on a shoot, or a stroke through the crown at any angle.
+pub fn aim_at(skeleton: Skeleton, year: Year, whim: Int) -> Cut {
+  var dice = random.new(u64(whim))
+  (extent, living) = (extent_of(skeleton), skeleton.living())
+  ends = List.filled_by(2, _ => {
+    x = extent.west + (extent.east - extent.west) * dice.float()
+    Spot.near(Vec(x, extent.height * dice.float(), 0.0))
+  })
+
+  match dice.below(3) {
+    0 => Trim.all[dice.below(3)].cut(extent, year)
+    1 => cut_across(skeleton, living[dice.below(living.size)], year)
+    else => Cut { year, from: ends[0], to: ends[1] }
+  }
 }
 
 // The shoots that have any part in the wall or the ground, or that are nowhere at all.

@@ -1,5 +1,8 @@
+import ../helpers { buried_shoots, tended }
 import ./cut { Spot }
 import ./plan { Garden }
+import ./route { route }
+import ./skeleton { Skeleton }
 
 type EarlyYear = Int where 1 <= it <= 14
 
@@ -53,8 +56,59 @@ test "in a shady life, limbs are shed, each after exactly three dim years" {
   expect limbs_shed > 20
 }
 
-test "any plan grows, and its tallies add up to the tree that stands" (plan: Plan) {
-  life = grown(Life(plan), 14)
-  net = life.years.sum(tree => tree.tally.grown - tree.tally.shed - tree.tally.sawn.sum())
-  expect life.years[14].skeleton.living().size == 1 + net
+test "any plan grows to eighty clear of the wall, and its tallies add up to the tree that stands" (
+  plan: Plan,
+  whim: u32,
+) {
+  set_time_limit(120s)
+  life = tended(plan, whim)
+  expect life.age() == 80
+  var standing = 1
+  for tree in life.years {
+    standing += tree.tally.grown - tree.tally.shed - tree.tally.sawn.sum()
+    expect tree.skeleton.living().size == standing
+    expect buried_shoots(tree.skeleton, plan.garden.wall) == []
+  }
+}
+
+// Whether a cut's line crosses a twig's route to the trunk. It's none if the line only grazes it.
+fn severs(cut: Cut, skeleton: Skeleton, twig: Size) -> Bool? {
+  (run, rise) = (F64(cut.to.x) - F64(cut.from.x), F64(cut.to.y) - F64(cut.from.y))
+  joints = route(skeleton, twig).map(id => skeleton.shoot(id).wood.tip)
+  var is_grazed = false
+  for at in 1..joints.size {
+    (x, y) = (joints[at].x * 100.0, joints[at].y * 100.0)
+    (right, upward) = (joints[at - 1].x * 100.0 - x, joints[at - 1].y * 100.0 - y)
+    (gap_x, gap_y) = (x - F64(cut.from.x), y - F64(cut.from.y))
+    whole = run * upward - rise * right
+    if whole == 0.0 { continue }
+    along_cut = (gap_x * upward - gap_y * right) / whole
+    along_shoot = (gap_x * rise - gap_y * run) / whole
+    margin = 0.5 - max((along_cut - 0.5).abs(), (along_shoot - 0.5).abs())
+    if margin > 1e-9 { return true }
+    if margin > -1e-9 { is_grazed = true }
+  }
+
+  if is_grazed { none } else { false }
+}
+
+test "at any age, each cut takes the twigs whose route it severs, and is listed as taking those" (
+  garden: Garden,
+  whim: u32,
+) {
+  set_time_limit(120s)
+  life = tended(Plan { garden }, whim)
+  for year in 1..=80 {
+    cuts = life.plan.cuts.filter(cut => cut.year == year)
+    expect life.years[year].tally.sawn.size == cuts.size
+    for turn, cut in cuts {
+      before = life.years[year - 1].next_year(garden, cuts[..turn]).skeleton
+      after = life.years[year - 1].next_year(garden, cuts[..turn + 1]).skeleton
+      for id in before.living() {
+        if severs(cut, before, id) is some(is_severed) { expect after.has(id) != is_severed }
+      }
+
+      expect life.years[year].tally.sawn[turn] == before.living().size - after.living().size
+    }
+  }
 }

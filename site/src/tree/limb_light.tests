@@ -1,4 +1,4 @@
-import ../helpers { grown }
+import ../helpers { grown, tended }
 import ../words { describe_life, describe_limb }
 import ./buds { find_buds, find_tufts }
 import ./climate { Climate }
@@ -71,6 +71,7 @@ fn expect_true_first_readings(life: Life, year: Int) {
 test "in any garden, pruned or not, every limb reads light that reaches it" (
   garden: Garden,
   height: u8?,
+  whim: u32,
 ) {
   set_time_limit(120s)
   var plan = Plan { garden }
@@ -78,10 +79,10 @@ test "in any garden, pruned or not, every limb reads light that reaches it" (
     plan.cuts.push(Cut { year: 12, from: Spot { x: -900, y }, to: Spot { x: 900, y } })
   }
 
-  expect_true_readings(grown(plan, 24))
+  expect_true_readings(tended(plan, whim))
 }
 
-// Twigs only droop to the grass late in life, which the generated gardens stop short of.
+// Twigs only droop to the grass late in life, and these gardens are sure to have some.
 test "every habit's limbs read true for all eighty years" {
   set_time_limit(120s)
   expect_true_readings(grown(Plan { garden: Garden { ..farm, habit: each(Habit.all) } }, 80))
