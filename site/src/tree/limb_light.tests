@@ -2,11 +2,13 @@ import ../helpers { grown, tended }
 import ../words { describe_life, describe_limb }
 import ./buds { find_buds, find_tufts }
 import ./climate { Climate }
-import ./cut { Cut, Spot }
+import ./cut { Cut, Spot, Year }
 import ./examples { Example }
 import ./habit { Habit }
 import ./life { Life }
+import ./plain_light { PlainLight, leafy_shoots }
 import ./plan { Garden, Plan }
+import ./route { route }
 import ./skeleton { Skeleton, Wood, trunk }
 import ./space { Vec, up }
 import ./tree { Tree }
@@ -86,6 +88,60 @@ test "in any garden, pruned or not, every limb reads light that reaches it" (
 test "every habit's limbs read true for all eighty years" {
   set_time_limit(120s)
   expect_true_readings(grown(Plan { garden: Garden { ..farm, habit: each(Habit.all) } }, 80))
+}
+
+// The checks above take the program's figure for the light at a shoot. This compares that with the
+// plain model's, and then each limb's recorded light with the exact average that it should be.
+fn expect_modeled_light(life: Life, year: Int) {
+  (garden, before) = (life.plan.garden, life.years[year - 1])
+  (standing, climate) = next_spring(before, garden)
+  model = PlainLight(standing, garden, year)
+  var lights = List.filled(standing.fates.size, 0)
+  for id in standing.living() {
+    tip = standing.shoot(id).wood.tip
+    lights[id] = climate.light_at(tip).amount
+    if model.at(tip) is some(exact) { expect (F64(lights[id]) - exact).abs() < 0.5 + 1e-9 }
+  }
+
+  season = Season { year, seed: garden.seed, nature: garden.habit.nature(), climate }
+  wounds =
+    before.scars.filter(scar => scar.is_sawn and scar.year >= year - 2 and standing.has(scar.on))
+  buds = find_buds(standing, season, wounds.map(scar => scar.on))
+  at_buds = gather_by_limb(standing, buds.map(bud => bud.shoot), lights)
+  at_leaves = gather_by_limb(standing, leafy_shoots(standing, year), lights)
+  for id in standing.living() {
+    :living(shoot) = life.years[year].skeleton.fates[id] else continue
+    readings = if at_buds[id].is_empty() { at_leaves[id] } else { at_buds[id] }
+    expect shoot.light == readings.sum() / readings.size
+  }
+}
+
+// For each limb, by id, the light on each of these shoots that's part of it.
+fn gather_by_limb(skeleton: Skeleton, shoots: [Size], lights: [Int]) -> List<List<Int>> {
+  var limbs = List.filled(skeleton.fates.size, List<Int>())
+  for shoot in shoots {
+    for limb in route(skeleton, shoot) { limbs[limb].push(lights[shoot]) }
+  }
+
+  limbs
+}
+
+test "in any garden and any year, every shoot and limb has the light that the plain model gives" (
+  garden: Garden,
+  whim: u32,
+  year: Year,
+) {
+  set_time_limit(120s)
+  life = tended(Plan { garden }, whim)
+
+  // Generated numbers tend to be small, so this counts back from the last year too.
+  for age in [year, 81 - year] { expect_modeled_light(life, age) }
+}
+
+test "the examples have the plain model's light in every one of their years" {
+  set_time_limit(300s)
+  life = grown(each(Example.all).plan(), 80)
+  for year in 1..=80 { expect_modeled_light(life, year) }
 }
 
 // Shoot 1 hangs from a short trunk toward the grass, and is too old to bend.
