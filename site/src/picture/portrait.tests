@@ -1,4 +1,4 @@
-import ../helpers { grown }
+import ../helpers { aim_at, grown, tended }
 import ../tree/cut { Cut, Spot }
 import ../tree/examples { Example }
 import ../tree/habit { Habit }
@@ -100,4 +100,21 @@ test "a felled trunk has a sawn face, and only shed limbs leave snags" {
   expect [39, 40].map(year => draw_saw_marks(life.years[year], close_up)[1].marks.size) == [0, 1]
   expect [39, 40].map(year => draw_snags(life.years[year], close_up)[0].marks.is_empty())
     == [false, true]
+}
+
+type YearsLeft = Int where 0 <= it <= 78
+
+test "a cut at any age changes no mark of an earlier year's portrait, still or playing" (
+  garden: Garden,
+  whim: u32,
+  style: Style,
+  years_left: YearsLeft,
+) {
+  set_time_limit(120s)
+  (uncut, year) = (tended(Plan { garden }, whim), 80 - years_left)
+  cut = aim_at(uncut.years[year].skeleton, year, whim)
+  pruned = grown(uncut.plan.with_cut(cut), min(year + 3, 80))
+  for time in [1.0, max(F64(year) - 1.25, 1.0), F64(year - 1)] {
+    expect draw_portrait(pruned, time, style) == draw_portrait(uncut, time, style)
+  }
 }

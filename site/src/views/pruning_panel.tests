@@ -1,7 +1,9 @@
-import test_tabs { BrowserTab, css, wait }
+import test_tabs { BrowserTab, TestColor, becomes_true, css, wait }
 import ../helpers { color_of, grown, open_at, point_to, saved_plan, screen_point, shows_tally_of }
 import ../picture/camera { Camera }
+import ../picture/marks { Point }
 import ../tree/plan { Plan }
+import ../tree/space { Vec }
 
 with test_tabs
 
@@ -78,6 +80,51 @@ test "a cut leaves the year before it alone, and regrows the years after" {
   tab.type("Year", "16")
   expect shows_tally_of(tab, grown(saved_plan(tab), 16))
   expect not shows_tally_of(tab, grown(Plan {}, 16))
+}
+
+// A test can only read a canvas a pixel at a time. These are on the twigs, along the caption's last
+// line, and across the gardener's skirt, which would move if the framing did.
+fn sample_sheet(tab: BrowserTab) -> List<TestColor> {
+  (skeleton, camera) = (life_of_15.years[14].skeleton, Camera.following(life_of_15, 14.0))
+  twigs = skeleton.living().filter(id => id % 8 == 0).map(id => skeleton.shoot(id).wood.tip)
+  caption = List.filled_by(20, step => Point(500.0 + 13.0 * F64(step), 851.0))
+  skirt = List.filled_by(10, step => Vec(2.3 + 0.06 * F64(step), 0.6, 0.0))
+  twigs.map(tip => color_of(tab, "#tree", camera.point(tip)))
+    + caption.map(point => color_of(tab, "#tree", point))
+    + skirt.map(place => color_of(tab, "#setting", camera.point(place)))
+}
+
+fn save_drawing(tab: BrowserTab) -> List<u8> {
+  saved = tab.downloads().size
+  tab.click("Draw")
+  tab.click("Save the ink drawing")
+  expect becomes_true(5s, () => tab.downloads().size > saved)
+  tab.downloads()[saved].body
+}
+
+test "the year before a cut has the same picture, on the page and in the saved drawing" {
+  set_time_limit(300s)
+  tab = open_at(14)
+  tab.click("Draw")
+  tab.click("Ghosts")
+  (shown, drawing) = (sample_sheet(tab), save_drawing(tab))
+
+  tab.type("Year", "15")
+  tab.click("Prune")
+  tab.click("Take the top")
+  wait(100ms)
+  cut_line = framing.point(saved_plan(tab).cuts[0].from.place()).moved(2.0, 0.0)
+  expect color_of(tab, "#notes", cut_line).a > 0
+  tab.type("Year", "14")
+  expect color_of(tab, "#notes", cut_line).a == 0
+  expect sample_sheet(tab) == shown
+  expect save_drawing(tab) == drawing
+
+  // Both ways of looking do notice a cut in that year itself.
+  tab.click("Prune")
+  tab.click("Trim the east")
+  wait(100ms)
+  expect sample_sheet(tab) != shown and save_drawing(tab) != drawing
 }
 
 test "cuts are listed by year, and each can be visited, removed and brought back" {
