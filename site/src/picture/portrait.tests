@@ -3,6 +3,8 @@ import ../tree/cut { Cut, Spot }
 import ../tree/examples { Example }
 import ../tree/habit { Habit }
 import ../tree/plan { Plan }
+import ../tree/skeleton { trunk }
+import ../tree/space { origin }
 import ../tree/wall { Wall }
 import ../tree/weather { Weather }
 import ./camera { ground_line }
@@ -117,4 +119,39 @@ test "a cut at any age changes no mark of an earlier year's portrait, still or p
   for time in [1.0, max(F64(year) - 1.25, 1.0), F64(year - 1)] {
     expect draw_portrait(pruned, time, style) == draw_portrait(uncut, time, style)
   }
+}
+
+test "any tree's portrait inks every living shoot, in strokes that each start on their parent" (
+  garden: Garden,
+  whim: u32,
+  years_left: YearsLeft,
+) {
+  set_time_limit(120s)
+  (life, year) = (tended(Plan { garden }, whim), 80 - years_left)
+  (skeleton, camera) = (life.years[year].skeleton, Camera.following(life, F64(year)))
+  branches = pose(life, F64(year), camera)
+  expect branches.flat_map(it => it.parts.map(part => part.id)).sorted() == skeleton.living()
+
+  layers = draw_portrait(life, F64(year), Style { has_leaves: false })
+  wood = layers.first_where(it => it.color == ink and it.opacity == 1.0) else panic("no wood")
+  expect wood.marks.size == branches.size
+  for at, branch in branches {
+    :shape(outline) = wood.marks[at] else panic("a branch isn't filled in")
+    (first, last) = (branch.parts[0].id, branch.parts[branch.parts.size - 1].id)
+    fork = if first == trunk {
+      origin
+    } else {
+      skeleton.shoot(skeleton.shoot(first).parent).wood.tip
+    }
+
+    // An outline goes out along one side of its branch, joint by joint, and back along the other.
+    joints = branch.parts.size + 1
+    expect outline.size == 2 * joints
+    expect spans(outline[0], outline[outline.size - 1], camera.point(fork))
+    expect spans(outline[joints - 1], outline[joints], camera.point(skeleton.shoot(last).wood.tip))
+  }
+}
+
+fn spans(left: Point, right: Point, middle: Point) -> Bool {
+  left.toward(right, 0.5).distance_to(middle) < 1e-6
 }
