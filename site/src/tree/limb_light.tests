@@ -144,6 +144,11 @@ test "the examples have the plain model's light in every one of their years" {
   for year in 1..=80 { expect_modeled_light(life, year) }
 }
 
+test "an old oak's bare wood that bows out past all its leaves has the plain model's light" {
+  garden = Garden { weather: Weather { sun_angle: -70, sunshine: 100 }, threshold: 55, patience: 1 }
+  expect_modeled_light(grown(Plan { garden }, 76), 76)
+}
+
 // Shoot 1 hangs from a short trunk toward the grass, and is too old to bend.
 fn weeping_stump() -> Tree {
   var skeleton = Skeleton(Wood { tip: up, heading: up, length: 1.0 })
