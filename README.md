@@ -23,7 +23,7 @@ These hold for every setting and any cuts. Their proofs are in site/src/tree.
 1. **A limb is shed only after its light stays below the threshold for the set number of years.** It's proved that a shed limb's recorded light was below the threshold in each of that many years, just before it fell, and that a limb whose count of such years runs out does fall. It's also proved that in a year with no cut, a limb that had enough light stays as long as the wood that it grows from does. In each year after the one in which a limb sprouts, its recorded light is proved to be no less than its darkest shoot gets, and no more than its brightest. So a year in which all its shoots get the threshold never counts toward shedding it, and one in which none does always counts. How much light gets past the wall and the leaves to a shoot is only tested, against a plain model, and so is the exact figure described below, including a new shoot's. (life.stet, tree.stet, limb_light.stet)
 2. **Every living twig has exactly one unbroken route to the trunk.** It's proved that there's a route through living wood, and that there's no other. That the drawing shows every living shoot, joined on at its fork, is only tested. (skeleton.stet, route.stet)
 3. **Adding a cut never changes any year before it.** It's proved that the trees of those years are identical with and without the cut, whether they're kept or grown again. That their pictures stay the same, on the page and in the saved PNG, and that the page shows the right year, are only tested. (life.stet)
-4. **A cut takes the shoots that its line crosses, with all that grows from them, and nothing else.** It's proved that a year's wood is exactly what would have stood with no cut that year, less those shoots. The list of shoots to turn red is proved to be just the ones that the cut would take. The arithmetic of whether a line crosses one shoot is only tested, and so are aiming the saw, the stubs, and the count beside each cut. (cut.stet, life.stet)
+4. **A cut takes the shoots that its line crosses, with all that grows from them, and nothing else.** It's proved that a year's wood is exactly what would have stood with no cut that year, less those shoots. The function that picks the shoots to turn red is proved to pick just those that the cut would take from the tree it's given. The arithmetic of whether a line crosses one shoot is only tested, and so are aiming the saw, painting the red, the stubs, and the count beside each cut. (cut.stet, life.stet)
 5. **No part of a living shoot is in the wall.** It's proved that at the end of every year, each shoot has both of its ends on one side of the wall, or both at least as high as its top. That's about the line along a shoot's middle. Its bark, leaves and stubs may be drawn over the wall, and so may a twig that's moving between two years. That the wall's faces are where the settings say, that a tree can still grow over it, and that wood stays above the ground, are only tested. (wall.stet, bending.stet, life.stet)
 
 It's also proved that the function that divides a year's energy hands all of it out, if any bud wants some, and gives each bud its proportion to within one unit. How light sets a bud's appetite, and how its share becomes shoots, are only tested.
