@@ -4,7 +4,8 @@ import ./space { Vec }
 
 const square_side = 0.5
 
-pub type Canopy { west: F64, columns: Int, rows: Int, tufts: List<F64> }
+// `west` is the first column, counted in squares from the foot of the tree.
+pub type Canopy { west: Int, columns: Int, rows: Int, tufts: List<F64> }
 
 // Each of `tufts` is the place of one shoot's leaves, and has to be above the ground.
 pub fn Canopy.new(tufts: [Vec]) -> Canopy {
@@ -16,8 +17,8 @@ pub fn Canopy.new(tufts: [Vec]) -> Canopy {
   }
 
   // The squares stay in the same places from year to year, so that a limb's light doesn't flicker.
-  west = (low / square_side).floor() * square_side
-  (columns, rows) = (squares_in(high - west) + 1, squares_in(top) + 1)
+  west = squares_in(low)
+  (columns, rows) = (squares_in(high) - west + 1, squares_in(top) + 1)
   var canopy = Canopy { west, columns, rows, tufts: List.filled(columns * rows, 0.0) }
   for tuft in tufts {
     square = canopy.square_at(tuft.x, tuft.y) else panic("the canopy holds every tuft")
@@ -27,10 +28,10 @@ pub fn Canopy.new(tufts: [Vec]) -> Canopy {
   canopy
 }
 
-fn squares_in(meters: F64) -> Int { (meters / square_side).floor().to_int_clamped(-1, 1000) }
+fn squares_in(meters: F64) -> Int { (meters / square_side).floor().to_int_clamped(-1000, 1000) }
 
 fn Canopy.square_at(self, x: F64, y: F64) -> Int? {
-  (column, row) = (squares_in(x - @west), squares_in(y))
+  (column, row) = (squares_in(x) - @west, squares_in(y))
   if 0 <= column < @columns and 0 <= row < @rows { row * @columns + column } else { none }
 }
 
@@ -50,7 +51,8 @@ pub fn Canopy.tufts_along(self, from: Vec, toward: Vec) -> F64 {
     if @square_at(x, y) is some(square) {
       if square != start { passed += @tufts[square] }
     } else {
-      is_nearing_leaves = (@west - x) * toward.x > 0.0 and squares_in(y) < @rows
+      // The box always takes in the foot of the tree, where x is 0.
+      is_nearing_leaves = x * toward.x < 0.0 and squares_in(y) < @rows
       if not is_nearing_leaves { return passed }
     }
   }

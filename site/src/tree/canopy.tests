@@ -39,3 +39,8 @@ test "a ray from beyond all the leaves passes those that it's aimed at" {
   expect canopy.tufts_along(middle(-9, 5), east) == 0.0
   expect canopy.tufts_along(middle(3, 1), skyward(-45)) == 2.0
 }
+
+test "a tuft at the very edge of a square stays in it, however far west the tree reaches" {
+  canopy = Canopy([Vec(0.9999999999999999, 2.25, 0.0), middle(each(0, -20), 0)])
+  expect [1, 2].map(column => canopy.tufts_along(middle(column, 0), up)) == [1.0, 0.0]
+}

@@ -100,7 +100,7 @@ fn expect_modeled_light(life: Life, year: Int) {
   for id in standing.living() {
     tip = standing.shoot(id).wood.tip
     lights[id] = climate.light_at(tip).amount
-    if model.at(tip) is some(exact) { expect (F64(lights[id]) - exact).abs() < 0.5 + 1e-9 }
+    expect (F64(lights[id]) - model.at(tip)).abs() < 0.5 + 1e-9
   }
 
   season = Season { year, seed: garden.seed, nature: garden.habit.nature(), climate }
@@ -147,6 +147,13 @@ test "the examples have the plain model's light in every one of their years" {
 test "an old oak's bare wood that bows out past all its leaves has the plain model's light" {
   garden = Garden { weather: Weather { sun_angle: -70, sunshine: 100 }, threshold: 55, patience: 1 }
   expect_modeled_light(grown(Plan { garden }, 76), 76)
+}
+
+test "a cedar with a tuft that's a hair short of the wall has the plain model's light" {
+  weather = Weather { sun_angle: 1, sunshine: 1, wind: 5 }
+  wall = Wall { side: :east, distance: 10, height: 64 }
+  garden = Garden { seed: 4, habit: :cedar, weather, wall, threshold: 0, patience: 1 }
+  expect_modeled_light(grown(Plan { garden }, 80), 80)
 }
 
 // Shoot 1 hangs from a short trunk toward the grass, and is too old to bend.

@@ -1,5 +1,6 @@
 // A slow, plain model of the light that README.md describes. It shares no code or constant with
 // the canopy, the climate or the wall, and has to stay that way.
+import math { pi }
 import ../helpers { goes_through }
 import ./plan { Garden }
 import ./skeleton { Skeleton }
@@ -27,22 +28,22 @@ pub fn leafy_shoots(standing: Skeleton, year: Int) -> List<Size> {
 
 fn square_of(x: F64, y: F64) -> (Int, Int) { (Int((x * 2.0).floor()), Int((y * 2.0).floor())) }
 
-// The percentage of full light at a place, before it's rounded. It's none if a ray steps so near to
-// the side of a square that rounding could put it in the next.
-pub fn PlainLight.at(self, place: Vec) -> F64? {
+// The percentage of full light at a place, before it's rounded.
+pub fn PlainLight.at(self, place: Vec) -> F64 {
   weather = @garden.weather
   var light = 0.0
-  for degrees in [-56, -28, 0, 28, 56] { light += 9.0 * (try @share_from(degrees, place)) }
+  for degrees in [-56, -28, 0, 28, 56] { light += 9.0 * @share_from(degrees, place) }
   for degrees in [weather.sun_angle - 6, weather.sun_angle + 6] {
-    light += 0.275 * F64(weather.sunshine) * (try @share_from(degrees, place))
+    light += 0.275 * F64(weather.sunshine) * @share_from(degrees, place)
   }
 
   light
 }
 
 // How much of the light from this many degrees east of overhead gets to a place, from 0 to 1.
-fn PlainLight.share_from(self, degrees: Int, place: Vec) -> F64? {
-  (right, upward) = (F64(degrees).to_radians().sin(), F64(degrees).to_radians().cos())
+fn PlainLight.share_from(self, degrees: Int, place: Vec) -> F64 {
+  angle = F64(degrees) * pi / 180.0
+  (right, upward) = (angle.sin(), angle.cos())
   far_off = Vec(place.x + 100.0 * right, place.y + 100.0 * upward, 0.0)
   if goes_through(@garden.wall, place, far_off) { return 0.0 }
 
@@ -51,7 +52,6 @@ fn PlainLight.share_from(self, degrees: Int, place: Vec) -> F64? {
   while place.y + upward * meters < @height + 1.0 {
     (x, y) = (place.x + right * meters, place.y + upward * meters)
     square = square_of(x, y)
-    if square != square_of(x + 1e-12, y) { return none }
     if square != home { passed += F64(@tufts.get(square) else 0) }
     meters += 0.5
   }
