@@ -118,6 +118,7 @@ spec fn is_recorded(before: Fate, after: Fate, light: Percent, threshold: Int) -
   :living(was) = before else return identical(after, before)
   :living(now) = after else return false
   now.parent == was.parent
+    and identical(now.wood, was.wood)
     and now.light == light
     and now.dim_years == (if light < threshold { was.dim_years + 1 } else { 0 })
 }

@@ -72,6 +72,16 @@ fn Tree.after_winter(self, garden: Garden) -> Skeleton {
 
 // What the wood that survived the winter has become by the time that the saw comes.
 fn Tree.after_summer(self, take skeleton: Skeleton, garden: Garden) -> Skeleton {
+  proved require identical(skeleton, @after_winter(garden))
+  spec standing = old skeleton
+  claim follows(@skeleton, result, garden, false)
+  claim if is_upright(@skeleton) { stands_clear(result, garden.wall) }
+  claim every id in 0..@skeleton.fates.size {
+    if result.fates[id] is :living(shoot) {
+      reaches_limb(standing, climate_in(standing, garden, @year + 1), id, shoot.light)
+    }
+  }
+
   year = @year + 1
   climate = climate_in(skeleton, garden, year)
   season = Season { year, seed: garden.seed, nature: garden.habit.nature(), climate }
