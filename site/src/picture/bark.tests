@@ -1,0 +1,51 @@
+import ../helpers { grown }
+import ../tree/plan { Garden, Plan }
+import ../tree/weather { Weather }
+import ./camera { Camera }
+import ./pose { pose }
+
+// Each branch's outline in solid ink.
+fn outlines_of(branches: [Branch]) -> List<List<Point>> {
+  draw_wood(branches, Point(0.0, -1.0))[0].marks.map(mark => {
+    :shape(corners) = mark else panic("a branch isn't filled in")
+    corners
+  })
+}
+
+// Whether a canvas fills this point, which it does if the outline winds around it.
+fn is_filled(corners: [Point], point: Point) -> Bool {
+  var windings = 0
+  for at, from in corners {
+    to = corners[(at + 1) % corners.size]
+    side = (to.x - from.x) * (point.y - from.y) - (point.x - from.x) * (to.y - from.y)
+    if from.y <= point.y < to.y and side > 0.0 { windings += 1 }
+    if to.y <= point.y < from.y and side < 0.0 { windings -= 1 }
+  }
+
+  windings != 0
+}
+
+// Whether the ink covers this point, or has it on its very edge.
+fn touches(corners: [Point], point: Point) -> Bool {
+  for at, from in corners {
+    to = corners[(at + 1) % corners.size]
+    if from.distance_to(point) + point.distance_to(to) - from.distance_to(to) < 1e-9 { return true }
+  }
+
+  is_filled(corners, point)
+}
+
+test "no limb of an old willow floats beside the hairpin bend that it grows from" {
+  set_time_limit(120s)
+  weather = Weather { sun_angle: -10, sunshine: 100, wind: -35 }
+  life = grown(Plan { garden: Garden { habit: :willow, weather, threshold: 2, patience: 5 } }, 80)
+  branches = pose(life, 80.0, Camera.following(life, 80.0))
+  outlines = outlines_of(branches)
+  floating = branches[1..].map(branch => branch.parts[0]).filter(first => {
+    parent = life.years[80].skeleton.shoot(first.id).parent
+    at = branches.find_where(branch => branch.parts.any(part => part.id == parent)) else never
+    not touches(outlines[at], first.base)
+  })
+
+  expect floating.size == 0
+}
