@@ -1,4 +1,7 @@
-import ../helpers { grown }
+import ../helpers { grown, tended }
+import ../tree/cut { Year }
+import ../tree/examples { Example }
+import ../tree/life { Life }
 import ../tree/plan { Garden, Plan }
 import ../tree/weather { Weather }
 import ./camera { Camera }
@@ -48,4 +51,29 @@ test "no limb of an old willow floats beside the hairpin bend that it grows from
   })
 
   expect floating.size == 0
+}
+
+// Twigs, leaves, snags and sawn faces are all drawn from the tip of a shoot, so none of them can
+// float if the wood's ink gets to every tip.
+fn expect_ink_at_every_tip(life: Life, time: F64) {
+  branches = pose(life, time, Camera.following(life, time))
+  for at, corners in outlines_of(branches) {
+    expect branches[at].parts.filter(part => not touches(corners, part.tip)).map(it => it.id) == []
+  }
+}
+
+test "in any garden and any year, a branch's ink gets to the tip of each of its shoots" (
+  garden: Garden,
+  whim: u32,
+  year: Year,
+) {
+  set_time_limit(120s)
+  life = tended(Plan { garden }, whim)
+  for time in [F64(year) - 0.5, F64(81 - year)] { expect_ink_at_every_tip(life, time) }
+}
+
+test "the examples' ink gets to the tip of every shoot" {
+  set_time_limit(120s)
+  life = grown(each(Example.all).plan(), 80)
+  for year in 10..=80 by 10 { expect_ink_at_every_tip(life, F64(year)) }
 }
