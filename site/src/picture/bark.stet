@@ -9,15 +9,19 @@ const hairline = 0.2
 const least_radius_with_bark = 2.2
 const pale_bark = 0xcfc1a2
 
+// How far smoothing may move the wood off a joint, as a share of its radius.
+const most_drift = 0.7
+
 // A place on a branch's center line. `across` is a unit step toward its right-hand edge.
 data Ring { center: Point, across: Point, radius: F64 }
 
 // `sun` is a unit step on the sheet toward the sun.
 pub fn draw_wood(branches: [Branch], sun: Point) -> List<Layer> {
-  var solid = List<Mark>(), lifted = List<Mark>(), grain = List<Mark>()
+  var solid = List<Mark>(), folds = List<Mark>(), lifted = List<Mark>(), grain = List<Mark>()
   for branch in branches {
     rings = rings_of(branch)
     solid.push(:shape(outline(rings)))
+    folds.append(fill_folds(rings))
     thick = rings.filter(ring => ring.radius > least_radius_with_bark)
     if thick.size > 1 {
       lifted.push(:shape(outline(thick.map(ring => lit_part(ring, sun)))))
@@ -25,7 +29,12 @@ pub fn draw_wood(branches: [Branch], sun: Point) -> List<Layer> {
     }
   }
 
-  [Layer(ink, 1.0, solid), Layer(pale_bark, 1.0, lifted), Layer(ink, 0.8, grain)]
+  [
+    Layer(ink, 1.0, solid),
+    Layer(ink, 1.0, folds),
+    Layer(pale_bark, 1.0, lifted),
+    Layer(ink, 0.8, grain),
+  ]
 }
 
 fn rings_of(branch: Branch) -> List<Ring> {
@@ -43,8 +52,15 @@ fn rings_of(branch: Branch) -> List<Ring> {
       1.0
     }
 
-    Ring { center: centers[at], across, radius: radii[at] * flare + hairline }
+    Ring { center: centers[at], across, radius: radii[at] * flare + hairline }.around(joints[at])
   })
+}
+
+// The nearest ring that has this joint well inside it, so that whatever grows there is joined on.
+fn Ring.around(self, joint: Point) -> Ring {
+  share = ((@center.x - joint.x) * @across.x + (@center.y - joint.y) * @across.y) / @radius
+  centered = Ring { ..self, center: joint }
+  Ring { ..self, center: centered.at(share.clamp(-most_drift, most_drift)) }
 }
 
 // Old wood grows over its kinks, so a joint is averaged with those that are within its thickness.
@@ -76,6 +92,27 @@ fn outline(rings: [Ring]) -> List<Point> {
   var points = rings.map(ring => ring.at(-1.0))
   for ring in reverse rings { points.push(ring.at(1.0)) }
   points
+}
+
+// At a sharp bend an outline folds back over itself, and a canvas leaves the fold blank. So each
+// length that folds is filled again by itself.
+fn fill_folds(rings: [Ring]) -> List<Mark> {
+  var folds = List<Mark>()
+  for at in 1..rings.size {
+    (back, front) = (rings[at - 1], rings[at])
+    is_flat = [-1.0, 1.0].all(edge => {
+      back.distance_ahead(front.at(edge)) > 0.0 and front.distance_ahead(back.at(edge)) < 0.0
+    })
+
+    if not is_flat { folds.push(:shape(outline([back, front]))) }
+  }
+
+  folds
+}
+
+// How far a point is beyond this ring, toward the end of its branch.
+fn Ring.distance_ahead(self, point: Point) -> F64 {
+  (point.x - @center.x) * @across.y - (point.y - @center.y) * @across.x
 }
 
 fn lit_part(ring: Ring, sun: Point) -> Ring {

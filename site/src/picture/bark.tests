@@ -7,12 +7,12 @@ import ../tree/weather { Weather }
 import ./camera { Camera }
 import ./pose { pose }
 
-// Each branch's outline in solid ink.
-fn outlines_of(branches: [Branch]) -> List<List<Point>> {
-  draw_wood(branches, Point(0.0, -1.0))[0].marks.map(mark => {
-    :shape(corners) = mark else panic("a branch isn't filled in")
-    corners
-  })
+// The outlines of all that's drawn in solid ink for one branch.
+fn outlines_of(branch: Branch) -> List<List<Point>> {
+  draw_wood([branch], Point(0.0, -1.0))
+    .filter(layer => layer.color == ink and layer.opacity == 1.0)
+    .flat_map(layer => layer.marks)
+    .map(mark => if mark is :shape(corners) { corners } else { panic("a branch isn't filled in") })
 }
 
 // Whether a canvas fills this point, which it does if the outline winds around it.
@@ -43,11 +43,10 @@ test "no limb of an old willow floats beside the hairpin bend that it grows from
   weather = Weather { sun_angle: -10, sunshine: 100, wind: -35 }
   life = grown(Plan { garden: Garden { habit: :willow, weather, threshold: 2, patience: 5 } }, 80)
   branches = pose(life, 80.0, Camera.following(life, 80.0))
-  outlines = outlines_of(branches)
   floating = branches[1..].map(branch => branch.parts[0]).filter(first => {
     parent = life.years[80].skeleton.shoot(first.id).parent
-    at = branches.find_where(branch => branch.parts.any(part => part.id == parent)) else never
-    not touches(outlines[at], first.base)
+    bough = branches.first_where(branch => branch.parts.any(part => part.id == parent)) else never
+    not outlines_of(bough).any(corners => touches(corners, first.base))
   })
 
   expect floating.size == 0
@@ -56,9 +55,10 @@ test "no limb of an old willow floats beside the hairpin bend that it grows from
 // Twigs, leaves, snags and sawn faces are all drawn from the tip of a shoot, so none of them can
 // float if the wood's ink gets to every tip.
 fn expect_ink_at_every_tip(life: Life, time: F64) {
-  branches = pose(life, time, Camera.following(life, time))
-  for at, corners in outlines_of(branches) {
-    expect branches[at].parts.filter(part => not touches(corners, part.tip)).map(it => it.id) == []
+  for branch in pose(life, time, Camera.following(life, time)) {
+    outlines = outlines_of(branch)
+    missed = branch.parts.filter(part => not outlines.any(corners => touches(corners, part.tip)))
+    expect missed.map(part => part.id) == []
   }
 }
 
