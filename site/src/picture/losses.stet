@@ -22,11 +22,5 @@ pub fn draw_fading(life: Life, time: F64, camera: Camera) -> List<Layer> {
 }
 
 fn trace_losses(life: Life, year: Int, camera: Camera) -> List<Mark> {
-  before = life.years[year - 1].skeleton
-  trace_shoots(
-    before,
-    before.living().filter(id => not life.years[year].skeleton.has(id)),
-    camera,
-    0.6,
-  )
+  trace_shoots(life.years[year].fallen, camera, 0.6)
 }

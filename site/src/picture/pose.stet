@@ -2,7 +2,7 @@
 import ../tree/buds { count_children, find_leaders, is_leafy }
 import ../tree/cut { year_at }
 import ../tree/life { Life }
-import ../tree/skeleton { Skeleton, trunk }
+import ../tree/skeleton { Skeleton, Stick, trunk }
 import ../tree/space { origin }
 import ./camera { Camera }
 import ./marks { Mark, Point }
@@ -64,16 +64,9 @@ fn tips_between(earlier: Skeleton, later: Skeleton, progress: F64, camera: Camer
 }
 
 // A plain line along each of these shoots.
-pub fn trace_shoots(
-  skeleton: Skeleton,
-  ids: [Size],
-  camera: Camera,
-  least_width: F64,
-) -> List<Mark> {
-  ids.map(id => {
-    shoot = skeleton.shoot(id)
-    base = if id == trunk { origin } else { skeleton.shoot(shoot.parent).wood.tip }
-    width = max(shoot.wood.radius * camera.scale * 1.5, least_width)
-    Mark.line([camera.point(base), camera.point(shoot.wood.tip)], width)
+pub fn trace_shoots(sticks: [Stick], camera: Camera, least_width: F64) -> List<Mark> {
+  sticks.map(stick => {
+    width = max(stick.radius * camera.scale * 1.5, least_width)
+    Mark.line([camera.point(stick.base), camera.point(stick.tip)], width)
   })
 }

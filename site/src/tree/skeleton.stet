@@ -1,7 +1,7 @@
 // Which shoot grows from which, and how long each has been in the shade. A shoot is one short
 // length of wood, and a limb is a shoot with everything that grows from it. Only this file can add
 // a shoot or take one away.
-import ./space { Vec }
+import ./space { Vec, origin }
 
 pub type Percent = Int where 0 <= it <= 100
 
@@ -19,6 +19,9 @@ pub data Shoot {
   // For how many years running that light has been below the threshold.
   dim_years: Int = 0,
 }
+
+// Where a shoot is, and how thick.
+pub data Stick { base: Vec, tip: Vec, radius: F64 }
 
 // A shoot is `carried_off` when it falls as part of a larger limb.
 pub type Fate = living(Shoot) | shed | sawn | carried_off
@@ -47,6 +50,14 @@ pub fn Skeleton.shoot(self, id: Int) -> read Shoot {
 
   :living(shoot) = @fates[id] else never
   shoot
+}
+
+pub fn Skeleton.stick(self, id: Int) -> Stick {
+  require @has(id)
+
+  shoot = @shoot(id)
+  base = if id == trunk { origin } else { @shoot(shoot.parent).wood.tip }
+  Stick { base, tip: shoot.wood.tip, radius: shoot.wood.radius }
 }
 
 // The ids of the living shoots. Each comes after its parent.

@@ -6,7 +6,7 @@ import ./cut { Cut, is_pruned, prune, shoots_doomed }
 import ./growth { grow_shoots }
 import ./limb_light { limb_lights, reaches_limb }
 import ./plan { Garden }
-import ./skeleton { Skeleton, Wood, trunk }
+import ./skeleton { Skeleton, Stick, Wood, trunk }
 import ./space { Vec, up }
 
 const seedling_height = 0.35
@@ -22,12 +22,14 @@ pub data Tally { grown: Int = 0, shed: Int = 0, sawn: List<Int> = [] }
 // How far a tree reaches, in meters from its foot. `west` is 0 or less.
 pub data Extent { west: F64 = 0.0, east: F64 = 0.0, height: F64 = 0.0 }
 
-// `room` is the most that it has reached in any year so far, before pruning.
+// `room` is the most that it has reached in any year so far, before pruning. `fallen` has the
+// shoots that were shed or sawn off this year, as they last stood.
 pub data Tree {
   year: Int,
   skeleton: Skeleton,
   room: Extent = Extent {},
   scars: List<Scar> = [],
+  fallen: List<Stick> = [],
   tally: Tally = Tally {},
 }
 
@@ -58,10 +60,18 @@ pub fn Tree.next_year(self, garden: Garden, cuts: [Cut]) -> Tree {
   pruned = prune(skeleton, cuts)
 
   scars = @scars + new_scars(@skeleton, skeleton, year) + new_scars(skeleton, pruned, year)
+  fallen = sticks_lost(@skeleton, skeleton) + sticks_lost(skeleton, pruned)
   grown = skeleton.fates.size - @skeleton.fates.size
   tally = Tally { grown, shed, sawn: count_sawn(skeleton, cuts) }
   room = @room.with_room_for(extent_of(skeleton))
-  Tree { year, room, scars: scars.filter(scar => pruned.has(scar.on)), skeleton: pruned, tally }
+  Tree {
+    year,
+    room,
+    scars: scars.filter(scar => pruned.has(scar.on)),
+    skeleton: pruned,
+    fallen,
+    tally,
+  }
 }
 
 fn Tree.after_winter(self, garden: Garden) -> Skeleton {
@@ -157,6 +167,10 @@ fn new_scars(before: Skeleton, after: Skeleton, year: Int) -> List<Scar> {
   }
 
   scars
+}
+
+fn sticks_lost(before: Skeleton, after: Skeleton) -> List<Stick> {
+  before.living().filter(id => not after.has(id)).map(id => before.stick(id))
 }
 
 // Wood that two cuts would each bring down is counted for the first.

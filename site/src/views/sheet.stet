@@ -98,8 +98,8 @@ fn draw_notes() -> List<Layer> {
   var layers =
     playback.life.plan.cuts_in(playback.year).map(made => draw_cut_line(made, hand.framing))
   if hand.aimed_cut is some(aimed) {
-    doomed = shoots_doomed(skeleton, [aimed])
-    layers.push(Layer(red_ink, 1.0, trace_shoots(skeleton, doomed, hand.framing, 1.6)))
+    doomed = shoots_doomed(skeleton, [aimed]).map(id => skeleton.stick(id))
+    layers.push(Layer(red_ink, 1.0, trace_shoots(doomed, hand.framing, 1.6)))
     layers.push(draw_cut_line(aimed, hand.framing))
   }
 
