@@ -1,6 +1,7 @@
-import ./helpers { grown }
+import ./helpers { grown, tended }
 import ./tree/plan { Plan }
-import ./tree/cut { Cut, Spot }
+import ./tree/cut { Cut, Spot, Year }
+import ./tree/examples { Example }
 import ./tree/wall { Wall }
 import ./tree/weather { Weather }
 
@@ -38,4 +39,24 @@ test "a stump isn't blamed on the dark because the crown that was sawn off it wa
   life = grown(Plan { garden: Garden { threshold: 60, patience: 12 }, cuts: [cut] }, 20)
   expect life.years[20].skeleton.shoot(trunk).light < 60
   expect explain_darkness(life, 20) is none
+}
+
+// This oak loses its whole crown in year 25.
+const fussy_oak = Plan {
+  garden: Garden { ..Example.farm.plan().garden, wall: Wall {}, threshold: 55 },
+}
+
+test "the foot of a starving trunk isn't said to fall" {
+  life = grown(fussy_oak, 24)
+  expect describe_limb(life, 24, trunk)
+    .ends_with("It has starved for 4 years, but the foot of the trunk is never shed.")
+}
+
+test "a starving twig isn't given more years than the limb that it grows from" {
+  life = grown(fussy_oak, 25)
+  before = life.years[24].skeleton
+  twig = before.living().first_where(id => before.shoot(id).dim_years == 1) else panic("no twig")
+  expect not life.years[25].skeleton.has(twig)
+  expect describe_limb(life, 24, twig)
+    .ends_with("It has starved for 1 year, and falls next year, with the limb that it grows from.")
 }
