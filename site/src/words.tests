@@ -60,3 +60,33 @@ test "a starving twig isn't given more years than the limb that it grows from" {
   expect describe_limb(life, 24, twig)
     .ends_with("It has starved for 1 year, and falls next year, with the limb that it grows from.")
 }
+
+// In how many years a limb's story says that it falls.
+fn foretold(story: Str) -> Int? {
+  if story.contains("falls next year") { return 1 }
+
+  rest = try story.cut_text("falls after ").1
+  (rest.cut(' ').0.to_int() else panic("no number of years")) + 1
+}
+
+test "in any life, no limb falls sooner than its story says, and one that falls next year does" (
+  garden: Garden,
+  whim: u32,
+  first: Year,
+) {
+  set_time_limit(120s)
+  life = tended(Plan { garden }, whim)
+  for year in first % 8 + 1..80 by 8 {
+    for id in life.years[year].skeleton.living() {
+      if life.years[year].skeleton.shoot(id).dim_years == 0 { continue }
+      years = foretold(describe_limb(life, year, id))
+      expect (years is none) == (id == trunk)
+      due = year + (years else continue)
+      expect due > year
+      if due == year + 1 { expect not life.years[due].skeleton.has(id) }
+      if not life.plan.cuts.any(cut => year < cut.year < due) {
+        expect life.years[min(due - 1, 80)].skeleton.has(id)
+      }
+    }
+  }
+}
