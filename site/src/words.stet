@@ -1,6 +1,7 @@
 // How the page puts a garden and its tree into words.
 import ./tree/life { Life }
 import ./tree/plan { Garden }
+import ./tree/route { route }
 import ./tree/skeleton { trunk }
 import ./tree/tree { extent_of }
 
@@ -51,13 +52,24 @@ pub fn describe_life(life: Life, year: Int) -> Text {
 }
 
 pub fn describe_limb(life: Life, year: Int, id: Size) -> Text {
-  shoot = life.years[year].skeleton.shoot(id)
+  skeleton = life.years[year].skeleton
+  shoot = skeleton.shoot(id)
   story = "This limb sprouted in year {shoot.wood.born}, and gets {shoot.light}% of full light."
   if shoot.dim_years == 0 { return story }
 
-  years_left = life.plan.garden.patience - shoot.dim_years
+  hunger = "{story} It has starved for {shoot.dim_years.with_noun("year", "years")}"
+  if id == trunk { return "{hunger}, but the foot of the trunk is never shed." }
+
+  // It falls with whichever of the limbs that carry it has starved the longest.
+  var longest = shoot.dim_years
+  for limb in route(skeleton, id) {
+    if limb != trunk { longest = max(longest, skeleton.shoot(limb).dim_years) }
+  }
+
+  years_left = life.plan.garden.patience - longest
   end = if years_left == 0 { "next year" } else { "after {years_left} more" }
-  "{story} It has starved for {shoot.dim_years.with_noun("year", "years")}, and falls {end}."
+  company = if longest > shoot.dim_years { ", with the limb that it grows from" } else { "" }
+  "{hunger}, and falls {end}{company}."
 }
 
 expect [-40, 0, 5].map(describe_sun) == ["40° west", "overhead", "5° east"]
