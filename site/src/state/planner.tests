@@ -2,6 +2,8 @@ import json
 import test_tabs { BrowserTab }
 import ../helpers { open_at, point_to, saved_plan }
 import ../picture/marks { Point }
+import ../picture/portrait { Style }
+import ../tree/cut { Cut, Spot }
 import ../tree/weather { Weather }
 
 with test_tabs
@@ -28,4 +30,58 @@ test "dragging the sun doesn't take back a turn of the wind that's made meanwhil
   point_to(tab, Point(330.0, 154.0))
   tab.pointer_up()
   expect saved_plan(tab).garden.weather == Weather { sun_angle: -30, wind: 5 }
+}
+
+const late_cut = Cut { year: 70, from: Spot { x: -900, y: 500 }, to: Spot { x: 900, y: 500 } }
+
+// Uses a control after another tab has saved, and returns what's saved then.
+fn use_after_other_tab(job: Str, control: Str, typed: Str, is_heard: Bool) -> List<Text?> {
+  tab = open_at(5, plan: Plan { cuts: [late_cut] })
+  for step in ["East", "West", "Undo", job] { tab.click(step) }
+
+  var newer = saved_plan(tab)
+  newer.garden.patience = 9
+  newer.cuts.insert(0, Cut { ..late_cut, year: 60 })
+  tab.store(:local, "plan", json.encode(newer), is_heard: is_heard)
+  style = Style { title: "Old Tom", has_color: false }
+  tab.store(:local, "style", json.encode(style), is_heard: is_heard)
+
+  if not typed.is_empty() {
+    tab.type(control, typed)
+  } else if not is_heard or tab.is_enabled(control) {
+    tab.click(control)
+  }
+
+  stored = ["plan", "style"].map(name => tab.stored(:local, name))
+  tab.store(:local, "style", none)
+  tab.close()
+  stored
+}
+
+test "each kind of control saves the same, whether or not its tab has heard of another's work" {
+  set_time_limit(120s)
+  (job, control, typed) = each(
+    ("Plant", "Elm fanning", ""),
+    ("Plant", "Wind", "20"),
+    ("Plant", "Height", "50"),
+    ("Plant", "Undo", ""),
+    ("Plant", "Redo", ""),
+    ("Prune", "Take the top", ""),
+    ("Prune", "Remove the cut in year 70", ""),
+    ("Draw", "Ghosts", ""),
+    ("Draw", "Title", "Tim"),
+  )
+
+  expect use_after_other_tab(job, control, typed, false)
+    == use_after_other_tab(job, control, typed, true)
+}
+
+test "changes still add up, and can be undone, when the browser has no room to save them" {
+  set_time_limit(120s)
+  tab = open_at(5)
+  tab.set_storage_full(true)
+  for step in ["West", "Elm fanning", "East", "Undo"] { tab.click(step) }
+  expect ["West", "Elm fanning"].all(label => tab.attribute(label, "aria-pressed") == "true")
+  for step in ["Draw", "Ghosts", "Color"] { tab.click(step) }
+  expect tab.is_checked("Ghosts") and not tab.is_checked("Color")
 }
