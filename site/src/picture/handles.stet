@@ -28,16 +28,13 @@ fn is_on_wall(point: Point, wall: Wall, camera: Camera) -> Bool {
     and 0.0 < place.y < wall.top() * (1.0 - receded) + wall_reach
 }
 
-// The garden once this handle has been dragged from one point to another.
-pub fn Handle.dragged(self, garden: Garden, from: Point, to: Point, camera: Camera) -> Garden {
+// Moves this handle, and nothing else, from where it was in `start`.
+pub fn Handle.drag(self, edit garden: Garden, start: Garden, from: Point, to: Point, camera: Camera) {
   (right, down) = (to.x - from.x, to.y - from.y)
-  var moved = copy garden
   match self {
-    :sun => moved.weather.sun_angle = sun_angle_at(sun_point(garden.weather).moved(right, down))
-    :wall => moved.wall = moved_wall(garden.wall, right / camera.scale, -down / camera.scale)
+    :sun => garden.weather.sun_angle = sun_angle_at(sun_point(start.weather).moved(right, down))
+    :wall => garden.wall = moved_wall(start.wall, right / camera.scale, -down / camera.scale)
   }
-
-  moved
 }
 
 fn moved_wall(wall: Wall, eastward: F64, upward: F64) -> Wall {

@@ -101,7 +101,7 @@ pub fn move(event: PointerEvent) {
 
   @pointer = point_of(event)
   if @grip is some(grip) and grip.held is :handle(held, garden, still) {
-    planner.try_out((edit it) => it = held.dragged(garden, grip.start, point_of(event), still))
+    planner.try_out((edit it) => held.drag(edit it, garden, grip.start, point_of(event), still))
   }
 }
 
@@ -128,7 +128,7 @@ pub fn drop() {
 pub fn schedule(aimed: Cut?) {
   skeleton = playback.life.years[playback.year].skeleton
   if aimed is some(cut) and not shoots_doomed(skeleton, [cut]).is_empty() {
-    planner.adopt(planner.plan.with_cut(cut))
+    planner.add_cut(cut)
   } else {
     toasts.show("The saw met no limb there, so no cut was added.")
   }

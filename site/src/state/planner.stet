@@ -1,6 +1,7 @@
 // The gardener's plan, which is kept in the browser, and its earlier versions for Undo.
 import storage
 import extra/undo { History }
+import ../tree/cut { Cut }
 import ../tree/examples { Example }
 import ../tree/plan { Garden, Plan }
 
@@ -22,12 +23,15 @@ fn follow_other_tab() {
 }
 
 pub fn try_out(change: fn(edit Garden)) {
+  @saved.read_again()
   var changed = copy @garden
   change(edit changed)
   @draft = changed
 }
 
-pub fn settle() { adopt(copy @plan) }
+pub fn settle() {
+  amend((edit _) => {})
+}
 
 pub fn discard_draft() { @draft = none }
 
@@ -36,17 +40,27 @@ pub fn choose(change: fn(edit Garden)) {
   settle()
 }
 
-pub fn adopt(next: Plan) {
+pub fn adopt(next: Plan) { amend((edit it) => it = copy next) }
+
+pub fn add_cut(cut: Cut) { amend((edit it) => it = it.with_cut(cut)) }
+
+pub fn remove_cut(index: Size) {
+  cut = copy @plan.cuts[index]
+  amend((edit it) => {
+    if it.cuts.find(cut) is some(at) { _ = it.cuts.remove(at) }
+  })
+}
+
+// Saves a change, and any draft, as one step. It starts from the newest saved plan, since a tab
+// that was frozen may not have heard of that.
+fn amend(change: fn(edit Plan)) {
+  @saved.read_again()
+  var next = copy @plan
+  change(edit next)
   @draft = none
   if next == @saved.value { return }
   @history.record(@saved.value)
   @saved.set(next)
-}
-
-pub fn remove_cut(index: Size) {
-  var next = copy @plan
-  _ = next.cuts.remove(index)
-  adopt(next)
 }
 
 pub fn step_back() {

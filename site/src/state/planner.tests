@@ -32,15 +32,16 @@ test "dragging the sun doesn't take back a turn of the wind that's made meanwhil
   expect saved_plan(tab).garden.weather == Weather { sun_angle: -30, wind: 5 }
 }
 
+const quick_to_grow = Garden { threshold: 60, patience: 1 }
 const late_cut = Cut { year: 70, from: Spot { x: -900, y: 500 }, to: Spot { x: 900, y: 500 } }
 
 // Uses a control after another tab has saved, and returns what's saved then.
 fn use_after_other_tab(job: Str, control: Str, typed: Str, is_heard: Bool) -> List<Text?> {
-  tab = open_at(5, plan: Plan { cuts: [late_cut] })
+  tab = open_at(5, plan: Plan { garden: quick_to_grow, cuts: [late_cut] })
   for step in ["East", "West", "Undo", job] { tab.click(step) }
 
   var newer = saved_plan(tab)
-  newer.garden.patience = 9
+  newer.garden.patience = 2
   newer.cuts.insert(0, Cut { ..late_cut, year: 60 })
   tab.store(:local, "plan", json.encode(newer), is_heard: is_heard)
   style = Style { title: "Old Tom", has_color: false }

@@ -13,7 +13,7 @@ pub const print_height = 2640
 live saved = storage.slot("style", Style {})
 pub live style = @saved.value
 
-pub fn restyle(chosen: Style) { @saved.set(chosen) }
+pub fn restyle(change: pure fn(edit Style)) { @saved.change(change) }
 
 pub action save_drawing() {
   skip if running

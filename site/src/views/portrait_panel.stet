@@ -1,5 +1,4 @@
 import icons { Icon }
-import ../picture/portrait { Style }
 import ../state/playback
 import ../state/studio { print_height, print_width, restyle }
 import ../words { name_tree }
@@ -14,7 +13,7 @@ pub view PortraitPanel() {
       maxlength="70"
       placeholder={name_tree(playback.life, playback.year)}
       value={@style.title}
-      on.input={restyle(Style { ..@style, title: value })}
+      on.input={restyle((edit it) => it.title = copy value)}
     />
   </section>
   <section class="group">
@@ -23,19 +22,19 @@ pub view PortraitPanel() {
       label="Leaves"
       hint="or bare, as in winter"
       is_on={@style.has_leaves}
-      on.flip={restyle(Style { ..@style, has_leaves: value })}
+      on.flip={restyle((edit it) => it.has_leaves = value)}
     />
     <Switch
       label="Color"
       hint="or black ink alone"
       is_on={@style.has_color}
-      on.flip={restyle(Style { ..@style, has_color: value })}
+      on.flip={restyle((edit it) => it.has_color = value)}
     />
     <Switch
       label="Ghosts"
       hint="of the limbs it has lost"
       is_on={@style.has_ghosts}
-      on.flip={restyle(Style { ..@style, has_ghosts: value })}
+      on.flip={restyle((edit it) => it.has_ghosts = value)}
     />
   </section>
   <section class="group">
