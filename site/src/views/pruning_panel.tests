@@ -160,3 +160,12 @@ test "a cut says so if the tree no longer reaches it" {
   wait(100ms)
   expect tab.texts(css(".outcome")).last() == "misses this tree"
 }
+
+test "a cut that's asked for in year 80 doesn't land in the year that regrowing has got to" {
+  set_time_limit(120s)
+  tab = pick_up_saw()
+  tab.click("Take the top")
+  tab.type("Year", "80")
+  tab.click("Take the top")
+  expect saved_plan(tab).cuts.map(cut => cut.year).filter(year => year != 80) == [15]
+}
