@@ -2,6 +2,7 @@ import test_tabs { BrowserTab, TestColor, becomes_true, css, wait }
 import ../helpers { color_of, grown, open_at, point_to, saved_plan, screen_point, shows_tally_of }
 import ../picture/camera { Camera }
 import ../picture/marks { Point }
+import ../tree/cut { Cut }
 import ../tree/plan { Plan }
 import ../tree/space { Vec }
 
@@ -168,4 +169,36 @@ test "a cut that's asked for in year 80 doesn't land in the year that regrowing 
   tab.type("Year", "80")
   tab.click("Take the top")
   expect saved_plan(tab).cuts.map(cut => cut.year).filter(year => year != 80) == [15]
+}
+
+// The cuts that are saved if she sets the tree regrowing, and prunes year 70 after a pause.
+fn cuts_after(pause: Duration, is_old_tree_on_show: Bool, is_trim: Bool) -> List<Cut> {
+  tab = open_at(if is_old_tree_on_show { 70 } else { 5 })
+  wait(1s)
+  tab.click("Poplar upright")
+  tab.click("Prune")
+  tab.type("Year", "70")
+  wait(pause)
+  if is_trim {
+    tab.click("Take the top")
+  } else {
+    point_to(tab, Point(100.0, 500.0))
+    tab.pointer_down()
+    point_to(tab, Point(1100.0, 500.0))
+    tab.pointer_up()
+  }
+
+  cuts = saved_plan(tab).cuts
+  expect cuts.is_empty() == tab.screen().contains("no cut was added")
+  tab.close()
+  cuts
+}
+
+test "in a regrowth, pruning adds just the cut that it would add afterward, or says it added none" {
+  set_time_limit(120s)
+  (is_old_tree_on_show, is_trim) = (each(true, false), each(true, false))
+  hasty = cuts_after(0s, is_old_tree_on_show, is_trim)
+  patient = cuts_after(1s, is_old_tree_on_show, is_trim)
+  expect patient.map(cut => cut.year) == [70]
+  expect hasty.is_empty() or hasty == patient
 }
