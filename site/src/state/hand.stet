@@ -58,7 +58,7 @@ fn find_target() -> Size? {
 }
 
 fn aim() -> Cut? {
-  if @job != :prune { return none }
+  if @job != :prune or playback.is_catching_up { return none }
 
   end = try @pointer
   if @grip is some(grip) and grip.start.distance_to(end) >= shortest_stroke {
@@ -124,10 +124,12 @@ pub fn drop() {
   @pointer = none
 }
 
-// Adds a cut to the plan, unless it would take nothing from the tree that's on show.
+// Adds a cut to the plan, if the tree that she asked for is on show and the cut takes some of it.
 pub fn schedule(aimed: Cut?) {
   skeleton = playback.life.years[playback.year].skeleton
-  if aimed is some(cut) and not shoots_doomed(skeleton, [cut]).is_empty() {
+  if playback.is_catching_up {
+    toasts.show("The tree was still regrowing, so no cut was added.")
+  } else if aimed is some(cut) and not shoots_doomed(skeleton, [cut]).is_empty() {
     planner.add_cut(cut)
   } else {
     toasts.show("The saw met no limb there, so no cut was added.")

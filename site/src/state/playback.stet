@@ -20,6 +20,9 @@ pub live year: Year = year_at(@time)
 pub live wanted_year: Year = year_at(@wanted)
 pub live is_out_of_date = @life.plan != planner.plan
 
+// Whether the picture has yet to reach the plan and the year that she asked for.
+pub live is_catching_up = @is_out_of_date or @year != @wanted_year
+
 fn sapling(plan: Plan) -> Life {
   var young = Life(plan)
   young.grow()

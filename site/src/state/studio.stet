@@ -19,7 +19,7 @@ pub action save_drawing() {
   skip if running
 
   playback.pause()
-  await until not playback.is_out_of_date and playback.year == playback.wanted_year
+  await until not playback.is_catching_up
   name = "{playback.life.plan.garden.habit.name}-year-{playback.year}.png"
   canvas = document.create_element("canvas")
   canvas.width = print_width

@@ -14,7 +14,7 @@ pub view PruningPanel() {
   }
 
   <section class="group">
-    <h2>"Cut in year {playback.year}"</h2>
+    <h2>"Cut in year {playback.wanted_year}"</h2>
     <p>
       "Pick a year on the timeline. Then click a limb, or drag the saw across several. What will fall turns red."
     </p>
