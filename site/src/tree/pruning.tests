@@ -19,3 +19,10 @@ test "a trim takes a third off, and keeps clear of the trunk" {
   expect Trim.east.cut(extent, 5).to == Spot { x: 400, y: 950 }
   expect Trim.west.cut(extent, 5).to == Spot { x: -30, y: 950 }
 }
+
+test "a year with six hundred snips doesn't hang the page" {
+  uncut = grown(Plan {}, 80)
+  skeleton = uncut.years[80].skeleton
+  cuts = skeleton.living().reversed()[..600].map(id => cut_across(skeleton, id, 80))
+  expect uncut.years[79].next_year(uncut.plan.garden, cuts).tally.sawn.size == 600
+}
