@@ -1,4 +1,5 @@
 import ../helpers { grown }
+import ../picture/portrait { Style, draw_portrait }
 import ./cut { shoots_doomed }
 import ./habit { Habit }
 
@@ -25,4 +26,18 @@ test "a year with six hundred snips doesn't hang the page" {
   skeleton = uncut.years[80].skeleton
   cuts = skeleton.living().reversed()[..600].map(id => cut_across(skeleton, id, 80))
   expect uncut.years[79].next_year(uncut.plan.garden, cuts).tally.sawn.size == 600
+}
+
+// This sets no time limit, since it relies on the limit that a test otherwise has on its steps.
+test "a thousand cuts can be grown, listed and drawn, however they're spread over the years" {
+  (uncut, years) = (grown(Plan {}, 80), each(1, 4, 60))
+  cuts = List.filled_by(1000, index => {
+    year = 80 - index % years
+    skeleton = uncut.years[year].skeleton
+    cut_across(skeleton, skeleton.living().reversed()[index / years], year)
+  })
+
+  life = grown(Plan { cuts }, 80)
+  expect outcomes(life.plan, life).count(outcome => outcome.shoots is not none) == 1000
+  expect draw_portrait(life, 80.0, Style { has_ghosts: true }).size > 20
 }
