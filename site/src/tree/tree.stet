@@ -175,9 +175,12 @@ fn sticks_lost(before: Skeleton, after: Skeleton) -> List<Stick> {
 
 // Wood that two cuts would each bring down is counted for the first.
 fn count_sawn(skeleton: Skeleton, cuts: [Cut]) -> List<Int> {
-  totals = List.filled_by(cuts.size, index => shoots_doomed(skeleton, cuts[..index + 1]).size)
-  List.filled_by(
-    cuts.size,
-    index => totals[index] - (if index == 0 { 0 } else { totals[index - 1] }),
-  )
+  var is_counted = List.filled(skeleton.fates.size, false), counts = List<Int>()
+  for cut in cuts {
+    taken = shoots_doomed(skeleton, [cut]).filter(id => not is_counted[id])
+    for id in taken { is_counted[id] = true }
+    counts.push(taken.size)
+  }
+
+  counts
 }
