@@ -1,5 +1,5 @@
 import test_tabs { BrowserTab, css }
-import ../helpers { open_at, saved_plan }
+import ../helpers { open_at, point_to, saved_plan }
 
 with test_tabs
 
@@ -17,4 +17,54 @@ test "the keyboard alone can read the trunk's light, and saw through it" {
   expect tab.has_text(css(".note"), "This limb sprouted in year 1, and gets")
   tab.press("enter")
   expect saved_plan(tab).cuts.size == 1
+}
+
+// Moves the crosshair, by a multiple of 4 each way.
+fn steer(tab: BrowserTab, right: Int, down: Int) {
+  for (length, name) in [(right, "right"), (-right, "left"), (down, "down"), (-down, "up")] {
+    press_times(tab, length / 16, name)
+    press_times(tab, length % 16 / 4, "shift+{name}")
+  }
+}
+
+// What the page says of the limb at one place, and of a cut from there to another. Both places are
+// from the middle of the sheet.
+fn read_and_cut(from: (Int, Int), to: (Int, Int), is_keyed: Bool) -> List<Text> {
+  tab = open_at(15)
+  tab.click("Prune")
+  if is_keyed {
+    tab.focus(css(".sheet"))
+    steer(tab, from.0, from.1)
+  } else {
+    point_to(tab, Point(F64(600 + from.0), F64(440 + from.1)))
+  }
+
+  story = tab.texts(css(".note"))
+  if is_keyed {
+    if to != from { tab.press("space") }
+    steer(tab, to.0 - from.0, to.1 - from.1)
+    tab.press("enter")
+  } else {
+    tab.pointer_down()
+    point_to(tab, Point(F64(600 + to.0), F64(440 + to.1)))
+    tab.pointer_up()
+  }
+
+  said = story + tab.texts(css(".outcome"))
+  tab.close()
+  said
+}
+
+test "the keyboard reads and cuts the same wood as the mouse, by a click or a stroke" {
+  set_time_limit(120s)
+  (from, to) = each(
+    ((0, 224), (0, 224)),
+    ((20, -72), (20, -72)),
+    ((-68, 100), (72, 92)),
+    ((52, -100), (-24, -20)),
+  )
+
+  by_mouse = read_and_cut(from, to, false)
+  expect by_mouse.any(text => text.starts_with("takes"))
+  expect read_and_cut(from, to, true) == by_mouse
 }
