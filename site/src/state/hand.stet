@@ -1,8 +1,9 @@
-// What the gardener is doing to the picture with her pointer.
+// What the gardener is doing to the picture with her pointer, or with the keys that stand in for
+// it.
 import widgets/toasts
 import ../picture/camera { Camera }
 import ../picture/handles { Handle, handle_at }
-import ../picture/marks { Point, sheet_width }
+import ../picture/marks { Point, sheet_height, sheet_width }
 import ../tree/cut { Cut, Spot, shoots_doomed }
 import ../tree/plan { Garden }
 import ../tree/pruning { cut_across, shoot_near }
@@ -12,6 +13,8 @@ import ./playback
 // These are lengths on the sheet. A stroke that's shorter than `shortest_stroke` is a click.
 const reach = 18.0
 const shortest_stroke = 8.0
+const key_step = 16.0
+const fine_key_step = 4.0
 
 pub table Job | label: Str {
   plant       | "Plant"
@@ -22,11 +25,16 @@ pub table Job | label: Str {
 // A handle comes with the garden and the camera as they were when she took hold of it.
 type Held = saw | handle(handle: Handle, garden: Garden, camera: Camera)
 
-data Grip { pointer: Int, start: Point, held: Held }
+// `pointer` is none for a stroke that the keyboard began.
+data Grip { pointer: Int?, start: Point, held: Held }
 
 pub var job = Job.plant
 var pointer: Point? = none
 var grip: Grip? = none
+var is_keyed = false
+
+// Where the keyboard is pointing.
+pub live crosshair = if @is_keyed { @pointer } else { none }
 
 // The camera keeps still during a drag, or the wall would slide out from under the pointer.
 pub live framing = if @grip?.held is some(:handle(_, _, still)) {
@@ -84,6 +92,7 @@ fn point_of(event: PointerEvent) -> Point {
 }
 
 pub fn press(event: PointerEvent) {
+  put_crosshair_away()
   if event.button != 0 or @grip is not none { return }
 
   @pointer = point_of(event)
@@ -99,6 +108,7 @@ pub fn press(event: PointerEvent) {
 pub fn move(event: PointerEvent) {
   if @grip is some(grip) and grip.pointer != event.id { return }
 
+  put_crosshair_away()
   @pointer = point_of(event)
   if @grip is some(grip) and grip.held is :handle(held, garden, still) {
     planner.try_out((edit it) => held.drag(edit it, garden, grip.start, point_of(event), still))
@@ -114,7 +124,45 @@ pub fn release(event: PointerEvent) {
 
 // A finger leaves as soon as it lifts, and the limb that it tapped should stay picked out.
 pub fn leave(event: PointerEvent) {
-  if @grip is none and not event.touch { @pointer = none }
+  if @grip is none and not event.touch and not @is_keyed { @pointer = none }
+}
+
+// The arrows move the crosshair. With the saw, Space begins a stroke, and Enter makes the cut.
+pub fn press_key(event: KeyEvent) {
+  is_dragging = @grip is not none and not @is_keyed
+  if is_dragging or event.ctrl or event.alt or event.meta { return }
+
+  step = if event.shift { fine_key_step } else { key_step }
+  saw_at = if @job == :prune { @crosshair } else { none }
+  match (event.key, saw_at) {
+    ("ArrowLeft", _) => steer(-step, 0.0)
+    ("ArrowRight", _) => steer(step, 0.0)
+    ("ArrowUp", _) => steer(0.0, -step)
+    ("ArrowDown", _) => steer(0.0, step)
+    (" ", some(start)) => @grip = Grip { pointer: none, start, held: :saw }
+    ("Enter", some(_)) => if not event.repeat {
+      schedule(copy @aimed_cut)
+      @grip = none
+    }
+    else => return
+  }
+
+  event.prevent_default()
+}
+
+fn steer(right: F64, down: F64) {
+  playback.pause()
+  to = (@pointer else Point(sheet_width / 2.0, sheet_height / 2.0)).moved(right, down)
+  @pointer = Point(to.x.clamp(0.0, sheet_width), to.y.clamp(0.0, sheet_height))
+  @is_keyed = true
+}
+
+pub fn put_crosshair_away() {
+  if not @is_keyed { return }
+
+  @is_keyed = false
+  @grip = none
+  @pointer = none
 }
 
 // Ends a gesture, and forgets whatever it hasn't finished.

@@ -14,13 +14,13 @@ test "the keyboard alone can read the trunk's light, and saw through it" {
   press_times(tab, 3, "shift+tab")
   expect tab.is_focused(css(".sheet"))
   press_times(tab, 14, "down")
-  expect tab.has_text(css(".note"), "This limb sprouted in year 1, and gets")
+  expect tab.has_text(css(".note"), "This limb sprouted in year 2, and gets")
   tab.press("enter")
   expect saved_plan(tab).cuts.size == 1
 }
 
 // Moves the crosshair, by a multiple of 4 each way.
-fn steer(tab: BrowserTab, right: Int, down: Int) {
+fn press_arrows(tab: BrowserTab, right: Int, down: Int) {
   for (length, name) in [(right, "right"), (-right, "left"), (down, "down"), (-down, "up")] {
     press_times(tab, length / 16, name)
     press_times(tab, length % 16 / 4, "shift+{name}")
@@ -34,7 +34,7 @@ fn read_and_cut(from: (Int, Int), to: (Int, Int), is_keyed: Bool) -> List<Text> 
   tab.click("Prune")
   if is_keyed {
     tab.focus(css(".sheet"))
-    steer(tab, from.0, from.1)
+    press_arrows(tab, from.0, from.1)
   } else {
     point_to(tab, Point(F64(600 + from.0), F64(440 + from.1)))
   }
@@ -42,7 +42,7 @@ fn read_and_cut(from: (Int, Int), to: (Int, Int), is_keyed: Bool) -> List<Text> 
   story = tab.texts(css(".note"))
   if is_keyed {
     if to != from { tab.press("space") }
-    steer(tab, to.0 - from.0, to.1 - from.1)
+    press_arrows(tab, to.0 - from.0, to.1 - from.1)
     tab.press("enter")
   } else {
     tab.pointer_down()
@@ -67,4 +67,38 @@ test "the keyboard reads and cuts the same wood as the mouse, by a click or a st
   by_mouse = read_and_cut(from, to, false)
   expect by_mouse.any(text => text.starts_with("takes"))
   expect read_and_cut(from, to, true) == by_mouse
+}
+
+test "Enter cuts nothing unaimed, without the saw, after Escape or after tabbing away" {
+  set_time_limit(120s)
+  (panel, presses) = each(
+    ("Prune", ""),
+    ("Plant", "left space right right"),
+    ("Prune", "left space right right escape"),
+    ("Prune", "left space right right tab shift+tab"),
+  )
+
+  tab = open_at(15)
+  tab.click(panel)
+  tab.focus(css(".sheet"))
+  for name in presses.words() { tab.press(name) }
+  tab.press("enter")
+  expect saved_plan(tab).cuts == []
+}
+
+test "holding Enter makes one cut, and the mouse can take over from a stroke that's left open" {
+  set_time_limit(120s)
+  tab = open_at(15)
+  tab.click("Prune")
+  tab.focus(css(".sheet"))
+  press_arrows(tab, 20, -72)
+  tab.key_down("enter")
+  tab.key_repeat("enter")
+  tab.key_up("enter")
+  tab.press("space")
+  expect saved_plan(tab).cuts.size == 1 and tab.count(css(".crosshair")) == 1
+  point_to(tab, Point(600.0, 664.0))
+  tab.pointer_down()
+  tab.pointer_up()
+  expect saved_plan(tab).cuts.size == 2 and tab.count(css(".crosshair")) == 0
 }

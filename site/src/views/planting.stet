@@ -16,7 +16,7 @@ pub view Planting() {
   <WallControls/>
   <ShadeControls/>
   <p class="hint">
-    "You can drag the sun and the wall in the picture. Rust-colored leaves are starving. Point at a limb to see its light."
+    "You can drag the sun and the wall in the picture. Rust-colored leaves are starving. Point at a limb, or tab to the picture and use the arrow keys, to see its light."
   </p>
 }
 

@@ -21,6 +21,9 @@ pub view PruningPanel() {
     <div class="choices">
       for trim in Trim.all { <button on.click={make(trim)}>{trim.label}</button> }
     </div>
+    <p class="hint">
+      "Or tab to the picture. The arrow keys aim, finely with Shift. Space begins a stroke, and Enter cuts."
+    </p>
   </section>
   <section class="group" tabindex="-1">
     <h2>"Scheduled cuts"</h2>

@@ -12,6 +12,16 @@ canvas { position: relative; grid-area: 1 / 1; width: 100%; height: auto; transi
 .sawing { cursor: crosshair; touch-action: none }
 .movable { cursor: move }
 
+.crosshair {
+  position: absolute;
+  display: grid;
+  translate: -50% -50%;
+  font-size: 1.75rem;
+  color: var(--red-ink);
+  filter: drop-shadow(0 0 1px var(--paper)) drop-shadow(0 0 1px var(--paper));
+  pointer-events: none;
+}
+
 .note {
   position: absolute;
   inset: 0 0 auto;

@@ -1,8 +1,9 @@
 // The picture is three canvases, one over another. That lets the setting follow a dial, and the
 // notes follow the pointer, without the tree's thousands of strokes being drawn again.
 import browser
+import icons { Icon }
 import ../paint { paint }
-import ../picture/marks { Layer, red_ink }
+import ../picture/marks { Layer, red_ink, sheet_height, sheet_width }
 import ../picture/notes { draw_cut_line, trace_route }
 import ../picture/portrait { draw_setting, draw_tree }
 import ../picture/pose { trace_shoots }
@@ -18,6 +19,11 @@ pub view Sheet() {
     class="sheet"
     class.sawing={hand.job == :prune}
     class.movable={hand.handle is not none}
+    tabindex="0"
+    role="group"
+    aria-label="The picture. The arrow keys point at its limbs."
+    on.keydown={hand.press_key(event)}
+    on.blur={hand.put_crosshair_away()}
     on.pointerdown={hand.press(event)}
     on.pointermove={hand.move(event)}
     on.pointerup={hand.release(event)}
@@ -27,6 +33,11 @@ pub view Sheet() {
     <Setting/>
     <Subject/>
     <Notes/>
+    if hand.crosshair is some(point) {
+      <span class="crosshair" style.left="{100.0 * point.x / sheet_width}%" style.top="{100.0 * point.y / sheet_height}%">
+        <Icon name={icons.crosshair}/>
+      </span>
+    }
   </div>
 }
 
