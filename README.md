@@ -8,11 +8,22 @@ It's written in Stet, whose pages are experimental, and has only been tried in C
     stet test           # runs the tests, some of them in Chromium
     stet prove          # checks the proofs
 
+## Questions for the owner
+
+A change for any of the first three would regrow the examples and people's saved plans, whose cuts could then meet other wood.
+
+1. **May a twig with enough light fall with its limb?** Today it does, since a limb goes by its average, and the caption counts it as lost "to shade". Hill farm loses 331 of its 4,729 shoots that way. With no wall and a threshold of 55%, it loses its whole crown in years 25, 41 and 66, and twigs fall that read 84%. Judging a limb by its brightest bud would keep it for as long as any bud on it had enough.
+2. **Should leaves shelter a shoot that's just beyond them?** Today a shoot that's outside the box around the leaves feels all the wind that the wall lets by. That's 27 to 59 new shoots in each example, which for a year feel up to five times the wind. With shelter, Hill farm would stand 11.2 m tall, and not 12.0 m.
+3. **Should a bare shoot be let off a tuft that it hasn't got?** Today it is, which makes it up to about 2% brighter. Without that, Sea cliff would stand 13.2 m tall, and not 12.1 m.
+4. **May bark overlap the wall?** Today only a shoot's middle is kept out, so a trunk that a gale presses against the wall reaches about 30 cm into it. Keeping its bark out too would reshape such trees.
+5. **Should earlier plans be kept?** Today there's one plan, and Undo ends at a reload or another tab's change. So trying an example and then reloading loses her cuts for good. A double click on a cut's remove button also removes the next, and a browser that's killed may lose its last minute of saves. The alternative is a saved history, in storage that outlasts a crash.
+
 ## Using it
 
 - **Plant.** Start from an example or pick a branching habit, turn the dials for sun and wind, and place the wall. You can also drag the sun and the wall in the picture. Point at a limb to see its light and its route to the trunk.
-- **Prune.** Pick a year on the timeline. Then click a limb, drag the saw across several, or use a trim button. What will fall turns red, and Escape calls it off.
+- **Prune.** Pick a year on the timeline. Then click a limb, or drag the saw across several. What will fall turns red, and Escape calls it off. A trim button cuts at once. Until the tree has regrown to that year, no cut is added, and the page says so.
 - **Draw.** Give it a title, choose leaves, color and the ghosts of lost limbs, and save the year on show as a PNG.
+- **Without a mouse.** Tab to the picture. The arrow keys move a crosshair that stands in for the pointer, in finer steps with Shift. When pruning, Space begins a stroke, and Enter cuts.
 
 The tree is regrown after every change, and Regrow plays its life from the start. Undo and Redo cover planting and pruning. The browser keeps your work between visits.
 
@@ -20,9 +31,9 @@ The tree is regrown after every change, and Regrow plays its life from the start
 
 These hold for every setting and any cuts. Their proofs are in site/src/tree.
 
-1. **A limb is shed only after its light stays below the threshold for the set number of years.** It's proved that a shed limb's recorded light was below the threshold in each of that many years, just before it fell, and that a limb whose count of such years runs out does fall. It's also proved that in a year with no cut, a limb that had enough light stays as long as the wood that it grows from does. In each year after the one in which a limb sprouts, its recorded light is proved to be no less than its darkest shoot gets, and no more than its brightest. So a year in which all its shoots get the threshold never counts toward shedding it, and one in which none does always counts. How much light gets past the wall and the leaves to a shoot is only tested, against a plain model, and so is the exact figure described below, including a new shoot's. (life.stet, tree.stet, limb_light.stet)
+1. **A limb is shed only after its light stays below the threshold for the set number of years.** It's proved that a shed limb's recorded light was below the threshold in each of that many years, just before it fell, and that a limb whose count of such years runs out does fall, unless it's the foot of the trunk. It's also proved that in a year with no cut, a limb that had enough light stays as long as the wood that it grows from does. In each year after the one in which a limb sprouts, its recorded light is proved to be no less than its darkest shoot gets, and no more than its brightest. So a year in which all its shoots get the threshold never counts toward shedding it, and one in which none does always counts. That's about the limb that breaks off. The twigs on it fall too, whatever their light. How much light gets past the wall and the leaves to a shoot is only tested, against a plain model, and so is the exact figure described below, including a new shoot's. (life.stet, tree.stet, limb_light.stet)
 2. **Every living twig has exactly one unbroken route to the trunk.** It's proved that there's a route through living wood, and that there's no other. That the drawing shows every living shoot, joined on at its fork, is only tested. (skeleton.stet, route.stet)
-3. **Adding a cut never changes any year before it.** It's proved that the trees of those years are identical with and without the cut, whether they're kept or grown again. That their pictures stay the same, on the page and in the saved PNG, and that the page shows the right year, are only tested. (life.stet)
+3. **Adding a cut never changes any year before it.** It's proved that the trees of those years are identical with and without the cut, whether they're kept or grown again. That their pictures stay the same, on the page and in the saved PNG, that the page shows the right year, and that a cut gets the year that she picked, are only tested. (life.stet)
 4. **A cut takes the shoots that its line crosses, with all that grows from them, and nothing else.** It's proved that a year's wood is exactly what would have stood with no cut that year, less those shoots. The function that picks the shoots to turn red is proved to pick just those that the cut would take from the tree it's given. The arithmetic of whether a line crosses one shoot is only tested, and so are aiming the saw, painting the red, the stubs, and the count beside each cut. (cut.stet, life.stet)
 5. **No part of a living shoot is in the wall.** It's proved that at the end of every year, each shoot has both of its ends on one side of the wall, or both at least as high as its top. That's about the line along a shoot's middle. Its bark, leaves and stubs may be drawn over the wall, and so may a twig that's moving between two years. That the wall's faces are where the settings say, that a tree can still grow over it, and that wood stays above the ground, are only tested. (wall.stet, bending.stet, life.stet)
 
@@ -44,7 +55,7 @@ It comes along seven rays. Five from the sky bring 9% each, from overhead and fr
 
 - When a limb falls, so does all that grows on it, even a twig that had enough.
 - A bud's appetite goes by the square of its light, and is nothing below the threshold. The habit, the wind and the bud's place on the tree weigh in too. A bud grows two shoots a year at most.
-- Shade and shelter are worked out in the plane of the picture. Leaves shade whatever is behind them, but only shelter what's inside the box around them all, so bare wood that bows out past that feels all the wind that the wall lets by.
+- Shade and shelter are worked out in the plane of the picture. Leaves shade whatever is behind them, but only shelter what's inside the box around them all, so a new shoot or bare wood that reaches past that feels all the wind that the wall lets by.
 - A cut is a line in the garden, made at the end of its year. If you change the garden or an earlier cut, it takes whatever crosses that line on the new tree, and the list says if that's nothing.
 - The foot of the trunk is never shed or sawn. A felled tree sprouts again, and a seedling in too dark a place stays a seedling, which the page explains.
 

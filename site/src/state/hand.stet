@@ -1,5 +1,4 @@
-// What the gardener is doing to the picture with her pointer, or with the keys that stand in for
-// it.
+// What the gardener is doing to the picture with her pointer or the keyboard.
 import widgets/toasts
 import ../picture/camera { Camera }
 import ../picture/handles { Handle, handle_at }
