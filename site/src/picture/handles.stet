@@ -29,7 +29,14 @@ fn is_on_wall(point: Point, wall: Wall, camera: Camera) -> Bool {
 }
 
 // Moves this handle, and nothing else, from where it was in `start`.
-pub fn Handle.drag(self, edit garden: Garden, start: Garden, from: Point, to: Point, camera: Camera) {
+pub fn Handle.drag(
+  self,
+  edit garden: Garden,
+  start: Garden,
+  from: Point,
+  to: Point,
+  camera: Camera,
+) {
   (right, down) = (to.x - from.x, to.y - from.y)
   match self {
     :sun => garden.weather.sun_angle = sun_angle_at(sun_point(start.weather).moved(right, down))

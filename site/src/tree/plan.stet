@@ -33,4 +33,4 @@ pub fn Plan.cuts_in(self, year: Int) -> List<Cut> {
   @cuts.filter(cut => cut.year == year)
 }
 
-pub fn Plan.with_cut(self, cut: Cut) -> Plan { Plan { ..self, cuts: @cuts + [cut] } }
+pub fn Plan.with_cut(take self, cut: Cut) -> Plan { Plan { ..self, cuts: @cuts + [cut] } }

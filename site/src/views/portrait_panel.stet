@@ -46,7 +46,9 @@ pub view PortraitPanel() {
       <Icon name={icons.download}/>
       "Save the ink drawing"
     </button>
-    <p class="hint">"A PNG of year {playback.wanted_year}, {print_width} by {print_height} pixels."</p>
+    <p class="hint">
+      "A PNG of year {playback.wanted_year}, {print_width} by {print_height} pixels."
+    </p>
   </section>
 }
 

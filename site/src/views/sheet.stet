@@ -34,7 +34,11 @@ pub view Sheet() {
     <Subject/>
     <Notes/>
     if hand.crosshair is some(point) {
-      <span class="crosshair" style.left="{100.0 * point.x / sheet_width}%" style.top="{100.0 * point.y / sheet_height}%">
+      <span
+        class="crosshair"
+        style.left="{100.0 * point.x / sheet_width}%"
+        style.top="{100.0 * point.y / sheet_height}%"
+      >
         <Icon name={icons.crosshair}/>
       </span>
     }
