@@ -11,7 +11,7 @@ import ./plan { Garden, Plan }
 import ./route { route }
 import ./skeleton { Skeleton, Wood, trunk }
 import ./space { Vec, up }
-import ./tree { Tree }
+import ./tree { Tree, extent_of }
 import ./wall { Wall }
 import ./weather { Weather }
 
@@ -200,6 +200,65 @@ test "a limb goes by its buds if it has any, and otherwise by its leaves and not
   }
 
   expect limb_lights(skeleton, find_buds(skeleton, season, []), season) == [27, 63, 100, 27, 27]
+}
+
+// Where the shoot with this id ends, if none is to shade another.
+fn apart(id: Int) -> Vec { Vec(0.25 + 3.0 * F64(id), 1.25, 0.0) }
+
+// Shoot 1 is bare, and the twigs on it are numbered from 2. One that points down has no bud.
+fn limb_with_twigs(headings: [Vec]) -> Skeleton {
+  var skeleton = Skeleton(Wood { tip: apart(trunk), heading: up, length: 1.0 })
+  limb = skeleton.sprout(trunk, Wood { tip: apart(1), heading: up, length: 1.0 }, 100)
+  for at, heading in headings {
+    _ = skeleton.sprout(limb, Wood { tip: apart(at + 2), heading, length: 1.0 }, 100)
+  }
+
+  skeleton
+}
+
+// Records a year in which those twigs get these lights, and the threshold is 35%.
+fn shine_on_twigs(edit skeleton: Skeleton, lights: [Percent]) {
+  // With this much sun, whole tufts give each light that the tests ask for.
+  weather = Weather { sunshine: 97 }
+  var tufts = List<Vec>()
+  for at, light in lights {
+    tip = apart(at + 2)
+    while Climate(weather, Wall {}, tufts).light_at(tip).amount > light { tufts.push(tip) }
+  }
+
+  climate = Climate(weather, Wall {}, tufts)
+  season = Season { year: 20, seed: 1, nature: Habit.oak.nature(), climate }
+  skeleton.record_light(limb_lights(skeleton, find_buds(skeleton, season, []), season), 35)
+  expect skeleton.living()[2..].map(id => skeleton.shoot(id).light) == lights
+}
+
+test "a limb stays with its one bright twig, when its two dim ones fall" {
+  var skeleton = limb_with_twigs([up, up, up])
+  for _ in 0..4 {
+    shine_on_twigs(edit skeleton, [80, 10, 10])
+    expect skeleton.shoot(1).light == 80
+    skeleton.shed(4)
+  }
+
+  expect skeleton.living() == [trunk, 1, 2]
+}
+
+test "a limb with a dim bud goes by the brighter leaves of a twig that has none" {
+  (leaves, dim_years) = each((70, 0), (35, 0), (34, 1))
+  var skeleton = limb_with_twigs([up, Vec(0.0, -1.0, 0.0)])
+  shine_on_twigs(edit skeleton, [10, leaves])
+  expect (skeleton.shoot(1).light, skeleton.shoot(1).dim_years) == (leaves, dim_years)
+}
+
+test "an oak that needs a lot of light never loses its crown, and grows tall" {
+  set_time_limit(120s)
+  life = grown(Plan { garden: Garden { ..open_farm, threshold: each(55, 60) } }, 80)
+  for year in 1..=80 {
+    standing = life.years[year - 1].skeleton.living().size
+    if standing > 50 { expect 2 * life.years[year].tally.shed < standing }
+  }
+
+  expect extent_of(life.years[80].skeleton).height > 10.0
 }
 
 test "an oak's low limb in the sun is never called starving, and stays" {
