@@ -1,6 +1,6 @@
 // A tree's years so far. It's grown a year at a time, so that the page can draw in between.
 import ./bending { stands_clear }
-import ./cut { Cut, is_pruned, last_year }
+import ./cut { Cut, is_cut_off, is_pruned, last_year }
 import ./plan { Plan }
 import ./tree { Tree, follows, seedling }
 
@@ -79,11 +79,26 @@ pub proof fn only_a_starved_limb_is_shed(life: Life, year: Size, id: Size) {
   dim_years_are_real(life, year - 1, id)
 }
 
+// The same goes for each twig on a limb that's shed, even in a year in which other wood is sawn.
+pub proof fn only_starved_or_sawn_shoots_fall(life: Life, year: Size, id: Size) {
+  require 1 <= year <= life.age()
+  require life.years[year - 1].skeleton.has(id), not life.years[year].skeleton.has(id)
+
+  spec before = life.years[year - 1]
+  spec cuts = life.plan.cuts_in(year)
+  claim if before.next_year(life.plan.garden, cuts) returns _
+      and before.next_year(life.plan.garden, []) returns uncut {
+    is_cut_off(uncut.skeleton, cuts, id)
+      or every earlier in year - life.plan.garden.patience..year { was_dim(life, earlier, id) }
+  }
+
+  dim_years_are_real(life, year - 1, id)
+}
+
 // The harm that a gardener fears is losing a healthy limb that she never asked to have cut.
 pub proof fn a_sunlit_limb_stays(life: Life, year: Size, id: Size) {
   require 1 <= year <= life.age(), life.years[year - 1].skeleton.has(id)
   require life.years[year - 1].skeleton.shoot(id).light >= life.plan.garden.threshold
-  require life.years[year].skeleton.has(life.years[year - 1].skeleton.shoot(id).parent)
   require every cut in life.plan.cuts { cut.year != year }
   claim life.years[year].skeleton.has(id)
 

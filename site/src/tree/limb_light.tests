@@ -91,7 +91,7 @@ test "every habit's limbs read true for all eighty years" {
 }
 
 // The checks above take the program's figure for the light at a shoot. This compares that with the
-// plain model's, and then each limb's recorded light with the exact average that it should be.
+// plain model's, and then each limb's recorded light with the exact figure that it should be.
 fn expect_modeled_light(life: Life, year: Int) {
   (garden, before) = (life.plan.garden, life.years[year - 1])
   (standing, climate) = next_spring(before, garden)
@@ -107,12 +107,11 @@ fn expect_modeled_light(life: Life, year: Int) {
   wounds =
     before.scars.filter(scar => scar.is_sawn and scar.year >= year - 2 and standing.has(scar.on))
   buds = find_buds(standing, season, wounds.map(scar => scar.on))
-  at_buds = gather_by_limb(standing, buds.map(bud => bud.shoot), lights)
-  at_leaves = gather_by_limb(standing, leafy_shoots(standing, year), lights)
+  measured = buds.map(bud => bud.shoot) + leafy_shoots(standing, year)
+  readings = gather_by_limb(standing, measured, lights)
   for id in standing.living() {
     :living(shoot) = life.years[year].skeleton.fates[id] else continue
-    readings = if at_buds[id].is_empty() { at_leaves[id] } else { at_buds[id] }
-    expect shoot.light == readings.sum() / readings.size
+    expect shoot.light == readings[id].max()
   }
 }
 

@@ -34,6 +34,13 @@ pub type Skeleton { pub readonly fates: List<Fate> }
   claim every id in 1..@fates.size {
     if @fates[id] is :living(shoot) { shoot.parent < id and is_living(@fates, shoot.parent) }
   }
+  // No limb reads less light than one that grows from it, or has been dim for longer. So by the
+  // time that a limb's years run out, so have those of every twig on it.
+  claim every id in 1..@fates.size {
+    if @fates[id] is :living(shoot) and @fates[shoot.parent] is :living(limb) {
+      limb.light >= shoot.light and limb.dim_years <= shoot.dim_years
+    }
+  }
 
 fn is_living(fates: [Fate], id: Int) -> Bool { 0 <= id < fates.size and fates[id] is :living(_) }
 

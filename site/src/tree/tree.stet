@@ -130,7 +130,7 @@ spec fn is_fair(before: Skeleton, after: Skeleton, id: Int, garden: Garden, has_
       and now.dim_years == (if now.light < garden.threshold { was.dim_years + 1 } else { 0 })
     :shed => was.dim_years >= garden.patience
     :sawn => has_cut
-    :carried_off => not after.has(was.parent)
+    :carried_off => not after.has(was.parent) and (has_cut or was.dim_years >= garden.patience)
   }
 }
 
