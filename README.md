@@ -12,7 +12,6 @@ It's written in Stet, whose pages are experimental, and has only been tried in C
 
 A change for any of the first three would regrow the examples and people's saved plans, whose cuts could then meet other wood.
 
-1. **May a twig with enough light fall with its limb?** Today it does, since a limb goes by its average, and the caption counts it as lost "to shade". Hill farm loses 331 of its 4,729 shoots that way. With no wall and a threshold of 55%, it loses its whole crown in years 25, 41 and 66, and twigs fall that read 84%. Judging a limb by its brightest bud would keep it for as long as any bud on it had enough.
 2. **Should leaves shelter a shoot that's just beyond them?** Today a shoot that's outside the box around the leaves feels all the wind that the wall lets by. That's 27 to 59 new shoots in each example, which for a year feel up to five times the wind. With shelter, Hill farm would stand 11.2 m tall, and not 12.0 m.
 3. **Should a bare shoot be let off a tuft that it hasn't got?** Today it is, which makes it up to about 2% brighter. Without that, Sea cliff would stand 13.2 m tall, and not 12.1 m.
 4. **May bark overlap the wall?** Today only a shoot's middle is kept out, so a trunk that a gale presses against the wall reaches about 30 cm into it. Keeping its bark out too would reshape such trees.
@@ -31,7 +30,14 @@ The tree is regrown after every change, and Regrow plays its life from the start
 
 These hold for every setting and any cuts. Their proofs are in site/src/tree.
 
-1. **A limb is shed only after its light stays below the threshold for the set number of years.** It's proved that a shed limb's recorded light was below the threshold in each of that many years, just before it fell, and that a limb whose count of such years runs out does fall, unless it's the foot of the trunk. It's also proved that in a year with no cut, a limb that had enough light stays as long as the wood that it grows from does. In each year after the one in which a limb sprouts, its recorded light is proved to be no less than its darkest shoot gets, and no more than its brightest. So a year in which all its shoots get the threshold never counts toward shedding it, and one in which none does always counts. That's about the limb that breaks off. The twigs on it fall too, whatever their light. How much light gets past the wall and the leaves to a shoot is only tested, against a plain model, and so is the exact figure described below, including a new shoot's. (life.stet, tree.stet, limb_light.stet)
+1. **A limb is shed only after its light stays below the threshold for the set number of years.** It's proved that:
+   - Every shoot that falls, other than by the saw, itself read below the threshold in each of that many years, just before it fell. That includes each twig on a falling limb.
+   - A limb whose count of such years runs out does fall, unless it's the foot of the trunk.
+   - No limb reads less light than a limb that grows from it.
+   - In each year after the one in which a shoot sprouts, it reads at least the light on its own leaves, if it has any. So a year in which any of a limb's leaves get the threshold never counts toward shedding it.
+   - In those years, a limb reads no less than its darkest shoot gets, and no more than its brightest. So a year in which none of its shoots gets the threshold always counts.
+
+   Which shoots have leaves or buds, and how much light gets past the wall and the leaves to a shoot, are only tested. So is the exact figure described below, including a new shoot's. (skeleton.stet, limb_light.stet, tree.stet, life.stet)
 2. **Every living twig has exactly one unbroken route to the trunk.** It's proved that there's a route through living wood, and that there's no other. That the drawing shows every living shoot, joined on at its fork, is only tested. (skeleton.stet, route.stet)
 3. **Adding a cut never changes any year before it.** It's proved that the trees of those years are identical with and without the cut, whether they're kept or grown again. That their pictures stay the same, on the page and in the saved PNG, that the page shows the right year, and that a cut gets the year that she picked, are only tested. (life.stet)
 4. **A cut takes the shoots that its line crosses, with all that grows from them, and nothing else.** It's proved that a year's wood is exactly what would have stood with no cut that year, less those shoots. The function that picks the shoots to turn red is proved to pick just those that the cut would take from the tree it's given. The arithmetic of whether a line crosses one shoot is only tested, and so are aiming the saw, painting the red, the stubs, and the count beside each cut. (cut.stet, life.stet)
@@ -47,13 +53,12 @@ A limb is a shoot with all that grows from it. Light is measured once a year, af
 
 It comes along seven rays. Five from the sky bring 9% each, from overhead and from 28° and 56° to either side. Two more, 6° to either side of the sun, share up to 55%. The wall stops any ray that meets it. Each leafy shoot has one tuft of leaves, and tufts are counted in half-meter squares. A ray is followed in half-meter steps, and loses about 4% of what's left to each tuft in the square at each step. In the shoot's own square, one tuft is let off, even if the shoot is bare, and half of the rest count.
 
-- A limb that has buds gets the average over those buds, rounded down.
-- A limb whose twigs all trail toward the grass may have no buds, since rabbits eat them. It then gets the average over its leafy shoots, rounded down. Those are the ends of its twigs, and any shoots up to three years old, so every limb has one.
+- A limb's light is that of the brightest of all its buds and leafy shoots. Bare wood with no bud doesn't count.
+- The leafy shoots are the ends of the twigs, and any shoots up to three years old, so every limb has one. A twig that trails toward the grass has leaves but no bud, since rabbits eat those.
 - A limb that sprouted this year came too late to be measured. It shows the light of the bud that it grew from, and that year never counts toward shedding it.
 
 ## What the brief left open
 
-- When a limb falls, so does all that grows on it, even a twig that had enough.
 - A bud's appetite goes by the square of its light, and is nothing below the threshold. The habit, the wind and the bud's place on the tree weigh in too. A bud grows two shoots a year at most.
 - Shade and shelter are worked out in the plane of the picture. Leaves shade whatever is behind them, but only shelter what's inside the box around them all, so a new shoot or bare wood that reaches past that feels all the wind that the wall lets by.
 - A cut is a line in the garden, made at the end of its year. If you change the garden or an earlier cut, it takes whatever crosses that line on the new tree, and the list says if that's nothing.

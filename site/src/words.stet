@@ -1,7 +1,6 @@
 // How the page puts a garden and its tree into words.
 import ./tree/life { Life }
 import ./tree/plan { Garden }
-import ./tree/route { route }
 import ./tree/skeleton { trunk }
 import ./tree/tree { extent_of }
 
@@ -60,16 +59,9 @@ pub fn describe_limb(life: Life, year: Int, id: Size) -> Text {
   hunger = "{story} It has starved for {shoot.dim_years.with_noun("year", "years")}"
   if id == trunk { return "{hunger}, but the foot of the trunk is never shed." }
 
-  // It falls with whichever of the limbs that carry it has starved the longest.
-  var longest = shoot.dim_years
-  for limb in route(skeleton, id) {
-    if limb != trunk { longest = max(longest, skeleton.shoot(limb).dim_years) }
-  }
-
-  years_left = life.plan.garden.patience - longest
+  years_left = life.plan.garden.patience - shoot.dim_years
   end = if years_left == 0 { "next year" } else { "after {years_left} more" }
-  company = if longest > shoot.dim_years { ", with the limb that it grows from" } else { "" }
-  "{hunger}, and falls {end}{company}."
+  "{hunger}, and falls {end}."
 }
 
 expect [-40, 0, 5].map(describe_sun) == ["40° west", "overhead", "5° east"]

@@ -1,7 +1,6 @@
 import ./helpers { grown, tended }
 import ./tree/plan { Plan }
 import ./tree/cut { Cut, Spot, Year }
-import ./tree/examples { Example }
 import ./tree/wall { Wall }
 import ./tree/weather { Weather }
 
@@ -34,31 +33,34 @@ test "the page says why a seedling in the dark stays one" {
     == "It’s too dark to grow here. The tree gets 27% of full light, and needs 30%."
 }
 
-test "a stump isn't blamed on the dark because the crown that was sawn off it was dim" {
-  cut = Cut { year: 20, from: Spot { x: -900, y: 36 }, to: Spot { x: 900, y: 36 } }
-  life = grown(Plan { garden: Garden { threshold: 60, patience: 12 }, cuts: [cut] }, 20)
-  expect life.years[20].skeleton.shoot(trunk).light < 60
-  expect explain_darkness(life, 20) is none
-}
+// In the open this oak gets just enough light, so in some years its own leaves starve all of it.
+const gloomy = Garden { weather: Weather { sunshine: 10 }, threshold: 50, patience: 3 }
 
-// This oak loses its whole crown in year 25.
-const fussy_oak = Plan {
-  garden: Garden { ..Example.farm.plan().garden, wall: Wall {}, threshold: 55 },
+test "a stump isn't blamed on the dark because the crown that was sawn off it was dim" {
+  cut = Cut { year: 3, from: Spot { x: -900, y: 36 }, to: Spot { x: 900, y: 36 } }
+  life = grown(Plan { garden: gloomy, cuts: [cut] }, 3)
+  expect life.years[3].skeleton.living() == [trunk]
+  expect life.years[3].skeleton.shoot(trunk).light < 50
+  expect explain_darkness(life, 3) is none
 }
 
 test "the foot of a starving trunk isn't said to fall" {
-  life = grown(fussy_oak, 24)
-  expect describe_limb(life, 24, trunk)
-    .ends_with("It has starved for 4 years, but the foot of the trunk is never shed.")
+  life = grown(Plan { garden: gloomy }, 4)
+  expect describe_limb(life, 4, trunk)
+    .ends_with("It has starved for 3 years, but the foot of the trunk is never shed.")
 }
 
 test "a starving twig isn't given more years than the limb that it grows from" {
-  life = grown(fussy_oak, 25)
-  before = life.years[24].skeleton
-  twig = before.living().first_where(id => before.shoot(id).dim_years == 1) else panic("no twig")
-  expect not life.years[25].skeleton.has(twig)
-  expect describe_limb(life, 24, twig)
-    .ends_with("It has starved for 1 year, and falls next year, with the limb that it grows from.")
+  life = grown(Plan { garden: Garden { threshold: 55 } }, 24)
+  skeleton = life.years[24].skeleton
+  var twigs = 0
+  for id in skeleton.living() {
+    limb_years = foretold(describe_limb(life, 24, skeleton.shoot(id).parent)) else continue
+    expect foretold(describe_limb(life, 24, id)) is some(years) and years <= limb_years
+    twigs += 1
+  }
+
+  expect twigs > 50
 }
 
 // In how many years a limb's story says that it falls.

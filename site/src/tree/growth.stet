@@ -12,6 +12,7 @@ const most_shoots_per_bud = 2
 const half_stride_reach = 14.0
 
 pub fn grow_shoots(edit skeleton: Skeleton, buds: [Bud], season: Season, threshold: Int) {
+  proved require every bud in buds { bud.light.amount < threshold or can_bear(skeleton, bud) }
   claim only_grew(old skeleton, skeleton)
   claim identical(skeleton.fates[trunk], old skeleton.fates[trunk])
 
@@ -20,6 +21,13 @@ pub fn grow_shoots(edit skeleton: Skeleton, buds: [Bud], season: Season, thresho
   for index, bud in buds {
     grow_twig(edit skeleton, bud, min(shares[index], most_shoots_per_bud), season)
   }
+}
+
+// A new shoot has its bud's light and no dim years, and the limb under it has to be as well off.
+spec fn can_bear(skeleton: Skeleton, bud: Bud) -> Bool {
+  skeleton.has(bud.shoot)
+    and skeleton.shoot(bud.shoot).light >= bud.light.amount
+    and skeleton.shoot(bud.shoot).dim_years == 0
 }
 
 // The energy that the buds gather, and a little from the trunk's store, by which a stump can
@@ -39,6 +47,7 @@ fn appetite(bud: Bud, threshold: Int) -> Size {
 }
 
 fn grow_twig(edit skeleton: Skeleton, bud: Bud, shoots: Int, season: Season) {
+  proved require shoots == 0 or can_bear(skeleton, bud)
   claim only_grew(old skeleton, skeleton)
   claim identical(skeleton.fates[trunk], old skeleton.fates[trunk])
 

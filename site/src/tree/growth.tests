@@ -39,7 +39,7 @@ test "the brighter bud wins more of the energy, and one below the threshold wins
 
 test "a new shoot has the light of its own bud, and not that of the limb that it grows from" {
   var skeleton = sapling()
-  skeleton.record_light([25; 6], 20)
+  skeleton.record_light([95; 6], 20)
   grow_shoots(edit skeleton, [Bud { ..bud(1, 70), is_at_end: false }], spring(), 20)
   expect skeleton.living()[6..].map(id => skeleton.shoot(id).light) == [70, 70]
 }
@@ -50,9 +50,12 @@ test "more light always means more appetite" (dim: Percent, bright: Percent) {
   }
 }
 
-test "a limb has the light of its average bud" {
+test "a limb has the light of its brightest bud" {
   buds = [bud(2, 10), bud(3, 90), bud(4, 60), bud(5, 30)]
-  expect limb_lights(sapling(), buds, spring()) == [47, 45, 10, 90, 60, 30]
+  expect limb_lights(sapling(), buds, Season { ..spring(), year: 4 }) == [90, 60, 10, 90, 60, 30]
+
+  // Until it's over three years old, limb 1 has leaves of its own, which are in the open.
+  expect limb_lights(sapling(), buds, Season { ..spring(), year: 3 }) == [90, 84, 10, 90, 60, 30]
 }
 
 test "every twig ends in a bud, and only the leader's is on the main stem" {

@@ -1,12 +1,9 @@
 // The light that a limb is judged by, and what makes that a true reading.
 import ./buds { Bud, Season, find_leafy_shoots }
 import ./climate { Climate }
-import ./skeleton { Percent, Skeleton }
+import ./skeleton { Percent, Skeleton, never_brightens_outward }
 
-data Reading { shoot: Size, light: Percent }
-
-// Each living limb's light, by id, which is the average over its buds. A limb that trails toward
-// the grass may have none, and then it's the average over its leaves.
+// Each living limb's light, by id, which is that of the brightest of its buds and leafy shoots.
 pub fn limb_lights(skeleton: Skeleton, buds: [Bud], season: Season) -> List<Percent> {
   proved require every bud in buds {
     is_light_on(skeleton, season.climate, bud.shoot, bud.light.amount)
@@ -17,52 +14,79 @@ pub fn limb_lights(skeleton: Skeleton, buds: [Bud], season: Season) -> List<Perc
     if skeleton.has(id) { reaches_limb(skeleton, season.climate, id, light) }
   }
 
-  at_buds = buds.map(bud => Reading { shoot: bud.shoot, light: bud.light.amount })
-  by_buds = average_by_limb(skeleton, at_buds, proof_only(season.climate))
+  claim never_brightens_outward(skeleton, result)
+  claim every bud in buds { result[bud.shoot] >= bud.light.amount }
+  claim every id in find_leafy_shoots(skeleton, season.year) {
+    result[id] >= season.climate.light_at(skeleton.shoot(id).wood.tip).amount
+  }
 
-  budless = find_leafy_shoots(skeleton, season.year).filter(id => by_buds[id] is none)
-  at_leaves = budless.map(shoot => {
-    Reading { shoot, light: season.climate.light_at(skeleton.shoot(shoot).wood.tip).amount }
-  })
-
-  by_leaves = average_by_limb(skeleton, at_leaves, proof_only(season.climate))
-  List.filled_by(skeleton.fates.size, id => {
-    if not skeleton.has(id) { return 0 }
-    by_buds[id] else by_leaves[id] else panic("every limb ends in leaves")
-  })
+  brightest_by_limb(skeleton, measure(skeleton, buds, season), proof_only(season.climate))
 }
 
-// The average of the readings on each limb, by id, or none if there aren't any.
-fn average_by_limb(
-  skeleton: Skeleton,
-  readings: [Reading],
-  climate: ProofOnly<Climate>,
-) -> List<Percent?> {
-  proved require every reading in readings {
-    is_light_on(skeleton, climate, reading.shoot, reading.light)
+// The light on each shoot, by id, or none if it has no bud or leaves.
+fn measure(skeleton: Skeleton, buds: [Bud], season: Season) -> List<Percent?> {
+  proved require every bud in buds {
+    is_light_on(skeleton, season.climate, bud.shoot, bud.light.amount)
   }
 
   claim result.size == skeleton.fates.size
-  claim every id, average in result {
-    if average is some(light) { reaches_limb(skeleton, climate, id, light) }
+  claim every id, reading in result {
+    if reading is some(light) { is_light_on(skeleton, season.climate, id, light) }
   }
 
-  var totals = List.filled(skeleton.fates.size, 0), counts = List.filled(skeleton.fates.size, 0)
-  for reading in readings {
-    totals[reading.shoot] += reading.light
-    counts[reading.shoot] += 1
+  claim every bud in buds { result[bud.shoot] is not none }
+  claim every id in find_leafy_shoots(skeleton, season.year) { result[id] is not none }
+
+  var readings: List<Percent?> = List.filled(skeleton.fates.size, none)
+  for bud in buds { readings[bud.shoot] = bud.light.amount }
+  for id in find_leafy_shoots(skeleton, season.year) {
+    if readings[id] is none {
+      readings[id] = season.climate.light_at(skeleton.shoot(id).wood.tip).amount
+    }
   }
 
+  readings
+}
+
+// The brightest of the readings on each living limb, by id.
+fn brightest_by_limb(
+  skeleton: Skeleton,
+  readings: [Percent?],
+  climate: ProofOnly<Climate>,
+) -> List<Percent> {
+  require readings.size == skeleton.fates.size
+  proved require every id, reading in readings {
+    if reading is some(light) { is_light_on(skeleton, climate, id, light) }
+  }
+
+  claim result.size == skeleton.fates.size and never_brightens_outward(skeleton, result)
+  claim every id, light in result {
+    if skeleton.has(id) {
+      light >= (readings[id] else 0) and reaches_limb(skeleton, climate, id, light)
+    }
+  }
+
+  var lights: List<Percent?> = copy readings
   for id in reverse 1..skeleton.fates.size {
-    invariant are_in_bounds(skeleton, climate, totals, counts)
+    invariant every limb, light in lights {
+      (light else 0) >= (readings[limb] else 0)
+        and (if light is some(amount) { reaches_limb(skeleton, climate, limb, amount) })
+    }
+
+    invariant every done in id + 1..lights.size {
+      if skeleton.has(done) {
+        (lights[skeleton.shoot(done).parent] else 0) >= (lights[done] else 0)
+      }
+    }
 
     :living(shoot) = skeleton.fates[id] else continue
-    totals[shoot.parent] += totals[id]
-    counts[shoot.parent] += counts[id]
+    light = lights[id] else continue
+    lights[shoot.parent] = max(lights[shoot.parent] else light, light)
   }
 
-  List.filled_by(totals.size, id => {
-    if counts[id] > 0 { some(totals[id] / counts[id]) } else { none }
+  List.filled_by(skeleton.fates.size, id => {
+    if not skeleton.has(id) { return 0 }
+    lights[id] else panic("every limb ends in leaves")
   })
 }
 
@@ -94,15 +118,4 @@ spec fn is_lit_between(
 
 spec fn is_light_on(skeleton: Skeleton, climate: Climate, shoot: Int, light: Int) -> Bool {
   skeleton.has(shoot) and light == climate.light_at(skeleton.shoot(shoot).wood.tip).amount
-}
-
-// Whether each limb's total is one that so many readings of its shoots could come to.
-spec fn are_in_bounds(skeleton: Skeleton, climate: Climate, totals: [Int], counts: [Int]) -> Bool {
-  totals.size == counts.size and every id, total in totals {
-    every low: Percent, high: Percent {
-      if is_lit_between(skeleton, climate, id, low, high) {
-        low * counts[id] <= total <= high * counts[id]
-      }
-    }
-  }
 }

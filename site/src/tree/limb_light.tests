@@ -185,20 +185,26 @@ test "a limb that hangs toward the grass in the wall's shadow starves for four y
   expect tree.next_year(farm, []).skeleton.fates[1] is :shed
 }
 
-test "a limb goes by its buds if it has any, and otherwise by its leaves and not its bare wood" {
+test "a limb goes by its buds and its leaves, and not by its bare wood" {
   // Close to this wall a shoot gets 27%, and far from it 100%.
   wall = Wall { side: :west, distance: 10, height: 50 }
   climate = Climate(Weather { sun_angle: -60, sunshine: 100 }, wall, [])
   season = Season { year: 20, seed: 1, nature: Habit.oak.nature(), climate }
   (shade, sun, down) = (Vec(0.0, 1.0, 0.0), Vec(20.0, 1.0, 0.0), Vec(0.0, -1.0, 0.0))
 
-  // Twigs 2 and 3 hang from the bare shoot 1, and only twig 4 has a bud.
+  // Twigs 2 and 3 hang from the bare shoot 1, which is in the sun. Only twig 4 has a bud.
+  (second, lights) = each((sun, [100, 100, 100, 27, 27]), (shade, [27, 27, 27, 27, 27]))
   var skeleton = Skeleton(Wood { tip: shade, heading: up, length: 1.0 })
-  for (parent, tip, heading) in [(0, sun, down), (1, sun, down), (1, shade, down), (0, shade, up)] {
+  for (parent, tip, heading) in [
+    (0, sun, down),
+    (1, second, down),
+    (1, shade, down),
+    (0, shade, up),
+  ] {
     _ = skeleton.sprout(parent, Wood { tip, heading, length: 1.0 }, 100)
   }
 
-  expect limb_lights(skeleton, find_buds(skeleton, season, []), season) == [27, 63, 100, 27, 27]
+  expect limb_lights(skeleton, find_buds(skeleton, season, []), season) == lights
 }
 
 // Where the shoot with this id ends, if none is to shade another.
@@ -261,9 +267,9 @@ test "an oak that needs a lot of light never loses its crown, and grows tall" {
 }
 
 test "an oak's low limb in the sun is never called starving, and stays" {
-  (life, limb) = (grown(Plan { garden: open_farm }, 26), 637)
+  (life, limb) = (grown(Plan { garden: Garden { ..open_farm, seed: 31 } }, 26), 92)
   start = life.years[25].skeleton.shoot(limb).wood.tip
-  expect "{start.x.to_fixed(1)} east, {start.y.to_fixed(1)} up" == "2.1 east, 1.6 up"
+  expect "{start.x.to_fixed(1)} east, {start.y.to_fixed(1)} up" == "1.6 east, 1.3 up"
   for year in 22..=25 {
     expect life.years[year].skeleton.shoot(limb).light > 40
     expect describe_limb(life, year, limb).ends_with("of full light.")
@@ -297,9 +303,9 @@ test "a willow sheds no limb that was lately all in the light, and keeps none th
 test "the examples grow to their known heights and losses" {
   set_time_limit(120s)
   (example, story) = each(
-    (Example.farm, "It stands 12.0 m tall, and has lost 4,729 shoots to shade."),
-    (Example.cliff, "It stands 12.1 m tall, and has lost 5,146 shoots to shade."),
-    (Example.courtyard, "It stands 15.1 m tall, and has lost 1,198 shoots to shade."),
+    (Example.farm, "It stands 11.1 m tall, and has lost 4,852 shoots to shade."),
+    (Example.cliff, "It stands 13.1 m tall, and has lost 4,706 shoots to shade."),
+    (Example.courtyard, "It stands 15.0 m tall, and has lost 1,085 shoots to shade."),
   )
 
   expect describe_life(grown(example.plan(), 80), 80) == story

@@ -17,7 +17,7 @@ pub data Shoot {
   // sprouts, it has its bud's.
   light: Percent,
   // For how many years running that light has been below the threshold.
-  dim_years: Int = 0,
+  dim_years: Size = 0,
 }
 
 // Where a shoot is, and how thick.
@@ -105,6 +105,7 @@ pub spec fn only_grew(earlier: Skeleton, later: Skeleton) -> Bool {
 // Returns the new shoot's id.
 pub fn Skeleton.sprout(edit self, parent: Size, wood: Wood, light: Percent) -> Size {
   require @has(parent)
+  proved require light <= @shoot(parent).light and @shoot(parent).dim_years == 0
   claim only_grew(old self, self)
   claim result == old @fates.size and @has(result) and @shoot(result).parent == parent
 
@@ -122,6 +123,7 @@ pub fn Skeleton.reshape(edit self, id: Size, wood: Wood) {
 // Enters one year's light, which is listed by id. One bright year wipes out any run of dim ones.
 pub fn Skeleton.record_light(edit self, lights: [Percent], threshold: Int) {
   require lights.size == @fates.size
+  proved require never_brightens_outward(self, lights)
   claim @fates.size == old @fates.size
   claim every id, fate in old @fates { is_recorded(fate, @fates[id], lights[id], threshold) }
 
@@ -129,6 +131,13 @@ pub fn Skeleton.record_light(edit self, lights: [Percent], threshold: Int) {
     :living(shoot) = @fates[id] else continue
     dim_years = if lights[id] < threshold { shoot.dim_years + 1 } else { 0 }
     @fates[id] = :living(Shoot { ..shoot, light: lights[id], dim_years })
+  }
+}
+
+// Whether each limb has at least the light of those that grow from it. `lights` is listed by id.
+pub spec fn never_brightens_outward(skeleton: Skeleton, lights: [Percent]) -> Bool {
+  every id, light in lights {
+    if skeleton.has(id) { lights[skeleton.shoot(id).parent] >= light }
   }
 }
 
@@ -143,6 +152,10 @@ spec fn is_recorded(before: Fate, after: Fate, light: Percent, threshold: Int) -
 
 // Drops each limb that has been dim for `patience` years running.
 pub fn Skeleton.shed(edit self, patience: Int) {
+  claim @fates.size == old @fates.size and every id in 1..@fates.size {
+    if old @fates[id] is :living(shoot) { @has(id) == (shoot.dim_years < patience) }
+  }
+
   @drop_limbs(@fates.map(fate => fate is :living(shoot) and shoot.dim_years >= patience), :shed)
 }
 

@@ -1,6 +1,6 @@
 // A tree at the end of one year, and how it gets to the end of the next.
 import ./bending { is_upright, stands_clear, thicken_and_bend }
-import ./buds { Season, find_buds, find_tufts }
+import ./buds { Season, find_buds, find_leafy_shoots, find_tufts }
 import ./climate { Climate }
 import ./cut { Cut, is_pruned, prune, shoots_doomed }
 import ./growth { grow_shoots }
@@ -53,6 +53,8 @@ pub fn Tree.next_year(self, garden: Garden, cuts: [Cut]) -> Tree {
     }
   }
 
+  claim credits_all_leaves(standing, result.skeleton, garden, result.year)
+
   year = @year + 1
   survivors = @after_winter(garden)
   shed = @skeleton.living().size - survivors.living().size
@@ -92,6 +94,8 @@ fn Tree.after_summer(self, take skeleton: Skeleton, garden: Garden) -> Skeleton 
     }
   }
 
+  claim credits_all_leaves(standing, result, garden, @year + 1)
+
   year = @year + 1
   climate = climate_in(skeleton, garden, year)
   season = Season { year, seed: garden.seed, nature: garden.habit.nature(), climate }
@@ -104,6 +108,16 @@ fn Tree.after_summer(self, take skeleton: Skeleton, garden: Garden) -> Skeleton 
 
 fn climate_in(skeleton: Skeleton, garden: Garden, year: Int) -> Climate {
   Climate(garden.weather, garden.wall, find_tufts(skeleton, year))
+}
+
+// Whether each shoot that had leaves in `standing` reads at least the light that they got there.
+spec fn credits_all_leaves(standing: Skeleton, after: Skeleton, garden: Garden, year: Int) -> Bool {
+  every id in find_leafy_shoots(standing, year) {
+    if after.has(id) {
+      after.shoot(id).light
+        >= climate_in(standing, garden, year).light_at(standing.shoot(id).wood.tip).amount
+    }
+  }
 }
 
 // All that a year may do to a skeleton.
