@@ -33,6 +33,12 @@ test "leaves only shelter what's downwind of them" {
   expect Climate(Weather { wind: -30 }, Wall {}, tufts).wind_at(bud) == -0.5
 }
 
+test "leaves shelter a place beyond them, if it's level with them and downwind" {
+  climate = Climate(Weather { wind: 60 }, Wall {}, List.filled(50, Vec(0.0, 3.0, 0.0)))
+  places = [Vec(2.0, 3.0, 0.0), Vec(-2.0, 3.0, 0.0), Vec(2.0, 4.0, 0.0)]
+  expect places.map(place => (100.0 * climate.wind_at(place)).round()) == [55.0, 100.0, 100.0]
+}
+
 test "each tuft in a ray's way takes about 4% of the light that's left" {
   // These are in the way of the sun's 55% and of the 9% from overhead. The other 36% gets by.
   (tufts, amount) = each((1, 97), (10, 78), (33, 52))
