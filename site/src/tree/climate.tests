@@ -89,3 +89,32 @@ test "more leaves never brighten a place, and those below it never dim it" (
     }
   }
 }
+
+// A plain model, which counts the tufts in a place's row of half-meter squares, on the side that
+// the wind comes from. In the place's own square, one is let off and half of the rest count.
+fn tufts_upwind(crown: [Clump], place: Vec, wind: Int) -> F64 {
+  var upwind = 0, around = 0
+  for clump in crown {
+    if (clump.place().y * 2.0).floor() != (place.y * 2.0).floor() { continue }
+    gap = (place.x * 2.0).floor() - (clump.place().x * 2.0).floor()
+    if gap == 0.0 { around += clump.tufts }
+    if gap * F64(wind) > 0.0 { upwind += clump.tufts }
+  }
+
+  F64(upwind) + F64(max(around - 1, 0)) / 2.0
+}
+
+test "any place, among the leaves or far from them, is sheltered by just the tufts upwind of it" (
+  weather: Weather,
+  wall: Wall,
+  crown: List<Clump>,
+) {
+  (bare, leafy) = (Climate(weather, wall, []), Climate(weather, wall, tufts_of(crown)))
+  for across in -20..=20 {
+    for height in 0..14 {
+      place = Vec(F64(across) * 0.4 + 0.03, F64(height) * 0.4 + 0.03, 0.0)
+      share = (-0.012 * tufts_upwind(crown, place, weather.wind)).exp()
+      expect (leafy.wind_at(place) - bare.wind_at(place) * share).abs() < 1e-9
+    }
+  }
+}
