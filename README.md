@@ -12,7 +12,6 @@ It's written in Stet, whose pages are experimental, and has only been tried in C
 
 A change for any of the first three would regrow the examples and people's saved plans, whose cuts could then meet other wood.
 
-2. **Should leaves shelter a shoot that's just beyond them?** Today a shoot that's outside the box around the leaves feels all the wind that the wall lets by. That's 27 to 59 new shoots in each example, which for a year feel up to five times the wind. With shelter, Hill farm would stand 11.2 m tall, and not 12.0 m.
 3. **Should a bare shoot be let off a tuft that it hasn't got?** Today it is, which makes it up to about 2% brighter. Without that, Sea cliff would stand 13.2 m tall, and not 12.1 m.
 4. **May bark overlap the wall?** Today only a shoot's middle is kept out, so a trunk that a gale presses against the wall reaches about 30 cm into it. Keeping its bark out too would reshape such trees.
 5. **Should earlier plans be kept?** Today there's one plan, and Undo ends at a reload or another tab's change. So trying an example and then reloading loses her cuts for good. A double click on a cut's remove button also removes the next, and a browser that's killed may lose its last minute of saves. The alternative is a saved history, in storage that outlasts a crash.
@@ -60,7 +59,7 @@ It comes along seven rays. Five from the sky bring 9% each, from overhead and fr
 ## What the brief left open
 
 - A bud's appetite goes by the square of its light, and is nothing below the threshold. The habit, the wind and the bud's place on the tree weigh in too. A bud grows two shoots a year at most.
-- Shade and shelter are worked out in the plane of the picture. Leaves shade whatever is behind them, but only shelter what's inside the box around them all, so a new shoot or bare wood that reaches past that feels all the wind that the wall lets by.
+- Shade and shelter are worked out in the plane of the picture. Leaves shade whatever is behind them, and shelter whatever is downwind in their row of half-meter squares, however far off. Each tuft takes about 1.2% of the wind that's left.
 - A cut is a line in the garden, made at the end of its year. If you change the garden or an earlier cut, it takes whatever crosses that line on the new tree, and the list says if that's nothing.
 - The foot of the trunk is never shed or sawn. A felled tree sprouts again, and a seedling in too dark a place stays a seedling, which the page explains.
 

@@ -35,9 +35,6 @@ fn Canopy.square_at(self, x: F64, y: F64) -> Int? {
   if 0 <= column < @columns and 0 <= row < @rows { row * @columns + column } else { none }
 }
 
-// Whether a place is in the box of squares around all the leaves and the foot of the tree.
-pub fn Canopy.surrounds(self, place: Vec) -> Bool { @square_at(place.x, place.y) is not none }
-
 // How many tufts a ray passes on its way out of the tree. Of the others in the square where it
 // starts, half are taken to be in its way. It may start beyond all the leaves, as it does from bare
 // wood that bows out past them, but it mustn't point downward.

@@ -44,14 +44,13 @@ pub fn Climate.light_at(self, place: Vec) -> Light {
   Light { amount: total.round().to_int_clamped(0, 100), brightest_way: pull.unit() }
 }
 
-// The push of the wind toward the east, from -1 to 1. Leaves only shelter what's among them.
+// The push of the wind toward the east, from -1 to 1. Leaves shelter what's level with them and
+// downwind.
 pub fn Climate.wind_at(self, place: Vec) -> F64 {
   if @weather.wind == 0 { return 0.0 }
 
   downwind = @weather.downwind()
   wind = @weather.gale() * @wall.wind_past(place, downwind)
-  if not @canopy.surrounds(place) { return wind }
-
   tufts = @canopy.tufts_along(place, Vec(-downwind, 0.0, 0.0))
   wind * (-shelter_per_tuft * tufts).exp()
 }

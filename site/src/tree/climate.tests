@@ -54,12 +54,12 @@ test "leaves to one side shade a bud from a sun on that side, and turn it the ot
   expect Climate(sun_behind_bush, Wall {}, bush).light_at(bud).brightest_way.x * F64(side) < -0.2
 }
 
-test "bare wood that's beyond all the leaves is in their shade, though it feels the whole wind" {
+test "bare wood that's beyond all the leaves is in their shade and their shelter" {
   side = each(-1, 1)
   weather = Weather { sun_angle: -45 * side, sunshine: 100, wind: 60 * side }
   climate = Climate(weather, Wall {}, List.filled(200, Vec(0.25 * F64(side), 2.25, 0.0)))
   expect climate.light_at(Vec(1.25 * F64(side), 1.25, 0.0)).amount == 36
-  expect climate.wind_at(Vec(3.25 * F64(side), 2.25, 0.0)) == F64(side)
+  expect (100.0 * climate.wind_at(Vec(3.25 * F64(side), 2.25, 0.0))).round() == 9.0 * F64(side)
 }
 
 // Some tufts within 4 m of the trunk. They're never on the edge of a square.

@@ -267,9 +267,9 @@ test "an oak that needs a lot of light never loses its crown, and grows tall" {
 }
 
 test "an oak's low limb in the sun is never called starving, and stays" {
-  (life, limb) = (grown(Plan { garden: Garden { ..open_farm, seed: 31 } }, 26), 92)
+  (life, limb) = (grown(Plan { garden: Garden { ..open_farm, seed: 106 } }, 26), 534)
   start = life.years[25].skeleton.shoot(limb).wood.tip
-  expect "{start.x.to_fixed(1)} east, {start.y.to_fixed(1)} up" == "1.6 east, 1.3 up"
+  expect "{start.x.to_fixed(1)} east, {start.y.to_fixed(1)} up" == "2.1 east, 1.0 up"
   for year in 22..=25 {
     expect life.years[year].skeleton.shoot(limb).light > 40
     expect describe_limb(life, year, limb).ends_with("of full light.")
@@ -303,8 +303,8 @@ test "a willow sheds no limb that was lately all in the light, and keeps none th
 test "the examples grow to their known heights and losses" {
   set_time_limit(120s)
   (example, story) = each(
-    (Example.farm, "It stands 11.1 m tall, and has lost 4,852 shoots to shade."),
-    (Example.cliff, "It stands 13.1 m tall, and has lost 4,706 shoots to shade."),
+    (Example.farm, "It stands 11.7 m tall, and has lost 4,546 shoots to shade."),
+    (Example.cliff, "It stands 12.3 m tall, and has lost 4,631 shoots to shade."),
     (Example.courtyard, "It stands 15.0 m tall, and has lost 1,085 shoots to shade."),
   )
 

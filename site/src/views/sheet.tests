@@ -61,11 +61,11 @@ test "pointing at a limb tells its story, and traces it to the ground" {
 
 test "pointing at a limb that hangs toward the grass gives the light that reaches it" {
   set_time_limit(120s)
-  plan = Plan { garden: Garden { ..Example.farm.plan().garden, seed: 31, wall: Wall {} } }
+  plan = Plan { garden: Garden { ..Example.farm.plan().garden, seed: 106, wall: Wall {} } }
   life = grown(plan, 25)
   camera = Camera.following(life, 25.0)
-  ends = [64, 92].map(id => camera.point(life.years[25].skeleton.shoot(id).wood.tip))
+  ends = [533, 534].map(id => camera.point(life.years[25].skeleton.shoot(id).wood.tip))
   tab = open_at(25, plan: plan)
   point_to(tab, ends[0].toward(ends[1], 0.5))
-  expect tab.texts(css(".note")) == ["This limb sprouted in year 11, and gets 45% of full light."]
+  expect tab.texts(css(".note")) == ["This limb sprouted in year 21, and gets 65% of full light."]
 }
