@@ -1,5 +1,5 @@
 import json
-import test_tabs { BrowserTab }
+import test_tabs { BrowserTab, wait }
 import ../helpers { open_at, point_to, saved_plan }
 import ../picture/marks { Point }
 import ../picture/portrait { Style }
@@ -85,4 +85,25 @@ test "changes still add up, and can be undone, when the browser has no room to s
   expect ["West", "Elm fanning"].all(label => tab.attribute(label, "aria-pressed") == "true")
   for step in ["Draw", "Ghosts", "Color"] { tab.click(step) }
   expect tab.is_checked("Ghosts") and not tab.is_checked("Color")
+}
+
+test "after a look at two examples and a reload, Undo brings back her cuts" {
+  set_time_limit(120s)
+  tab = open_at(70)
+  tab.click("Pollard")
+  wait(1s)
+  for step in ["Prune", "Take the top"] { tab.click(step) }
+  hers = saved_plan(tab)
+  expect hers.garden == Example.pollard.plan().garden
+  expect hers.cuts.map(cut => cut.year) == [22, 40, 58, 70]
+
+  for step in ["Plant", "Sea cliff", "Courtyard"] { tab.click(step) }
+  tab.reload()
+  expect tab.attribute("Courtyard", "aria-pressed") == "true"
+  tab.click("Undo")
+  expect tab.attribute("Sea cliff", "aria-pressed") == "true"
+  tab.click("Undo")
+  expect saved_plan(tab) == hers
+  tab.click("Redo")
+  expect tab.attribute("Sea cliff", "aria-pressed") == "true"
 }
