@@ -1,5 +1,5 @@
 import json
-import test_tabs { BrowserTab, wait }
+import test_tabs { BrowserTab, css, open_tab, wait }
 import ../helpers { open_at, point_to, saved_plan }
 import ../picture/marks { Point }
 import ../picture/portrait { Style }
@@ -106,4 +106,164 @@ test "after a look at two examples and a reload, Undo brings back her cuts" {
   expect saved_plan(tab) == hers
   tab.click("Redo")
   expect tab.attribute("Sea cliff", "aria-pressed") == "true"
+}
+
+// Nothing grows here, which keeps a long session quick.
+const dark = Plan { garden: Garden { weather: Weather { sunshine: 0 }, threshold: 60 } }
+
+fn paused(tab: BrowserTab) -> BrowserTab {
+  tab.type("Year", "1")
+  tab
+}
+
+type Move = change | undo | redo | reload | visit_later | switch_tabs
+type Moves = List<Move> where it.size <= 12
+
+// A plain model of one tab's Undo and Redo.
+data Stacks { past: List<Plan> = [], future: List<Plan> = [] }
+
+fn expect_undo_to_retrace(tab: BrowserTab, past: [Plan]) {
+  for earlier in reverse past {
+    tab.click("Undo")
+    expect saved_plan(tab) == earlier
+  }
+}
+
+fn expect_modeled_steps(moves: [Move]) {
+  var tabs = [open_at(1, plan: dark), paused(open_tab("/"))], stacks = [Stacks {}, Stacks {}]
+  var at = 0, current = copy dark, kept = List<Plan>()
+  for move in moves {
+    before = copy current
+    match move {
+      :change => {
+        tabs[at].click("Another seed")
+        current = saved_plan(tabs[at])
+        if current != before { stacks[at] = Stacks { past: stacks[at].past + [before] } }
+      }
+      :undo => if stacks[at].past.pop() is some(earlier) {
+        tabs[at].click("Undo")
+        stacks[at].future.push(before)
+        current = earlier
+      }
+      :redo => if stacks[at].future.pop() is some(later) {
+        tabs[at].click("Redo")
+        stacks[at].past.push(before)
+        current = later
+      }
+      :reload | :visit_later => {
+        if move == :reload { tabs[at].reload() } else { tabs[at].close() }
+        tabs[at] = paused(if move == :reload { tabs[at] } else { open_tab("/") })
+        stacks[at] = Stacks { past: kept }
+      }
+      :switch_tabs => at = 1 - at
+    }
+
+    if current != before {
+      kept = stacks[at].past
+      stacks[1 - at] = Stacks {}
+    }
+
+    expect saved_plan(tabs[at]) == current
+    expect tabs[at].is_disabled("Undo") == stacks[at].past.is_empty()
+    expect tabs[at].is_disabled("Redo") == stacks[at].future.is_empty()
+  }
+
+  tabs[at].reload()
+  expect_undo_to_retrace(paused(tabs[at]), kept)
+  expect tabs[at].is_disabled("Undo")
+}
+
+test "after any work in two tabs, a reload has the steps of the one that saved last" (
+  moves: Moves,
+) {
+  set_time_limit(120s)
+  expect_modeled_steps([Move.change, :change][..] + moves)
+}
+
+test "a tab that takes over from another keeps its own steps, through Undo, Redo and later visits" {
+  set_time_limit(120s)
+  expect_modeled_steps([
+    :change, :change, :switch_tabs, :change, :change, :change, :undo, :undo, :redo, :switch_tabs,
+    :reload, :undo, :change, :switch_tabs, :visit_later,
+  ])
+}
+
+test "twenty steps outlast a reload, even if some newer ones were undone before it" {
+  set_time_limit(120s)
+  tab = open_at(1, plan: dark)
+  var past = List<Plan>()
+  for _ in 0..25 {
+    past.push(saved_plan(tab))
+    tab.click("Another seed")
+  }
+
+  expect_undo_to_retrace(tab, past[22..])
+  tab.reload()
+  expect_undo_to_retrace(paused(tab), past[2..22])
+}
+
+const twice_cut = dark.with_cut(Cut { ..late_cut, year: 60 }).with_cut(late_cut)
+
+fn expect_two_cuts_and_no_steps(tab: BrowserTab) {
+  expect paused(tab).is_disabled("Undo")
+  expect tab.texts(css(".reading"))
+    == ["overhead", "0% of days", "calm", "2.0 m", "3.5 m", "60%", "4 years"]
+  tab.click("Prune")
+  expect tab.texts(css("li .link")) == ["Year 60", "Year 70"]
+  tab.click("Remove the cut in year 60")
+  expect saved_plan(tab) == dark.with_cut(late_cut)
+}
+
+test "a plan from the page that kept no steps opens with none, even beside another plan's" {
+  set_time_limit(120s)
+  tab = open_at(1, plan: dark)
+  if each(false, true) { tab.click("West") }
+  old_text = `{"garden":{"seed":1,"habit":"oak","weather":{"sun_angle":0,"sunshine":0,"wind":0},`
+    + `"wall":{"side":"nowhere","distance":20,"height":35},"threshold":60,"patience":4},"cuts":[`
+    + `{"year":60,"from":{"x":-900,"y":500},"to":{"x":900,"y":500}},`
+    + `{"year":70,"from":{"x":-900,"y":500},"to":{"x":900,"y":500}}]}`
+  tab.store(:local, "plan", old_text, is_heard: false)
+  tab.reload()
+  expect_two_cuts_and_no_steps(tab)
+}
+
+test "a plan whose steps are garbled opens with none, and is still saved" {
+  set_time_limit(120s)
+  tab = open_at(1, plan: twice_cut)
+  for step in ["West", "No wall"] { tab.click(step) }
+  steps = tab.stored(:local, "steps") else panic("no steps are saved")
+  garbled = [
+    "",
+    steps.first_bytes(steps.size - 9),
+    steps.replace("west", "north"),
+    steps.replace(`"west","distance":20`, `"west","distance":0`),
+    "[".repeat(100_000),
+  ]
+
+  tab.store(:local, "steps", garbled[each(0..5)])
+  tab.reload()
+  expect_two_cuts_and_no_steps(tab)
+}
+
+// How many characters Chromium keeps for a site, counting its keys.
+const storage_quota = 5 * 1024 * 1024
+
+// Fills the rest of the browser's storage, but for `spare` characters.
+fn leave_room_for(tab: BrowserTab, spare: Int) {
+  // The simulated browser has no quota, and a question about layout moves a test to Chromium.
+  _ = tab.bounding_box(css(".sheet"))
+  used = tab.stored_keys(:local).sum(name => name.size + (tab.stored(:local, name) else "").size)
+  tab.store(:local, "filler", "x".repeat(storage_quota - used - "filler".size - spare))
+}
+
+test "the steps give up their room to a plan that needs it" {
+  set_time_limit(120s)
+  tab = open_at(1, plan: dark)
+  for step in ["West", "East"] { tab.click(step) }
+  leave_room_for(tab, each(0, 250))
+  tab.click("Pollard")
+  expect saved_plan(tab) == Example.pollard.plan()
+  expect tab.is_enabled("Undo") and not tab.screen().contains("save")
+  tab.reload()
+  expect tab.attribute("Pollard", "aria-pressed") == "true" and tab.is_disabled("Undo")
 }
