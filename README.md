@@ -14,7 +14,7 @@ A change for any of the first three would regrow the examples and people's saved
 
 3. **Should a bare shoot be let off a tuft that it hasn't got?** Today it is, which makes it up to about 2% brighter. Without that, Sea cliff would stand 13.2 m tall, and not 12.1 m.
 4. **May bark overlap the wall?** Today only a shoot's middle is kept out, so a trunk that a gale presses against the wall reaches about 30 cm into it. Keeping its bark out too would reshape such trees.
-5. **Should earlier plans be kept?** Today there's one plan, and Undo ends at a reload or another tab's change. So trying an example and then reloading loses her cuts for good. A double click on a cut's remove button also removes the next, and a browser that's killed may lose its last minute of saves. The alternative is a saved history, in storage that outlasts a crash.
+5. **Should earlier plans be kept?** A double click on a cut's remove button also removes the next, and a browser that's killed may lose its last minute of saves. The alternative is a saved history, in storage that outlasts a crash.
 
 ## Using it
 
@@ -23,7 +23,9 @@ A change for any of the first three would regrow the examples and people's saved
 - **Draw.** Give it a title, choose leaves, color and the ghosts of lost limbs, and save the year on show as a PNG.
 - **Without a mouse.** Tab to the picture. The arrow keys move a crosshair that stands in for the pointer, in finer steps with Shift. When pruning, Space begins a stroke, and Enter cuts.
 
-The tree is regrown after every change, and Regrow plays its life from the start. Undo and Redo cover planting and pruning. The browser keeps your work between visits.
+The tree is regrown after every change, and Regrow plays its life from the start. Undo and Redo cover planting and pruning.
+
+The browser keeps your work between visits, with the last 20 steps of whichever tab saved the plan last. So Undo still works after a reload, though Redo starts empty. A tab that's open when another changes the plan loses its steps. The plan always comes first. If the steps can't be read, there's no room for them, or they led to some other plan, it opens without them, and is still saved.
 
 ## The rules, and what's proved
 

@@ -1,12 +1,12 @@
-// The gardener's plan, which is kept in the browser, and its earlier versions for Undo.
+// The gardener's plan, and its earlier versions for Undo. Both are kept in the browser.
 import storage
-import extra/undo { History }
 import ../tree/cut { Cut }
 import ../tree/examples { Example }
 import ../tree/plan { Garden, Plan }
+import ./steps { load_steps, save_with_steps }
 
-var history = History<Plan>.new()
 live saved = storage.slot("plan", Example.farm.plan(), on.outside_change: follow_other_tab())
+var history = load_steps(@saved.value)
 
 // The garden while a control is being dragged. The whole drag is saved as one step when it ends.
 var draft: Garden? = none
@@ -60,17 +60,24 @@ fn amend(change: fn(edit Plan)) {
   @draft = none
   if next == @saved.value { return }
   @history.record(@saved.value)
-  @saved.set(next)
+  save(next)
+}
+
+fn save(next: Plan) {
+  save_with_steps(next, @history, () => {
+    @saved.set(next)
+    not @saved.has_failed
+  })
 }
 
 pub fn step_back() {
   settle()
   var earlier = copy @plan
-  if @history.undo(edit earlier) { @saved.set(earlier) }
+  if @history.undo(edit earlier) { save(earlier) }
 }
 
 pub fn step_forward() {
   settle()
   var later = copy @plan
-  if @history.redo(edit later) { @saved.set(later) }
+  if @history.redo(edit later) { save(later) }
 }

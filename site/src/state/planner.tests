@@ -1,4 +1,5 @@
 import json
+import random
 import test_tabs { BrowserTab, css, open_tab, wait }
 import ../helpers { open_at, point_to, saved_plan }
 import ../picture/marks { Point }
@@ -117,7 +118,6 @@ fn paused(tab: BrowserTab) -> BrowserTab {
 }
 
 type Move = change | undo | redo | reload | visit_later | switch_tabs
-type Moves = List<Move> where it.size <= 12
 
 // A plain model of one tab's Undo and Redo.
 data Stacks { past: List<Plan> = [], future: List<Plan> = [] }
@@ -173,10 +173,10 @@ fn expect_modeled_steps(moves: [Move]) {
   expect tabs[at].is_disabled("Undo")
 }
 
-test "after any work in two tabs, a reload has the steps of the one that saved last" (
-  moves: Moves,
-) {
+test "after any work in two tabs, a reload has the steps of the one that saved last" {
   set_time_limit(120s)
+  var dice = random.new(u64(each(0..12)))
+  moves = List.filled_by(16, _ => Move.all[dice.below(Move.all.size)])
   expect_modeled_steps([Move.change, :change][..] + moves)
 }
 
@@ -245,10 +245,11 @@ test "a plan whose steps are garbled opens with none, and is still saved" {
   expect_two_cuts_and_no_steps(tab)
 }
 
-// How many characters Chromium keeps for a site, counting its keys.
-const storage_quota = 5 * 1024 * 1024
+// How many characters Chromium keeps for a site, counting its keys. Once a slot has been saved, 80
+// to 160 of them go to something that `stored_keys` doesn't list.
+const storage_quota = 5 * 1024 * 1024 - 160
 
-// Fills the rest of the browser's storage, but for `spare` characters.
+// Fills the rest of the browser's storage, but for about `spare` characters.
 fn leave_room_for(tab: BrowserTab, spare: Int) {
   // The simulated browser has no quota, and a question about layout moves a test to Chromium.
   _ = tab.bounding_box(css(".sheet"))
