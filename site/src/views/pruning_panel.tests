@@ -3,6 +3,7 @@ import ../helpers { color_of, grown, open_at, point_to, saved_plan, screen_point
 import ../picture/camera { Camera }
 import ../picture/marks { Point }
 import ../tree/cut { Cut }
+import ../tree/examples { Example }
 import ../tree/plan { Plan }
 import ../tree/space { Vec }
 
@@ -149,6 +150,16 @@ test "cuts are listed by year, and each can be visited, removed and brought back
   expect saved_plan(tab).cuts == life.plan.cuts[..2]
   tab.click("Undo")
   expect saved_plan(tab) == life.plan
+}
+
+test "a double click removes one cut, and one Undo brings it back" {
+  set_time_limit(120s)
+  tab = open_at(5, plan: Example.pollard.plan())
+  tab.click("Prune")
+  tab.double_click("Remove the cut in year 22")
+  expect tab.texts(css("li .link")) == ["Year 40", "Year 58"]
+  tab.click("Undo")
+  expect saved_plan(tab) == Example.pollard.plan()
 }
 
 test "a cut says so if the tree no longer reaches it" {
