@@ -162,6 +162,25 @@ test "a double click removes one cut, and one Undo brings it back" {
   expect saved_plan(tab) == Example.pollard.plan()
 }
 
+fn remove_button(row: Int) -> Text { css("li:nth-child({row + 1}) button.icon") }
+
+test "in any row of any list, a double click removes just that cut, and two presses remove two" {
+  set_time_limit(120s)
+  (years, row) = (each([2, 3, 4, 5], [5, 2, 4, 3], [3, 3, 3, 3]), each(0..4))
+  cuts = years.map(year => Cut { ..Example.pollard.plan().cuts[0], year })
+  tab = open_at(1, plan: Plan { cuts })
+  tab.click("Prune")
+  listed = tab.texts(css("li .link"))
+  tab.double_click(remove_button(row))
+  expect tab.texts(css("li .link")) == listed[..row] + listed[row + 1..]
+
+  for _ in 0..2 { tab.click(remove_button(0)) }
+  expect saved_plan(tab).cuts.size == 1
+  tab.click("Undo")
+  for _ in 0..2 { tab.press_in(remove_button(0), "enter") }
+  expect saved_plan(tab).cuts == []
+}
+
 test "a cut says so if the tree no longer reaches it" {
   set_time_limit(120s)
   tab = pick_up_saw()
