@@ -14,7 +14,7 @@ A change for any of the first three would regrow the examples and people's saved
 
 3. **Should a bare shoot be let off a tuft that it hasn't got?** Today it is, which makes it up to about 2% brighter. Without that, Sea cliff would stand 13.2 m tall, and not 12.1 m.
 4. **May bark overlap the wall?** Today only a shoot's middle is kept out, so a trunk that a gale presses against the wall reaches about 30 cm into it. Keeping its bark out too would reshape such trees.
-5. **Should earlier plans be kept?** A double click on a cut's remove button also removes the next, and a browser that's killed may lose its last minute of saves. The alternative is a saved history, in storage that outlasts a crash.
+5. **Should earlier plans be kept?** A browser that's killed may lose its last minute of saves. The alternative is a saved history, in storage that outlasts a crash.
 
 ## Using it
 

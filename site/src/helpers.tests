@@ -4,12 +4,16 @@ import test_tabs { BrowserTab, TestColor, css, open_blank_tab, wait }
 import ./picture/marks { Point, sheet_width }
 import ./tree/cut { Cut, Spot, Year }
 import ./tree/life { Life }
-import ./tree/plan { Plan }
+import ./tree/plan { Garden, Plan }
 import ./tree/pruning { Trim, cut_across }
 import ./tree/skeleton { Skeleton }
 import ./tree/space { Vec }
 import ./tree/tree { extent_of }
 import ./tree/wall { Wall }
+import ./tree/weather { Weather }
+
+// Nothing grows here, which keeps a test of many changes quick.
+pub const dark = Plan { garden: Garden { weather: Weather { sunshine: 0 }, threshold: 60 } }
 
 // Opens the page on a saved plan, stopped at a year.
 pub fn open_at(year: Int, plan: Plan = Plan {}) -> BrowserTab {

@@ -1,7 +1,7 @@
 import json
 import random
 import test_tabs { BrowserTab, css, open_tab, wait }
-import ../helpers { open_at, point_to, saved_plan }
+import ../helpers { dark, open_at, point_to, saved_plan }
 import ../picture/marks { Point }
 import ../picture/portrait { Style }
 import ../tree/cut { Cut, Spot }
@@ -108,9 +108,6 @@ test "after a look at two examples and a reload, Undo brings back her cuts" {
   tab.click("Redo")
   expect tab.attribute("Sea cliff", "aria-pressed") == "true"
 }
-
-// Nothing grows here, which keeps a long session quick.
-const dark = Plan { garden: Garden { weather: Weather { sunshine: 0 }, threshold: 60 } }
 
 fn paused(tab: BrowserTab) -> BrowserTab {
   tab.type("Year", "1")

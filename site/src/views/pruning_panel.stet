@@ -38,6 +38,16 @@ pub view PruningPanel() {
 }
 
 view ScheduledCut(outcome: Outcome) {
+  var taps = 0
+
+  // The next cut moves up under the pointer, where the rest of a double click would remove it too.
+  // A browser may not count taps, but Stet drops a second one if the first replaced the button.
+  fn remove(event: PointerEvent) {
+    if event.click_count > 1 { return }
+    if event.touch { @taps += 1 }
+    planner.remove_cut(outcome.index)
+  }
+
   <li>
     <Icon name={icons.scissors}/>
     <button class="link" on.click={playback.go_to(outcome.year)}>"Year {outcome.year}"</button>
@@ -51,7 +61,8 @@ view ScheduledCut(outcome: Outcome) {
     <button
       class="ghost icon small"
       aria-label="Remove the cut in year {outcome.year}"
-      on.click={planner.remove_cut(outcome.index)}
+      key={@taps}
+      on.click={remove(event)}
     >
       <Icon name={icons.x}/>
     </button>

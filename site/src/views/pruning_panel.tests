@@ -1,5 +1,7 @@
 import test_tabs { BrowserTab, TestColor, becomes_true, css, wait }
-import ../helpers { color_of, grown, open_at, point_to, saved_plan, screen_point, shows_tally_of }
+import ../helpers {
+  color_of, dark, grown, open_at, point_to, saved_plan, screen_point, shows_tally_of,
+}
 import ../picture/camera { Camera }
 import ../picture/marks { Point }
 import ../tree/cut { Cut }
@@ -168,7 +170,7 @@ test "in any row of any list, a double click removes just that cut, and two pres
   set_time_limit(120s)
   (years, row) = (each([2, 3, 4, 5], [5, 2, 4, 3], [3, 3, 3, 3]), each(0..4))
   cuts = years.map(year => Cut { ..Example.pollard.plan().cuts[0], year })
-  tab = open_at(1, plan: Plan { cuts })
+  tab = open_at(1, plan: Plan { ..dark, cuts })
   tab.click("Prune")
   listed = tab.texts(css("li .link"))
   tab.double_click(remove_button(row))
@@ -179,6 +181,17 @@ test "in any row of any list, a double click removes just that cut, and two pres
   tab.click("Undo")
   for _ in 0..2 { tab.press_in(remove_button(0), "enter") }
   expect saved_plan(tab).cuts == []
+}
+
+test "a double tap removes one cut, and a later tap removes another" {
+  set_time_limit(120s)
+  tab = open_at(1, plan: Plan { ..dark, cuts: Example.pollard.plan().cuts })
+  tab.click("Prune")
+  for _ in 0..2 { tab.tap(remove_button(0)) }
+  expect tab.texts(css("li .link")) == ["Year 40", "Year 58"]
+  wait(1s)
+  tab.tap(remove_button(0))
+  expect tab.texts(css("li .link")) == ["Year 58"]
 }
 
 test "a cut says so if the tree no longer reaches it" {
