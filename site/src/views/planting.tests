@@ -53,6 +53,19 @@ test "a dial follows the pointer while it's held, and the whole turn is one step
   expect tab.value("Wind") == "60" and tab.is_disabled("Redo")
 }
 
+test "Escape calls off a turn of the wind, even if the pointer moves on" {
+  set_time_limit(120s)
+  tab = open_at(5, plan: Example.farm.plan())
+  tab.point_at(css(wind_knob), 42.0, 10.0)
+  tab.pointer_down()
+  tab.point_at(css(wind_knob), 62.0, 21.0)
+  expect tab.value("Wind") == "20"
+  tab.press("escape")
+  tab.point_at(css(wind_knob), 2.0, 42.0)
+  tab.pointer_up()
+  expect tab.texts(css(".reading"))[2] == "45 km/h westerly" and tab.is_disabled("Undo")
+}
+
 test "choosing what's already chosen is no step, and another seed changes only the seed" {
   set_time_limit(120s)
   tab = open_at(5)
