@@ -1,5 +1,5 @@
-import test_tabs { css, open_tab, wait }
-import ../helpers { grown, open_at, saved_plan, shows_tally_of }
+import test_tabs { css, open_tab, role, wait }
+import ../helpers { dark, grown, open_at, saved_plan, shows_tally_of }
 import ../tree/examples { Example }
 import ../tree/plan { Garden, Plan }
 import ../tree/wall { Wall }
@@ -64,6 +64,50 @@ test "Escape calls off a turn of the wind, even if the pointer moves on" {
   tab.point_at(css(wind_knob), 2.0, 42.0)
   tab.pointer_up()
   expect tab.texts(css(".reading"))[2] == "45 km/h westerly" and tab.is_disabled("Undo")
+}
+
+test "any drag that a key has called off stays off, until she presses that control again" {
+  set_time_limit(120s)
+  (control, x, y) = each(
+    (css(".dial:nth-child(1) .knob"), 20.0, 20.0),
+    (css(".dial:nth-child(2) .knob"), 20.0, 20.0),
+    (css(wind_knob), 20.0, 20.0),
+    (role(:field, "Distance"), 20.0, 8.0),
+    (role(:field, "Height"), 20.0, 8.0),
+    (role(:field, "stays below"), 20.0, 8.0),
+    (role(:field, "for as long as"), 20.0, 8.0),
+    (css(".sheet"), 420.0, 60.0),  // This is on the sun.
+  )
+
+  plan = Plan { garden: Garden { ..dark.garden, wall: Wall { side: :west } } }
+  tab = open_at(1, plan: plan)
+  screen = tab.screen()
+  tab.point_at(control, x, y)
+  tab.pointer_down()
+  tab.point_at(control, x + 100.0, y)
+  expect tab.screen() != screen
+  tab.press(each("escape", "ctrl+z"))
+  tab.point_at(control, x + 120.0, y)
+  expect tab.screen() == screen
+  tab.pointer_up()
+  expect tab.screen() == screen and saved_plan(tab) == plan and tab.is_disabled("Undo")
+
+  tab.point_at(control, x, y)
+  tab.pointer_down()
+  tab.point_at(control, x + 100.0, y)
+  tab.pointer_up()
+  expect saved_plan(tab) != plan
+}
+
+test "a slider that Escape has called off still has the keyboard" {
+  set_time_limit(120s)
+  tab = open_at(1, plan: dark)
+  tab.point_at("for as long as", 120.0, 8.0)
+  tab.pointer_down()
+  tab.press("escape")
+  tab.pointer_up()
+  for name in ["right", "escape", "right"] { tab.press(name) }
+  expect saved_plan(tab).garden.patience == 6
 }
 
 test "choosing what's already chosen is no step, and another seed changes only the seed" {
