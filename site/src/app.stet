@@ -16,7 +16,7 @@ const commands = [
 ]
 
 fn run(shortcut: Shortcut) {
-  hand.drop()
+  hand.call_off()
   if shortcut == :undo { planner.step_back() }
   if shortcut == :redo { planner.step_forward() }
 }

@@ -32,6 +32,9 @@ var pointer: Point? = none
 var grip: Grip? = none
 var is_keyed = false
 
+// A dial or a slider that she's holding lets go whenever this changes.
+pub var times_called_off = 0
+
 // Where the keyboard is pointing.
 pub live crosshair = if @is_keyed { @pointer } else { none }
 
@@ -169,6 +172,12 @@ pub fn drop() {
   planner.discard_draft()
   @grip = none
   @pointer = none
+}
+
+// Drops whatever she's dragging, in the picture or on the bench.
+pub fn call_off() {
+  drop()
+  @times_called_off += 1
 }
 
 // Adds a cut to the plan, if the tree that she asked for is on show and the cut takes some of it.

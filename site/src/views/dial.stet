@@ -1,4 +1,5 @@
 import math { pi }
+import ../state/hand
 
 const notch = 5
 
@@ -17,6 +18,12 @@ pub view Dial(
 ) {
   var is_held = false
   live angle = sweep * (2.0 * F64(setting - least) / F64(most - least) - 1.0)
+
+  task call_off {
+    restart on hand.times_called_off
+
+    @is_held = false
+  }
 
   fn turn_toward(event: PointerEvent) {
     degrees = (event.x - event.width / 2.0).atan2(event.height / 2.0 - event.y) * 180.0 / pi

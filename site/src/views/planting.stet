@@ -1,5 +1,6 @@
 // The controls for what holds through a tree's whole life.
 import icons { Icon }
+import ../state/hand
 import ../state/planner
 import ../tree/examples { Example }
 import ../tree/habit { Habit }
@@ -173,6 +174,17 @@ view Slider(
   disabled: Bool = false,
   on.slide: Int,
 ) {
+  var is_held = false
+  var replacements = 0
+
+  // The browser goes on dragging a slider until it's let go, or replaced.
+  task call_off {
+    restart on hand.times_called_off
+
+    if @is_held { @replacements += 1 }
+    @is_held = false
+  }
+
   <label class="slider" class.unused={disabled}>
     <span>{label}</span>
     <input
@@ -183,6 +195,11 @@ view Slider(
       max={most}
       disabled={disabled}
       value={setting}
+      key={@replacements}
+      autofocus={@replacements > 0}
+      on.pointerdown={@is_held = event.button == 0}
+      on.pointerup={@is_held = false}
+      on.pointercancel={@is_held = false}
       on.input={on.slide(value)}
       on.change={planner.settle()}
     />

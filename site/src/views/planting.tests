@@ -79,22 +79,22 @@ test "any drag that a key has called off stays off, until she presses that contr
     (css(".sheet"), 420.0, 60.0),  // This is on the sun.
   )
 
-  plan = Plan { garden: Garden { ..dark.garden, wall: Wall { side: :west } } }
+  plan = Plan { garden: Garden { ..dark.garden, wall: Wall { side: :west, height: 10 } } }
   tab = open_at(1, plan: plan)
   screen = tab.screen()
   tab.point_at(control, x, y)
   tab.pointer_down()
-  tab.point_at(control, x + 100.0, y)
+  tab.point_at(control, x + 50.0, y)
   expect tab.screen() != screen
   tab.press(each("escape", "ctrl+z"))
-  tab.point_at(control, x + 120.0, y)
+  tab.point_at(control, x + 70.0, y)
   expect tab.screen() == screen
   tab.pointer_up()
   expect tab.screen() == screen and saved_plan(tab) == plan and tab.is_disabled("Undo")
 
   tab.point_at(control, x, y)
   tab.pointer_down()
-  tab.point_at(control, x + 100.0, y)
+  tab.point_at(control, x + 50.0, y)
   tab.pointer_up()
   expect saved_plan(tab) != plan
 }
