@@ -8,18 +8,10 @@ It's written in Stet, whose pages are experimental, and has only been tried in C
     stet test           # runs the tests, some of them in Chromium
     stet prove          # checks the proofs
 
-## Questions for the owner
-
-A change for any of the first three would regrow the examples and people's saved plans, whose cuts could then meet other wood.
-
-3. **Should a bare shoot be let off a tuft that it hasn't got?** Today it is, which makes it up to about 2% brighter. Without that, Sea cliff would stand 13.2 m tall, and not 12.1 m.
-4. **May bark overlap the wall?** Today only a shoot's middle is kept out, so a trunk that a gale presses against the wall reaches about 30 cm into it. Keeping its bark out too would reshape such trees.
-5. **Should earlier plans be kept?** A browser that's killed may lose its last minute of saves. The alternative is a saved history, in storage that outlasts a crash.
-
 ## Using it
 
-- **Plant.** Start from an example or pick a branching habit, turn the dials for sun and wind, and place the wall. You can also drag the sun and the wall in the picture. Point at a limb to see its light and its route to the trunk.
-- **Prune.** Pick a year on the timeline. Then click a limb, or drag the saw across several. What will fall turns red, and Escape calls it off. A trim button cuts at once. Until the tree has regrown to that year, no cut is added, and the page says so.
+- **Plant.** Start from an example or pick a branching habit, turn the dials for sun and wind, and place the wall. You can also drag the sun and the wall in the picture. Escape calls off any drag, until you press again. Point at a limb to see its light and its route to the trunk.
+- **Prune.** Pick a year on the timeline. Then click a limb, or drag the saw across several. What will fall turns red, and Escape calls it off. A trim button cuts at once. Until the tree has regrown to that year, no cut is added, and the page says so. A double click on a cut's remove button removes just that cut.
 - **Draw.** Give it a title, choose leaves, color and the ghosts of lost limbs, and save the year on show as a PNG.
 - **Without a mouse.** Tab to the picture. The arrow keys move a crosshair that stands in for the pointer, in finer steps with Shift. When pruning, Space begins a stroke, and Enter cuts.
 
@@ -46,7 +38,7 @@ These hold for every setting and any cuts. Their proofs are in site/src/tree.
 
 It's also proved that the function that divides a year's energy hands all of it out, if any bud wants some, and gives each bud its proportion to within one unit. How light sets a bud's appetite, and how its share becomes shoots, are only tested.
 
-The proofs are about years that finish growing. That growing never panics, and never puts a shoot at a place that isn't a number, is only tested, on generated plans that are grown and pruned to eighty. So are the wind, the wall's shade and shelter, the drawing, the figures, the controls and saving.
+The proofs are about years that finish growing. That growing never panics, and never puts a shoot at a place that isn't a number, is only tested, on generated plans that are grown and pruned to eighty. So are the wind, the leaves' shelter, the wall's shade and shelter, the drawing, the figures, the controls, Undo and saving.
 
 ## How a limb's light is measured
 
@@ -64,6 +56,12 @@ It comes along seven rays. Five from the sky bring 9% each, from overhead and fr
 - Shade and shelter are worked out in the plane of the picture. Leaves shade whatever is behind them, and shelter whatever is downwind in their row of half-meter squares, however far off. Each tuft takes about 1.2% of the wind that's left.
 - A cut is a line in the garden, made at the end of its year. If you change the garden or an earlier cut, it takes whatever crosses that line on the new tree, and the list says if that's nothing.
 - The foot of the trunk is never shed or sawn. A felled tree sprouts again, and a seedling in too dark a place stays a seedling, which the page explains.
+
+## Limits
+
+- A bare shoot is let off a tuft that it hasn't got, which makes it up to about 2% brighter.
+- Bark may overlap the wall, since only a shoot's middle is kept out. That looks like a trunk pressed against it.
+- A browser that's killed may lose its last minute of saves.
 
 ## The code
 
