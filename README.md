@@ -40,6 +40,23 @@ It's also proved that the function that divides a year's energy hands all of it 
 
 The proofs are about years that finish growing. That growing never panics, and never puts a shoot at a place that isn't a number, is only tested, on generated plans that are grown and pruned to eighty. So are the wind, the leaves' shelter, the wall's shade and shelter, the drawing, the figures, the controls, Undo and saving.
 
+## Storms, and the wall's years
+
+A year's order is shedding, growing and bending, the storm, the wall going up or coming down, and then her cuts.
+
+- A year has one storm at most, from the west or the east, at 80 to 160 km/h in steps of 5.
+- Each leafy shoot's tip feels the storm's speed, less the shelter that the wall and the leaves give from that side. The prevailing wind adds nothing, and a storm bends nothing.
+- A shoot that's at least 10 cm thick snaps if the average wind on its limb's leafy shoots is more than 50 km/h, plus 2 km/h for each centimeter of that thickness. The foot of the trunk never snaps. Nothing is rounded, and all are judged on the tree as the storm found it.
+- A snapped shoot falls with all that grows from it, whatever its light. That wood counts as broken, and the stump sprouts as a sawn one does.
+- The wall stands from the start or goes up in a year from 1 to 80, and comes down in a later year or never. While it isn't standing, it gives no shade or shelter, stops no shoot, and isn't in the portrait.
+- Its builders saw off each shoot that would be in it, with all that grows from it. That counts as sawn, but not toward any cut of hers.
+
+These must always hold:
+
+- A storm takes only what it snaps and what grows from that, and a stronger one from that side would take all of it too.
+- Adding, changing or removing a storm never changes an earlier year or its portrait. Nor does moving one of the wall's years, before the earlier of the old and new.
+- No living shoot is in the wall in any year that ends with it standing.
+
 ## How a limb's light is measured
 
 A limb is a shoot with all that grows from it. Light is measured once a year, after the starved limbs have fallen and before anything grows, bends or is sawn. A shoot's light is what gets past the wall and the leaves to its tip, as a percentage of open sky in full sunshine.
