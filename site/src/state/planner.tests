@@ -224,6 +224,28 @@ test "a plan from the page that kept no steps opens with none, even beside anoth
   expect_two_cuts_and_no_steps(tab)
 }
 
+test "a plan and a step from the page that had no storms still open, and grow the same trees" {
+  set_time_limit(120s)
+  pollard = `{"garden":{"seed":2,"habit":"elm","weather":{"sun_angle":35,"sunshine":70,"wind":-10},`
+    + `"wall":{"side":"nowhere","distance":20,"height":35},"threshold":30,"patience":4},"cuts":[`
+    + `{"year":22,"from":{"x":-900,"y":260},"to":{"x":900,"y":260}},`
+    + `{"year":40,"from":{"x":-900,"y":300},"to":{"x":900,"y":300}},`
+    + `{"year":58,"from":{"x":-900,"y":350},"to":{"x":900,"y":350}}]}`
+  farm = `{"garden":{"seed":3,"habit":"oak","weather":{"sun_angle":-40,"sunshine":70,"wind":45},`
+    + `"wall":{"side":"west","distance":18,"height":35},"threshold":33,"patience":4},"cuts":[]}`
+  tab = open_at(1, plan: dark)
+  tab.store(:local, "plan", pollard, is_heard: false)
+  tab.store(:local, "steps", `{"latest":` + pollard + `,"earlier":[` + farm + "]}")
+  tab.reload()
+  tab.type("Year", "80")
+  wait(1s)
+  expect tab.attribute("Pollard", "aria-pressed") == "true"
+  expect tab.attribute(css("#tree"), "aria-label")
+    == "Elm, 80 years old. It stands 8.2 m tall, and has lost 949 shoots to shade and 3,469 to the saw."
+  tab.click("Undo")
+  expect saved_plan(tab) == Example.farm.plan()
+}
+
 test "a plan whose steps are garbled opens with none, and is still saved" {
   set_time_limit(120s)
   tab = open_at(1, plan: twice_cut)
