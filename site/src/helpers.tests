@@ -8,6 +8,7 @@ import ./tree/plan { Garden, Plan }
 import ./tree/pruning { Trim, cut_across }
 import ./tree/skeleton { Skeleton }
 import ./tree/space { Vec }
+import ./tree/storm { Quarter, Speed, Storm }
 import ./tree/tree { extent_of }
 import ./tree/wall { Wall }
 import ./tree/weather { Weather }
@@ -32,9 +33,9 @@ pub fn grown(plan: Plan, age: Int) -> Life {
 }
 
 // Grows a plan to eighty, and adds cuts on the way, as a gardener would. A generated Cut seldom
-// meets the tree, so these are aimed at it. One whim in four adds none.
+// meets the tree, so these are aimed at it. One whim in four adds none. Most add storms too.
 pub fn tended(plan: Plan, whim: u32) -> Life {
-  var life = Life(plan), dice = random.new(whim)
+  var life = Life(with_hardships(plan, whim)), dice = random.new(whim)
   for year in 1..=80 {
     life.grow()
     if dice.below(40) >= whim % 4 { continue }
@@ -47,6 +48,18 @@ pub fn tended(plan: Plan, whim: u32) -> Life {
 
   life
 }
+
+fn with_hardships(take plan: Plan, whim: u32) -> Plan {
+  var dice = random.new(u64(whim) + 1)
+  for _ in 0..whim % 3 * 2 {
+    storm = Storm { from: Quarter.all[dice.below(2)], speed: 80 + 5 * dice.below(17) }
+    plan.storms[1 + dice.below(80)] = storm
+  }
+
+  plan
+}
+
+pub fn westerly(speed: Speed) -> Storm { Storm { from: :west, speed } }
 
 // A trim, a click on a shoot, or a stroke through the crown at any angle.
 pub fn aim_at(skeleton: Skeleton, year: Year, whim: Int) -> Cut {

@@ -37,7 +37,7 @@ pub fn describe_garden(garden: Garden) -> Text {
 pub fn explain_darkness(life: Life, year: Int) -> Text? {
   skeleton = life.years[year].skeleton
   (light, threshold) = (skeleton.shoot(trunk).light, life.plan.garden.threshold)
-  was_felled = life.years[year].tally.sawn.sum() > 0
+  was_felled = life.years[year].tally.sawn.sum() + life.years[year].tally.broken > 0
   if light >= threshold or skeleton.living().size > 1 or was_felled { return none }
   "It’s too dark to grow here. The tree gets {light}% of full light, and needs {threshold}%."
 }

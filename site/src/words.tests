@@ -78,6 +78,7 @@ test "in any life, no limb falls sooner than its story says, and one that falls 
 ) {
   set_time_limit(120s)
   life = tended(Plan { garden }, whim)
+  eventful = life.plan.cuts.map(cut => cut.year) + life.plan.storms.keys()
   for year in first % 8 + 1..80 by 8 {
     for id in life.years[year].skeleton.living() {
       if life.years[year].skeleton.shoot(id).dim_years == 0 { continue }
@@ -86,7 +87,7 @@ test "in any life, no limb falls sooner than its story says, and one that falls 
       due = year + (years else continue)
       expect due > year
       if due == year + 1 { expect not life.years[due].skeleton.has(id) }
-      if not life.plan.cuts.any(cut => year < cut.year < due) {
+      if not eventful.any(it => year < it < due) {
         expect life.years[min(due - 1, 80)].skeleton.has(id)
       }
     }

@@ -1,6 +1,6 @@
 import ../helpers { grown, tended }
 import ../tree/examples { Example }
-import ../tree/plan { Garden, Plan }
+import ../tree/plan { Events, Garden, Plan }
 import ../tree/skeleton { Skeleton }
 import ./marks { Point }
 
@@ -27,10 +27,16 @@ test "in any life, the ghosts are just the shoots that are gone, each where it l
   life = tended(Plan { garden }, whim)
   var lost = List<List<Point>>()
   for year in 1..=80 {
-    (before, after) = (life.years[year - 1], life.years[year].skeleton)
-    has_cut = life.plan.cuts.any(cut => cut.year == year)
-    uncut = if has_cut { before.next_year(garden, []).skeleton } else { copy after }
-    lost.append(ends_of_lost(before.skeleton, uncut) + ends_of_lost(uncut, after))
+    (before, events) = (life.years[year - 1], life.plan.events_in(year))
+    var stages: List<Skeleton> = [before.skeleton]
+    if events != Events {} {
+      for so_far in [Events {}, Events { storm: events.storm }] {
+        stages.push(before.next_year(garden, so_far).skeleton)
+      }
+    }
+
+    stages.push(life.years[year].skeleton)
+    for at in 1..stages.size { lost.append(ends_of_lost(stages[at - 1], stages[at])) }
   }
 
   ghosts = draw_ghosts(life, 80, close_up).marks

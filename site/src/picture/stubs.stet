@@ -9,7 +9,7 @@ const sawn_wood = 0xd9a05b
 
 // These go behind the wood, so only what sticks out of it shows.
 pub fn draw_snags(tree: Tree, camera: Camera) -> List<Layer> {
-  snags = tree.scars.filter(scar => not scar.is_sawn)
+  snags = tree.scars.filter(scar => scar.cause == :shade)
   [Layer(ink, 0.9, snags.map(scar => draw_snag(scar, tree, camera)))]
 }
 
@@ -33,7 +33,7 @@ pub fn draw_saw_marks(tree: Tree, camera: Camera) -> List<Layer> {
   var rims = List<Mark>(), faces = List<Mark>()
   for scar in tree.scars {
     radius = scar.wood.radius * camera.scale
-    if not scar.is_sawn or radius < 1.0 { continue }
+    if scar.cause != :saw or radius < 1.0 { continue }
     center = camera.point(tree.skeleton.shoot(scar.on).wood.tip)
     rims.push(draw_face(center, scar.wood.heading, radius + 1.0))
     faces.push(draw_face(center, scar.wood.heading, radius - 0.6))

@@ -12,7 +12,7 @@ var history = load_steps(@saved.value)
 var draft: Garden? = none
 
 pub live garden = @draft else @saved.value.garden
-pub live plan = Plan { garden: @garden, cuts: @saved.value.cuts }
+pub live plan = Plan { ..@saved.value, garden: @garden }
 pub live can_undo = @history.can_undo()
 pub live can_redo = @history.can_redo()
 

@@ -38,7 +38,7 @@ pub fn find_tufts(skeleton: Skeleton, year: Int) -> List<Vec> {
   find_leafy_shoots(skeleton, year).map(id => skeleton.shoot(id).wood.tip)
 }
 
-// `wounds` are the shoots that were lately sawn through, each of which wakes two sleeping buds.
+// `wounds` are the shoots that were lately sawn or broken, each of which wakes two sleeping buds.
 pub fn find_buds(skeleton: Skeleton, season: Season, wounds: [Size]) -> List<Bud> {
   children = count_children(skeleton)
   ranks = find_ranks(skeleton, season.nature)

@@ -44,13 +44,14 @@ pub fn Climate.light_at(self, place: Vec) -> Light {
   Light { amount: total.round().to_int_clamped(0, 100), brightest_way: pull.unit() }
 }
 
-// The push of the wind toward the east, from -1 to 1. Leaves shelter what's level with them and
-// downwind.
+// The push of the prevailing wind toward the east, from -1 to 1.
 pub fn Climate.wind_at(self, place: Vec) -> F64 {
-  if @weather.wind == 0 { return 0.0 }
+  if @weather.wind == 0 { 0.0 } else { @sheltered(@weather.gale(), @weather.downwind(), place) }
+}
 
-  downwind = @weather.downwind()
-  wind = @weather.gale() * @wall.wind_past(place, downwind)
+// What's left of any wind when it gets to a place. `downwind` is 1 if it blows toward the east, and
+// -1 if toward the west. Leaves shelter what's level with them and downwind.
+pub fn Climate.sheltered(self, wind: F64, downwind: F64, place: Vec) -> F64 {
   tufts = @canopy.tufts_along(place, Vec(-downwind, 0.0, 0.0))
-  wind * (-shelter_per_tuft * tufts).exp()
+  wind * @wall.wind_past(place, downwind) * (-shelter_per_tuft * tufts).exp()
 }

@@ -1,7 +1,7 @@
 // A tree's years so far. It's grown a year at a time, so that the page can draw in between.
 import ./bending { stands_clear }
-import ./cut { Cut, is_cut_off, is_pruned, last_year }
-import ./plan { Plan }
+import ./cut { Cut, Year, is_cut_off, is_pruned, last_year }
+import ./plan { Events, Plan }
 import ./tree { Tree, follows, seedling }
 
 pub type Life { pub readonly plan: Plan, pub readonly years: List<Frozen<Tree>> }
@@ -11,16 +11,11 @@ pub type Life { pub readonly plan: Plan, pub readonly years: List<Frozen<Tree>> 
   claim every year in 1..@years.size {
     identical(
       @years[year],
-      Frozen.of(@years[year - 1].next_year(@plan.garden, @plan.cuts_in(year))),
+      Frozen.of(@years[year - 1].next_year(@plan.garden, @plan.events_in(year))),
     )
   }
   claim every year in 1..@years.size {
-    follows(
-      @years[year - 1].skeleton,
-      @years[year].skeleton,
-      @plan.garden,
-      not @plan.cuts_in(year).is_empty(),
-    )
+    follows(@years[year - 1].skeleton, @years[year].skeleton, @plan.garden, @plan.events_in(year))
   }
   claim every tree in @years { stands_clear(tree.skeleton, @plan.garden.wall) }
 
@@ -33,7 +28,7 @@ pub fn Life.grow(edit self) {
   require @age() < last_year
   claim @age() == old @age() + 1
 
-  @years.push(Frozen.of(@years[@age()].next_year(@plan.garden, @plan.cuts_in(@years.size))))
+  @years.push(Frozen.of(@years[@age()].next_year(@plan.garden, @plan.events_in(@years.size))))
 }
 
 // Takes up another plan, and forgets the years from the first one that it could change.
@@ -43,7 +38,7 @@ pub fn Life.replan(edit self, take plan: Plan) {
   var kept = 1
   while kept < @years.size
       and plan.garden == @plan.garden
-      and plan.cuts_in(kept) == @plan.cuts_in(kept) {
+      and plan.events_in(kept) == @plan.events_in(kept) {
     kept += 1
   }
 
@@ -64,10 +59,10 @@ pub proof fn a_cut_takes_just_what_it_crosses(life: Life, year: Size) {
   require 1 <= year <= life.age()
 
   spec before = life.years[year - 1]
-  spec cuts = life.plan.cuts_in(year)
-  claim if before.next_year(life.plan.garden, cuts) returns _
-      and before.next_year(life.plan.garden, []) returns uncut {
-    is_pruned(uncut.skeleton, life.years[year].skeleton, cuts)
+  spec events = life.plan.events_in(year)
+  claim if before.next_year(life.plan.garden, events) returns _
+      and before.next_year(life.plan.garden, Events { ..events, cuts: [] }) returns uncut {
+    is_pruned(uncut.skeleton, life.years[year].skeleton, events.cuts)
   }
 }
 
@@ -80,26 +75,30 @@ pub proof fn only_a_starved_limb_is_shed(life: Life, year: Size, id: Size) {
 }
 
 // The same goes for each twig on a limb that's shed, even in a year in which other wood is sawn.
-pub proof fn only_starved_or_sawn_shoots_fall(life: Life, year: Size, id: Size) {
+pub proof fn only_starved_broken_or_sawn_shoots_fall(life: Life, year: Size, id: Size) {
   require 1 <= year <= life.age()
   require life.years[year - 1].skeleton.has(id), not life.years[year].skeleton.has(id)
 
   spec before = life.years[year - 1]
-  spec cuts = life.plan.cuts_in(year)
-  claim if before.next_year(life.plan.garden, cuts) returns _
-      and before.next_year(life.plan.garden, []) returns uncut {
-    is_cut_off(uncut.skeleton, cuts, id)
+  spec events = life.plan.events_in(year)
+  claim if before.next_year(life.plan.garden, events) returns _
+      and before.next_year(life.plan.garden, Events { ..events, cuts: [] }) returns uncut
+      and before.next_year(life.plan.garden, Events {}) returns spared {
+    is_cut_off(uncut.skeleton, events.cuts, id)
+      or (events.storm is not none and spared.skeleton.has(id) and not uncut.skeleton.has(id))
       or every earlier in year - life.plan.garden.patience..year { was_dim(life, earlier, id) }
   }
 
   dim_years_are_real(life, year - 1, id)
 }
 
-// The harm that a gardener fears is losing a healthy limb that she never asked to have cut.
+// The harm that a gardener fears is losing a healthy limb in a year for which she planned no such
+// thing.
 pub proof fn a_sunlit_limb_stays(life: Life, year: Size, id: Size) {
   require 1 <= year <= life.age(), life.years[year - 1].skeleton.has(id)
   require life.years[year - 1].skeleton.shoot(id).light >= life.plan.garden.threshold
   require every cut in life.plan.cuts { cut.year != year }
+  require not life.plan.storms.has(year)
   claim life.years[year].skeleton.has(id)
 
   dim_years_are_real(life, year - 1, id)

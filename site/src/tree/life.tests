@@ -65,7 +65,7 @@ test "any plan grows to eighty clear of the wall, and its tallies add up to the 
   expect life.age() == 80
   var standing = 1
   for tree in life.years {
-    standing += tree.tally.grown - tree.tally.shed - tree.tally.sawn.sum()
+    standing += tree.tally.grown - tree.tally.shed - tree.tally.broken - tree.tally.sawn.sum()
     expect tree.skeleton.living().size == standing
     expect buried_shoots(tree.skeleton, plan.garden.wall) == []
   }
@@ -100,10 +100,13 @@ test "at any age, each cut takes the twigs whose route it severs, and is listed 
   life = tended(Plan { garden }, whim)
   for year in 1..=80 {
     cuts = life.plan.cuts.filter(cut => cut.year == year)
+    events = life.plan.events_in(year)
     expect life.years[year].tally.sawn.size == cuts.size
     for turn, cut in cuts {
-      before = life.years[year - 1].next_year(garden, cuts[..turn]).skeleton
-      after = life.years[year - 1].next_year(garden, cuts[..turn + 1]).skeleton
+      before =
+        life.years[year - 1].next_year(garden, Events { ..events, cuts: cuts[..turn] }).skeleton
+      after =
+        life.years[year - 1].next_year(garden, Events { ..events, cuts: cuts[..turn + 1] }).skeleton
       for id in before.living() {
         if severs(cut, before, id) is some(is_severed) { expect after.has(id) != is_severed }
       }

@@ -7,7 +7,7 @@ import ./examples { Example }
 import ./habit { Habit }
 import ./life { Life }
 import ./plain_light { PlainLight, leafy_shoots }
-import ./plan { Garden, Plan }
+import ./plan { Events, Garden, Plan }
 import ./route { route }
 import ./skeleton { Skeleton, Wood, trunk }
 import ./space { Vec, up }
@@ -104,8 +104,9 @@ fn expect_modeled_light(life: Life, year: Int) {
   }
 
   season = Season { year, seed: garden.seed, nature: garden.habit.nature(), climate }
-  wounds =
-    before.scars.filter(scar => scar.is_sawn and scar.year >= year - 2 and standing.has(scar.on))
+  wounds = before.scars.filter(
+    scar => scar.cause != :shade and scar.year >= year - 2 and standing.has(scar.on)
+  )
   buds = find_buds(standing, season, wounds.map(scar => scar.on))
   measured = buds.map(bud => bud.shoot) + leafy_shoots(standing, year)
   readings = gather_by_limb(standing, measured, lights)
@@ -167,7 +168,7 @@ test "a limb that hangs toward the grass in open sun reads all of it, and stays"
   garden = Garden { ..open_farm, weather: Weather { sunshine: 20 } }
   var tree = weeping_stump()
   for _ in 0..6 {
-    tree = tree.next_year(garden, [])
+    tree = tree.next_year(garden, Events {})
     expect (tree.skeleton.shoot(1).light, tree.skeleton.shoot(1).dim_years) == (56, 0)
     expect tree.tally.grown == 0
   }
@@ -176,13 +177,13 @@ test "a limb that hangs toward the grass in open sun reads all of it, and stays"
 test "a limb that hangs toward the grass in the wall's shadow starves for four years, and falls" {
   var tree = weeping_stump()
   for years in 1..=4 {
-    tree = tree.next_year(farm, [])
+    tree = tree.next_year(farm, Events {})
 
     // The wall hides the sun, and two fifths of the sky's 45%.
     expect (tree.skeleton.shoot(1).light, tree.skeleton.shoot(1).dim_years) == (27, years)
   }
 
-  expect tree.next_year(farm, []).skeleton.fates[1] is :shed
+  expect tree.next_year(farm, Events {}).skeleton.fates[1] is :shed
 }
 
 test "a limb goes by its buds and its leaves, and not by its bare wood" {

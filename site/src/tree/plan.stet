@@ -1,6 +1,7 @@
 import json { Json }
-import ./cut { Cut }
+import ./cut { Cut, Year }
 import ./habit { Habit }
+import ./storm { Storm }
 import ./wall { Wall }
 import ./weather { Weather }
 
@@ -24,8 +25,15 @@ pub data Garden {
 Garden is Json
 
 // All that the gardener chooses. The same plan always grows the same tree.
-pub data Plan { garden: Garden = Garden {}, cuts: List<Cut> = [] }
+pub data Plan { garden: Garden = Garden {}, cuts: List<Cut> = [], storms: Map<Year, Storm> = Map() }
 Plan is Json
+
+// What befalls a tree at the end of one year, in this order.
+pub data Events { storm: Storm? = none, cuts: List<Cut> = [] }
+
+pub fn Plan.events_in(self, year: Year) -> Events {
+  Events { storm: @storms.get(year), cuts: @cuts_in(year) }
+}
 
 pub fn Plan.cuts_in(self, year: Int) -> List<Cut> {
   claim every cut: Cut { result.has(cut) == (@cuts.has(cut) and cut.year == year) }
@@ -34,3 +42,10 @@ pub fn Plan.cuts_in(self, year: Int) -> List<Cut> {
 }
 
 pub fn Plan.with_cut(take self, cut: Cut) -> Plan { Plan { ..self, cuts: @cuts + [cut] } }
+
+// The storm takes the place of any other in its year.
+pub fn Plan.with_storm(take self, year: Year, storm: Storm) -> Plan {
+  var storms = copy @storms
+  storms[year] = storm
+  Plan { ..self, storms }
+}

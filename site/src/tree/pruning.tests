@@ -25,7 +25,7 @@ test "a year with six hundred snips doesn't hang the page" {
   uncut = grown(Plan {}, 80)
   skeleton = uncut.years[80].skeleton
   cuts = skeleton.living().reversed()[..600].map(id => cut_across(skeleton, id, 80))
-  expect uncut.years[79].next_year(uncut.plan.garden, cuts).tally.sawn.size == 600
+  expect uncut.years[79].next_year(uncut.plan.garden, plan.Events { cuts }).tally.sawn.size == 600
 }
 
 // This sets no time limit, since it relies on the limit that a test otherwise has on its steps.

@@ -5,7 +5,7 @@ import ./space { Vec, origin }
 
 pub type Percent = Int where 0 <= it <= 100
 
-// The foot of the trunk, which is never shed or sawn.
+// The foot of the trunk, which is never shed, broken or sawn.
 pub const trunk = 0
 
 pub data Wood { tip: Vec, heading: Vec, length: F64, radius: F64 = 0.003, born: Int = 0 }
@@ -24,7 +24,7 @@ pub data Shoot {
 pub data Stick { base: Vec, tip: Vec, radius: F64 }
 
 // A shoot is `carried_off` when it falls as part of a larger limb.
-pub type Fate = living(Shoot) | shed | sawn | carried_off
+pub type Fate = living(Shoot) | shed | broken | sawn | carried_off
 
 // A shoot's id is its place in `fates`, and is never given to another.
 pub type Skeleton { pub readonly fates: List<Fate> }
@@ -166,8 +166,44 @@ pub fn Skeleton.saw(edit self, is_met: [Bool]) {
   @drop_limbs(is_met, :sawn)
 }
 
+// Drops each limb that starts at a shoot that a storm snapped, which is listed by id.
+pub fn Skeleton.snap(edit self, is_snapped: [Bool]) {
+  require is_snapped.size == @fates.size
+
+  @drop_limbs(is_snapped, :broken)
+}
+
+// Whether this living shoot is one of those chosen, which are listed by id, or grows from one.
+pub spec fn is_taken(skeleton: Skeleton, is_chosen: [Bool], id: Int) -> Bool {
+  decreases id
+
+  id != trunk
+    and skeleton.has(id)
+    and id < is_chosen.size
+    and (is_chosen[id] or is_taken(skeleton, is_chosen, skeleton.shoot(id).parent))
+}
+
+// Whether `after` has lost the chosen shoots and all that grows from them, and is otherwise exactly
+// as it was. Only a shoot that leaves a stub has `cause` as its fate.
+pub spec fn has_lost_just(
+  before: Skeleton,
+  after: Skeleton,
+  is_chosen: [Bool],
+  cause: Fate,
+) -> Bool {
+  after.fates.size == before.fates.size and every id, fate in after.fates {
+    if not is_taken(before, is_chosen, id) {
+      identical(fate, before.fates[id])
+    } else if after.has(before.shoot(id).parent) {
+      identical(fate, cause)
+    } else {
+      fate is :carried_off
+    }
+  }
+}
+
 fn Skeleton.drop_limbs(edit self, is_chosen: [Bool], cause: Fate) {
-  require is_chosen.size == @fates.size, cause is :shed | :sawn
+  require is_chosen.size == @fates.size, cause is :shed | :broken | :sawn
   claim @fates.size == old @fates.size and identical(@fates[trunk], old @fates[trunk])
   claim every id in 1..@fates.size { is_settled(old @fates[id], @fates, id, is_chosen[id], cause) }
   claim is_chosen.has(true) or identical(@fates, old @fates)

@@ -5,7 +5,7 @@ import ./climate { Climate }
 import ./cut { Cut, is_pruned, prune, shoots_doomed }
 import ./growth { grow_shoots }
 import ./limb_light { limb_lights, reaches_limb }
-import ./plan { Garden }
+import ./plan { Events, Garden }
 import ./skeleton { Skeleton, Stick, Wood, trunk }
 import ./space { Vec, up }
 
@@ -13,17 +13,20 @@ const seedling_height = 0.35
 const smallest_snag = 0.011
 const years_to_heal = 2
 
-// The stub of a lost limb. `on` is the living shoot that the limb grew from.
-pub data Scar { on: Size, wood: Wood, year: Int, is_sawn: Bool }
+pub type Cause = shade | storm | saw
 
-// How many shoots a year added, how many it shed, and how many each of its cuts took.
-pub data Tally { grown: Int = 0, shed: Int = 0, sawn: List<Int> = [] }
+// The stub of a lost limb. `on` is the living shoot that the limb grew from.
+pub data Scar { on: Size, wood: Wood, year: Int, cause: Cause }
+
+// How many shoots a year added, how many it shed, how many its storm broke, and how many each of
+// its cuts took.
+pub data Tally { grown: Int = 0, shed: Int = 0, broken: Int = 0, sawn: List<Int> = [] }
 
 // How far a tree reaches, in meters from its foot. `west` is 0 or less.
 pub data Extent { west: F64 = 0.0, east: F64 = 0.0, height: F64 = 0.0 }
 
-// `room` is the most that it has reached in any year so far, before pruning. `fallen` has the
-// shoots that were shed or sawn off this year, as they last stood.
+// `room` is the most that it has reached in any year so far, before any storm or saw. `fallen` has
+// the shoots that were lost this year, as they last stood.
 pub data Tree {
   year: Int,
   skeleton: Skeleton,
@@ -38,15 +41,15 @@ pub fn seedling() -> Tree {
   Tree { year: 0, skeleton: Skeleton(wood) }
 }
 
-// Starved limbs fall in winter, the rest grow in summer, and the saw comes in the fall.
-pub fn Tree.next_year(self, garden: Garden, cuts: [Cut]) -> Tree {
+// Starved limbs fall in winter, the rest grow in summer, and the year's events come in the fall.
+pub fn Tree.next_year(self, garden: Garden, events: Events) -> Tree {
   claim result.year == @year + 1
-  claim follows(@skeleton, result.skeleton, garden, not cuts.is_empty())
+  claim follows(@skeleton, result.skeleton, garden, events)
   claim if is_upright(@skeleton) { stands_clear(result.skeleton, garden.wall) }
   spec standing = @after_winter(garden)
-  spec uncut = @after_summer(standing, garden)
-  claim is_pruned(uncut, result.skeleton, cuts)
-  claim if cuts.is_empty() { identical(result.skeleton, uncut) }
+  spec uncut = after_storm(@after_summer(standing, garden), garden, events, @year + 1)
+  claim is_pruned(uncut, result.skeleton, events.cuts)
+  claim if events.cuts.is_empty() { identical(result.skeleton, uncut) }
   claim every id in 0..@skeleton.fates.size {
     if result.skeleton.fates[id] is :living(shoot) {
       reaches_limb(standing, climate_in(standing, garden, result.year), id, shoot.light)
@@ -59,21 +62,38 @@ pub fn Tree.next_year(self, garden: Garden, cuts: [Cut]) -> Tree {
   survivors = @after_winter(garden)
   shed = @skeleton.living().size - survivors.living().size
   skeleton = @after_summer(survivors, garden)
-  pruned = prune(skeleton, cuts)
-
-  scars = @scars + new_scars(@skeleton, skeleton, year) + new_scars(skeleton, pruned, year)
-  fallen = sticks_lost(@skeleton, skeleton) + sticks_lost(skeleton, pruned)
-  grown = skeleton.fates.size - @skeleton.fates.size
-  tally = Tally { grown, shed, sawn: count_sawn(skeleton, cuts) }
-  room = @room.with_room_for(extent_of(skeleton))
-  Tree {
+  var tree = Tree {
     year,
-    room,
-    scars: scars.filter(scar => pruned.has(scar.on)),
-    skeleton: pruned,
-    fallen,
-    tally,
+    room: @room.with_room_for(extent_of(skeleton)),
+    scars: @scars + new_scars(@skeleton, skeleton, year),
+    fallen: sticks_lost(@skeleton, skeleton),
+    tally: Tally { grown: skeleton.fates.size - @skeleton.fates.size, shed },
+    skeleton,
   }
+
+  if events.storm is some(storm) {
+    climate = climate_in(tree.skeleton, garden, year)
+    tree.tally.broken = tree.reduce_to(storm.batter(tree.skeleton, climate, year))
+  }
+
+  tree.tally.sawn = count_sawn(tree.skeleton, events.cuts)
+  _ = tree.reduce_to(prune(tree.skeleton, events.cuts))
+  tree.scars = tree.scars.filter(scar => tree.skeleton.has(scar.on))
+  tree
+}
+
+// Keeps only this part of its wood, and returns how many shoots it has lost.
+fn Tree.reduce_to(edit self, take rest: Skeleton) -> Int {
+  lost = sticks_lost(@skeleton, rest)
+  @scars.append(new_scars(@skeleton, rest, @year))
+  @fallen.extend(lost)
+  @skeleton = rest
+  lost.size
+}
+
+spec fn after_storm(skeleton: Skeleton, garden: Garden, events: Events, year: Int) -> Skeleton {
+  storm = events.storm else return skeleton
+  storm.batter(skeleton, climate_in(skeleton, garden, year), year)
 }
 
 fn Tree.after_winter(self, garden: Garden) -> Skeleton {
@@ -82,11 +102,11 @@ fn Tree.after_winter(self, garden: Garden) -> Skeleton {
   skeleton
 }
 
-// What the wood that survived the winter has become by the time that the saw comes.
+// What the wood that survived the winter has become by the fall.
 fn Tree.after_summer(self, take skeleton: Skeleton, garden: Garden) -> Skeleton {
   proved require identical(skeleton, @after_winter(garden))
   spec standing = old skeleton
-  claim follows(@skeleton, result, garden, false)
+  claim follows(@skeleton, result, garden, Events {})
   claim if is_upright(@skeleton) { stands_clear(result, garden.wall) }
   claim every id in 0..@skeleton.fates.size {
     if result.fates[id] is :living(shoot) {
@@ -121,20 +141,26 @@ spec fn credits_all_leaves(standing: Skeleton, after: Skeleton, garden: Garden, 
 }
 
 // All that a year may do to a skeleton.
-pub spec fn follows(before: Skeleton, after: Skeleton, garden: Garden, has_cut: Bool) -> Bool {
+pub spec fn follows(before: Skeleton, after: Skeleton, garden: Garden, events: Events) -> Bool {
   before.fates.size <= after.fates.size and every id in 0..after.fates.size {
     if before.has(id) {
-      is_fair(before, after, id, garden, has_cut)
+      is_fair(before, after, id, garden, events)
     } else if id < before.fates.size {
       identical(after.fates[id], before.fates[id])
     } else {
       after.fates[id] is not :shed
-        and (if after.has(id) { after.shoot(id).dim_years == 0 } else { has_cut })
+        and (if after.has(id) { after.shoot(id).dim_years == 0 } else { takes_wood(events) })
     }
   }
 }
 
-spec fn is_fair(before: Skeleton, after: Skeleton, id: Int, garden: Garden, has_cut: Bool) -> Bool {
+spec fn is_fair(
+  before: Skeleton,
+  after: Skeleton,
+  id: Int,
+  garden: Garden,
+  events: Events,
+) -> Bool {
   require before.has(id), id < after.fates.size
 
   was = before.shoot(id)
@@ -143,9 +169,15 @@ spec fn is_fair(before: Skeleton, after: Skeleton, id: Int, garden: Garden, has_
       and (id == trunk or was.dim_years < garden.patience)
       and now.dim_years == (if now.light < garden.threshold { was.dim_years + 1 } else { 0 })
     :shed => was.dim_years >= garden.patience
-    :sawn => has_cut
-    :carried_off => not after.has(was.parent) and (has_cut or was.dim_years >= garden.patience)
+    :broken => events.storm is not none
+    :sawn => not events.cuts.is_empty()
+    :carried_off =>
+      not after.has(was.parent) and (takes_wood(events) or was.dim_years >= garden.patience)
   }
+}
+
+spec fn takes_wood(events: Events) -> Bool {
+  events.storm is not none or not events.cuts.is_empty()
 }
 
 pub fn extent_of(skeleton: Skeleton) -> Extent {
@@ -167,17 +199,23 @@ fn Extent.with_room_for(self, other: Extent) -> Extent {
 }
 
 fn Tree.wounds(self) -> List<Size> {
-  @scars.filter(scar => scar.is_sawn and @year - scar.year < years_to_heal).map(scar => scar.on)
+  @scars
+    .filter(scar => scar.cause != :shade and @year - scar.year < years_to_heal)
+    .map(scar => scar.on)
 }
 
 fn new_scars(before: Skeleton, after: Skeleton, year: Int) -> List<Scar> {
   var scars = List<Scar>()
   for id in before.living() {
     shoot = before.shoot(id)
-    is_sawn = after.fates[id] is :sawn
-    if is_sawn or (after.fates[id] is :shed and shoot.wood.radius >= smallest_snag) {
-      scars.push(Scar { on: shoot.parent, wood: shoot.wood, year, is_sawn })
+    cause: Cause = match after.fates[id] {
+      :shed if shoot.wood.radius >= smallest_snag => :shade
+      :broken => :storm
+      :sawn => :saw
+      else => continue
     }
+
+    scars.push(Scar { on: shoot.parent, wood: shoot.wood, year, cause })
   }
 
   scars

@@ -5,7 +5,7 @@ import ./weather { Weather }
 
 fn grown(garden: Garden, years: Int) -> Tree {
   var tree = seedling()
-  for _ in 0..years { tree = tree.next_year(garden, []) }
+  for _ in 0..years { tree = tree.next_year(garden, Events {}) }
   tree
 }
 
@@ -44,8 +44,8 @@ test "limbs are shed in the shade, but none if no light is too dim" {
 
 test "a level cut takes all that's above it, and is counted as it was foretold" {
   young = grown(Garden {}, 15)
-  uncut = young.next_year(Garden {}, [])
-  pruned = young.next_year(Garden {}, [level_cut(150), level_cut(200)])
+  uncut = young.next_year(Garden {}, Events {})
+  pruned = young.next_year(Garden {}, Events { cuts: [level_cut(150), level_cut(200)] })
   lost = uncut.skeleton.living().filter(id => not pruned.skeleton.has(id))
   expect tips(uncut).any(tip => tip.y > 2.0) and tips(pruned).all(tip => tip.y <= 1.5)
   expect lost == shoots_doomed(uncut.skeleton, [level_cut(150)])
@@ -54,13 +54,13 @@ test "a level cut takes all that's above it, and is counted as it was foretold" 
 
 test "a cut that stops short of the tree takes nothing" {
   cut = Cut { year: 16, from: Spot { x: 900, y: 100 }, to: Spot { x: 2000, y: 100 } }
-  expect grown(Garden {}, 15).next_year(Garden {}, [cut]).tally.sawn == [0]
+  expect grown(Garden {}, 15).next_year(Garden {}, Events { cuts: [cut] }).tally.sawn == [0]
 }
 
 test "a felled tree comes back from its stump" {
-  var tree = grown(Garden {}, 15).next_year(Garden {}, [level_cut(36)])
+  var tree = grown(Garden {}, 15).next_year(Garden {}, Events { cuts: [level_cut(36)] })
   expect tips(tree).all(tip => tip.y <= 0.36)
-  for _ in 0..5 { tree = tree.next_year(Garden {}, []) }
+  for _ in 0..5 { tree = tree.next_year(Garden {}, Events {}) }
   expect tree.skeleton.living().size > 20
 }
 
