@@ -10,7 +10,7 @@ import ./tree/skeleton { Skeleton }
 import ./tree/space { Vec }
 import ./tree/storm { Quarter, Speed, Storm }
 import ./tree/tree { extent_of }
-import ./tree/wall { Wall }
+import ./tree/wall { Wall, WallYears }
 import ./tree/weather { Weather }
 
 // Nothing grows here, which keeps a test of many changes quick.
@@ -33,7 +33,8 @@ pub fn grown(plan: Plan, age: Int) -> Life {
 }
 
 // Grows a plan to eighty, and adds cuts on the way, as a gardener would. A generated Cut seldom
-// meets the tree, so these are aimed at it. One whim in four adds none. Most add storms too.
+// meets the tree, so these are aimed at it. One whim in four adds none. Most add storms too,
+// and some give the wall years.
 pub fn tended(plan: Plan, whim: u32) -> Life {
   var life = Life(with_hardships(plan, whim)), dice = random.new(whim)
   for year in 1..=80 {
@@ -56,6 +57,9 @@ fn with_hardships(take plan: Plan, whim: u32) -> Plan {
     plan.storms[1 + dice.below(80)] = storm
   }
 
+  up = dice.below(80)
+  down = up + 1 + dice.below(80)
+  if whim % 5 > 2 { plan.wall_years = WallYears { up: Year.of(up), down: Year.of(down) } }
   plan
 }
 
@@ -110,7 +114,7 @@ pub fn shows_tally_of(tab: BrowserTab, life: Life) -> Bool {
   figures =
     tab.texts(css(".tally li")).map(text => text.cut(' ').0.replace(",", "").to_int() else -1)
   tab.texts(css(".timeline h2")) == ["Year {life.age()}"]
-    and figures == [tally.grown, tally.shed, tally.sawn.sum()]
+    and figures == [tally.grown, tally.shed, tally.cleared + tally.sawn.sum()]
 }
 
 // A point of the sheet, in the screen's pixels from the sheet's corner.

@@ -37,7 +37,7 @@ pub fn describe_garden(garden: Garden) -> Text {
 pub fn explain_darkness(life: Life, year: Int) -> Text? {
   skeleton = life.years[year].skeleton
   (light, threshold) = (skeleton.shoot(trunk).light, life.plan.garden.threshold)
-  was_felled = life.years[year].tally.sawn.sum() + life.years[year].tally.broken > 0
+  was_felled = life.years[year].tally.all_sawn() + life.years[year].tally.broken > 0
   if light >= threshold or skeleton.living().size > 1 or was_felled { return none }
   "It’s too dark to grow here. The tree gets {light}% of full light, and needs {threshold}%."
 }
@@ -45,7 +45,7 @@ pub fn explain_darkness(life: Life, year: Int) -> Text? {
 pub fn describe_life(life: Life, year: Int) -> Text {
   height = meters(extent_of(life.years[year].skeleton).height)
   shed = life.years[..year + 1].sum(tree => tree.tally.shed)
-  sawn = life.years[..year + 1].sum(tree => tree.tally.sawn.sum())
+  sawn = life.years[..year + 1].sum(tree => tree.tally.all_sawn())
   story = "It stands {height} tall, and has lost {shed.with_noun("shoot", "shoots")} to shade"
   if sawn == 0 { "{story}." } else { "{story} and {sawn.with_commas()} to the saw." }
 }

@@ -78,7 +78,8 @@ test "in any life, no limb falls sooner than its story says, and one that falls 
 ) {
   set_time_limit(120s)
   life = tended(Plan { garden }, whim)
-  eventful = life.plan.cuts.map(cut => cut.year) + life.plan.storms.keys()
+  var eventful = life.plan.cuts.map(cut => cut.year) + life.plan.storms.keys()
+  if life.plan.wall_years.up is some(year) { eventful.push(year) }
   for year in first % 8 + 1..80 by 8 {
     for id in life.years[year].skeleton.living() {
       if life.years[year].skeleton.shoot(id).dim_years == 0 { continue }

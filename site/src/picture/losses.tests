@@ -30,8 +30,8 @@ test "in any life, the ghosts are just the shoots that are gone, each where it l
     (before, events) = (life.years[year - 1], life.plan.events_in(year))
     var stages: List<Skeleton> = [before.skeleton]
     if events != Events {} {
-      for so_far in [Events {}, Events { storm: events.storm }] {
-        stages.push(before.next_year(garden, so_far).skeleton)
+      for so_far in [Events {}, Events { storm: events.storm }, Events { ..events, cuts: [] }] {
+        stages.push(before.next_year(life.plan.garden_after(year - 1), so_far).skeleton)
       }
     }
 

@@ -11,13 +11,18 @@ pub type Life { pub readonly plan: Plan, pub readonly years: List<Frozen<Tree>> 
   claim every year in 1..@years.size {
     identical(
       @years[year],
-      Frozen.of(@years[year - 1].next_year(@plan.garden, @plan.events_in(year))),
+      Frozen.of(@years[year - 1].next_year(@plan.garden_after(year - 1), @plan.events_in(year))),
     )
   }
   claim every year in 1..@years.size {
-    follows(@years[year - 1].skeleton, @years[year].skeleton, @plan.garden, @plan.events_in(year))
+    follows(
+      @years[year - 1].skeleton,
+      @years[year].skeleton,
+      @plan.garden_after(year - 1),
+      @plan.events_in(year),
+    )
   }
-  claim every tree in @years { stands_clear(tree.skeleton, @plan.garden.wall) }
+  claim every year, tree in @years { stands_clear(tree.skeleton, @plan.garden_after(year).wall) }
 
 pub fn Life.new(take plan: Plan) -> Life { Life { plan, years: [Frozen.of(seedling())] } }
 
@@ -28,7 +33,8 @@ pub fn Life.grow(edit self) {
   require @age() < last_year
   claim @age() == old @age() + 1
 
-  @years.push(Frozen.of(@years[@age()].next_year(@plan.garden, @plan.events_in(@years.size))))
+  (garden, events) = (@plan.garden_after(@age()), @plan.events_in(@years.size))
+  @years.push(Frozen.of(@years[@age()].next_year(garden, events)))
 }
 
 // Takes up another plan, and forgets the years from the first one that it could change.
@@ -37,7 +43,7 @@ pub fn Life.replan(edit self, take plan: Plan) {
 
   var kept = 1
   while kept < @years.size
-      and plan.garden == @plan.garden
+      and plan.garden_after(kept - 1) == @plan.garden_after(kept - 1)
       and plan.events_in(kept) == @plan.events_in(kept) {
     kept += 1
   }
@@ -59,9 +65,10 @@ pub proof fn a_cut_takes_just_what_it_crosses(life: Life, year: Size) {
   require 1 <= year <= life.age()
 
   spec before = life.years[year - 1]
+  spec garden = life.plan.garden_after(year - 1)
   spec events = life.plan.events_in(year)
-  claim if before.next_year(life.plan.garden, events) returns _
-      and before.next_year(life.plan.garden, Events { ..events, cuts: [] }) returns uncut {
+  claim if before.next_year(garden, events) returns _
+      and before.next_year(garden, Events { ..events, cuts: [] }) returns uncut {
     is_pruned(uncut.skeleton, life.years[year].skeleton, events.cuts)
   }
 }
@@ -80,12 +87,13 @@ pub proof fn only_starved_broken_or_sawn_shoots_fall(life: Life, year: Size, id:
   require life.years[year - 1].skeleton.has(id), not life.years[year].skeleton.has(id)
 
   spec before = life.years[year - 1]
+  spec garden = life.plan.garden_after(year - 1)
   spec events = life.plan.events_in(year)
-  claim if before.next_year(life.plan.garden, events) returns _
-      and before.next_year(life.plan.garden, Events { ..events, cuts: [] }) returns uncut
-      and before.next_year(life.plan.garden, Events {}) returns spared {
+  claim if before.next_year(garden, events) returns _
+      and before.next_year(garden, Events { ..events, cuts: [] }) returns uncut
+      and before.next_year(garden, Events {}) returns spared {
     is_cut_off(uncut.skeleton, events.cuts, id)
-      or (events.storm is not none and spared.skeleton.has(id) and not uncut.skeleton.has(id))
+      or (spared.skeleton.has(id) and not uncut.skeleton.has(id))
       or every earlier in year - life.plan.garden.patience..year { was_dim(life, earlier, id) }
   }
 
@@ -98,7 +106,7 @@ pub proof fn a_sunlit_limb_stays(life: Life, year: Size, id: Size) {
   require 1 <= year <= life.age(), life.years[year - 1].skeleton.has(id)
   require life.years[year - 1].skeleton.shoot(id).light >= life.plan.garden.threshold
   require every cut in life.plan.cuts { cut.year != year }
-  require not life.plan.storms.has(year)
+  require not life.plan.storms.has(year), life.plan.wall_years.up != year
   claim life.years[year].skeleton.has(id)
 
   dim_years_are_real(life, year - 1, id)

@@ -3,6 +3,7 @@ import ./cut { Spot }
 import ./plan { Garden }
 import ./route { route }
 import ./skeleton { Skeleton }
+import ./wall { Wall }
 
 type EarlyYear = Int where 1 <= it <= 14
 
@@ -65,9 +66,11 @@ test "any plan grows to eighty clear of the wall, and its tallies add up to the 
   expect life.age() == 80
   var standing = 1
   for tree in life.years {
-    standing += tree.tally.grown - tree.tally.shed - tree.tally.broken - tree.tally.sawn.sum()
+    standing += tree.tally.grown - tree.tally.shed - tree.tally.broken - tree.tally.all_sawn()
     expect tree.skeleton.living().size == standing
-    expect buried_shoots(tree.skeleton, plan.garden.wall) == []
+    (up, down) = (life.plan.wall_years.up else 0, life.plan.wall_years.down else 81)
+    wall = if up <= tree.year < down { plan.garden.wall } else { Wall {} }
+    expect buried_shoots(tree.skeleton, wall) == []
   }
 }
 
@@ -100,13 +103,13 @@ test "at any age, each cut takes the twigs whose route it severs, and is listed 
   life = tended(Plan { garden }, whim)
   for year in 1..=80 {
     cuts = life.plan.cuts.filter(cut => cut.year == year)
-    events = life.plan.events_in(year)
+    (found, events) = (life.plan.garden_after(year - 1), life.plan.events_in(year))
     expect life.years[year].tally.sawn.size == cuts.size
     for turn, cut in cuts {
       before =
-        life.years[year - 1].next_year(garden, Events { ..events, cuts: cuts[..turn] }).skeleton
+        life.years[year - 1].next_year(found, Events { ..events, cuts: cuts[..turn] }).skeleton
       after =
-        life.years[year - 1].next_year(garden, Events { ..events, cuts: cuts[..turn + 1] }).skeleton
+        life.years[year - 1].next_year(found, Events { ..events, cuts: cuts[..turn + 1] }).skeleton
       for id in before.living() {
         if severs(cut, before, id) is some(is_severed) { expect after.has(id) != is_severed }
       }

@@ -50,7 +50,7 @@ fn next_spreads(tree: Tree, garden: Garden) -> List<Spread> {
 
 fn expect_true_readings(life: Life) {
   for year in 1..=life.age() {
-    for id, spread in next_spreads(life.years[year - 1], life.plan.garden) {
+    for id, spread in next_spreads(life.years[year - 1], life.plan.garden_after(year - 1)) {
       :living(shoot) = life.years[year].skeleton.fates[id] else continue
       expect spread.darkest <= shoot.light <= spread.brightest
     }
@@ -61,7 +61,7 @@ fn expect_true_readings(life: Life) {
 
 // Each of a year's new shoots has the light that reached the place where its twig set out.
 fn expect_true_first_readings(life: Life, year: Int) {
-  (standing, climate) = next_spring(life.years[year - 1], life.plan.garden)
+  (standing, climate) = next_spring(life.years[year - 1], life.plan.garden_after(year - 1))
   skeleton = life.years[year].skeleton
   for id in skeleton.living().filter(it => not standing.has(it)) {
     var source = id
@@ -93,7 +93,7 @@ test "every habit's limbs read true for all eighty years" {
 // The checks above take the program's figure for the light at a shoot. This compares that with the
 // plain model's, and then each limb's recorded light with the exact figure that it should be.
 fn expect_modeled_light(life: Life, year: Int) {
-  (garden, before) = (life.plan.garden, life.years[year - 1])
+  (garden, before) = (life.plan.garden_after(year - 1), life.years[year - 1])
   (standing, climate) = next_spring(before, garden)
   model = PlainLight(standing, garden, year)
   var lights = List.filled(standing.fates.size, 0)

@@ -1,6 +1,7 @@
 // A tree at the end of one year, and how it gets to the end of the next.
 import ./bending { is_upright, stands_clear, thicken_and_bend }
 import ./buds { Season, find_buds, find_leafy_shoots, find_tufts }
+import ./builders { make_room }
 import ./climate { Climate }
 import ./cut { Cut, is_pruned, prune, shoots_doomed }
 import ./growth { grow_shoots }
@@ -18,9 +19,18 @@ pub type Cause = shade | storm | saw
 // The stub of a lost limb. `on` is the living shoot that the limb grew from.
 pub data Scar { on: Size, wood: Wood, year: Int, cause: Cause }
 
-// How many shoots a year added, how many it shed, how many its storm broke, and how many each of
-// its cuts took.
-pub data Tally { grown: Int = 0, shed: Int = 0, broken: Int = 0, sawn: List<Int> = [] }
+// How many shoots a year added, how many it shed, how many its storm broke, how many the wall's
+// builders cleared, and how many each of its cuts took.
+pub data Tally {
+  grown: Int = 0,
+  shed: Int = 0,
+  broken: Int = 0,
+  cleared: Int = 0,
+  sawn: List<Int> = [],
+}
+
+// By her saw or the builders'.
+pub fn Tally.all_sawn(self) -> Int { @cleared + @sawn.sum() }
 
 // How far a tree reaches, in meters from its foot. `west` is 0 or less.
 pub data Extent { west: F64 = 0.0, east: F64 = 0.0, height: F64 = 0.0 }
@@ -46,8 +56,13 @@ pub fn Tree.next_year(self, garden: Garden, events: Events) -> Tree {
   claim result.year == @year + 1
   claim follows(@skeleton, result.skeleton, garden, events)
   claim if is_upright(@skeleton) { stands_clear(result.skeleton, garden.wall) }
+  claim if is_upright(@skeleton) and events.new_wall is some(wall) {
+    stands_clear(result.skeleton, wall)
+  }
+
   spec standing = @after_winter(garden)
-  spec uncut = after_storm(@after_summer(standing, garden), garden, events, @year + 1)
+  spec battered = after_storm(@after_summer(standing, garden), garden, events, @year + 1)
+  spec uncut = after_builders(battered, events)
   claim is_pruned(uncut, result.skeleton, events.cuts)
   claim if events.cuts.is_empty() { identical(result.skeleton, uncut) }
   claim every id in 0..@skeleton.fates.size {
@@ -76,6 +91,10 @@ pub fn Tree.next_year(self, garden: Garden, events: Events) -> Tree {
     tree.tally.broken = tree.reduce_to(storm.batter(tree.skeleton, climate, year))
   }
 
+  if events.new_wall is some(wall) {
+    tree.tally.cleared = tree.reduce_to(make_room(tree.skeleton, wall))
+  }
+
   tree.tally.sawn = count_sawn(tree.skeleton, events.cuts)
   _ = tree.reduce_to(prune(tree.skeleton, events.cuts))
   tree.scars = tree.scars.filter(scar => tree.skeleton.has(scar.on))
@@ -94,6 +113,11 @@ fn Tree.reduce_to(edit self, take rest: Skeleton) -> Int {
 spec fn after_storm(skeleton: Skeleton, garden: Garden, events: Events, year: Int) -> Skeleton {
   storm = events.storm else return skeleton
   storm.batter(skeleton, climate_in(skeleton, garden, year), year)
+}
+
+spec fn after_builders(skeleton: Skeleton, events: Events) -> Skeleton {
+  wall = events.new_wall else return skeleton
+  make_room(skeleton, wall)
 }
 
 fn Tree.after_winter(self, garden: Garden) -> Skeleton {
@@ -170,14 +194,14 @@ spec fn is_fair(
       and now.dim_years == (if now.light < garden.threshold { was.dim_years + 1 } else { 0 })
     :shed => was.dim_years >= garden.patience
     :broken => events.storm is not none
-    :sawn => not events.cuts.is_empty()
+    :sawn => events.new_wall is not none or not events.cuts.is_empty()
     :carried_off =>
       not after.has(was.parent) and (takes_wood(events) or was.dim_years >= garden.patience)
   }
 }
 
 spec fn takes_wood(events: Events) -> Bool {
-  events.storm is not none or not events.cuts.is_empty()
+  events.storm is not none or events.new_wall is not none or not events.cuts.is_empty()
 }
 
 pub fn extent_of(skeleton: Skeleton) -> Extent {

@@ -1,5 +1,6 @@
 // The wall runs from north to south, so the picture shows it end on.
 import json { Json }
+import ./cut { Year, last_year }
 import ./space { Vec }
 
 pub const thickness = 0.7
@@ -22,6 +23,18 @@ pub type Height = Int where lowest <= it <= highest
 
 pub data Wall { side: Side = :nowhere, distance: Distance = 20, height: Height = 35 }
 Wall is Json
+
+// The years at whose ends the wall goes up and comes down. With no `up` it stands from the start,
+// and with no `down` it stands for good.
+pub data WallYears { up: Year? = none, down: Year? = none } where are_in_order(up, down)
+WallYears is Json
+
+pub fn are_in_order(up: Year?, down: Year?) -> Bool { (up else 0) < (down else last_year + 1) }
+
+// Whether the wall is standing at the end of a year. A tree is planted in year 0.
+pub fn WallYears.cover(self, year: Int) -> Bool {
+  (@up else 0) <= year < (@down else last_year + 1)
+}
 
 pub fn Wall.is_built(self) -> Bool { @side != :nowhere }
 
@@ -54,7 +67,7 @@ pub fn Wall.wind_past(self, place: Vec, downwind: F64) -> F64 {
 
 // Whether straight wood between two places may be in the wall. It isn't if both of its ends are on
 // one side of the wall, or both are over its top.
-pub spec fn Wall.blocks(self, from: Vec, to: Vec) -> Bool {
+pub fn Wall.blocks(self, from: Vec, to: Vec) -> Bool {
   (start, end) = (from.x * @side.sign, to.x * @side.sign)
   @is_built()
     and (start > @near_face() or end > @near_face())

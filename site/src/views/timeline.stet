@@ -27,7 +27,7 @@ pub view Timeline() {
     <ul class="tally">
       <li class="grown">"{@tally.grown.with_noun("shoot", "shoots")} grown"</li>
       <li class="shed">"{@tally.shed.with_commas()} shed"</li>
-      <li class="sawn">"{@tally.sawn.sum().with_commas()} sawn off"</li>
+      <li class="sawn">"{@tally.all_sawn().with_commas()} sawn off"</li>
     </ul>
   </section>
 }
