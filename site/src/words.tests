@@ -1,7 +1,9 @@
-import ./helpers { grown, tended }
-import ./tree/plan { Plan }
+import ./helpers { grown, tended, westerly }
+import ./tree/plan { Garden, Plan }
 import ./tree/cut { Cut, Spot, Year }
-import ./tree/wall { Wall }
+import ./tree/examples { Example }
+import ./tree/storm { Storm }
+import ./tree/wall { Wall, WallYears }
 import ./tree/weather { Weather }
 
 test "a starving limb's story counts down to the year in which it falls" {
@@ -26,11 +28,67 @@ test "the caption gives the height that's left, and the losses up to its year" {
 test "the page says why a seedling in the dark stays one" {
   weather = Weather { sun_angle: 60, sunshine: 50, wind: 10 }
   garden = Garden { weather, wall: Wall { side: :east, distance: 8, height: 80 } }
-  expect describe_garden(garden)
+  expect describe_garden(Plan { garden }, 9)
     == "Sun 60° east on 50% of days. Wind 10 km/h westerly. A wall 8.0 m high to the east."
   expect explain_darkness(grown(Plan {}, 1), 1) is none
   expect explain_darkness(grown(Plan { garden }, 9), 9)
     == "It’s too dark to grow here. The tree gets 27% of full light, and needs 30%."
+}
+
+test "the dark isn't blamed once the wall has come down, or for what a storm did" {
+  farm = Example.farm.plan()
+  garden = Garden { ..farm.garden, wall: Wall { ..farm.garden.wall, distance: 16 } }
+  freed = grown(Plan { garden, wall_years: WallYears { down: 20 } }, 21)
+  expect [19, 20, 21].map(year => explain_darkness(freed, year) is none) == [false, true, true]
+
+  felled =
+    grown(Plan { ..farm.with_storm(20, westerly(120)), wall_years: WallYears { down: 19 } }, 20)
+  expect felled.years[20].skeleton.living() == [trunk] and explain_darkness(felled, 20) is none
+}
+
+test "the caption tells of the wall's coming and going, but not before they happen" {
+  (up, year, told) = each(
+    (some(20), 19, ""),
+    (some(20), 20, " A wall 3.5 m high to the west went up in year 20."),
+    (some(20), 54, " A wall 3.5 m high to the west went up in year 20."),
+    (some(20), 55, " A wall 3.5 m high to the west went up in year 20, and came down in year 55."),
+    (none, 54, " A wall 3.5 m high to the west."),
+    (none, 80, " A wall 3.5 m high to the west came down in year 55."),
+  )
+
+  wall_years = WallYears { up, down: 55 }
+  expect describe_garden(Plan { ..Example.farm.plan(), wall_years }, year)
+    == "Sun 40° west on 70% of days. Wind 45 km/h westerly.{told}"
+  expect not describe_garden(Plan { wall_years }, year).contains("wall")
+}
+
+test "the caption tells of each storm so far and what it broke, and sums up four or more" {
+  set_time_limit(120s)
+  var plan = Example.farm.plan().with_storm(50, westerly(100))
+  for year in [9, 3] {
+    plan = plan.with_storm(year, Storm { from: :east, speed: 80 })
+  }
+
+  life = grown(plan.with_storm(51, westerly(80)), 51)
+  expect [2, 3, 9, 50, 51].map(year => describe_storms(life, year)) == [
+    none,
+    "In year 3, a storm from the east at 80 km/h broke nothing.",
+    "Storms broke nothing in year 3 and nothing in year 9.",
+    "Storms broke nothing in year 3, nothing in year 9 and 941 shoots in year 50.",
+    "4 storms came from year 3 to year 51. The worst, in year 50, broke 941 shoots.",
+  ]
+
+  harmless = grown(plan.with_storm(4, westerly(80)).with_storm(5, westerly(80)), 9)
+  expect describe_storms(harmless, 9) == "4 storms came from year 3 to year 9, and broke nothing."
+}
+
+test "the caption keeps what storms broke apart from what was shed or sawn" {
+  set_time_limit(120s)
+  cut = Cut { year: 50, from: Spot { x: -900, y: 700 }, to: Spot { x: 900, y: 700 } }
+  farm = Example.farm.plan()
+  shed = grown(farm, 50).years.sum(tree => tree.tally.shed)
+  expect describe_life(grown(farm.with_cut(cut).with_storm(50, westerly(100)), 50), 50)
+    .ends_with("lost {shed.with_commas()} shoots to shade, 941 to storms and 994 to the saw.")
 }
 
 // In the open this oak gets just enough light, so in some years its own leaves starve all of it.

@@ -4,13 +4,13 @@ import ../tree/cut { year_at }
 import ../tree/life { Life }
 import ../tree/plan { Garden }
 import ../tree/space { skyward }
-import ../words { describe_garden, describe_life, name_tree }
+import ../words { name_tree, tell_story }
 import ./bark { draw_wood }
 import ./camera { Camera }
 import ./ground { draw_gardener, draw_grass, draw_hills, draw_shadow }
 import ./leaves { draw_leaves, draw_wash }
 import ./losses { draw_fading, draw_ghosts }
-import ./marks { Layer, Point, blank_sheet, in_black, ink, sheet_width }
+import ./marks { Layer, Mark, Point, blank_sheet, in_black, ink, sheet_width }
 import ./masonry { draw_wall, draw_wall_beyond, draw_wall_shade }
 import ./pose { pose }
 import ./sky { draw_sky }
@@ -28,7 +28,8 @@ Style is Json
 
 pub fn draw_portrait(life: Life, time: F64, style: Style) -> List<Layer> {
   camera = Camera.following(life, time)
-  draw_setting(life.plan.garden, camera, style) + draw_tree(life, time, camera, style)
+  garden = life.plan.garden_after(year_at(time))
+  draw_setting(garden, camera, style) + draw_tree(life, time, camera, style)
 }
 
 pub fn draw_setting(garden: Garden, camera: Camera, style: Style) -> List<Layer> {
@@ -64,13 +65,20 @@ pub fn draw_tree(life: Life, time: F64, camera: Camera, style: Style) -> List<La
 }
 
 fn draw_caption(life: Life, year: Int, style: Style) -> Layer {
-  title = if style.title.is_blank() { name_tree(life, year) } else { style.title.trim() }
-  middle = sheet_width / 2.0
-  Layer(ink, 0.9, [
-    :lettering(title, Point(middle, 806.0), 28.0),
-    :lettering(describe_garden(life.plan.garden), Point(middle, 833.0), 17.0),
-    :lettering(describe_life(life, year), Point(middle, 855.0), 17.0),
-  ])
+  story = tell_story(life, year)
+
+  // It spreads both ways from the middle of the margin.
+  start = Point(sheet_width / 2.0, 830.0 - 12.0 * F64(story.size))
+  var marks: List<Mark> = [:lettering(style.title_for(life, year), start, 28.0)]
+  for at, line in story {
+    marks.push(:lettering(line, start.moved(0.0, 27.0 + 22.0 * F64(at)), 17.0))
+  }
+
+  Layer(ink, 0.9, marks)
+}
+
+pub fn Style.title_for(self, life: Life, year: Int) -> Text {
+  if @title.is_blank() { name_tree(life, year) } else { @title.trim() }
 }
 
 fn Style.tint(self, take layers: List<Layer>) -> List<Layer> {

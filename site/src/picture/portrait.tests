@@ -1,13 +1,15 @@
-import ../helpers { aim_at, grown, tended }
-import ../tree/cut { Cut, Spot }
+import ../helpers { aim_at, grown, tended, westerly }
+import ../tree/cut { Cut, Spot, Year }
 import ../tree/examples { Example }
 import ../tree/habit { Habit }
 import ../tree/plan { Plan }
 import ../tree/skeleton { trunk }
 import ../tree/space { origin }
-import ../tree/wall { Wall }
+import ../tree/storm { Storm }
+import ../tree/wall { Side, Wall, WallYears }
 import ../tree/weather { Weather }
 import ./camera { ground_line }
+import ./marks { sheet_height }
 import ./sky { sun_point }
 
 const close_up = Camera { scale: 100.0, foot: 600.0 }
@@ -118,6 +120,96 @@ test "a cut at any age changes no mark of an earlier year's portrait, still or p
   pruned = grown(uncut.plan.with_cut(cut), min(year + 3, 80))
   for time in [1.0, max(F64(year) - 1.25, 1.0), F64(year - 1)] {
     expect draw_portrait(pruned, time, style) == draw_portrait(uncut, time, style)
+  }
+}
+
+// Replans a life that has been grown, as the page does, and grows the other plan afresh too.
+fn expect_same_before(year: Year, life: Life, other: Plan, style: Style) {
+  var replanned = copy life
+  replanned.replan(other)
+  while replanned.age() < min(year + 2, 80) { replanned.grow() }
+  fresh = grown(other, replanned.age())
+  expect replanned.years == fresh.years and fresh.years[..year] == life.years[..year]
+  for time in [1.0, max(F64(year) - 1.25, 1.0), F64(year - 1)] {
+    if year > 1 {
+      expect draw_portrait(fresh, time, style) == draw_portrait(life, time, style)
+    }
+  }
+}
+
+type Change = storm(Storm?) | up(Year?) | down(Year?)
+
+test "a change to a storm or the wall's years changes no earlier year, or mark of its portrait" (
+  garden: Garden,
+  whim: u32,
+  style: Style,
+  change: Change,
+  years_left: Year,
+) {
+  set_time_limit(120s)
+  life = tended(Plan { garden }, whim)
+  var other = copy life.plan
+  (up, down) = (other.wall_years.up, other.wall_years.down)
+  first = match change {
+    :storm(storm) => {
+      year = other.storms.keys().get(years_left % 4) else (81 - years_left)
+      if storm is some(it) { other.storms[year] = it } else { other.storms.swap_remove(year) }
+      year
+    }
+    :up(year) => {
+      if (year else 0) >= (down else 81) { return }
+      other.wall_years = WallYears { up: year, down }
+      min(year else 1, up else 1)
+    }
+    :down(year) => {
+      if (up else 0) >= (year else 81) { return }
+      other.wall_years = WallYears { up, down: year }
+      min(year else 80, down else 80)
+    }
+  }
+
+  expect_same_before(first, life, other, style)
+}
+
+test "Sea cliff keeps its own portraits until a wall goes up, and has none once it's down" {
+  set_time_limit(120s)
+  cliff = Example.cliff.plan()
+  wall = Wall { side: each(Side.west, :east), distance: 30, height: 50 }
+  plan = Plan {
+    garden: Garden { ..cliff.garden, wall },
+    wall_years: WallYears { up: 40, down: 42 },
+  }
+
+  (open, walled) = (grown(cliff, 39), grown(plan, 42))
+  for year in 1..=39 {
+    expect draw_portrait(walled, F64(year), Style {}) == draw_portrait(open, F64(year), Style {})
+  }
+
+  stone = draw_wall(wall, close_up)[0].color
+  expect [39.0, 40.0, 41.0, 42.0].map(
+    time => draw_portrait(walled, time, Style {}).any(it => it.color == stone)
+  ) == [false, true, true, false]
+}
+
+test "the caption fits under the grass with room to spare, however many storms there are" {
+  set_time_limit(120s)
+  weather = Weather { sun_angle: -70, sunshine: 100, wind: 60 }
+  var plan = Plan {
+    garden: Garden { weather, wall: Wall { side: :west }, threshold: 20 },
+    cuts: Example.pollard.plan().cuts,
+    wall_years: WallYears { up: 10, down: 60 },
+  }
+
+  for year in reverse 1..=80 by each(1, 20, 30) { plan.storms[year] = westerly(160) }
+  life = grown(plan, 80)
+  for year in 1..=80 {
+    for mark in draw_caption(life, year, Style {}).marks {
+      :lettering(text, center, size) = mark else panic("a caption is all lettering")
+
+      // An italic letter is under half as wide as its size, on average.
+      expect F64(text.char_count()) * size / 2.0 < sheet_width - 80.0
+      expect ground_line + 25.0 < center.y - size and center.y + size / 2.0 < sheet_height
+    }
   }
 }
 

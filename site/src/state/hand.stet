@@ -55,7 +55,7 @@ pub live aimed_cut = aim()
 
 fn find_handle() -> Handle? {
   if @job != :plant { return none }
-  handle_at(try @pointer, planner.garden, @framing)
+  handle_at(try @pointer, playback.garden, @framing)
 }
 
 fn find_target() -> Size? {

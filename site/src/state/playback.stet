@@ -18,6 +18,10 @@ var wanted = if @is_playing { 1.0 } else { F64(last_year) }
 pub live time = min(@wanted, F64(@life.age()))
 pub live year: Year = year_at(@time)
 pub live wanted_year: Year = year_at(@wanted)
+
+// The garden in the year on show. It follows the controls without waiting for the tree to regrow.
+pub live garden = planner.plan.garden_after(@year)
+
 pub live is_out_of_date = @life.plan != planner.plan
 
 // Whether the picture has yet to reach the plan and the year that she asked for.

@@ -8,11 +8,10 @@ import ../picture/notes { draw_cut_line, trace_route }
 import ../picture/portrait { draw_setting, draw_tree }
 import ../picture/pose { trace_shoots }
 import ../state/hand
-import ../state/planner
 import ../state/playback
 import ../state/studio
 import ../tree/cut { shoots_doomed }
-import ../words { describe_life, describe_limb, explain_darkness, name_tree }
+import ../words { describe_limb, explain_darkness, name_tree, tell_story }
 
 pub view Sheet() {
   <div
@@ -47,12 +46,12 @@ pub view Sheet() {
 
 view Setting() {
   task repaint {
-    restart on planner.garden, hand.framing, studio.style
+    restart on playback.garden, hand.framing, studio.style
 
     await next_draw()
     paint(
       document.element("canvas#setting"),
-      draw_setting(planner.garden, hand.framing, studio.style),
+      draw_setting(playback.garden, hand.framing, studio.style),
     )
   }
 
@@ -76,7 +75,7 @@ view Subject() {
     width="1800"
     height="1320"
     role="img"
-    aria-label="{name_tree(playback.life, playback.year)}. {describe_life(playback.life, playback.year)}"
+    aria-label="{name_tree(playback.life, playback.year)}. {tell_story(playback.life, playback.year)[1..].join(" ")}"
   ></canvas>
 }
 

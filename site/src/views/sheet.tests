@@ -5,7 +5,7 @@ import ../picture/marks { Point }
 import ../tree/examples { Example }
 import ../tree/plan { Garden, Plan }
 import ../tree/space { Vec }
-import ../tree/wall { Wall }
+import ../tree/wall { Wall, WallYears }
 
 with test_tabs
 
@@ -33,6 +33,21 @@ test "the wall can be dragged to the other side and raised, as one step" {
   expect saved_plan(tab).garden.wall == Wall { side: :east, distance: 30, height: 45 }
   tab.click("Undo")
   expect saved_plan(tab) == walled
+}
+
+test "the wall is only shown, and can only be dragged, while it stands, and keeps its years" {
+  set_time_limit(120s)
+  plan = Plan { ..walled, wall_years: WallYears { up: 8, down: 11 } }
+  life = grown(plan, 11)
+  (year, is_standing) = each((7, false), (8, true), (10, true), (11, false))
+  camera = Camera.following(life, F64(year))
+  (stone, higher) = (camera.point(Vec(-2.2, 2.0, 0.0)), camera.point(Vec(-2.2, 3.0, 0.0)))
+  tab = open_at(year, plan: plan)
+  expect (color_of(tab, "#setting", stone).b < 200) == is_standing
+  drag(tab, stone, higher)
+  tab.pointer_up()
+  expect saved_plan(tab).garden.wall.height == (if is_standing { 40 } else { 30 })
+  expect saved_plan(tab).wall_years == plan.wall_years
 }
 
 test "the sun and its dial follow a drag, and Escape puts them back" {
