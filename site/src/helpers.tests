@@ -59,7 +59,10 @@ fn with_hardships(take plan: Plan, whim: u32) -> Plan {
 
   up = dice.below(80)
   down = up + 1 + dice.below(80)
-  if whim % 5 > 2 { plan.wall_years = WallYears { up: Year.of(up), down: Year.of(down) } }
+  if whim % 5 > 2 {
+    plan.wall_years = WallYears { up: Year.of(up), down: Year.of(down) }
+  }
+
   plan
 }
 

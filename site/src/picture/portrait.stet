@@ -4,6 +4,8 @@ import ../tree/cut { year_at }
 import ../tree/life { Life }
 import ../tree/plan { Garden }
 import ../tree/space { skyward }
+import ../tree/storm { Storm }
+import ../tree/weather { strongest_wind }
 import ../words { name_tree, tell_story }
 import ./bark { draw_wood }
 import ./camera { Camera }
@@ -14,7 +16,8 @@ import ./marks { Layer, Mark, Point, blank_sheet, in_black, ink, sheet_width }
 import ./masonry { draw_wall, draw_wall_beyond, draw_wall_shade }
 import ./pose { pose }
 import ./sky { draw_sky }
-import ./stubs { draw_saw_marks, draw_snags }
+import ./stubs { draw_breaks, draw_saw_marks, draw_snags }
+import ./tempest { draw_tempest }
 
 // How the gardener wants her tree drawn. None of this changes how it grows.
 pub data Style {
@@ -28,19 +31,27 @@ Style is Json
 
 pub fn draw_portrait(life: Life, time: F64, style: Style) -> List<Layer> {
   camera = Camera.following(life, time)
-  garden = life.plan.garden_after(year_at(time))
-  draw_setting(garden, camera, style) + draw_tree(life, time, camera, style)
+  year = year_at(time)
+  (garden, storm) = (life.plan.garden_after(year), life.plan.storms.get(year))
+  draw_setting(garden, storm, camera, style) + draw_tree(life, time, camera, style)
 }
 
-pub fn draw_setting(garden: Garden, camera: Camera, style: Style) -> List<Layer> {
+pub fn draw_setting(garden: Garden, storm: Storm?, camera: Camera, style: Style) -> List<Layer> {
+  // A storm takes over the gusts and the grass.
+  var weather = garden.weather
+  if storm is some(it) {
+    weather.wind = if it.from == :west { strongest_wind } else { -strongest_wind }
+  }
+
   var layers: List<Layer> = [blank_sheet()]
-  layers.append(draw_sky(garden.weather))
+  layers.append(draw_sky(weather))
+  if storm is some(it) { layers.append(draw_tempest(it)) }
   layers.append(draw_hills())
   layers.append(draw_wall_shade(garden.wall, garden.weather, camera))
   layers.append(draw_wall_beyond(garden.wall, camera))
   layers.append(draw_wall(garden.wall, camera))
   layers.append(draw_gardener(if garden.wall.side == :east { -2.6 } else { 2.6 }, camera))
-  layers.append(draw_grass(garden.weather))
+  layers.append(draw_grass(weather))
   style.tint(layers)
 }
 
@@ -60,6 +71,7 @@ pub fn draw_tree(life: Life, time: F64, camera: Camera, style: Style) -> List<La
   layers.append(draw_wood(branches, Point(sun.x, -sun.y)))
   layers.append(draw_saw_marks(life.years[year], camera))
   layers.append(draw_leaves(tufts, garden.habit, camera.scale, garden.weather.gale()))
+  layers.append(draw_breaks(life.years[year], camera))
   layers.push(draw_caption(life, year, style))
   style.tint(layers)
 }

@@ -1,4 +1,5 @@
-// What's left of lost limbs: a splintered snag if one was shed, and a clean face if it was sawn.
+// What's left of lost limbs: a dark snag if one was shed, a pale, splintered stub if it was broken,
+// and a clean face if it was sawn.
 import ../tree/luck { luck }
 import ../tree/space { Vec }
 import ../tree/tree { Scar, Tree }
@@ -6,6 +7,7 @@ import ./camera { Camera }
 import ./marks { Layer, Mark, Point, ink }
 
 const sawn_wood = 0xd9a05b
+const torn_wood = 0xfff3cf
 
 // These go behind the wood, so only what sticks out of it shows.
 pub fn draw_snags(tree: Tree, camera: Camera) -> List<Layer> {
@@ -27,6 +29,54 @@ fn draw_snag(scar: Scar, tree: Tree, camera: Camera) -> Mark {
     notch,
     base.moved(-right, -down),
   ])
+}
+
+// A stub as it's seen. `way` is a unit step on the sheet, from its base toward its end.
+data Stub { base: Point, way: Point, length: F64, radius: F64 }
+
+// It's laid flat, so that one that points at the gardener still shows.
+fn Stub.new(scar: Scar, tree: Tree, camera: Camera, length: F64, radius: F64) -> Stub {
+  heading = Vec { ..scar.wood.heading, z: 0.0 }.unit()
+  base = camera.point(tree.skeleton.shoot(scar.on).wood.tip)
+  Stub { base, way: Point(heading.x, -heading.y), length, radius }
+}
+
+// `along` runs from 0 at its base to 1 at its end, and `across` from -1 to 1.
+fn Stub.at(self, along: F64, across: F64) -> Point {
+  (ahead, aside) = (along * @length, across * @radius)
+  @base.moved(@way.x * ahead - @way.y * aside, @way.y * ahead + @way.x * aside)
+}
+
+// These go over the wood and the leaves, and stick out by as much however thick the wood grows.
+pub fn draw_breaks(tree: Tree, camera: Camera) -> List<Layer> {
+  var faces = List<Mark>(), edges = List<Mark>()
+  for scar in tree.scars {
+    if scar.cause != :storm { continue }
+    radius = max(scar.wood.radius * camera.scale * 1.2, 4.5)
+    buried = tree.skeleton.shoot(scar.on).wood.radius * camera.scale
+    stub = Stub(scar, tree, camera, buried + 12.0 + 2.2 * radius, radius)
+    outline = splinter(stub, scar)
+    faces.push(:shape(outline))
+    edges.push(:line(outline, 1.2))
+    for notch in [3, 5] {
+      edges.push(:line([outline[notch], outline[notch].toward(stub.base, 0.45)], 0.5))
+    }
+  }
+
+  [Layer(torn_wood, 1.0, faces), Layer(ink, 0.95, edges)]
+}
+
+// An outline that's torn on the slant, and ends in four spikes.
+fn splinter(stub: Stub, scar: Scar) -> List<Point> {
+  slant = if luck(scar.on, scar.year, 9) < 0.5 { -0.25 } else { 0.25 }
+  var outline: List<Point> = [stub.at(0.0, -0.85), stub.at(0.3, -1.0)]
+  for corner in 0..7 {
+    (across, chance) = (F64(corner) / 3.0 - 1.0, luck(scar.on, scar.year, corner))
+    along = if corner % 2 == 0 { 0.72 + 0.3 * chance } else { 0.45 + 0.1 * chance }
+    outline.push(stub.at(along * (1.0 + slant * across), across))
+  }
+
+  outline + [stub.at(0.3, 1.0), stub.at(0.0, 0.85)]
 }
 
 pub fn draw_saw_marks(tree: Tree, camera: Camera) -> List<Layer> {

@@ -19,8 +19,9 @@ pub live time = min(@wanted, F64(@life.age()))
 pub live year: Year = year_at(@time)
 pub live wanted_year: Year = year_at(@wanted)
 
-// The garden in the year on show. It follows the controls without waiting for the tree to regrow.
+// The setting of the year on show. It follows the controls without waiting for the tree to regrow.
 pub live garden = planner.plan.garden_after(@year)
+pub live storm = planner.plan.storms.get(@year)
 
 pub live is_out_of_date = @life.plan != planner.plan
 

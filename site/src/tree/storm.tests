@@ -1,7 +1,6 @@
 import ../helpers { grown, tended, westerly }
 import ./cut { Cut, Spot, Year }
 import ./examples { Example }
-import ./life { Life }
 import ./plain_storm { survivors_of }
 import ./plan { Events, Garden, Plan }
 import ./skeleton { Wood }

@@ -46,12 +46,12 @@ pub view Sheet() {
 
 view Setting() {
   task repaint {
-    restart on playback.garden, hand.framing, studio.style
+    restart on playback.garden, playback.storm, hand.framing, studio.style
 
     await next_draw()
     paint(
       document.element("canvas#setting"),
-      draw_setting(playback.garden, hand.framing, studio.style),
+      draw_setting(playback.garden, playback.storm, hand.framing, studio.style),
     )
   }
 

@@ -1,5 +1,5 @@
 import test_tabs { BrowserTab, css }
-import ../helpers { color_of, grown, open_at, point_to, saved_plan }
+import ../helpers { color_of, grown, open_at, point_to, saved_plan, westerly }
 import ../picture/camera { Camera }
 import ../picture/marks { Point }
 import ../tree/examples { Example }
@@ -48,6 +48,15 @@ test "the wall is only shown, and can only be dragged, while it stands, and keep
   tab.pointer_up()
   expect saved_plan(tab).garden.wall.height == (if is_standing { 40 } else { 30 })
   expect saved_plan(tab).wall_years == plan.wall_years
+}
+
+test "the sky darkens in a storm's year, and clears in the next" {
+  set_time_limit(120s)
+  tab = open_at(4, plan: Plan {}.with_storm(5, westerly(80)))
+  for (year, is_stormy) in [(4, false), (5, true), (6, false)] {
+    tab.type("Year", "{year}")
+    expect (color_of(tab, "#setting", Point(950.0, 80.0)).r < 225) == is_stormy
+  }
 }
 
 test "the sun and its dial follow a drag, and Escape puts them back" {

@@ -1,0 +1,34 @@
+import ../helpers { grown, westerly }
+import ../tree/examples { Example }
+import ./marks { in_black }
+import ./portrait { Style, draw_portrait }
+
+fn corners_of(mark: Mark) -> List<Point> {
+  if mark is :shape(outline) { outline } else { panic("a stub is a shape") }
+}
+
+test "a break leaves a pale, spiked stub, which is over the wood and leaves thirty years on" {
+  set_time_limit(120s)
+  life = grown(Example.farm.plan().with_storm(50, westerly(120)), 80)
+  (found, left) = (grown(Example.farm.plan(), 50).years[50].skeleton, life.years[50].skeleton)
+  year = each(50, 80)
+  (skeleton, camera) = (life.years[year].skeleton, Camera.following(life, F64(year)))
+  stumps = found.living()
+    .filter(id => left.fates[id] is :broken and skeleton.has(found.shoot(id).parent))
+    .map(id => skeleton.shoot(found.shoot(id).parent).wood)
+
+  // Only their own edges and the caption are drawn after them.
+  has_color = each(true, false)
+  faces = draw_portrait(life, F64(year), Style { has_color }).reversed()[2]
+  expect faces.color == (if has_color { torn_wood } else { in_black(torn_wood) })
+  expect faces.marks.size == stumps.size > 0
+  for at, stump in stumps {
+    reaches = corners_of(faces.marks[at]).map(it => it.distance_to(camera.point(stump.tip)))
+    peaks =
+      List.filled_by(reaches.size - 2, it => reaches[it + 1] > max(reaches[it], reaches[it + 2]))
+    expect peaks.count(it => it) >= 3 and reaches.any(it => it > stump.radius * camera.scale + 10.0)
+  }
+
+  expect draw_saw_marks(life.years[year], camera).all(layer => layer.marks.is_empty())
+  expect draw_breaks(life.years[49], camera).all(layer => layer.marks.is_empty())
+}
