@@ -11,6 +11,8 @@
   --leaf: #76843f;
   --rust: #b0692c;
   --red-ink: #b5402a;
+  --storm: #35567f;
+  --stone: #5f5a4e;
   --font-sans: "Iowan Old Style", "Palatino Linotype", Palatino, Georgia, serif;
   --font-heading: var(--font-sans);
   --font-size: 16px;

@@ -68,7 +68,7 @@ test "each job's controls fit a phone" {
   set_time_limit(120s)
   tab = open_at(5)
   tab.resize(360, 740)
-  for job in ["Prune", "Draw", "Plant"] {
+  for job in ["Prune", "Events", "Draw", "Plant"] {
     tab.click(job)
     expect not tab.overflows_horizontally(css("html"))
   }

@@ -18,6 +18,7 @@ const fine_key_step = 4.0
 pub table Job | label: Str {
   plant       | "Plant"
   prune       | "Prune"
+  events      | "Events"
   draw        | "Draw"
 }
 
@@ -85,7 +86,7 @@ fn aim() -> Cut? {
 pub fn take_up(chosen: Job) {
   drop()
   @job = chosen
-  if chosen == :prune { playback.pause() }
+  if chosen is :prune | :events { playback.pause() }
 }
 
 fn point_of(event: PointerEvent) -> Point {

@@ -1,8 +1,10 @@
 // The gardener's plan, and its earlier versions for Undo. Both are kept in the browser.
 import storage
-import ../tree/cut { Cut }
+import ../tree/cut { Cut, Year }
 import ../tree/examples { Example }
 import ../tree/plan { Garden, Plan }
+import ../tree/storm { Storm }
+import ../tree/wall { WallYears, are_in_order }
 import ./steps { load_steps, save_with_steps }
 
 live saved = storage.slot("plan", Example.farm.plan(), on.outside_change: follow_other_tab())
@@ -49,6 +51,35 @@ pub fn remove_cut(index: Size) {
   amend((edit it) => {
     if it.cuts.find(cut) is some(at) { _ = it.cuts.remove(at) }
   })
+}
+
+pub fn add_storm(year: Year, storm: Storm) { amend((edit it) => it = it.with_storm(year, storm)) }
+
+pub fn change_storm(year: Year, change: fn(edit Storm)) {
+  amend((edit it) => {
+    if edit it.storms.get(year) is some(storm) { change(edit storm) }
+  })
+}
+
+pub fn move_storm(from: Year, to: Year) {
+  amend((edit it) => {
+    if it.storms.swap_remove(from) is some(storm) { it.storms[to] = storm }
+  })
+}
+
+pub fn remove_storm(year: Year) { amend((edit it) => _ = it.storms.swap_remove(year)) }
+
+pub fn put_wall_up(up: Year?) {
+  amend((edit it) => date_wall(edit it, up, copy it.wall_years.down))
+}
+
+pub fn take_wall_down(down: Year?) {
+  amend((edit it) => date_wall(edit it, copy it.wall_years.up, down))
+}
+
+// The controls only offer years that are in order, but another tab may have moved the other one.
+fn date_wall(edit next: Plan, up: Year?, down: Year?) {
+  if are_in_order(up, down) { next.wall_years = WallYears { up, down } }
 }
 
 // Saves a change, and any draft, as one step. It starts from the newest saved plan, since a tab

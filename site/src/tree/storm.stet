@@ -19,8 +19,8 @@ const strength_per_centimeter = 2.0
 
 // Where a storm comes from.
 pub table Quarter | label: Str | downwind: F64 {
-  west            | "West"     | 1.0
-  east            | "East"     | -1.0
+  west            | "westerly" | 1.0
+  east            | "easterly" | -1.0
 }
 
 Quarter is Json

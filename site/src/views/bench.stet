@@ -3,6 +3,7 @@ import icons { Icon }
 import widgets/tabs
 import ../state/hand { Job }
 import ../state/planner
+import ./events_panel { EventsPanel }
 import ./planting { Planting }
 import ./portrait_panel { PortraitPanel }
 import ./pruning_panel { PruningPanel }
@@ -43,6 +44,7 @@ pub view Bench() {
       match hand.job {
         :plant => <Planting/>
         :prune => <PruningPanel/>
+        :events => <EventsPanel/>
         :draw => <PortraitPanel/>
       }
     </tabs.Panel>

@@ -4,3 +4,5 @@
 .slider input { min-width: 0; accent-color: var(--primary-text) }
 .reading { color: var(--faint-ink); font-style: italic; text-align: right; white-space: nowrap }
 .unused { opacity: 0.5 }
+.years { display: grid; grid-template-columns: 1fr 1fr; gap: 0.5rem }
+.years label { gap: 0.15rem; font-size: 1rem; font-weight: 400 }

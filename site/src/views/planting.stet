@@ -1,4 +1,4 @@
-// The controls for what holds through a tree's whole life.
+// The controls for the garden.
 import icons { Icon }
 import ../state/hand
 import ../state/planner
@@ -9,6 +9,7 @@ import ../tree/wall { Side }
 import ../tree/weather { lowest_sun, strongest_wind }
 import ../words { describe_sun, describe_wind, meters }
 import ./dial { Dial }
+import ./wall_years { WallDownChoice, WallUpChoice }
 
 pub view Planting() {
   <ExampleChoice/>
@@ -140,6 +141,10 @@ view WallControls() {
       disabled={not @placed.is_built()}
       on.slide={planner.try_out((edit it) => it.wall.height = value)}
     />
+    <div class="years" class.unused={not @placed.is_built()}>
+      <label>"Goes up" <WallUpChoice/></label>
+      <label>"Comes down" <WallDownChoice/></label>
+    </div>
   </section>
 }
 

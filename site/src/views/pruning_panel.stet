@@ -4,6 +4,7 @@ import ../state/planner
 import ../state/playback
 import ../tree/pruning { Outcome, Trim, outcomes }
 import ../tree/tree { extent_of }
+import ./remove_button { RemoveButton }
 
 pub view PruningPanel() {
   live schedule = outcomes(planner.plan, playback.life)
@@ -38,16 +39,6 @@ pub view PruningPanel() {
 }
 
 view ScheduledCut(outcome: Outcome) {
-  var taps = 0
-
-  // The next cut moves up under the pointer, where the rest of a double click would remove it too.
-  // A browser may not count taps, but Stet drops a second one if the first replaced the button.
-  fn remove(event: PointerEvent) {
-    if event.click_count > 1 { return }
-    if event.touch { @taps += 1 }
-    planner.remove_cut(outcome.index)
-  }
-
   <li>
     <Icon name={icons.scissors}/>
     <button class="link" on.click={playback.go_to(outcome.year)}>"Year {outcome.year}"</button>
@@ -58,13 +49,9 @@ view ScheduledCut(outcome: Outcome) {
         some(shoots) => "takes {shoots.with_noun("shoot", "shoots")}"
       }
     </span>
-    <button
-      class="ghost icon small"
-      aria-label="Remove the cut in year {outcome.year}"
-      key={@taps}
-      on.click={remove(event)}
-    >
-      <Icon name={icons.x}/>
-    </button>
+    <RemoveButton
+      label="Remove the cut in year {outcome.year}"
+      on.remove={planner.remove_cut(outcome.index)}
+    />
   </li>
 }
