@@ -27,7 +27,8 @@ test "a year's figures are the difference between its tree and the one before" {
   gained = after.living().count(id => not before.has(id))
   lost = before.living().count(id => not after.has(id))
   expect gained > lost > 0
-  expect tab.texts(css(".tally li")) == ["{gained} shoots grown", "{lost} shed", "0 sawn off"]
+  expect tab.texts(css(".tally li"))
+    == ["{gained} shoots grown", "{lost} shed", "0 broken", "0 sawn off"]
 
   // The chart has two bars a year, whose lengths go by the square root.
   for (bar, shoots) in [(49, gained), (50, lost)] {

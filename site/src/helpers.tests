@@ -117,7 +117,7 @@ pub fn shows_tally_of(tab: BrowserTab, life: Life) -> Bool {
   figures =
     tab.texts(css(".tally li")).map(text => text.cut(' ').0.replace(",", "").to_int() else -1)
   tab.texts(css(".timeline h2")) == ["Year {life.age()}"]
-    and figures == [tally.grown, tally.shed, tally.cleared + tally.sawn.sum()]
+    and figures == [tally.grown, tally.shed, tally.broken, tally.cleared + tally.sawn.sum()]
 }
 
 // A point of the sheet, in the screen's pixels from the sheet's corner.

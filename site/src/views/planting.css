@@ -5,4 +5,5 @@
 .reading { color: var(--faint-ink); font-style: italic; text-align: right; white-space: nowrap }
 .unused { opacity: 0.5 }
 .years { display: grid; grid-template-columns: 1fr 1fr; gap: 0.5rem }
-.years label { gap: 0.15rem; font-size: 1rem; font-weight: 400 }
+.years label { display: flex; align-items: center; gap: 0.4rem; font-size: 1rem; font-weight: 400 }
+.years :global(select) { flex: 1; min-width: 0 }

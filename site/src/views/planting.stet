@@ -142,8 +142,8 @@ view WallControls() {
       on.slide={planner.try_out((edit it) => it.wall.height = value)}
     />
     <div class="years" class.unused={not @placed.is_built()}>
-      <label>"Goes up" <WallUpChoice/></label>
-      <label>"Comes down" <WallDownChoice/></label>
+      <label>"Up" <WallUpChoice/></label>
+      <label>"Down" <WallDownChoice/></label>
     </div>
   </section>
 }

@@ -3,6 +3,8 @@ h2 { font-size: 1.25rem; font-weight: 500; text-align: center }
 
 .grown { --tone: var(--leaf) }
 .shed { --tone: var(--rust) }
+.broken, .storm { --tone: var(--storm) }
+.wall { --tone: var(--stone) }
 .sawn { --tone: var(--red-ink) }
 rect { fill: var(--tone) }
 
@@ -35,6 +37,12 @@ input::-moz-range-thumb {
   border-radius: 2px;
   background: none;
 }
+
+/* A storm's badge is at the top and the wall's at the bottom, since they can share a year. */
+.marker { position: absolute; inset-block: 0; display: flex; justify-content: center; align-items: start; width: 0; pointer-events: none }
+.marker::before { content: ""; position: absolute; inset-block: 0; left: -1px; border-left: 2px dashed var(--tone) }
+.marker.wall { align-items: end }
+.marker span { position: relative; display: grid; flex: none; padding: 1px 2px; border-radius: var(--radius); background: var(--tone); color: var(--paper); font-size: clamp(0.65rem, 2.2cqw, 0.85rem) }
 
 @media (max-width: 32rem) {
   .timeline { grid-template-columns: 6.5rem minmax(0, 1fr); column-gap: 0.6rem }

@@ -1,6 +1,8 @@
 import icons { Icon }
+import ../state/planner
 import ../state/playback
 import ../tree/cut { last_year }
+import ../tree/schedule { Event, list_events }
 import ../tree/tree { Tally }
 
 // The chart gives each year a column 10 wide. Growth rises from this line, and losses hang below
@@ -14,6 +16,7 @@ pub view Timeline() {
     <PlayButton/>
     <div class="track">
       <Chart/>
+      for event in list_events(planner.plan, playback.life) { <Marker event={event}/> }
       <input
         type="range"
         aria-label="Year"
@@ -27,6 +30,7 @@ pub view Timeline() {
     <ul class="tally">
       <li class="grown">"{@tally.grown.with_noun("shoot", "shoots")} grown"</li>
       <li class="shed">"{@tally.shed.with_commas()} shed"</li>
+      <li class="broken">"{@tally.broken.with_commas()} broken"</li>
       <li class="sawn">"{@tally.all_sawn().with_commas()} sawn off"</li>
     </ul>
   </section>
@@ -65,6 +69,24 @@ view Column(x: Int, tally: Tally) {
   <rect class="grown" x={x} y={baseline - @rise} width="8" height={@rise}/>
   <rect class="shed" x={x} y={baseline + 1.0} width="8" height={@fall}/>
   if not tally.sawn.is_empty() { <rect class="sawn" x={x + 2} y="0" width="4" height="56"/> }
+}
+
+// A cut is a plain red bar, so these are a dashed line with a badge.
+view Marker(event: Event) {
+  is_storm = event.kind is :storm(_)
+
+  <span
+    class="marker"
+    class.storm={is_storm}
+    class.wall={not is_storm}
+    style.left="{100.0 * (F64(event.year) - 0.5) / F64(last_year)}%"
+  >
+    <span>
+      <Icon name={if is_storm { icons.cloud_lightning } else { icons.brick_wall }}/>
+      if event.kind == :wall_up { <Icon name={icons.arrow_up}/> }
+      if event.kind == :wall_down { <Icon name={icons.arrow_down}/> }
+    </span>
+  </span>
 }
 
 // Bars go by the square root, so that a sapling's few shoots still show.
