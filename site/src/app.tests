@@ -1,5 +1,6 @@
 import test_tabs { css, open_blank_tab, open_tab, wait }
 import ./helpers { grown, open_at, saved_plan }
+import ./tree/examples { Example }
 import ./tree/plan { Plan }
 
 with test_tabs
@@ -67,7 +68,7 @@ test "a tree that can't grow says what to do, until that's done" {
 
 test "each job's controls fit a phone" {
   set_time_limit(120s)
-  tab = open_at(5)
+  tab = open_at(5, plan: each(Plan {}, Example.survivor.plan()))
   tab.resize(360, 740)
   for job in ["Prune", "Events", "Draw", "Plant"] {
     tab.click(job)

@@ -1,7 +1,8 @@
 // Hard lives to start from.
 import ./cut { Cut, Spot, Year }
 import ./plan { Garden, Plan }
-import ./wall { Wall }
+import ./storm { Storm }
+import ./wall { Wall, WallYears }
 import ./weather { Weather }
 
 pub table Example | label: Str {
@@ -9,6 +10,7 @@ pub table Example | label: Str {
   cliff           | "Sea cliff"
   courtyard       | "Courtyard"
   pollard         | "Pollard"
+  survivor        | "Survivor"
 }
 
 pub fn Example.plan(self) -> Plan {
@@ -17,6 +19,7 @@ pub fn Example.plan(self) -> Plan {
     :cliff => Plan { garden: cliff_cedar }
     :courtyard => Plan { garden: courtyard_elm }
     :pollard => Plan { garden: lane_elm, cuts: [lop(22, 260), lop(40, 300), lop(58, 350)] }
+    :survivor => survivor
   }
 }
 
@@ -43,6 +46,13 @@ const courtyard_elm = Garden {
 }
 
 const lane_elm = Garden { seed: 2, habit: :elm, weather: Weather { sun_angle: 35, wind: -10 } }
+
+const survivor = Plan {
+  garden: Garden { ..farm_oak, wall: Wall { side: :west, distance: 14, height: 50 } },
+  wall_years: WallYears { up: 20, down: 55 },
+}
+  .with_storm(45, Storm { from: :west, speed: 110 })
+  .with_storm(72, Storm { from: :west, speed: 110 })
 
 // Takes off all that's above a height, in centimeters.
 fn lop(year: Year, height: i16) -> Cut {

@@ -1,4 +1,5 @@
 import ../helpers { grown }
+import ../words { tell_story }
 import ./life { Life }
 
 // Changes if any shoot of any year is another, or moves or thickens by a micron.
@@ -26,4 +27,15 @@ test "the first four examples grow the trees that they did before there were sto
   )
 
   expect fingerprint(grown(example.plan(), 80)) == known
+}
+
+test "Survivor's first storm breaks 737 of 2,140 shoots, and the year before tells of none" {
+  set_time_limit(120s)
+  life = grown(Example.survivor.plan(), 72)
+  expect life.years[45].tally.broken == 737 and life.years[45].skeleton.living().size == 2140 - 737
+  story = tell_story(life, 44).join(" ")
+  expect story.contains("A wall 5.0 m high to the west went up in year 20.")
+  expect ["storm", "came down"].all(
+    word => not story.contains(word) and tell_story(life, 72).join(" ").contains(word)
+  )
 }

@@ -196,3 +196,24 @@ test "two open tabs each add to the other's storms" {
   for tab in [first, second] { tab.click("Schedule the storm") }
   expect [first, second].all(tab => listed_years(tab) == ["Year 3", "Year 7"])
 }
+
+test "an example replaces the storms and the wall's years, and Undo brings Survivor's back" {
+  set_time_limit(120s)
+  tab = open_at(45, plan: dark)
+  for step in ["Survivor", "Events"] { tab.click(step) }
+  wait(1s)
+  expect listed_years(tab) == ["Year 20", "Year 45", "Year 55", "Year 72"]
+  expect tab.texts(css(".outcome"))[1] == "storm breaks 737 shoots"
+
+  tab.type("Storm’s side", "easterly")
+  tab.type("Storm’s speed", "80 km/h")
+  tab.click("Replace the storm")
+  expect tab.count(css("li.storm")) == 2
+    and saved_plan(tab).storms[45] == Storm { from: :east, speed: 80 }
+
+  for step in ["Plant", "Pollard", "Events"] { tab.click(step) }
+  expect listed_years(tab) == [] and saved_plan(tab) == Example.pollard.plan()
+  tab.reload()
+  for _ in 0..2 { tab.click("Undo") }
+  expect tab.attribute("Survivor", "aria-pressed") == "true"
+}

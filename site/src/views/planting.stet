@@ -25,7 +25,7 @@ pub view Planting() {
 view ExampleChoice() {
   <section class="group">
     <h2>"Start from"</h2>
-    <div class="choices">
+    <div class="choices examples">
       for example in Example.all {
         <button
           aria-pressed={planner.plan == example.plan()}
