@@ -19,7 +19,7 @@ header p { color: var(--faint-ink); font-style: italic }
   main {
     grid-template-columns: minmax(0, 1fr);
     grid-template-rows: none;
-    grid-template-areas: "title" "sheet" "timeline" "bench";
+    grid-template-areas: "title" "sheet" "caption" "timeline" "bench";
     align-content: start;
     padding: 0.75rem;
   }

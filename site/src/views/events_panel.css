@@ -6,3 +6,4 @@ li.storm { color: var(--storm) }
 .link { color: inherit; text-decoration: underline }
 .outcome, .fields { color: var(--ink) }
 .fields { grid-column: 1 / -1; display: grid; grid-auto-flow: column; grid-auto-columns: minmax(0, 1fr); align-items: center; gap: 0.3rem }
+.fields select { padding-inline: 0.5rem 1.7rem }

@@ -86,7 +86,7 @@ view StormRow(event: Event) {
     >
       for year in 1..=last_year {
         if year == event.year or not planner.plan.storms.has(year) {
-          <option value={year}>"in year {year}"</option>
+          <option value={year}>"year {year}"</option>
         }
       }
     </select>

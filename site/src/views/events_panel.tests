@@ -76,7 +76,8 @@ test "the controls offer every year and speed that's allowed, and no other" {
   years = List.filled_by(80, at => "in year {at + 1}")
   expect choices(tab, "The wall goes up") == ["from the start"] + years[..24]
   expect choices(tab, "The wall comes down") == years[20..] + ["never"]
-  expect choices(tab, "Year of the storm in year 30") == years[..19] + years[20..]
+  expect choices(tab, "Year of the storm in year 30")
+    == (years[..19] + years[20..]).map(it => it.replace("in ", ""))
   expect choices(tab, "Storm’s speed") == List.filled_by(17, at => "{80 + 5 * at} km/h")
 
   tab.type("The wall comes down", "never")
@@ -91,7 +92,7 @@ test "each change to an event is saved as one step, which Undo takes back after 
   set_time_limit(120s)
   only_later = Plan { ..eventful, storms: walled.with_storm(30, westerly(100)).storms }
   (control, typed, changed) = each(
-    ("Year of the storm in year 20", "in year 70", only_later.with_storm(70, westerly(90))),
+    ("Year of the storm in year 20", "year 70", only_later.with_storm(70, westerly(90))),
     ("Speed of the storm in year 20", "155 km/h", eventful.with_storm(20, westerly(155))),
     (
       "Side of the storm in year 20",
@@ -178,7 +179,7 @@ test "a tab that slept through another's changes keeps them, and the wall's year
       newer.with_storm(20, Storm { from: :east, speed: 80 }),
     ),
     ("Speed of the storm in year 30", "80 km/h", newer),
-    ("Year of the storm in year 30", "in year 31", newer),
+    ("Year of the storm in year 30", "year 31", newer),
   )
 
   tab = open_events(3, eventful)

@@ -14,6 +14,7 @@ canvas { position: relative; grid-area: 1 / 1; width: 100%; height: auto; transi
 
 .crosshair {
   position: absolute;
+  top: 0;
   display: grid;
   translate: -50% -50%;
   font-size: 1.75rem;
@@ -32,6 +33,22 @@ canvas { position: relative; grid-area: 1 / 1; width: 100%; height: auto; transi
   color: var(--red-ink);
   text-align: center;
   pointer-events: none;
+}
+
+.caption { display: none }
+
+@media (max-width: 56rem), (max-height: 32rem) {
+  /* This crops off the sheet's own caption. */
+  canvas { aspect-ratio: 1200 / 770; object-fit: cover; object-position: top }
+  .caption { display: block; margin-top: -0.75rem; padding: 0.3rem 0.6rem 0.5rem; background: var(--paper); font-style: italic; text-align: center; overflow-wrap: anywhere }
+  .caption h2 { font-size: 1.1rem; font-weight: 400; line-height: 1.4 }
+  .caption p { font-size: 0.875rem; line-height: 1.25 }
+}
+
+/* It keeps room for the story to lengthen, so that the controls below stay still as the years go by. */
+@media (max-width: 32rem) {
+  .caption p { min-height: 4lh }
+  .caption.long p { min-height: 6lh }
 }
 
 /* On a phone, the picture stays in view above the controls that change it. */

@@ -3,7 +3,7 @@
 import browser
 import icons { Icon }
 import ../paint { paint }
-import ../picture/marks { Layer, red_ink, sheet_height, sheet_width }
+import ../picture/marks { Layer, red_ink, sheet_width }
 import ../picture/notes { draw_cut_line, trace_route }
 import ../picture/portrait { draw_setting, draw_tree }
 import ../picture/pose { trace_shoots }
@@ -36,11 +36,20 @@ pub view Sheet() {
       <span
         class="crosshair"
         style.left="{100.0 * point.x / sheet_width}%"
-        style.top="{100.0 * point.y / sheet_height}%"
+        style.margin-top="{100.0 * point.y / sheet_width}%"
       >
         <Icon name={icons.crosshair}/>
       </span>
     }
+  </div>
+  <Caption/>
+}
+
+// On a phone the sheet's lettering is too small to read, so this takes its place.
+view Caption() {
+  <div class="caption" class.long={not playback.life.plan.storms.is_empty()}>
+    <h2>{studio.style.title_for(playback.life, playback.year)}</h2>
+    <p>{tell_story(playback.life, playback.year).join(" ")}</p>
   </div>
 }
 

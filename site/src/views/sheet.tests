@@ -1,4 +1,4 @@
-import test_tabs { BrowserTab, css }
+import test_tabs { BrowserTab, css, wait }
 import ../helpers { color_of, grown, open_at, point_to, saved_plan, westerly }
 import ../picture/camera { Camera }
 import ../picture/marks { Point }
@@ -6,6 +6,7 @@ import ../tree/examples { Example }
 import ../tree/plan { Garden, Plan }
 import ../tree/space { Vec }
 import ../tree/wall { Wall, WallYears }
+import ../words { tell_story }
 
 with test_tabs
 
@@ -57,6 +58,36 @@ test "the sky darkens in a storm's year, and clears in the next" {
     tab.type("Year", "{year}")
     expect (color_of(tab, "#setting", Point(950.0, 80.0)).r < 225) == is_stormy
   }
+}
+
+test "a phone shows the whole caption in text that can be read, and the timeline stays put" {
+  set_time_limit(120s)
+  tab = open_at(1, plan: Example.survivor.plan())
+  expect not tab.is_visible(css(".caption"))
+  (width, height) = each((360, 740), (932, 430))
+  tab.resize(width, height)
+  start = tab.bounding_box(css(".timeline")).y
+  tab.type("Year", "80")
+  wait(1s)
+  story = tell_story(grown(Example.survivor.plan(), 80), 80).join(" ")
+  expect tab.is_visible("Oak, 80 years old") and tab.is_visible(story)
+
+  // The sheet's lettering would have under 25 square pixels for each character.
+  text = tab.bounding_box(css(".caption p"))
+  expect text.width * text.height / F64(story.size) > 90.0
+  expect not tab.overflows_horizontally(css("html"))
+  if width == 360 { expect tab.bounding_box(css(".timeline")).y == start }
+}
+
+test "on a phone, the crosshair and the pointer still land where they should on the sheet" {
+  set_time_limit(120s)
+  tab = open_at(10, plan: walled)
+  tab.resize(360, 740)
+  tab.press_in(css(".sheet"), "down")
+  (sheet, mark) = (tab.bounding_box(css(".sheet")), tab.bounding_box(css(".crosshair")))
+  expect (mark.y + mark.height / 2.0 - sheet.y - 456.0 * sheet.width / 1200.0).abs() < 1.0
+  drag(tab, Point(600.0, 85.0), Point(330.0, 154.0))
+  expect tab.value("Sun") == "-30"
 }
 
 test "the sun and its dial follow a drag, and Escape puts them back" {
