@@ -102,7 +102,7 @@ test "a felled trunk has a sawn face, and only shed limbs leave snags" {
   cut = Cut { year: 40, from: Spot { x: -900, y: 36 }, to: Spot { x: 900, y: 36 } }
   life = grown(Plan { cuts: [cut] }, 40)
   expect [39, 40].map(year => draw_saw_marks(life.years[year], close_up)[1].marks.size) == [0, 1]
-  expect [39, 40].map(year => draw_snags(life.years[year], close_up)[0].marks.is_empty())
+  expect [39, 40].map(year => draw_snags(life.years[year], close_up).all(it => it.marks.is_empty()))
     == [false, true]
 }
 

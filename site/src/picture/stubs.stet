@@ -1,5 +1,5 @@
-// What's left of lost limbs: a dark snag if one was shed, a pale, splintered stub if it was broken,
-// and a clean face if it was sawn.
+// What's left of lost limbs: a weathered snag if one was shed, a pale, splintered stub if it was
+// broken, and a clean face if it was sawn.
 import ../tree/luck { luck }
 import ../tree/space { Vec }
 import ../tree/tree { Scar, Tree }
@@ -7,29 +7,11 @@ import ./camera { Camera }
 import ./marks { Layer, Mark, Point, ink }
 
 const sawn_wood = 0xd9a05b
+const weathered_wood = 0x9d927c
 const torn_wood = 0xfff3cf
 
-// These go behind the wood, so only what sticks out of it shows.
-pub fn draw_snags(tree: Tree, camera: Camera) -> List<Layer> {
-  snags = tree.scars.filter(scar => scar.cause == :shade)
-  [Layer(ink, 0.9, snags.map(scar => draw_snag(scar, tree, camera)))]
-}
-
-fn draw_snag(scar: Scar, tree: Tree, camera: Camera) -> Mark {
-  parent = tree.skeleton.shoot(scar.on).wood
-  length = parent.radius + min(scar.wood.radius * (6.0 + 14.0 * luck(scar.on, scar.year, 0)), 0.9)
-  base = camera.point(parent.tip)
-  end = camera.point(parent.tip.plus(scar.wood.heading, times: length))
-  radius = scar.wood.radius * camera.scale * 1.3
-  (right, down) = (scar.wood.heading.y * radius, scar.wood.heading.x * radius)
-  notch = base.toward(end, 0.8).moved(-right * 0.7, -down * 0.7)
-  :shape([
-    base.moved(right, down),
-    end.moved(right * 0.5, down * 0.5),
-    notch,
-    base.moved(-right, -down),
-  ])
-}
+// A snag that's any thinner on the sheet is solid ink, as a twig is.
+const least_radius_with_grain = 2.2
 
 // A stub as it's seen. `way` is a unit step on the sheet, from its base toward its end.
 data Stub { base: Point, way: Point, length: F64, radius: F64 }
@@ -45,6 +27,55 @@ fn Stub.new(scar: Scar, tree: Tree, camera: Camera, length: F64, radius: F64) ->
 fn Stub.at(self, along: F64, across: F64) -> Point {
   (ahead, aside) = (along * @length, across * @radius)
   @base.moved(@way.x * ahead - @way.y * aside, @way.y * ahead + @way.x * aside)
+}
+
+// These go behind the wood, so only what sticks out of it shows.
+pub fn draw_snags(tree: Tree, camera: Camera) -> List<Layer> {
+  var solid = List<Mark>(), faces = List<Mark>(), grain = List<Mark>()
+  for scar in tree.scars {
+    if scar.cause != :shade { continue }
+    parent = tree.skeleton.shoot(scar.on).wood
+    length = parent.radius + min(scar.wood.radius * (6.0 + 14.0 * luck(scar.on, scar.year, 0)), 0.9)
+    base = camera.point(parent.tip)
+    end = camera.point(parent.tip.plus(scar.wood.heading, times: length))
+    radius = scar.wood.radius * camera.scale * 1.3
+    if radius < least_radius_with_grain {
+      solid.push(draw_thin_snag(base, end, scar.wood.heading, radius))
+    } else {
+      stub = Stub(scar, tree, camera, base.distance_to(end), radius)
+      outline = worn_corners.map(((along, across)) => stub.at(along, across))
+      faces.push(:shape(outline))
+      grain.append(draw_grain(stub, scar) + [:line(outline, 1.1)])
+    }
+  }
+
+  [Layer(ink, 0.9, solid), Layer(weathered_wood, 1.0, faces), Layer(ink, 0.9, grain)]
+}
+
+fn draw_thin_snag(base: Point, end: Point, heading: Vec, radius: F64) -> Mark {
+  (right, down) = (heading.y * radius, heading.x * radius)
+  notch = base.toward(end, 0.8).moved(-right * 0.7, -down * 0.7)
+  :shape([
+    base.moved(right, down),
+    end.moved(right * 0.5, down * 0.5),
+    notch,
+    base.moved(-right, -down),
+  ])
+}
+
+// A thick snag's outline, which has rotted blunt.
+const worn_corners = [
+  (0.0, -0.85), (0.45, -0.8), (0.8, -0.7), (0.86, -0.35), (0.82, -0.05), (1.0, 0.3), (0.96, 0.65),
+  (0.5, 0.8), (0.0, 0.85),
+]
+
+fn draw_grain(stub: Stub, scar: Scar) -> List<Mark> {
+  lines = (stub.radius * 0.5).to_int_clamped(1, 20)
+  List.filled_by(lines, line => {
+    across = 1.4 * (F64(line) + 0.5) / F64(lines) - 0.7
+    (from, to) = (0.4 * luck(scar.on, line, 1), 0.55 + 0.25 * luck(scar.on, line, 2))
+    Mark.line([stub.at(from, across), stub.at(to, across * 0.8)], 0.6)
+  })
 }
 
 // These go over the wood and the leaves, and stick out by as much however thick the wood grows.

@@ -1,5 +1,8 @@
 import ../helpers { grown, westerly }
 import ../tree/examples { Example }
+import ../tree/skeleton { Wood }
+import ../tree/space { up }
+import ../tree/tree { seedling }
 import ./marks { in_black }
 import ./portrait { Style, draw_portrait }
 
@@ -31,4 +34,13 @@ test "a break leaves a pale, spiked stub, which is over the wood and leaves thir
 
   expect draw_saw_marks(life.years[year], camera).all(layer => layer.marks.is_empty())
   expect draw_breaks(life.years[49], camera).all(layer => layer.marks.is_empty())
+}
+
+test "a thin snag is solid ink, and a thick one is gray wood with an edge and a grain" {
+  (radius, counts) = each((0.015, [1, 0, 0]), (0.02, [0, 1, 2]), (0.1, [0, 1, 7]))
+  wood = Wood { tip: up, heading: up, length: 0.2, radius }
+  tree = Tree { ..seedling(), scars: [Scar { on: 0, wood, year: 1, cause: :shade }] }
+  layers = draw_snags(tree, Camera { scale: 100.0, foot: 600.0 })
+  expect layers.map(layer => Int(layer.marks.size)) == counts
+  expect not [ink, torn_wood, sawn_wood].has(layers[1].color)
 }
