@@ -2,6 +2,7 @@
 import math { pi, tau }
 import ../tree/habit { Habit }
 import ../tree/luck { luck, wobble }
+import ../tree/skeleton { trunk }
 import ./marks { Layer, Mark, Point }
 import ./pose { Part }
 
@@ -9,6 +10,10 @@ const sunlit_green = 0x76843f
 const shaded_green = 0x2f4a36
 const rust = 0xb0692c
 const sunlit_from = 48
+
+// A crown is sparse up to this many tufts, and full from that many.
+const sparse_tufts = 150
+const full_tufts = 450
 
 // A leaf's size is in meters, and is larger than life. It points within `spread` of `angle`, which
 // is in radians clockwise from straight up.
@@ -38,12 +43,16 @@ fn draw_puddle(tuft: Part, scale: F64) -> Mark {
 // `gale` is the wind toward the right, from -1 to 1.
 pub fn draw_leaves(tufts: [Part], habit: Habit, scale: F64, gale: F64) -> List<Layer> {
   shape = leaf_shape(habit)
+
+  // Stalks aren't drawn, so leaves only stand off from their twigs in a crown that hides the gaps.
+  fullness = (F64(tufts.size - sparse_tufts) / F64(full_tufts - sparse_tufts)).clamp(0.0, 1.0)
   by_color(tufts, 0.7, (tuft, edit marks) => {
     for leaf in 1..=3 {
       angle = shape.angle + shape.spread * wobble(tuft.id, leaf, 0)
       way = Point(angle.sin() + 0.4 * gale, -angle.cos())
-      stalk = shape.width * scale * 2.2 * luck(tuft.id, leaf, 1)
-      start = tuft.base.toward(tuft.tip, F64(leaf - 1) / 2.0).moved(way.x * stalk, way.y * stalk)
+      stalk = fullness * shape.width * scale * 2.2 * luck(tuft.id, leaf, 1)
+      along = if tuft.id == trunk { F64(leaf + 2) / 5.0 } else { F64(leaf - 1) / 2.0 }
+      start = tuft.base.toward(tuft.tip, along).moved(way.x * stalk, way.y * stalk)
       marks.push(draw_leaf(start, way, shape.length * scale, shape.width * scale))
     }
   })

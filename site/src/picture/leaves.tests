@@ -1,0 +1,31 @@
+import ../helpers { grown }
+import ../tree/plan { Garden, Plan }
+import ../tree/weather { Weather }
+import ./camera { Camera, ground_line }
+import ./pose { pose }
+
+fn is_on(part: Part, point: Point) -> Bool {
+  part.base.distance_to(point) + point.distance_to(part.tip) - part.base.distance_to(part.tip)
+    < 1e-6
+}
+
+test "each of a seedling's leaves starts on its wood, and clear of the ground" {
+  // In the darker garden it never grows.
+  garden = Garden {
+    habit: each(Habit.all),
+    threshold: each(30, 60),
+    weather: Weather { sunshine: 10 },
+  }
+
+  life = grown(Plan { garden }, 6)
+  for year in 1..=6 {
+    camera = Camera.following(life, F64(year))
+    tufts = pose(life, F64(year), camera).flat_map(it => it.parts.filter(part => part.is_leafy))
+    leaves = draw_leaves(tufts, garden.habit, camera.scale, 0.75).flat_map(layer => layer.marks)
+    expect leaves.size == 3 * tufts.size > 0
+    for leaf in leaves {
+      :shape([start, ..]) = leaf else panic("a leaf is a shape")
+      expect tufts.any(tuft => is_on(tuft, start)) and start.y < ground_line - 10.0
+    }
+  }
+}
