@@ -44,6 +44,7 @@ pub fn Life.replan(edit self, take plan: Plan) {
   var kept = 1
   while kept < @years.size
       and plan.garden_after(kept - 1) == @plan.garden_after(kept - 1)
+      and plan.garden_after(kept) == @plan.garden_after(kept)
       and plan.events_in(kept) == @plan.events_in(kept) {
     kept += 1
   }
@@ -57,7 +58,52 @@ pub proof fn a_cut_changes_no_earlier_year(uncut: Life, pruned: Life, cut: Cut, 
   require year < cut.year, year <= uncut.age(), year <= pruned.age()
   claim identical(pruned.years[year], uncut.years[year])
 
-  if year > 0 { a_cut_changes_no_earlier_year(uncut, pruned, cut, year - 1) }
+  if year > 0 {
+    prove pruned.plan.storms.get(year) == uncut.plan.storms.get(year)
+    prove pruned.plan.cuts_in(year) == uncut.plan.cuts_in(year)
+    prove identical(pruned.plan.events_in(year), uncut.plan.events_in(year))
+    a_cut_changes_no_earlier_year(uncut, pruned, cut, year - 1)
+  }
+}
+
+// This covers adding a storm, changing it and removing it.
+pub proof fn a_storm_changes_no_earlier_year(one: Life, other: Life, changed: Year, year: Size) {
+  require other.plan == Plan { ..one.plan, storms: other.plan.storms }
+  require every earlier: Year {
+    if earlier < changed {
+      other.plan.storms.get(earlier) == one.plan.storms.get(earlier)
+    }
+  }
+
+  require year < changed, year <= one.age(), year <= other.age()
+  claim identical(other.years[year], one.years[year])
+
+  if year > 0 {
+    a_storm_changes_no_earlier_year(one, other, changed, year - 1)
+  }
+}
+
+// Each of the wall's years is either the same in both plans, or later than `year` in both.
+pub proof fn moving_the_wall_changes_no_earlier_year(one: Life, other: Life, year: Size) {
+  spec was = one.plan.wall_years
+  spec now = other.plan.wall_years
+
+  require other.plan == Plan { ..one.plan, wall_years: now }
+  require was.up == now.up or year < min(was.up else 0, now.up else 0)
+  require was.down == now.down or year < min(was.down else 81, now.down else 81)
+  require year <= one.age(), year <= other.age()
+
+  claim identical(other.years[year], one.years[year])
+
+  if year > 0 {
+    moving_the_wall_changes_no_earlier_year(one, other, year - 1)
+  }
+}
+
+pub proof fn no_shoot_is_in_a_standing_wall(life: Life, year: Size) {
+  require year <= life.age()
+  require (life.plan.wall_years.up else 0) <= year < (life.plan.wall_years.down else 81)
+  claim stands_clear(life.years[year].skeleton, life.plan.garden.wall)
 }
 
 // A year's tree is the one that would have stood with no cut that year, less what's cut off.

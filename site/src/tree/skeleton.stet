@@ -183,6 +183,17 @@ pub spec fn is_taken(skeleton: Skeleton, is_chosen: [Bool], id: Int) -> Bool {
     and (is_chosen[id] or is_taken(skeleton, is_chosen, skeleton.shoot(id).parent))
 }
 
+pub proof fn choosing_more_takes_more(skeleton: Skeleton, fewer: [Bool], more: [Bool], id: Size) {
+  require fewer.size == more.size
+  require every at, is_chosen in fewer { more[at] or not is_chosen }
+  claim if is_taken(skeleton, fewer, id) { is_taken(skeleton, more, id) }
+  decreases id
+
+  if id != trunk and skeleton.has(id) {
+    choosing_more_takes_more(skeleton, fewer, more, skeleton.shoot(id).parent)
+  }
+}
+
 // Whether `after` has lost the chosen shoots and all that grows from them, and is otherwise exactly
 // as it was. Only a shoot that leaves a stub has `cause` as its fate.
 pub spec fn has_lost_just(

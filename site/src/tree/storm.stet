@@ -45,6 +45,16 @@ pub fn Storm.shoots_snapped(self, skeleton: Skeleton, climate: Climate, year: In
     }
   }
 
+  claim every id, is_snapped in result {
+    if id != trunk and skeleton.has(id) {
+      is_snapped == snaps(
+        thickness_of(skeleton, id),
+        limb_exposures(skeleton, climate, @from, year)[id],
+        @speed,
+      )
+    }
+  }
+
   exposures = limb_exposures(skeleton, climate, @from, year)
   List.filled_by(skeleton.fates.size, id => {
     id != trunk and skeleton.has(id) and snaps(thickness_of(skeleton, id), exposures[id], @speed)
@@ -61,6 +71,8 @@ fn snaps(thickness: F64, exposure: F64, speed: Speed) -> Bool {
 
 // The average share of the wind that gets to each living limb's leafy shoots, by id.
 fn limb_exposures(skeleton: Skeleton, climate: Climate, from: Quarter, year: Int) -> List<F64> {
+  claim result.size == skeleton.fates.size
+
   var shares = List.filled(skeleton.fates.size, 0.0), tufts = List.filled(skeleton.fates.size, 0.0)
   for id in find_leafy_shoots(skeleton, year) {
     shares[id] = climate.sheltered(1.0, from.downwind, skeleton.shoot(id).wood.tip)
@@ -71,4 +83,35 @@ fn limb_exposures(skeleton: Skeleton, climate: Climate, from: Quarter, year: Int
   skeleton.add_up_limbs(edit tufts)
   for id in skeleton.living() { shares[id] /= tufts[id] }
   shares
+}
+
+pub proof fn a_stronger_storm_snaps_more(
+  skeleton: Skeleton,
+  climate: Climate,
+  year: Int,
+  weak: Storm,
+  strong: Storm,
+) {
+  require strong.from == weak.from, strong.speed >= weak.speed
+  claim if weak.shoots_snapped(skeleton, climate, year) returns fewer
+      and strong.shoots_snapped(skeleton, climate, year) returns more {
+    every id, is_snapped in fewer { more[id] or not is_snapped }
+  }
+
+  if limb_exposures(skeleton, climate, weak.from, year) returns exposures {
+    prove every id, exposure in exposures {
+      if skeleton.has(id) and snaps(thickness_of(skeleton, id), exposure, weak.speed) {
+        snaps(thickness_of(skeleton, id), exposure, strong.speed)
+      }
+    } by {
+      if skeleton.has(id) {
+        more_wind_still_snaps(thickness_of(skeleton, id), exposure, weak.speed, strong.speed)
+      }
+    }
+  }
+}
+
+proof fn more_wind_still_snaps(thickness: F64, exposure: F64, weak: Speed, strong: Speed) {
+  require strong >= weak
+  claim if snaps(thickness, exposure, weak) { snaps(thickness, exposure, strong) }
 }

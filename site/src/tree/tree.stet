@@ -1,14 +1,16 @@
 // A tree at the end of one year, and how it gets to the end of the next.
 import ./bending { is_upright, stands_clear, thicken_and_bend }
 import ./buds { Season, find_buds, find_leafy_shoots, find_tufts }
-import ./builders { make_room }
+import ./builders { make_room, shoots_in }
 import ./climate { Climate }
 import ./cut { Cut, is_pruned, prune, shoots_doomed }
 import ./growth { grow_shoots }
 import ./limb_light { limb_lights, reaches_limb }
 import ./plan { Events, Garden }
-import ./skeleton { Skeleton, Stick, Wood, trunk }
+import ./skeleton { Skeleton, Stick, Wood, choosing_more_takes_more, has_lost_just, trunk }
 import ./space { Vec, up }
+import ./storm { Storm, a_stronger_storm_snaps_more }
+import ./wall { Wall }
 
 const seedling_height = 0.35
 const smallest_snag = 0.011
@@ -118,6 +120,58 @@ spec fn after_storm(skeleton: Skeleton, garden: Garden, events: Events, year: In
 spec fn after_builders(skeleton: Skeleton, events: Events) -> Skeleton {
   wall = events.new_wall else return skeleton
   make_room(skeleton, wall)
+}
+
+// A storm leaves the tree that a calm year would have, less what it snaps and what grows from that.
+pub proof fn a_storm_takes_just_what_it_snaps(tree: Tree, garden: Garden, storm: Storm) {
+  claim if tree.next_year(garden, Events {}) returns calm
+      and tree.next_year(garden, Events { storm }) returns battered {
+    has_lost_just(
+      calm.skeleton,
+      battered.skeleton,
+      storm.shoots_snapped(calm.skeleton, climate_in(calm.skeleton, garden, calm.year), calm.year),
+      :broken,
+    )
+  }
+}
+
+pub proof fn a_stronger_storm_spares_no_more(
+  tree: Tree,
+  garden: Garden,
+  weak: Storm,
+  strong: Storm,
+  id: Size,
+) {
+  require strong.from == weak.from, strong.speed >= weak.speed
+  claim if tree.next_year(garden, Events {}) returns _
+      and tree.next_year(garden, Events { storm: weak }) returns after_weak
+      and tree.next_year(garden, Events { storm: strong }) returns after_strong {
+    if after_strong.skeleton.has(id) { after_weak.skeleton.has(id) }
+  }
+
+  if tree.next_year(garden, Events {}) returns calm {
+    climate = climate_in(calm.skeleton, garden, calm.year)
+    a_storm_takes_just_what_it_snaps(tree, garden, weak)
+    a_storm_takes_just_what_it_snaps(tree, garden, strong)
+    a_stronger_storm_snaps_more(calm.skeleton, climate, calm.year, weak, strong)
+    if weak.shoots_snapped(calm.skeleton, climate, calm.year) returns fewer
+        and strong.shoots_snapped(calm.skeleton, climate, calm.year) returns more {
+      choosing_more_takes_more(calm.skeleton, fewer, more, id)
+    }
+  }
+}
+
+// The builders come after any storm, and take what would be in the wall and what grows from that.
+pub proof fn builders_take_just_what_is_in_the_way(
+  tree: Tree,
+  garden: Garden,
+  storm: Storm?,
+  wall: Wall,
+) {
+  claim if tree.next_year(garden, Events { storm }) returns found
+      and tree.next_year(garden, Events { storm, new_wall: wall }) returns left {
+    has_lost_just(found.skeleton, left.skeleton, shoots_in(found.skeleton, wall), :sawn)
+  }
 }
 
 fn Tree.after_winter(self, garden: Garden) -> Skeleton {
