@@ -61,7 +61,6 @@ pub proof fn a_cut_changes_no_earlier_year(uncut: Life, pruned: Life, cut: Cut, 
   if year > 0 {
     prove pruned.plan.storms.get(year) == uncut.plan.storms.get(year)
     prove pruned.plan.cuts_in(year) == uncut.plan.cuts_in(year)
-    prove identical(pruned.plan.events_in(year), uncut.plan.events_in(year))
     a_cut_changes_no_earlier_year(uncut, pruned, cut, year - 1)
   }
 }
