@@ -1,6 +1,6 @@
 import json
 import random
-import test_tabs { BrowserTab, TestColor, css, open_blank_tab, wait }
+import test_tabs { BrowserTab, TestColor, becomes_true, css, open_blank_tab, wait }
 import ./picture/marks { Point, sheet_width }
 import ./tree/cut { Cut, Spot, Year }
 import ./tree/life { Life }
@@ -109,6 +109,14 @@ pub fn goes_through(wall: Wall, from: Vec, to: Vec) -> Bool {
 
 pub fn saved_plan(tab: BrowserTab) -> Plan {
   json.try_decode<Plan>(tab.stored(:local, "plan") else "") else panic("no plan is saved")
+}
+
+pub fn save_drawing(tab: BrowserTab) -> List<u8> {
+  saved = tab.downloads().size
+  tab.click("Draw")
+  tab.click("Save the ink drawing")
+  expect becomes_true(5s, () => tab.downloads().size > saved)
+  tab.downloads()[saved].body
 }
 
 // Whether the timeline shows the figures of this life's latest year.

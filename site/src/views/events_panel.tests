@@ -1,6 +1,6 @@
 import json
 import test_tabs { BrowserTab, css, open_tab, wait }
-import ../helpers { dark, open_at, saved_plan, westerly }
+import ../helpers { dark, open_at, save_drawing, saved_plan, westerly }
 import ../tree/examples { Example }
 import ../tree/plan { Garden, Plan }
 import ../tree/wall { Wall, WallYears }
@@ -41,6 +41,18 @@ test "a storm is scheduled in the year that she picked, and listed with what it 
   expect tab.texts(css(".outcome")) == ["storm breaks nothing", "storm breaks 463 shoots"]
   tab.click(css(".link", text: "Year 10"))
   expect tab.value("Year") == "10"
+}
+
+test "the year before a storm has the same saved drawing, and its own year has another" {
+  set_time_limit(300s)
+  tab = open_at(49, plan: Example.farm.plan())
+  drawing = save_drawing(tab)
+  tab.type("Year", "50")
+  for step in ["Events", "Schedule the storm"] { tab.click(step) }
+  tab.type("Year", "49")
+  expect save_drawing(tab) == drawing
+  for step in ["Events", "Schedule the storm"] { tab.click(step) }
+  expect save_drawing(tab) != drawing
 }
 
 test "the wall's years are set beside the wall, and listed with what its builders took" {

@@ -1,6 +1,6 @@
-import test_tabs { BrowserTab, TestColor, becomes_true, css, wait }
+import test_tabs { BrowserTab, TestColor, css, wait }
 import ../helpers {
-  color_of, dark, grown, open_at, point_to, saved_plan, screen_point, shows_tally_of,
+  color_of, dark, grown, open_at, point_to, save_drawing, saved_plan, screen_point, shows_tally_of,
 }
 import ../picture/camera { Camera }
 import ../picture/marks { Point }
@@ -96,14 +96,6 @@ fn sample_sheet(tab: BrowserTab) -> List<TestColor> {
   twigs.map(tip => color_of(tab, "#tree", camera.point(tip)))
     + caption.map(point => color_of(tab, "#tree", point))
     + skirt.map(place => color_of(tab, "#setting", camera.point(place)))
-}
-
-fn save_drawing(tab: BrowserTab) -> List<u8> {
-  saved = tab.downloads().size
-  tab.click("Draw")
-  tab.click("Save the ink drawing")
-  expect becomes_true(5s, () => tab.downloads().size > saved)
-  tab.downloads()[saved].body
 }
 
 test "the year before a cut has the same picture, on the page and in the saved drawing" {
