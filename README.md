@@ -1,6 +1,6 @@
 # Wind and Sun Tree
 
-A web page that grows a tree for eighty years, and draws its portrait in ink. Each year the buds compete for the tree's energy, shaded limbs die and exposed shoots bend.
+A web page that grows a tree for eighty years, and draws its portrait in ink. Each year the buds compete for the tree's energy, shaded limbs die and exposed shoots bend. Storms can break it, and a wall can come and go.
 
 It's written in Stet, whose pages are experimental, and has only been tried in Chromium.
 
@@ -10,21 +10,22 @@ It's written in Stet, whose pages are experimental, and has only been tried in C
 
 ## Using it
 
-- **Plant.** Start from an example or pick a branching habit, turn the dials for sun and wind, and place the wall. You can also drag the sun and the wall in the picture. Escape calls off any drag, until you press again. Point at a limb to see its light and its route to the trunk.
+- **Plant.** Start from an example or pick a branching habit, turn the dials for sun and wind, place the wall, and choose the years in which it goes up and comes down. You can also drag the sun in the picture, and the wall in a year when it stands. Escape calls off any drag, until you press again. Point at a limb to see its light and its route to the trunk.
 - **Prune.** Pick a year on the timeline. Then click a limb, or drag the saw across several. What will fall turns red, and Escape calls it off. A trim button cuts at once. Until the tree has regrown to that year, no cut is added, and the page says so. A double click on a cut's remove button removes just that cut.
-- **Draw.** Give it a title, choose leaves, color and the ghosts of lost limbs, and save the year on show as a PNG.
+- **Events.** Pick a year on the timeline, and schedule a storm. Storms and the wall's changes are listed by year with the shoots that each took, and each can be changed or removed there. On the timeline a storm is a blue cloud, a change to the wall is gray bricks with an arrow, and a cut is a red bar.
+- **Draw.** Give it a title, choose leaves, color and the ghosts of lost limbs, and save the year on show as a PNG. A break leaves a pale, splintered stub, a saw a round face, and shade a dark or gray snag. On a phone, the caption is shown as text under the picture.
 - **Without a mouse.** Tab to the picture. The arrow keys move a crosshair that stands in for the pointer, in finer steps with Shift. When pruning, Space begins a stroke, and Enter cuts.
 
-The tree is regrown after every change, and Regrow plays its life from the start. Undo and Redo cover planting and pruning.
+The tree is regrown after every change, and Regrow plays its life from the start. Undo and Redo cover planting, pruning and events.
 
 The browser keeps your work between visits, with the last 20 steps of whichever tab saved the plan last. So Undo still works after a reload, though Redo starts empty. A tab that's open when another changes the plan loses its steps. The plan always comes first. If the steps can't be read, there's no room for them, or they led to some other plan, it opens without them, and is still saved.
 
 ## The rules, and what's proved
 
-These hold for every setting and any cuts. Their proofs are in site/src/tree.
+These hold for every setting, and any cuts, storms and years of the wall. Their proofs are in site/src/tree.
 
 1. **A limb is shed only after its light stays below the threshold for the set number of years.** It's proved that:
-   - Every shoot that falls, other than by the saw, itself read below the threshold in each of that many years, just before it fell. That includes each twig on a falling limb.
+   - Every shoot that falls, other than to a storm, the wall's builders or her saw, itself read below the threshold in each of that many years, just before it fell. That includes each twig on a falling limb.
    - A limb whose count of such years runs out does fall, unless it's the foot of the trunk.
    - No limb reads less light than a limb that grows from it.
    - In each year after the one in which a shoot sprouts, it reads at least the light on its own leaves, if it has any. So a year in which any of a limb's leaves get the threshold never counts toward shedding it.
@@ -34,7 +35,11 @@ These hold for every setting and any cuts. Their proofs are in site/src/tree.
 2. **Every living twig has exactly one unbroken route to the trunk.** It's proved that there's a route through living wood, and that there's no other. That the drawing shows every living shoot, joined on at its fork, is only tested. (skeleton.stet, route.stet)
 3. **Adding a cut never changes any year before it.** It's proved that the trees of those years are identical with and without the cut, whether they're kept or grown again. That their pictures stay the same, on the page and in the saved PNG, that the page shows the right year, and that a cut gets the year that she picked, are only tested. (life.stet)
 4. **A cut takes the shoots that its line crosses, with all that grows from them, and nothing else.** It's proved that a year's wood is exactly what would have stood with no cut that year, less those shoots. The function that picks the shoots to turn red is proved to pick just those that the cut would take from the tree it's given. The arithmetic of whether a line crosses one shoot is only tested, and so are aiming the saw, painting the red, the stubs, and the count beside each cut. (cut.stet, life.stet)
-5. **No part of a living shoot is in the wall.** It's proved that at the end of every year, each shoot has both of its ends on one side of the wall, or both at least as high as its top. That's about the line along a shoot's middle. Its bark, leaves and stubs may be drawn over the wall, and so may a twig that's moving between two years. That the wall's faces are where the settings say, that a tree can still grow over it, and that wood stays above the ground, are only tested. (wall.stet, bending.stet, life.stet)
+5. **No living shoot is in the wall in any year that ends with it standing.** It's proved that at the end of every such year, each shoot has both of its ends on one side of the wall, or both at least as high as its top. That's about the line along a shoot's middle. Its bark, leaves and stubs may be drawn over the wall, and so may a twig that's moving between two years. That the wall's faces are where the settings say, that a tree can still grow over it, and that wood stays above the ground, are only tested. (wall.stet, bending.stet, builders.stet, life.stet)
+6. **A storm takes only what it snaps and what grows from that, and a stronger one from that side would take all of it too.** Both are proved, of the same tree in the same year. So is that the foot of the trunk and wood under 10 cm thick never snap, and that the wood that's left is exactly as a calm year would have left it. Which thick shoots snap, and so the wind on each limb, is only tested, against a plain model. So are the count of broken shoots, the stubs and their sprouting. (storm.stet, tree.stet)
+7. **Adding, changing or removing a storm never changes an earlier year or its portrait. Nor does moving one of the wall's years, before the earlier of the old and new.** It's proved that the trees of those years are identical, whether they're kept or grown again. That their portraits and captions stay the same is only tested. (life.stet)
+
+It's proved that the wall's builders take the shoots that rule 5 doesn't allow, with all that grows from them, and nothing else. Their count is only tested, and so is that a wall that isn't standing gives no shade or shelter.
 
 It's also proved that the function that divides a year's energy hands all of it out, if any bud wants some, and gives each bud its proportion to within one unit. How light sets a bud's appetite, and how its share becomes shoots, are only tested.
 
@@ -51,12 +56,6 @@ A year's order is shedding, growing and bending, the storm, the wall going up or
 - The wall stands from the start or goes up in a year from 1 to 80, and comes down in a later year or never. While it isn't standing, it gives no shade or shelter, stops no shoot, and isn't in the portrait.
 - Its builders saw off each shoot that would be in it, with all that grows from it. That counts as sawn, but not toward any cut of hers.
 
-These must always hold:
-
-- A storm takes only what it snaps and what grows from that, and a stronger one from that side would take all of it too.
-- Adding, changing or removing a storm never changes an earlier year or its portrait. Nor does moving one of the wall's years, before the earlier of the old and new.
-- No living shoot is in the wall in any year that ends with it standing.
-
 ## How a limb's light is measured
 
 A limb is a shoot with all that grows from it. Light is measured once a year, after the starved limbs have fallen and before anything grows, bends or is sawn. A shoot's light is what gets past the wall and the leaves to its tip, as a percentage of open sky in full sunshine.
@@ -67,21 +66,25 @@ It comes along seven rays. Five from the sky bring 9% each, from overhead and fr
 - The leafy shoots are the ends of the twigs, and any shoots up to three years old, so every limb has one. A twig that trails toward the grass has leaves but no bud, since rabbits eat those.
 - A limb that sprouted this year came too late to be measured. It shows the light of the bud that it grew from, and that year never counts toward shedding it.
 
-## What the brief left open
+## What the brief and the tickets left open
 
 - A bud's appetite goes by the square of its light, and is nothing below the threshold. The habit, the wind and the bud's place on the tree weigh in too. A bud grows two shoots a year at most.
 - Shade and shelter are worked out in the plane of the picture. Leaves shade whatever is behind them, and shelter whatever is downwind in their row of half-meter squares, however far off. Each tuft takes about 1.2% of the wind that's left.
 - A cut is a line in the garden, made at the end of its year. If you change the garden or an earlier cut, it takes whatever crosses that line on the new tree, and the list says if that's nothing.
-- The foot of the trunk is never shed or sawn. A felled tree sprouts again, and a seedling in too dark a place stays a seedling, which the page explains.
+- Removing the wall's going up makes it stand from the start, and removing its coming down makes it stand for good. "No wall" hides both, and keeps their years for when there's a wall again.
+- Scheduling a storm replaces any other in its year. Moving one only offers the years that are free.
+- The caption names up to three storms. With more, it gives their number, their span of years and the worst.
+- The foot of the trunk is never shed, broken or sawn. A felled tree sprouts again, and a seedling in too dark a place stays a seedling, which the page explains.
 
 ## Limits
 
 - A bare shoot is let off a tuft that it hasn't got, which makes it up to about 2% brighter.
 - Bark may overlap the wall, since only a shoot's middle is kept out. That looks like a trunk pressed against it.
+- A page from before storms can open a plan that has them, but drops them and the wall's years when it saves.
 - A browser that's killed may lose its last minute of saves.
 
 ## The code
 
 In site/src, tree/ has the rules, and picture/ turns a tree into layers of marks. Neither has vars or views. paint.stet puts the marks on a canvas, state/ has what the page knows, and views/ has its controls.
 
-The page uses Stet's look, icons, tabs, toasts, tooltips, shortcuts and extra/undo. It leaves out extra/zoomable, since a drag on the picture already saws or moves something, and extra/data_table, since the cuts are a short list with nothing to sort or filter. There's no dialog, since Undo takes back any change to the plan. Stet has no part for a dial or a chart, so those are written here.
+The page uses Stet's look, icons, tabs, toasts, tooltips, shortcuts and extra/undo. It leaves out extra/zoomable, since a drag on the picture already saws or moves something, and extra/data_table, since the cuts and the events are short lists with nothing to sort or filter. The wall's years are two plain selects, and not widgets/range_slider, since a year in eighty is hard to hit with a thumb. There's no dialog, since Undo takes back any change to the plan. Stet has no part for a dial or a chart, so those are written here.
