@@ -6,7 +6,7 @@
 .unused { opacity: 0.5 }
 .years { display: grid; grid-template-columns: 1fr 1fr; gap: 0.5rem }
 .years label { display: flex; align-items: center; gap: 0.4rem; font-size: 1rem; font-weight: 400 }
-.years :global(select) { flex: 1; min-width: 0 }
+.years :global(select) { flex: 1; min-width: 0; padding-inline: 0.5rem 1.7rem }
 
 /* Five names only fit in a row if each has the width that it needs. */
 .examples { display: flex; flex-wrap: wrap }
