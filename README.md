@@ -36,7 +36,7 @@ These hold for every setting, and any cuts, storms and years of the wall. Their 
 3. **Adding a cut never changes any year before it.** It's proved that the trees of those years are identical with and without the cut, whether they're kept or grown again. That their pictures stay the same, on the page and in the saved PNG, that the page shows the right year, and that a cut gets the year that she picked, are only tested. (life.stet)
 4. **A cut takes the shoots that its line crosses, with all that grows from them, and nothing else.** It's proved that a year's wood is exactly what would have stood with no cut that year, less those shoots. The function that picks the shoots to turn red is proved to pick just those that the cut would take from the tree it's given. The arithmetic of whether a line crosses one shoot is only tested, and so are aiming the saw, painting the red, the stubs, and the count beside each cut. (cut.stet, life.stet)
 5. **No living shoot is in the wall in any year that ends with it standing.** It's proved that at the end of every such year, each shoot has both of its ends on one side of the wall, or both at least as high as its top. That's about the line along a shoot's middle. Its bark, leaves and stubs may be drawn over the wall, and so may a twig that's moving between two years. That the wall's faces are where the settings say, that a tree can still grow over it, and that wood stays above the ground, are only tested. (wall.stet, bending.stet, builders.stet, life.stet)
-6. **A storm takes only what it snaps and what grows from that, and a stronger one from that side would take all of it too.** Both are proved, of the same tree in the same year. So is that the foot of the trunk and wood under 10 cm thick never snap, and that the wood that's left is exactly as a calm year would have left it. Which thick shoots snap, and so the wind on each limb, is only tested, against a plain model. So are the count of broken shoots, the stubs and their sprouting. (storm.stet, tree.stet)
+6. **A storm takes only what it snaps and what grows from that, and a stronger one from that side would take all of it too.** Both are proved, of the same tree in the same year. So is that the foot of the trunk and wood under 10 cm thick never snap, and that the wood that's left is exactly as a calm year would have left it. Which thick shoots snap, and so the wind on each limb, is only tested, against a plain model. So are the count of broken shoots, the stubs, their sprouting, and that a storm comes in the year that she picked. (storm.stet, tree.stet)
 7. **Adding, changing or removing a storm never changes an earlier year or its portrait. Nor does moving one of the wall's years, before the earlier of the old and new.** It's proved that the trees of those years are identical, whether they're kept or grown again. That their portraits and captions stay the same is only tested. (life.stet)
 
 It's proved that the wall's builders take the shoots that rule 5 doesn't allow, with all that grows from them, and nothing else. Their count is only tested, and so is that a wall that isn't standing gives no shade or shelter.

@@ -41,7 +41,7 @@ pub fn Storm.shoots_snapped(self, skeleton: Skeleton, climate: Climate, year: In
   claim result.size == skeleton.fates.size
   claim every id, is_snapped in result {
     if is_snapped {
-      id != trunk and skeleton.has(id) and thickness_of(skeleton, id) >= 10.0
+      id != trunk and skeleton.has(id) and 200.0 * skeleton.shoot(id).wood.radius >= 10.0
     }
   }
 
