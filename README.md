@@ -56,6 +56,16 @@ A year's order is shedding, growing and bending, the storm, the wall going up or
 - The wall stands from the start or goes up in a year from 1 to 80, and comes down in a later year or never. While it isn't standing, it gives no shade or shelter, stops no shoot, and isn't in the portrait.
 - Its builders saw off each shoot that would be in it, with all that grows from it. That counts as sawn, but not toward any cut of hers.
 
+## One scale
+
+With "One scale" on, all eighty years are drawn at one scale, with the foot of the trunk at one spot. That goes for the page, Regrow and the saved drawing. The switch starts off, is kept between visits, and isn't a step for Undo.
+
+- **The view is chosen for the tree as planted and then left alone.** That tree is grown to eighty with no cuts and no storms. It has the wall for good if that stands from the start, and otherwise has none. The view is the one that its year 80 has with the switch off. That takes in the furthest that it ever reaches, the gardener and the wall, in 1,060 by 630 of the sheet's 1,200 by 880 units.
+- If the wall would keep that tree a seedling for good, the view takes in the wall and the tree that would grow without it, since she may take the wall down.
+- **Cuts, storms and the wall's years have no say,** apart from whether the wall stands from the start. Otherwise a cut in year 60 would change the portrait of year 20, against rules 3 and 7. So a tree that's kept small has spare sky. Pollard at eighty is drawn at 57% of its size with the switch off.
+- **A year won't fit** if the middle of a living shoot, the gardener or the near end of a standing wall would come within 30 units of the sheet's top or sides. It's then drawn just small enough, with the foot of the trunk at the same spot, and a note on the page says so. The note isn't in the saved drawing.
+- After a change to the garden, the old view stays until the tree has regrown and the new one is found. Saving waits for that. A view that's found during a drag or a stroke of the saw waits until she lets go.
+
 ## How a limb's light is measured
 
 A limb is a shoot with all that grows from it. Light is measured once a year, after the starved limbs have fallen and before anything grows, bends or is sawn. A shoot's light is what gets past the wall and the leaves to its tip, as a percentage of open sky in full sunshine.
