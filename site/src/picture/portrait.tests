@@ -247,3 +247,38 @@ test "any tree's portrait inks every living shoot, in strokes that each start on
 fn spans(left: Point, right: Point, middle: Point) -> Bool {
   left.toward(right, 0.5).distance_to(middle) < 1e-6
 }
+
+// Changes if any layer has another color, or any mark moves by a thousandth of a unit.
+fn fingerprint(layers: [Layer]) -> u32 {
+  var mixed: u32 = 0
+  for layer in layers {
+    for figure in [F64(layer.color), layer.opacity] + layer.marks.flat_map(figures_of) {
+      mixed = mixed *% 1_000_003 +% u32.wrap(Int((figure * 1e3).round()))
+    }
+  }
+
+  mixed
+}
+
+fn figures_of(mark: Mark) -> List<F64> {
+  match mark {
+    :line(points, width) => points.flat_map(point => [point.x, point.y]) + [width]
+    :shape(outline) | :blot(outline) => outline.flat_map(point => [point.x, point.y])
+    :dab(center, size) | :lettering(_, center, size) => [center.x, center.y, size]
+  }
+}
+
+test "the examples have the portraits that they did before there was One scale" {
+  set_time_limit(120s)
+  (example, known) = each(
+    (Example.farm, 0x0eeabbc0),
+    (Example.cliff, 0x87eacb77),
+    (Example.courtyard, 0x5110aefa),
+    (Example.pollard, 0xf7baacca),
+    (Example.survivor, 0xbd13c076),
+  )
+
+  (life, style) = (grown(example.plan(), 80), Style { has_ghosts: true })
+  layers = [1.0, 20.0, 44.5, 80.0].flat_map(time => draw_portrait(life, time, style))
+  expect fingerprint(layers) == known
+}
