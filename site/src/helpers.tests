@@ -2,6 +2,8 @@ import json
 import random
 import test_tabs { BrowserTab, TestColor, becomes_true, css, open_blank_tab, wait }
 import ./picture/marks { Point, sheet_width }
+import ./picture/camera { Camera }
+import ./picture/survey { Survey }
 import ./tree/cut { Cut, Spot, Year }
 import ./tree/life { Life }
 import ./tree/plan { Garden, Plan }
@@ -30,6 +32,15 @@ pub fn grown(plan: Plan, age: Int) -> Life {
   var life = Life(plan)
   for _ in 0..age { life.grow() }
   life
+}
+
+// The view that One scale holds for this life's plan.
+pub fn still_view(life: Life) -> Camera {
+  var survey = Survey(life)
+  loop {
+    if survey.camera() is some(camera) { return camera }
+    survey.grow_for_a_frame()
+  }
 }
 
 // Grows a plan to eighty, and adds cuts on the way, as a gardener would. A generated Cut seldom

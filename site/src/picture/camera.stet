@@ -1,6 +1,8 @@
 import ../tree/cut { last_year, year_at }
 import ../tree/life { Life }
 import ../tree/space { Vec }
+import ../tree/tree { Tree }
+import ../tree/wall { Wall }
 import ./marks { Point, blend, sheet_width }
 
 pub const ground_line = 735.0
@@ -17,14 +19,14 @@ pub data Camera { scale: F64, foot: F64 }
 // wall that's still to come can't change even the framing.
 pub fn Camera.following(life: Life, time: F64) -> Camera {
   year = year_at(time)
-  (from, to) = (fitting(life, year - 1), fitting(life, year))
+  from = Camera.fitting(life.years[year - 1], life.plan.garden_after(year - 1).wall)
+  to = Camera.fitting(life.years[year], life.plan.garden_after(year).wall)
   progress = time - F64(year - 1)
   Camera { scale: blend(from.scale, to.scale, progress), foot: blend(from.foot, to.foot, progress) }
 }
 
 // Takes in the tree and any wall that's standing, and leaves a young tree some sky to grow into.
-fn fitting(life: Life, year: Int) -> Camera {
-  (tree, wall) = (life.years[year], life.plan.garden_after(year).wall)
+pub fn Camera.fitting(tree: Tree, wall: Wall) -> Camera {
   wall_x = (wall.far_face() + 1.0) * wall.side.sign
   wall_height = if wall.is_built() { wall.top() + 1.0 } else { 0.0 }
   (west, east) = (min(min(tree.room.west, wall_x), -3.0), max(max(tree.room.east, wall_x), 3.0))

@@ -6,9 +6,6 @@ import ./planner
 
 const years_a_second = 7.0
 
-// Growing stops for a frame after it has gone over this many shoots, to keep the page responsive.
-const shoots_a_frame = 12_000
-
 pub var life = sapling(planner.plan)
 pub var is_playing = not Window.matches_media("(prefers-reduced-motion: reduce)")
 
@@ -41,18 +38,10 @@ task regrow {
   var next = copy @life
   next.replan(planner.plan)
   loop {
-    grow_for_a_frame(edit next)
+    next.grow_for_a_frame()
     if next.age() >= @year { @life = next }
     if next.age() == last_year { return }
     _ = await Window.next_frame()
-  }
-}
-
-fn grow_for_a_frame(edit next: Life) {
-  var shoots = 0
-  while shoots < shoots_a_frame and next.age() < last_year {
-    next.grow()
-    shoots += next.years[next.age()].skeleton.fates.size
   }
 }
 

@@ -4,6 +4,9 @@ import ./cut { Cut, Year, is_cut_off, is_pruned, last_year }
 import ./plan { Events, Plan }
 import ./tree { Tree, follows, seedling }
 
+// Growing stops for a frame after it has gone over this many shoots, to keep the page responsive.
+const shoots_a_frame = 12_000
+
 pub type Life { pub readonly plan: Plan, pub readonly years: List<Frozen<Tree>> }
   claim 1 <= @years.size <= last_year + 1
   // However the plan has changed, every year that's kept is just what this plan would grow.
@@ -35,6 +38,14 @@ pub fn Life.grow(edit self) {
 
   (garden, events) = (@plan.garden_after(@age()), @plan.events_in(@years.size))
   @years.push(Frozen.of(@years[@age()].next_year(garden, events)))
+}
+
+pub fn Life.grow_for_a_frame(edit self) {
+  var shoots = 0
+  while shoots < shoots_a_frame and @age() < last_year {
+    @grow()
+    shoots += @years[@age()].skeleton.fates.size
+  }
 }
 
 // Takes up another plan, and forgets the years from the first one that it could change.
