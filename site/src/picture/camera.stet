@@ -1,7 +1,7 @@
 import ../tree/cut { last_year, year_at }
 import ../tree/life { Life }
 import ../tree/space { Vec }
-import ../tree/tree { Tree }
+import ../tree/tree { Extent, Tree, extent_of }
 import ../tree/wall { Wall }
 import ./marks { Point, blend, sheet_width }
 
@@ -12,8 +12,19 @@ const room_above = 630.0
 const least_height = 6.0
 const headroom = 2.5
 
+// With One scale, this much of the sheet's edge is kept for bark and leaves.
+const edge = 30.0
+
+// The gardener may stand on either side of the tree.
+const gardeners_room = Extent { west: -3.2, east: 3.2, height: 1.8 }
+
 // `scale` is the length of a meter on the sheet, and `foot` is how far across the tree stands.
 pub data Camera { scale: F64, foot: F64 }
+
+// Holds a still view if there is one, and otherwise follows the tree.
+pub fn Camera.showing(life: Life, time: F64, wall: Wall, still: Camera?) -> Camera {
+  if still is some(view) { view.drawn_back(life, time, wall) } else { Camera.following(life, time) }
+}
 
 // The camera draws back as the tree grows. It never looks at a later year, so a cut, a storm or a
 // wall that's still to come can't change even the framing.
@@ -34,6 +45,37 @@ pub fn Camera.fitting(tree: Tree, wall: Wall) -> Camera {
     max(tree.room.height + headroom * F64(last_year - tree.year) / F64(last_year), least_height)
   scale = min(room_across / (east - west), room_above / max(height, wall_height))
   Camera { scale, foot: sheet_width / 2.0 - scale * (west + east) / 2.0 }
+}
+
+// This view, or if the living wood or the wall's near end won't fit it, one that's just small
+// enough.
+fn Camera.drawn_back(self, life: Life, time: F64, wall: Wall) -> Camera {
+  @taking_in(reach_at(life, time).with_room_for(reach_of(wall)).with_room_for(gardeners_room))
+}
+
+fn Camera.taking_in(self, reach: Extent) -> Camera {
+  across = min((@foot - edge) / -reach.west, (sheet_width - edge - @foot) / reach.east)
+  Camera { scale: min(@scale, min(across, (ground_line - edge) / reach.height)), foot: @foot }
+}
+
+// While a year plays, each tip moves in a straight line from somewhere on the last year's tree.
+fn reach_at(life: Life, time: F64) -> Extent {
+  year = year_at(time)
+  to = extent_of(life.years[year].skeleton)
+  if time == F64(year) { return to }
+
+  (from, progress) = (extent_of(life.years[year - 1].skeleton), time - F64(year - 1))
+  Extent {
+    west: blend(from.west, to.west, progress),
+    east: blend(from.east, to.east, progress),
+    height: blend(from.height, to.height, progress),
+  }
+}
+
+fn reach_of(wall: Wall) -> Extent {
+  if not wall.is_built() { return Extent {} }
+  x = wall.far_face() * wall.side.sign
+  Extent { west: min(x, 0.0), east: max(x, 0.0), height: wall.top() }
 }
 
 pub fn Camera.point(self, place: Vec) -> Point {

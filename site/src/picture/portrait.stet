@@ -29,10 +29,11 @@ pub data Style {
 
 Style is Json
 
-pub fn draw_portrait(life: Life, time: F64, style: Style) -> List<Layer> {
-  camera = Camera.following(life, time)
+// `still` is the view that One scale holds, and is none with the switch off.
+pub fn draw_portrait(life: Life, time: F64, style: Style, still: Camera? = none) -> List<Layer> {
   year = year_at(time)
   (garden, storm) = (life.plan.garden_after(year), life.plan.storms.get(year))
+  camera = Camera.showing(life, time, garden.wall, still)
   draw_setting(garden, storm, camera, style) + draw_tree(life, time, camera, style)
 }
 

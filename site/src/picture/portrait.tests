@@ -1,4 +1,4 @@
-import ../helpers { aim_at, grown, tended, westerly }
+import ../helpers { aim_at, grown, still_view, tended, westerly }
 import ../tree/cut { Cut, Spot, Year }
 import ../tree/examples { Example }
 import ../tree/habit { Habit }
@@ -106,6 +106,12 @@ test "a felled trunk has a sawn face, and only shed limbs leave snags" {
     == [false, true]
 }
 
+// A portrait, and the camera that it would have with One scale, in a view that most trees outgrow.
+fn draw_both_ways(life: Life, time: F64, style: Style) -> (List<Layer>, Camera) {
+  wall = life.plan.garden_after(year_at(time)).wall
+  (draw_portrait(life, time, style), Camera.showing(life, time, wall, close_up))
+}
+
 type YearsLeft = Int where 0 <= it <= 78
 
 test "a cut at any age changes no mark of an earlier year's portrait, still or playing" (
@@ -119,7 +125,7 @@ test "a cut at any age changes no mark of an earlier year's portrait, still or p
   cut = aim_at(uncut.years[year].skeleton, year, whim)
   pruned = grown(uncut.plan.with_cut(cut), min(year + 3, 80))
   for time in [1.0, max(F64(year) - 1.25, 1.0), F64(year - 1)] {
-    expect draw_portrait(pruned, time, style) == draw_portrait(uncut, time, style)
+    expect draw_both_ways(pruned, time, style) == draw_both_ways(uncut, time, style)
   }
 }
 
@@ -132,7 +138,7 @@ fn expect_same_before(year: Year, life: Life, other: Plan, style: Style) {
   expect replanned.years == fresh.years and fresh.years[..year] == life.years[..year]
   for time in [1.0, max(F64(year) - 1.25, 1.0), F64(year - 1)] {
     if year > 1 {
-      expect draw_portrait(fresh, time, style) == draw_portrait(life, time, style)
+      expect draw_both_ways(fresh, time, style) == draw_both_ways(life, time, style)
     }
   }
 }
@@ -281,4 +287,44 @@ test "the examples have the portraits that they did before there was One scale" 
   (life, style) = (grown(example.plan(), 80), Style { has_ghosts: true })
   layers = [1.0, 20.0, 44.5, 80.0].flat_map(time => draw_portrait(life, time, style))
   expect fingerprint(layers) == known
+}
+
+test "at one scale, Hill farm's wall, gardener and foot stay put, and it doubles in height" {
+  set_time_limit(120s)
+  life = grown(Example.farm.plan(), 80)
+  still = still_view(life)
+  setting = draw_setting(life.plan.garden, none, still, Style {})
+  var heights = List<F64>()
+  for time in [1.0, 20.0, 40.0, 80.0] {
+    portrait = draw_portrait(life, time, Style {}, still: still)
+    expect portrait[..setting.size] == setting
+    wood = portrait.first_where(it => it.color == ink and it.opacity == 1.0) else panic("no wood")
+    :shape(stem) = wood.marks[0] else panic("the trunk isn't filled in")
+    expect spans(stem[0], stem[stem.size - 1], Point(still.foot, ground_line))
+    heights.push(ground_line - (bounds(wood).2 else ground_line))
+  }
+
+  expect (heights[1] / heights[3]).is_near(6.0 / 11.7, 0.01)
+}
+
+test "at one scale too, a cut, a storm or the wall's years change no earlier portrait" {
+  set_time_limit(120s)
+  (farm, cliff) = (Example.farm.plan(), Example.cliff.plan())
+  walled = Garden { ..cliff.garden, wall: Wall { side: :east, distance: 60, height: 80 } }
+  wall_in_40 = Plan { garden: walled, wall_years: WallYears { up: 40 } }
+  (one, other) = each(
+    (farm, farm.with_cut(Cut { ..Example.pollard.plan().cuts[0], year: 40 })),
+    (farm, farm.with_storm(40, westerly(160))),
+    (farm, Plan { ..farm, wall_years: WallYears { down: 40 } }),
+    (cliff, wall_in_40),
+    (wall_in_40, Plan { ..wall_in_40, wall_years: WallYears { up: 70 } }),
+  )
+
+  portraits = [one, other].map(plan => {
+    life = grown(plan, 80)
+    still = still_view(life)
+    [1.0, 38.5, 39.0, 40.0].map(time => draw_portrait(life, time, Style {}, still: still))
+  })
+
+  expect portraits[0][..3] == portraits[1][..3] and portraits[0][3] != portraits[1][3]
 }

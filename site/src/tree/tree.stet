@@ -268,7 +268,7 @@ pub fn extent_of(skeleton: Skeleton) -> Extent {
   extent
 }
 
-fn Extent.with_room_for(self, other: Extent) -> Extent {
+pub fn Extent.with_room_for(self, other: Extent) -> Extent {
   Extent {
     west: min(@west, other.west),
     east: max(@east, other.east),
