@@ -28,6 +28,14 @@ pub fn open_at(year: Int, plan: Plan = Plan {}) -> BrowserTab {
   tab
 }
 
+// The same with One scale on, once the view has settled.
+pub fn open_at_one_scale(year: Int, plan: Plan) -> BrowserTab {
+  tab = open_at(year, plan: plan)
+  for step in ["Draw", "One scale", "Plant"] { tab.click(step) }
+  wait(2s)
+  tab
+}
+
 pub fn grown(plan: Plan, age: Int) -> Life {
   var life = Life(plan)
   for _ in 0..age { life.grow() }

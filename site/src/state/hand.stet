@@ -8,6 +8,7 @@ import ../tree/plan { Garden }
 import ../tree/pruning { cut_across, shoot_near }
 import ./planner
 import ./playback
+import ./studio
 
 // These are lengths on the sheet. A stroke that's shorter than `shortest_stroke` is a click.
 const reach = 18.0
@@ -43,7 +44,7 @@ pub live crosshair = if @is_keyed { @pointer } else { none }
 pub live framing = if @grip?.held is some(:handle(_, _, still)) {
   still
 } else {
-  Camera.following(playback.life, playback.time)
+  Camera.showing(playback.life, playback.time, playback.garden.wall, studio.still)
 }
 
 pub live handle = find_handle()

@@ -36,6 +36,12 @@ pub view PortraitPanel() {
       is_on={@style.has_ghosts}
       on.flip={restyle((edit it) => it.has_ghosts = value)}
     />
+    <Switch
+      label="One scale"
+      hint="for all eighty years"
+      is_on={@style.has_one_scale}
+      on.flip={restyle((edit it) => it.has_one_scale = value)}
+    />
   </section>
   <section class="group">
     <button

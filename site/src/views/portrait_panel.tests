@@ -1,6 +1,11 @@
-import test_tabs { becomes_true }
-import ../helpers { color_of, open_at }
+import test_tabs { BrowserTab, TestColor, becomes_true, css, wait }
+import ../helpers {
+  color_of, grown, open_at, open_at_one_scale, save_drawing, saved_plan, still_view,
+}
+import ../picture/camera { Camera }
 import ../picture/marks { Point }
+import ../tree/examples { Example }
+import ../tree/space { Vec }
 
 with test_tabs
 
@@ -44,4 +49,83 @@ test "without color the sun turns gray, and each switch keeps its own setting" {
   tab.reload()
   tab.click("Draw")
   expect ["Leaves", "Color", "Ghosts"].map(label => tab.is_checked(label)) == [true, false, true]
+}
+
+test "One scale starts off for older work, is kept between visits, and is no step for Undo" {
+  set_time_limit(120s)
+  tab = open_at(5, plan: Example.farm.plan())
+  tab.store(
+    :local,
+    "style",
+    `{"title":"Old Tom","has_leaves":true,"has_color":true,"has_ghosts":true}`,
+  )
+  tab.reload()
+  tab.click("Draw")
+  expect tab.value("Title") == "Old Tom" and tab.is_checked("Ghosts")
+  expect not tab.is_checked("One scale")
+  tab.click("One scale")
+  expect tab.is_disabled("Undo")
+  for step in ["Plant", "Courtyard"] { tab.click(step) }
+  tab.reload()
+  tab.click("Draw")
+  expect tab.is_checked("One scale") and saved_plan(tab) == Example.courtyard.plan()
+  tab.click("Undo")
+  expect tab.is_checked("One scale") and saved_plan(tab) == Example.farm.plan()
+}
+
+test "One scale changes the saved drawing but not its caption, and turning it off puts that back" {
+  set_time_limit(300s)
+  tab = open_at(20, plan: Example.farm.plan())
+  (drawing, caption) = (save_drawing(tab), tab.attribute(css("#tree"), "aria-label"))
+  tab.click("One scale")
+  expect save_drawing(tab) != drawing and tab.attribute(css("#tree"), "aria-label") == caption
+  tab.click("One scale")
+  expect save_drawing(tab) == drawing
+}
+
+test "a drawing that's saved while the tree regrows has the view that the page ends up with" {
+  set_time_limit(300s)
+  tab = open_at_one_scale(20, Example.farm.plan())
+  tab.click(each("Courtyard", "Pollard"))
+  hasty = save_drawing(tab)
+  tab.type("Year", "80")
+  wait(2s)
+  expect tab.is_visible("Year 80")
+  tab.type("Year", "20")
+  expect save_drawing(tab) == hasty
+}
+
+test "at one scale too, the year before a cut has the same saved drawing, even after a reload" {
+  set_time_limit(300s)
+  tab = open_at_one_scale(20, Example.farm.plan())
+  drawing = save_drawing(tab)
+  tab.type("Year", "21")
+  for step in ["Prune", "Take the top"] { tab.click(step) }
+  tab.reload()
+  tab.type("Year", "20")
+  expect saved_plan(tab).cuts.size == 1 and save_drawing(tab) == drawing
+}
+
+// A row of pixels across the gardener's skirt.
+fn sample_skirt(tab: BrowserTab, camera: Camera) -> List<TestColor> {
+  List.filled_by(8, step => {
+    color_of(tab, "#setting", camera.point(Vec(2.25 + 0.1 * F64(step), 0.55, 0.0)))
+  })
+}
+
+test "at one scale, Sea cliff's foot and gardener stay still as it regrows" {
+  set_time_limit(300s)
+  still = still_view(grown(Example.cliff.plan(), 80))
+  tab = open_at_one_scale(80, Example.cliff.plan())
+  skirt = sample_skirt(tab, still)
+  expect skirt[0].r > 150 and skirt[3].r < 100 and skirt[7].r > 150
+  tab.set_frame_rate(4)
+  tab.click("Regrow")
+  for _ in 0..12 {
+    wait(1s)
+    expect sample_skirt(tab, still) == skirt
+    expect color_of(tab, "#tree", still.point(Vec(0.0, 0.1, 0.0))).a == 255
+  }
+
+  expect tab.is_visible("Year 80")
 }
