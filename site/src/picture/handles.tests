@@ -1,5 +1,3 @@
-import ../tree/space { Vec }
-
 test "a wall can be held by its end or its length, but not by the sky above that" {
   close_up = Camera { scale: 100.0, foot: 600.0 }
   garden = Garden { wall: Wall { side: :west, distance: 20, height: 30 } }

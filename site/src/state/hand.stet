@@ -1,7 +1,7 @@
 // What the gardener is doing to the picture with her pointer or the keyboard.
 import widgets/toasts
 import ../picture/camera { Camera }
-import ../picture/handles { Handle, handle_at }
+import ../picture/handles { Handle, Sighting, handle_at }
 import ../picture/marks { Point, sheet_height, sheet_width }
 import ../tree/cut { Cut, Spot, shoots_doomed }
 import ../tree/plan { Garden }
@@ -23,11 +23,11 @@ pub table Job | label: Str {
   draw        | "Draw"
 }
 
-// A handle comes with the garden and the camera as they were when she took hold of it.
-type Held = saw | handle(handle: Handle, garden: Garden, camera: Camera)
+// A handle comes with the garden as it was when she took hold of it.
+type Held = saw | handle(handle: Handle, garden: Garden)
 
-// `pointer` is none for a stroke that the keyboard began.
-data Grip { pointer: Int?, start: Point, held: Held }
+// `pointer` is none for a stroke that the keyboard began. `start` was seen through `camera`.
+data Grip { pointer: Int?, start: Point, camera: Camera, held: Held }
 
 pub var job = Job.plant
 var pointer: Point? = none
@@ -40,11 +40,12 @@ pub var times_called_off = 0
 // Where the keyboard is pointing.
 pub live crosshair = if @is_keyed { @pointer } else { none }
 
-// The camera keeps still during a drag, or the wall would slide out from under the pointer.
-pub live framing = if @grip?.held is some(:handle(_, _, still)) {
-  still
-} else {
-  Camera.showing(playback.life, playback.time, playback.garden.wall, studio.still)
+// The camera keeps still during a drag, or the wall would slide out from under the pointer. With One
+// scale it does so for the saw too, and only draws back from what won't fit.
+pub live framing = match @grip {
+  some(grip) if studio.still is not none => frame(grip.camera)
+  some(grip) if grip.held is not :saw => grip.camera
+  else => frame(studio.still)
 }
 
 pub live handle = find_handle()
@@ -54,6 +55,10 @@ pub live target = find_target()
 
 // The cut that she'd make by letting go, or by clicking.
 pub live aimed_cut = aim()
+
+fn frame(still: Camera?) -> Camera {
+  Camera.showing(playback.life, playback.time, playback.garden.wall, still)
+}
 
 fn find_handle() -> Handle? {
   if @job != :plant { return none }
@@ -102,10 +107,10 @@ pub fn press(event: PointerEvent) {
   @pointer = point_of(event)
   if @job == :prune {
     playback.pause()
-    @grip = Grip { pointer: event.id, start: point_of(event), held: :saw }
+    @grip = Grip { pointer: event.id, start: point_of(event), camera: @framing, held: :saw }
   } else if @handle is some(handle) {
-    held = Held.handle(handle, planner.garden, @framing)
-    @grip = Grip { pointer: event.id, start: point_of(event), held }
+    held = Held.handle(handle, planner.garden)
+    @grip = Grip { pointer: event.id, start: point_of(event), camera: @framing, held }
   }
 }
 
@@ -114,8 +119,9 @@ pub fn move(event: PointerEvent) {
 
   put_crosshair_away()
   @pointer = point_of(event)
-  if @grip is some(grip) and grip.held is :handle(held, garden, still) {
-    planner.try_out((edit it) => held.drag(edit it, garden, grip.start, point_of(event), still))
+  if @grip is some(grip) and grip.held is :handle(held, garden) {
+    (from, to) = (Sighting(grip.start, grip.camera), Sighting(point_of(event), @framing))
+    planner.try_out((edit it) => held.drag(edit it, garden, from, to))
   }
 }
 
@@ -143,7 +149,7 @@ pub fn press_key(event: KeyEvent) {
     ("ArrowRight", _) => steer(step, 0.0)
     ("ArrowUp", _) => steer(0.0, -step)
     ("ArrowDown", _) => steer(0.0, step)
-    (" ", some(start)) => @grip = Grip { pointer: none, start, held: :saw }
+    (" ", some(start)) => @grip = Grip { pointer: none, start, camera: @framing, held: :saw }
     ("Enter", some(_)) => if not event.repeat {
       schedule(copy @aimed_cut)
       @grip = none

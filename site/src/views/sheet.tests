@@ -1,12 +1,16 @@
 import test_tabs { BrowserTab, css, wait }
-import ../helpers { color_of, grown, open_at, point_to, saved_plan, westerly }
+import ../helpers {
+  color_of, grown, open_at, open_at_one_scale, point_to, saved_plan, still_view, westerly,
+}
 import ../picture/camera { Camera }
 import ../picture/marks { Point }
+import ../picture/sky { sun_point }
 import ../tree/examples { Example }
+import ../tree/life { Life }
 import ../tree/plan { Garden, Plan }
 import ../tree/space { Vec }
 import ../tree/wall { Wall, WallYears }
-import ../words { tell_story }
+import ../words { describe_limb, tell_story }
 
 with test_tabs
 
@@ -123,4 +127,72 @@ test "pointing at a limb that hangs toward the grass gives the light that reache
   tab = open_at(25, plan: plan)
   point_to(tab, ends[0].toward(ends[1], 0.5))
   expect tab.texts(css(".note")) == ["This limb sprouted in year 21, and gets 65% of full light."]
+}
+
+test "at one scale, the pointer, the crosshair, the saw and the handles act on what's drawn" {
+  set_time_limit(300s)
+  farm = Example.farm.plan()
+  life = grown(farm, 20)
+  (still, skeleton) = (still_view(life), life.years[20].skeleton)
+  tips = List.filled_by(6, id => still.point(skeleton.shoot(id).wood.tip))
+  (middle, twig) = (tips[3].toward(tips[4], 0.5), skeleton.living().last() else 0)
+  story = describe_limb(life, 20, 4)
+  tab = open_at_one_scale(20, farm)
+  point_to(tab, middle)
+  expect tab.texts(css(".note")) == [story] and color_of(tab, "#notes", tips[0]).a == 255
+
+  tab.click("Prune")
+  on_twig = still.point(skeleton.shoot(twig).wood.tip)
+  drag(tab, middle.moved(-30.0, 0.0), middle.moved(30.0, 0.0))
+  expect [tips[5], on_twig].all(point => color_of(tab, "#notes", point).r > 150)
+  expect color_of(tab, "#notes", tips[1]).a == 0
+  tab.press("escape")
+  tab.pointer_up()
+  expect color_of(tab, "#notes", tips[5]).a == 0 and saved_plan(tab) == farm
+
+  // The crosshair sets out from (600, 440), in steps of 16.
+  tab.focus(css(".sheet"))
+  for _ in 0..Int(((600.0 - middle.x) / 16.0).round()) { tab.press("left") }
+  for _ in 0..Int(((middle.y - 440.0) / 16.0).round()) { tab.press("down") }
+  expect tab.texts(css(".note")) == [story]
+
+  tab.click("Plant")
+  drag(tab, still.point(Vec(-2.15, 1.0, 0.0)), still.point(Vec(-3.15, 1.5, 0.0)))
+  tab.pointer_up()
+  expect saved_plan(tab).garden.wall == Wall { side: :west, distance: 28, height: 40 }
+  drag(tab, sun_point(farm.garden.weather), Point(600.0, 85.0))
+  tab.pointer_up()
+  expect saved_plan(tab).garden.weather.sun_angle == 0
+}
+
+test "at one scale, a dragged wall stays under the pointer, and on the sheet" {
+  set_time_limit(300s)
+  wall = Wall { side: :east, distance: 20, height: 30 }
+  plan = Plan { garden: Garden { ..Example.cliff.plan().garden, wall } }
+  still = still_view(Life(plan))
+  tab = open_at_one_scale(3, plan)
+  drag(tab, still.point(Vec(2.35, 1.0, 0.0)), still.point(Vec(-5.35, 5.0, 0.0)))
+
+  // That's long enough to find the new garden's view, which has to wait.
+  wait(2s)
+  expect color_of(tab, "#setting", still.point(Vec(-5.2, 6.6, 0.0))).b < 200
+  expect color_of(tab, "#setting", still.point(Vec(-4.8, 6.6, 0.0))).b > 220
+
+  // The wall's far face would be off the sheet, and is drawn 30 units from its edge.
+  point_to(tab, Point(1195.0, still.point(Vec(0.0, 5.0, 0.0)).y))
+  expect color_of(tab, "#setting", Point(1160.0, 408.0)).b < 200
+  expect color_of(tab, "#setting", Point(1192.0, 408.0)).b > 220
+}
+
+test "a view that's found during a stroke of the saw doesn't move the stroke" {
+  set_time_limit(300s)
+  old_view = still_view(Life(Example.farm.plan()))
+  tab = open_at_one_scale(3, Example.farm.plan())
+  tab.set_frame_rate(4)
+  for step in ["Sea cliff", "Prune"] { tab.click(step) }
+  drag(tab, old_view.point(Vec(-1.0, 0.5, 0.0)), old_view.point(Vec(1.0, 0.5, 0.0)))
+  wait(15s)
+  tab.pointer_up()
+  [cut] = saved_plan(tab).cuts else panic("no cut was added")
+  expect (cut.from.x + 100).abs() <= 3 and (cut.to.x - 100).abs() <= 3
 }
