@@ -45,8 +45,13 @@ pub live crosshair = if @is_keyed { @pointer } else { none }
 pub live framing = match @grip {
   some(grip) if studio.still is not none => frame(grip.camera)
   some(grip) if grip.held is not :saw => grip.camera
-  else => frame(studio.still)
+  else => @unheld
 }
+
+live unheld = frame(studio.still)
+
+// Whether One scale has a view to come, which is still being sought or waits for her to let go.
+pub live is_view_unsettled = studio.is_settling or (studio.still is not none and @framing != @unheld)
 
 pub live handle = find_handle()
 

@@ -35,11 +35,15 @@ canvas { position: relative; grid-area: 1 / 1; width: 100%; height: auto; transi
   pointer-events: none;
 }
 
+/* It lies on the grass, between the tree and the caption. */
+.note.scale { top: 84.2%; margin-top: 0; padding-block: 0; font-size: 0.9rem; line-height: 1.2 }
+
 .caption { display: none }
 
 @media (max-width: 56rem), (max-height: 32rem) {
   /* This crops off the sheet's own caption. */
   canvas { aspect-ratio: 1200 / 770; object-fit: cover; object-position: top }
+  .note.scale { top: 96.5%; font-size: 0.8rem }
   .caption { display: block; margin-top: -0.75rem; padding: 0.3rem 0.6rem 0.5rem; background: var(--paper); font-style: italic; text-align: center; overflow-wrap: anywhere }
   .caption h2 { font-size: 1.1rem; font-weight: 400; line-height: 1.4 }
   .caption p { font-size: 0.875rem; line-height: 1.25 }

@@ -32,6 +32,7 @@ pub view Sheet() {
     <Setting/>
     <Subject/>
     <Notes/>
+    <ScaleNote/>
     if hand.crosshair is some(point) {
       <span
         class="crosshair"
@@ -108,6 +109,17 @@ view Notes() {
     </p>
   } else if hand.target is some(id) {
     <p class="note">{describe_limb(playback.life, playback.year, id)}</p>
+  }
+}
+
+// This has a place of its own, so that it still shows while she points at a limb.
+view ScaleNote() {
+  if hand.is_view_unsettled {
+    <p class="note scale">"The view is settling…"</p>
+  } else if studio.still is some(still) and hand.framing != still {
+    <p class="note scale" role="status">
+      "This year won’t fit at one scale, so it’s drawn smaller."
+    </p>
   }
 }
 

@@ -196,3 +196,40 @@ test "a view that's found during a stroke of the saw doesn't move the stroke" {
   [cut] = saved_plan(tab).cuts else panic("no cut was added")
   expect (cut.from.x + 100).abs() <= 3 and (cut.to.x - 100).abs() <= 3
 }
+
+const wont_fit = "This year won’t fit at one scale, so it’s drawn smaller."
+
+test "at one scale, a note says which years won't fit, even while she points at a limb" {
+  set_time_limit(300s)
+  wall = Wall { side: :east, distance: 60, height: 80 }
+  garden = Garden { ..Example.cliff.plan().garden, wall }
+  life = grown(Plan { garden, wall_years: WallYears { up: 10, down: 12 } }, 11)
+  tab = open_at_one_scale(9, life.plan)
+  for (year, fits) in [(9, true), (10, false), (12, true), (11, false)] {
+    tab.type("Year", "{year}")
+    expect tab.texts(css(".note")) == (if fits { [] } else { [wont_fit] })
+  }
+
+  camera = Camera.showing(life, 11.0, wall, still_view(life))
+  tips = [1, 2].map(id => camera.point(life.years[11].skeleton.shoot(id).wood.tip))
+  point_to(tab, tips[0].toward(tips[1], 0.5))
+  expect tab.texts(css(".note")) == [describe_limb(life, 11, 2), wont_fit]
+  for step in ["Draw", "One scale"] { tab.click(step) }
+  expect tab.count(css(".note.scale")) == 0
+}
+
+test "at one scale, an example's view settles with no word that it won't fit" {
+  set_time_limit(300s)
+  tab = open_at_one_scale(80, Example.farm.plan())
+  always(
+    () => not tab.is_visible(wont_fit),
+    () => {
+      for example in ["Sea cliff", "Courtyard", "Survivor"] {
+        tab.click(example)
+        expect tab.texts(css(".note")) == ["The view is settling…"]
+        wait(2s)
+        expect tab.count(css(".note")) == 0
+      }
+    },
+  )
+}
