@@ -1,7 +1,7 @@
-import ../tree/cut { last_year, year_at }
+import ../tree/cut { Year, last_year, year_at }
 import ../tree/life { Life }
 import ../tree/space { Vec }
-import ../tree/tree { Extent, Tree, extent_of }
+import ../tree/tree { Extent, Tree, extent_of, is_earthbound }
 import ../tree/wall { Wall }
 import ./marks { Point, blend, sheet_width }
 
@@ -50,6 +50,8 @@ pub fn Camera.fitting(tree: Tree, wall: Wall) -> Camera {
 // This view, or if the living wood or the wall's near end won't fit it, one that's just small
 // enough.
 fn Camera.drawn_back(self, life: Life, time: F64, wall: Wall) -> Camera {
+  claim identical(result.foot, @foot)
+
   @taking_in(reach_at(life, time).with_room_for(reach_of(wall)).with_room_for(gardeners_room))
 }
 
@@ -84,4 +86,56 @@ pub fn Camera.point(self, place: Vec) -> Point {
 
 pub fn Camera.place(self, point: Point) -> Vec {
   Vec((point.x - @foot) / @scale, (ground_line - point.y) / @scale, 0.0)
+}
+
+// The harm that she fears is a portrait with a limb cut off by its edge. A shoot is straight, and
+// starts at its parent's tip or the foot, so it's on the sheet if every tip is.
+pub proof fn no_living_wood_is_off_the_sheet(
+  view: Camera,
+  life: Life,
+  year: Year,
+  wall: Wall,
+  id: Size,
+) {
+  require year <= life.age(), life.years[year].skeleton.has(id)
+  require is_sane(view), is_earthbound(life.years[year].skeleton)
+
+  spec tip = life.years[year].skeleton.shoot(id).wood.tip
+  claim if Camera.showing(life, F64(year), wall, view) returns camera {
+    is_on_sheet(camera.point(tip))
+  }
+
+  prove year_at(F64(year)) == year
+  if reach_at(life, F64(year)) returns reach {
+    takes_in_all_within(
+      view,
+      reach.with_room_for(reach_of(wall)).with_room_for(gardeners_room),
+      tip,
+    )
+  }
+}
+
+spec fn is_sane(view: Camera) -> Bool {
+  1.0 <= view.scale <= 1000.0 and 31.0 <= view.foot <= 1169.0
+}
+
+spec fn is_on_sheet(point: Point) -> Bool { 0.0 < point.x < 1200.0 and 0.0 < point.y <= 735.0 }
+
+proof fn takes_in_all_within(view: Camera, reach: Extent, place: Vec) {
+  require is_sane(view)
+  require -1000.0 <= reach.west <= -1.0, 1.0 <= reach.east <= 1000.0, 1.0 <= reach.height <= 1000.0
+  require reach.west <= place.x <= reach.east, 0.0 <= place.y <= reach.height
+  claim is_on_sheet(view.taking_in(reach).point(place))
+
+  scale = view.taking_in(reach).scale
+  stays_within(view.foot - edge, -reach.west, scale, -place.x)
+  stays_within(sheet_width - edge - view.foot, reach.east, scale, place.x)
+  stays_within(ground_line - edge, reach.height, scale, place.y)
+}
+
+// Rounding adds less than a unit to a length that's scaled to fit some room.
+proof fn stays_within(room: F64, longest: F64, scale: F64, length: F64) {
+  require 0.5 <= room <= 1200.0, 1.0 <= longest <= 1000.0, -1000.0 <= length <= longest
+  require 0.0 <= scale <= room / longest
+  claim length * scale <= room + 1.0
 }

@@ -40,8 +40,8 @@ pub var times_called_off = 0
 // Where the keyboard is pointing.
 pub live crosshair = if @is_keyed { @pointer } else { none }
 
-// The camera keeps still during a drag, or the wall would slide out from under the pointer. With One
-// scale it does so for the saw too, and only draws back from what won't fit.
+// The camera keeps still during a drag, or the wall would slide out from under the pointer. With
+// One scale it does so for the saw too, and only draws back from what won't fit.
 pub live framing = match @grip {
   some(grip) if studio.still is not none => frame(grip.camera)
   some(grip) if grip.held is not :saw => grip.camera
@@ -51,7 +51,8 @@ pub live framing = match @grip {
 live unheld = frame(studio.still)
 
 // Whether One scale has a view to come, which is still being sought or waits for her to let go.
-pub live is_view_unsettled = studio.is_settling or (studio.still is not none and @framing != @unheld)
+pub live is_view_unsettled =
+  studio.is_settling or (studio.still is not none and @framing != @unheld)
 
 pub live handle = find_handle()
 

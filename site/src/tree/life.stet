@@ -41,6 +41,8 @@ pub fn Life.grow(edit self) {
 }
 
 pub fn Life.grow_for_a_frame(edit self) {
+  claim identical(@plan, old @plan)
+
   var shoots = 0
   while shoots < shoots_a_frame and @age() < last_year {
     @grow()

@@ -258,7 +258,27 @@ spec fn takes_wood(events: Events) -> Bool {
   events.storm is not none or events.new_wall is not none or not events.cuts.is_empty()
 }
 
+// Whether every living tip is above the ground, and within a kilometer of the foot each way.
+pub spec fn is_earthbound(skeleton: Skeleton) -> Bool {
+  every fate in skeleton.fates {
+    if fate is :living(shoot) {
+      -1000.0 <= shoot.wood.tip.x <= 1000.0 and 0.0 <= shoot.wood.tip.y <= 1000.0
+    }
+  }
+}
+
 pub fn extent_of(skeleton: Skeleton) -> Extent {
+  claim if is_earthbound(skeleton) {
+    -1000.0 <= result.west <= 0.0 <= result.east <= 1000.0 and 0.0 <= result.height <= 1000.0
+  }
+
+  claim if is_earthbound(skeleton) {
+    every id in skeleton.living() {
+      result.west <= skeleton.shoot(id).wood.tip.x <= result.east
+        and skeleton.shoot(id).wood.tip.y <= result.height
+    }
+  }
+
   var extent = Extent {}
   for id in skeleton.living() {
     tip = skeleton.shoot(id).wood.tip
