@@ -13,7 +13,7 @@ It's written in Stet, whose pages are experimental, and has only been tried in C
 - **Plant.** Start from an example or pick a branching habit, turn the dials for sun and wind, place the wall, and choose the years in which it goes up and comes down. You can also drag the sun in the picture, and the wall in a year when it stands. Escape calls off any drag, until you press again. Point at a limb to see its light and its route to the trunk.
 - **Prune.** Pick a year on the timeline. Then click a limb, or drag the saw across several. What will fall turns red, and Escape calls it off. A trim button cuts at once. Until the tree has regrown to that year, no cut is added, and the page says so. A double click on a cut's remove button removes just that cut.
 - **Events.** Pick a year on the timeline, and schedule a storm. Storms and the wall's changes are listed by year with the shoots that each took, and each can be changed or removed there. On the timeline a storm is a blue cloud, a change to the wall is gray bricks with an arrow, and a cut is a red bar.
-- **Draw.** Give it a title, choose leaves, color and the ghosts of lost limbs, and save the year on show as a PNG. A break leaves a pale, splintered stub, a saw a round face, and shade a dark or gray snag. On a phone, the caption is shown as text under the picture.
+- **Draw.** Give it a title, choose leaves, color and the ghosts of lost limbs, and save the year on show as a PNG. Turn on One scale to hang several years side by side. A break leaves a pale, splintered stub, a saw a round face, and shade a dark or gray snag. On a phone, the caption is shown as text under the picture.
 - **Without a mouse.** Tab to the picture. The arrow keys move a crosshair that stands in for the pointer, in finer steps with Shift. When pruning, Space begins a stroke, and Enter cuts.
 
 The tree is regrown after every change, and Regrow plays its life from the start. Undo and Redo cover planting, pruning and events.
@@ -22,7 +22,7 @@ The browser keeps your work between visits, with the last 20 steps of whichever 
 
 ## The rules, and what's proved
 
-These hold for every setting, and any cuts, storms and years of the wall. Their proofs are in site/src/tree.
+These hold for every setting, and any cuts, storms and years of the wall. Their proofs are in site/src/tree, and the last one's in site/src/picture.
 
 1. **A limb is shed only after its light stays below the threshold for the set number of years.** It's proved that:
    - Every shoot that falls, other than to a storm, the wall's builders or her saw, itself read below the threshold in each of that many years, just before it fell. That includes each twig on a falling limb.
@@ -38,6 +38,12 @@ These hold for every setting, and any cuts, storms and years of the wall. Their 
 5. **No living shoot is in the wall in any year that ends with it standing.** It's proved that at the end of every such year, each shoot has both of its ends on one side of the wall, or both at least as high as its top. That's about the line along a shoot's middle. Its bark, leaves and stubs may be drawn over the wall, and so may a twig that's moving between two years. That the wall's faces are where the settings say, that a tree can still grow over it, and that wood stays above the ground, are only tested. (wall.stet, bending.stet, builders.stet, life.stet)
 6. **A storm takes only what it snaps and what grows from that, and a stronger one from that side would take all of it too.** Both are proved, of the same tree in the same year. So is that the foot of the trunk and wood under 10 cm thick never snap, and that the wood that's left is exactly as a calm year would have left it. Which thick shoots snap, and so the wind on each limb, is only tested, against a plain model. So are the count of broken shoots, the stubs, their sprouting, and that a storm comes in the year that she picked. (storm.stet, tree.stet)
 7. **Adding, changing or removing a storm never changes an earlier year or its portrait. Nor does moving one of the wall's years, before the earlier of the old and new.** It's proved that the trees of those years are identical, whether they're kept or grown again. That their portraits and captions stay the same is only tested. (life.stet)
+8. **With One scale on, the view holds still except in a year that the page says won't fit, and no living wood is off the sheet.** It's proved that:
+   - Two plans with the same garden get the same view, whatever their cuts, storms and years of the wall, so long as both or neither start with the wall. So rules 3 and 7 hold with the switch on too, though the pictures themselves are only tested.
+   - Drawing a year smaller never moves the foot of the trunk.
+   - At the end of every year, the tip of each living shoot is on the sheet. That's for a tree that's above the ground and within a kilometer of its foot, in a view of 1 to 1,000 units a meter whose foot is at least 31 units from either side.
+
+   That real trees and views are within those bounds is only tested. So are the bark, the gardener, the wall, the moments between two years, that a year is only drawn smaller when it has to be, the note, and that the page and the saved drawing use this view. The switch is no part of the plan that a tree grows from. That the pictures with it off are as they were is tested on the five examples. (survey.stet, camera.stet)
 
 It's proved that the wall's builders take the shoots that rule 5 doesn't allow, with all that grows from them, and nothing else. Their count is only tested, and so is that a wall that isn't standing gives no shade or shelter.
 
@@ -64,7 +70,8 @@ With "One scale" on, all eighty years are drawn at one scale, with the foot of t
 - If the wall would keep that tree a seedling for good, the view takes in the wall and the tree that would grow without it, since she may take the wall down.
 - **Cuts, storms and the wall's years have no say,** apart from whether the wall stands from the start. Otherwise a cut in year 60 would change the portrait of year 20, against rules 3 and 7. So a tree that's kept small has spare sky. Pollard at eighty is drawn at 57% of its size with the switch off.
 - **A year won't fit** if the middle of a living shoot, the gardener or the near end of a standing wall would come within 30 units of the sheet's top or sides. It's then drawn just small enough, with the foot of the trunk at the same spot, and a note on the page says so. The note isn't in the saved drawing.
-- After a change to the garden, the old view stays until the tree has regrown and the new one is found. Saving waits for that. A view that's found during a drag or a stroke of the saw waits until she lets go.
+- After a change to the garden, the old view stays until the tree has regrown and the new one is found, and the page says that it's settling. The first view of a visit is a guess. Saving waits for the new one.
+- During a drag or a stroke of the saw, the view only moves to draw back from what won't fit. A new one waits until she lets go.
 
 ## How a limb's light is measured
 
@@ -90,7 +97,8 @@ It comes along seven rays. Five from the sky bring 9% each, from overhead and fr
 
 - A bare shoot is let off a tuft that it hasn't got, which makes it up to about 2% brighter.
 - Bark may overlap the wall, since only a shoot's middle is kept out. That looks like a trunk pressed against it.
-- A page from before storms can open a plan that has them, but drops them and the wall's years when it saves.
+- A page from before storms can open a plan that has them, but drops them and the wall's years when it saves. One from before One scale turns that off when it saves the title or a switch.
+- The gardener stands across the trunk from a standing wall, and to the east if there's none. So even at one scale, she changes sides when an east wall goes up or comes down.
 - A browser that's killed may lose its last minute of saves.
 
 ## The code
