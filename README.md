@@ -22,34 +22,39 @@ The browser keeps your work between visits, with the last 20 steps of whichever 
 
 ## The rules, and what's proved
 
-These hold for every setting, and any cuts, storms and years of the wall. Their proofs are in site/src/tree, and the last one's in site/src/picture.
+The proofs cover every setting, with any cuts, storms and years of the wall. They're in site/src/tree, and rule 8's are in site/src/picture.
+
+They're about the tree and the view that's worked out for it, and stop short of the page. So for every rule, these are only tested: what's drawn on the page and in the saved PNG, the captions and counts, and that the page uses the year that she picked.
 
 1. **A limb is shed only after its light stays below the threshold for the set number of years.** It's proved that:
-   - Every shoot that falls, other than to a storm, the wall's builders or her saw, itself read below the threshold in each of that many years, just before it fell. That includes each twig on a falling limb.
-   - A limb whose count of such years runs out does fall, unless it's the foot of the trunk.
-   - No limb reads less light than a limb that grows from it.
-   - In each year after the one in which a shoot sprouts, it reads at least the light on its own leaves, if it has any. So a year in which any of a limb's leaves get the threshold never counts toward shedding it.
-   - In those years, a limb reads no less than its darkest shoot gets, and no more than its brightest. So a year in which none of its shoots gets the threshold always counts.
+   - A shoot that falls, other than to a storm, the wall's builders or her saw, was itself below the threshold in each of those years, right up to its fall. That includes each twig on a falling limb.
+   - A limb whose years run out does fall, unless it's the foot of the trunk.
+   - No limb has less light than a limb that grows from it.
+   - Once a limb is past the year in which it sprouted, a year never counts against it if any of its leaves get the threshold. A year always counts if none of its shoots does.
 
-   Which shoots have leaves or buds, and how much light gets past the wall and the leaves to a shoot, are only tested. So is the exact figure described below, including a new shoot's. (skeleton.stet, limb_light.stet, tree.stet, life.stet)
-2. **Every living twig has exactly one unbroken route to the trunk.** It's proved that there's a route through living wood, and that there's no other. That the drawing shows every living shoot, joined on at its fork, is only tested. (skeleton.stet, route.stet)
-3. **Adding a cut never changes any year before it.** It's proved that the trees of those years are identical with and without the cut, whether they're kept or grown again. That their pictures stay the same, on the page and in the saved PNG, that the page shows the right year, and that a cut gets the year that she picked, are only tested. (life.stet)
-4. **A cut takes the shoots that its line crosses, with all that grows from them, and nothing else.** It's proved that a year's wood is exactly what would have stood with no cut that year, less those shoots. The function that picks the shoots to turn red is proved to pick just those that the cut would take from the tree it's given. The arithmetic of whether a line crosses one shoot is only tested, and so are aiming the saw, painting the red, the stubs, and the count beside each cut. (cut.stet, life.stet)
-5. **No living shoot is in the wall in any year that ends with it standing.** It's proved that at the end of every such year, each shoot has both of its ends on one side of the wall, or both at least as high as its top. That's about the line along a shoot's middle. Its bark, leaves and stubs may be drawn over the wall, and so may a twig that's moving between two years. That the wall's faces are where the settings say, that a tree can still grow over it, and that wood stays above the ground, are only tested. (wall.stet, bending.stet, builders.stet, life.stet)
-6. **A storm takes only what it snaps and what grows from that, and a stronger one from that side would take all of it too.** Both are proved, of the same tree in the same year. So is that the foot of the trunk and wood under 10 cm thick never snap, and that the wood that's left is exactly as a calm year would have left it. Which thick shoots snap, and so the wind on each limb, is only tested, against a plain model. So are the count of broken shoots, the stubs, their sprouting, and that a storm comes in the year that she picked. (storm.stet, tree.stet)
-7. **Adding, changing or removing a storm never changes an earlier year or its portrait. Nor does moving one of the wall's years, before the earlier of the old and new.** It's proved that the trees of those years are identical, whether they're kept or grown again. That their portraits and captions stay the same is only tested. (life.stet)
-8. **With One scale on, the view holds still except in a year that the page says won't fit, and no living wood is off the sheet.** It's proved that:
-   - Two plans with the same garden get the same view, whatever their cuts, storms and years of the wall, so long as both or neither start with the wall. So rules 3 and 7 hold with the switch on too, though the pictures themselves are only tested.
-   - Drawing a year smaller never moves the foot of the trunk.
-   - At the end of every year, the tip of each living shoot is on the sheet. That's for a tree that's above the ground and within a kilometer of its foot, in a view of 1 to 1,000 units a meter whose foot is at least 31 units from either side.
+   Only tested: which shoots have leaves or buds, how much light gets past the wall and the leaves, and a limb's exact figure, which is described below. (skeleton.stet, limb_light.stet, tree.stet, life.stet)
+2. **Every living twig has exactly one unbroken route to the trunk.** It's proved that there's a route through living wood, and that there's no other. (skeleton.stet, route.stet)
+3. **Adding a cut never changes any year before it.** It's proved that the trees of those years are identical with and without the cut. (life.stet)
+4. **A cut takes the shoots that its line crosses, with all that grows from them, and nothing else.** The foot of the trunk is always spared. It's proved that the wood that's left is just what would have stood with no cut that year, less those shoots. It's also proved that the shoots picked to turn red are the ones that the cut would take from that tree.
 
-   That real trees and views are within those bounds is only tested. So are the bark, the gardener, the wall, the moments between two years, that a year is only drawn smaller when it has to be, the note, and that the page and the saved drawing use this view. The switch is no part of the plan that a tree grows from. That the pictures with it off are as they were is tested on the five examples. (survey.stet, camera.stet)
+   Only tested: aiming the saw, and working out whether its line crosses a shoot. (cut.stet, life.stet)
+5. **No living shoot is in the wall in any year that ends with it standing.** A shoot counts as clear if both of its ends are on one side of the wall, or both are at least as high as its top. It's proved that every shoot is clear at the end of such a year. It's also proved that the wall's builders take the shoots that wouldn't be, with all that grows from them, and nothing else. Bark, leaves and stubs may still be drawn over the wall, and so may a twig that's moving between two years.
 
-It's proved that the wall's builders take the shoots that rule 5 doesn't allow, with all that grows from them, and nothing else. Their count is only tested, and so is that a wall that isn't standing gives no shade or shelter.
+   Only tested: working out whether a shoot is clear, which the proofs take from the code. So is that a tree can still grow over the wall, and that wood stays above the ground. (wall.stet, bending.stet, builders.stet, life.stet)
+6. **A storm takes only what it snaps and what grows from that, and a stronger one from that side would take all of it too.** Both are proved, for the same tree in the same year. It's also proved that the foot of the trunk and wood under 10 cm thick never snap, and that the wood that's left is just as a calm year would have left it.
 
-It's also proved that the function that divides a year's energy hands all of it out, if any bud wants some, and gives each bud its proportion to within one unit. How light sets a bud's appetite, and how its share becomes shoots, are only tested.
+   Only tested: the wind on each limb, which thick shoots snap, and that their stumps sprout. (storm.stet, tree.stet)
+7. **Adding, changing or removing a storm never changes an earlier year or its portrait. Nor does moving one of the wall's years.** So moving the wall's going up from year 30 to year 20, or back, leaves years 1 to 19 alone. It's proved that the trees of those years are identical. (life.stet)
+8. **With One scale on, the view holds still once it has settled, except in a year that the page says won't fit. No living wood is off the sheet.** Only part of this is proved:
+   - Cuts, storms and the wall's years have no say in which view is chosen, apart from whether the wall stands from the start.
+   - The foot of the trunk keeps its spot in that view, even in a year that's drawn smaller.
+   - At the end of every year, the tip of each living shoot is on the sheet. This assumes that the tree is above the ground and within a kilometer of its foot. It also assumes that a meter takes 1 to 1,000 of the sheet's units, and that the foot is at least 31 units from either side.
 
-The proofs are about years that finish growing. That growing never panics, and never puts a shoot at a place that isn't a number, is only tested, on generated plans that are grown and pruned to eighty. So are the wind, the leaves' shelter, the wall's shade and shelter, the drawing, the figures, the controls, Undo and saving.
+   **That the scale stays the same from year to year is only tested,** and so is the note when it doesn't. Also only tested: that real trees and views meet those assumptions, that bark, the gardener and the wall are on the sheet, the moments between two years, and that the five examples look as they did with the switch off. (survey.stet, camera.stet)
+
+It's also proved that all of a year's energy is handed out, if any bud wants some, and that each bud gets its proportion to within one unit. How light sets a bud's appetite, and how its share becomes shoots, are only tested.
+
+The proofs are about years that finish growing. That growing never panics, and never puts a shoot at a place that isn't a number, is only tested, on generated plans that are grown and pruned to eighty. So are the wind, the leaves' shelter, the shade and shelter that the wall gives only while it stands, the controls, Undo and saving.
 
 ## Storms, and the wall's years
 
