@@ -1,5 +1,49 @@
 # Reviews
 
+## 2027-01-08, of fa4fbde (a second look: touch, trims, storms and the controls)
+
+Two more bugs, both in pruning. Undo takes back each, and neither breaks a proved rule. The code hasn't changed since the review below, so its two bugs are still open. Touch was tried in Chromium's emulation, and not on a real phone.
+
+### Bugs
+
+**1. Pinching to zoom under Prune saws the tree.**
+
+- Input: on a touch screen of 390 by 800, pick Courtyard, and then Prune, in year 80. Put two fingers on the crown, at (520, 400) and (640, 400) of the sheet's 1,200 by 880 units. Spread each 55 pixels outward, and lift them.
+- Right answer: the page zooms, as it does for a pinch under Plant, or else nothing happens. A pinch is neither a click on a limb nor a drag of the saw, and it's how she'd get a closer look before she cuts.
+- What it did: no zoom. It saved a cut along the first finger's path, which took 4,065 of the 8,273 shoots and brought the tree from 15.0 m to 12.5 m. The cut was still there after a reload.
+
+**2. A side trim can saw through the trunk, and take the whole crown.**
+
+- Input: pick Survivor, and set the wall to East. In year 25, under Prune, press "Trim the east".
+- Right answer: the east side is cut back, and the tree still stands. The button says trim, and cuts at once with no red to warn her. The project's own test is named "a trim takes a third off, and keeps clear of the trunk".
+- What it did: cut the leaning trunk, and took 267 of 282 shoots, with the west side of the crown. The tree went from 6.0 m to 2.1 m.
+- It happens clear of the wall too. Take a willow with seed 3, sun 40° west on 25% of days, a 15 km/h easterly, shedding below 50% for 6 years, and an east wall 4.5 m away and 7.6 m high. Its crown hangs to the west. In year 70, "Trim the east" took 675 shoots, and left a bare pole.
+- It's uncommon. In 3 of 400 random gardens, a side trim in some year from 15 on would take nine tenths of a tree of over 100 shoots. It wouldn't in any of the five examples as they come.
+
+### More on bug 1 of the review below
+
+It doesn't need One scale. With the switch off, in year 80, pick Courtyard, then Draw and Save, and move to year 40 before the tree has regrown. The only file is elm-year-40.png. The wait is much shorter, and only a script with no pauses beat it.
+
+### For the owner to decide
+
+- **On a phone held sideways, scrolling under Prune saws the tree.** At 844 by 390 the picture is taller than the screen, and a swipe on it is a stroke. In Hill farm's year 80, one swipe up didn't scroll, and took 1,167 shoots.
+- **A click on a twig can take the trunk behind it.** In Courtyard's year 20, at (598, 579), the note tells of a limb that has 4 shoots, and a click takes 323 of the tree's 335. Rule 4 allows it, and it all turns red first, but a tap leaves no time to see that. Each example has up to 11 such shoots in years 20, 40 and 80.
+- **A finger can't drag the wall straight up or down,** or the sun along the steep part of its arc. The page takes that for a scroll. Level drags work.
+- **A scroll that begins on a slider changes the garden.** A swipe up that began on Height took Courtyard's wall from 6.0 m to 2.2 m, and saved it. That's how Chromium's sliders behave.
+- **A tap that slips by 4 pixels is a stroke.** On Courtyard's trunk, on a phone, that gave "The saw met no limb there", where a still tap made the cut.
+- **A tree that's right at the threshold can stall with no note.** An oak with seed 2, sun 30° east on 10% of days, a 50 km/h westerly, no wall, and shedding below 51% for 3 years is 0.7 m tall at eighty. In 57 of its years it grows nothing, and the page doesn't say why.
+
+### Tried, and found sound
+
+All of this was in the built page, in Chromium.
+
+- About 1,700 random clicks, keys, strokes, Undos and Redos. After every ten, the picture, caption, lists and controls matched those of a fresh browser that opened the same saved work.
+- Rules 6 and 7, with a storm in year 50 at every speed and from both sides, in three gardens. A stronger one never broke fewer shoots, and year 49's picture never changed.
+- Leaving the page and coming Back, with and without the browser's page cache, and after another tab had changed the plan. Blocked storage gives a warning, and the page still works.
+- Making the same change again after Undo, keys during a slider's drag, letting go outside the window, and holding Enter on a trim or remove button.
+- Titles with emoji at the length limit, Hebrew, markup, stacked accents and a Japanese input method.
+- Trees that shed nothing, with Ghosts and One scale on, and one with a storm in all eighty years. Each opened within 2 s, and saved.
+
 ## 2027-01-08, of d0ac54e (after One scale)
 
 Two bugs, both with One scale on. Neither breaks a proved rule.
