@@ -19,8 +19,13 @@ import ./tree/weather { Weather }
 pub const dark = Plan { garden: Garden { weather: Weather { sunshine: 0 }, threshold: 60 } }
 
 // Opens the page on a saved plan, stopped at a year.
-pub fn open_at(year: Int, plan: Plan = Plan {}) -> BrowserTab {
+pub fn open_at(year: Int, plan: Plan = Plan {}, is_phone: Bool = false) -> BrowserTab {
   tab = open_blank_tab()
+  if is_phone {
+    tab.add_touch_screen()
+    tab.resize(390, 800)
+  }
+
   tab.store(:local, "plan", json.encode(plan))
   tab.visit("/")
   tab.type("Year", "{year}")
@@ -156,6 +161,16 @@ pub fn screen_point(tab: BrowserTab, point: Point) -> Point {
 pub fn point_to(tab: BrowserTab, point: Point) {
   pixel = screen_point(tab, point)
   tab.point_at(css(".sheet"), pixel.x, pixel.y)
+}
+
+pub fn touch(tab: BrowserTab, point: Point, finger: Int = 1) {
+  pixel = screen_point(tab, point)
+  tab.finger_down(css(".sheet"), pixel.x, pixel.y, finger: finger)
+}
+
+pub fn slide(tab: BrowserTab, point: Point, finger: Int = 1) {
+  pixel = screen_point(tab, point)
+  tab.finger_move(css(".sheet"), pixel.x, pixel.y, finger: finger)
 }
 
 pub fn color_of(tab: BrowserTab, canvas: Str, point: Point) -> TestColor {

@@ -1,5 +1,6 @@
-import test_tabs { BrowserTab, css }
-import ../helpers { open_at, point_to, saved_plan }
+import test_tabs { BrowserTab, css, wait }
+import ../helpers { open_at, point_to, saved_plan, slide, touch }
+import ../tree/examples { Example }
 
 with test_tabs
 
@@ -101,4 +102,28 @@ test "holding Enter makes one cut, and the mouse can take over from a stroke tha
   tab.pointer_down()
   tab.pointer_up()
   expect saved_plan(tab).cuts.size == 2 and tab.count(css(".crosshair")) == 0
+}
+
+const courtyard_trunk = Point(470.0, 680.0)
+
+test "a pinch on Courtyard's crown cuts nothing, and a tap on its trunk then does" {
+  set_time_limit(120s)
+  (is_spread, lifts) = (each(true, false), each([1, 2], [2, 1]))
+  tab = open_at(80, plan: Example.courtyard.plan(), is_phone: true)
+  tab.click("Prune")
+  wait(1s)
+  touch(tab, Point(520.0, 400.0))
+  touch(tab, Point(640.0, 400.0), finger: 2)
+  if is_spread {
+    // That's 55 of the phone's pixels each.
+    slide(tab, Point(340.0, 400.0))
+    slide(tab, Point(820.0, 400.0), finger: 2)
+  }
+
+  for finger in lifts { tab.finger_up(finger: finger) }
+  expect saved_plan(tab).cuts == [] and not tab.screen().contains("no cut was added")
+  touch(tab, courtyard_trunk)
+  tab.finger_up()
+  wait(100ms)
+  expect tab.texts(css(".outcome")) == ["takes 8,268 shoots"]
 }
