@@ -168,11 +168,6 @@ pub fn touch(tab: BrowserTab, point: Point, finger: Int = 1) {
   tab.finger_down(css(".sheet"), pixel.x, pixel.y, finger: finger)
 }
 
-pub fn slide(tab: BrowserTab, point: Point, finger: Int = 1) {
-  pixel = screen_point(tab, point)
-  tab.finger_move(css(".sheet"), pixel.x, pixel.y, finger: finger)
-}
-
 pub fn color_of(tab: BrowserTab, canvas: Str, point: Point) -> TestColor {
   pixel = screen_point(tab, point)
   tab.color_at(css(canvas), pixel.x, pixel.y)

@@ -1,5 +1,6 @@
+import random
 import test_tabs { BrowserTab, css, wait }
-import ../helpers { open_at, point_to, saved_plan, slide, touch }
+import ../helpers { open_at, point_to, saved_plan, touch }
 import ../tree/examples { Example }
 
 with test_tabs
@@ -112,18 +113,82 @@ test "a pinch on Courtyard's crown cuts nothing, and a tap on its trunk then doe
   tab = open_at(80, plan: Example.courtyard.plan(), is_phone: true)
   tab.click("Prune")
   wait(1s)
+  width = tab.bounding_box(css(".sheet")).width
   touch(tab, Point(520.0, 400.0))
   touch(tab, Point(640.0, 400.0), finger: 2)
   if is_spread {
-    // That's 55 of the phone's pixels each.
-    slide(tab, Point(340.0, 400.0))
-    slide(tab, Point(820.0, 400.0), finger: 2)
+    // Each goes 55 of the phone's pixels outward.
+    tab.finger_move(css(".sheet"), 103.6, 122.0)
+    tab.finger_move(css(".sheet"), 250.2, 122.0, finger: 2)
   }
 
+  expect (tab.bounding_box(css(".sheet")).width > width) == is_spread
   for finger in lifts { tab.finger_up(finger: finger) }
   expect saved_plan(tab).cuts == [] and not tab.screen().contains("no cut was added")
   touch(tab, courtyard_trunk)
   tab.finger_up()
   wait(100ms)
   expect tab.texts(css(".outcome")) == ["takes 8,268 shoots"]
+}
+
+// These are pixels of a window of 1,280 by 800, by the tree of `open_at(15)`. The page's heading is
+// off the picture.
+table Place | pixel: Point {
+  trunk     | Point(444.0, 485.0)
+  west      | Point(339.0, 398.0)
+  east      | Point(549.0, 398.0)
+  heading   | Point(940.0, 37.0)
+}
+
+// A pinch zooms the page under the fingers, so this finds what's at their place now.
+fn reach_for(tab: BrowserTab, place: Place, finger: Int, is_down: Bool = false) {
+  page = tab.bounding_box(css("main"))
+  zoom = page.width / 1280.0
+  (x, y) = ((place.pixel.x - page.x) / zoom, (place.pixel.y - page.y) / zoom)
+  if is_down {
+    tab.finger_move(css("main"), x, y, finger: finger)
+  } else {
+    tab.finger_down(css("main"), x, y, finger: finger)
+  }
+}
+
+// This limb falls if the trunk does, or if the saw goes from west to east.
+fn is_red(tab: BrowserTab) -> Bool { tab.color_at(css("#notes"), 443.8, 350.0).a > 0 }
+
+test "once a touch has had two fingers, nothing is red or cut until all have lifted" {
+  set_time_limit(300s)
+  (first, second) = (each(Place.trunk, Place.west, Place.heading), each(Place.east, Place.heading))
+  has_slid = each(false, true)
+  tab = open_at(15)
+  tab.click("Prune")
+  reach_for(tab, first, 1)
+  if has_slid { reach_for(tab, :east, 1, is_down: true) }
+  reach_for(tab, second, 2)
+  expect not is_red(tab)
+
+  // Three fingers then land, slide and lift at random.
+  var down: List<Int> = [1, 2]
+  var dice = random.new(u64(8 * Int(first) + 2 * Int(second) + (if has_slid { 1 } else { 0 })))
+  for _ in 0..6 {
+    finger = 1 + dice.below(3)
+    at = down.find(finger)
+    if at is some(lifted) and down.size > 1 and dice.below(2) == 0 {
+      tab.finger_up(finger: down.remove(lifted))
+    } else {
+      reach_for(tab, Place.all[dice.below(4)], finger, is_down: at is not none)
+      if at is none { down.push(finger) }
+    }
+
+    expect not is_red(tab)
+  }
+
+  for finger in down { tab.finger_up(finger: finger) }
+  expect saved_plan(tab).cuts == [] and not tab.screen().contains("no cut was added")
+
+  // One finger is still the saw.
+  reach_for(tab, :west, 1)
+  reach_for(tab, :east, 1, is_down: true)
+  expect is_red(tab)
+  tab.finger_up()
+  expect saved_plan(tab).cuts.size == 1
 }
