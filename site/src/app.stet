@@ -27,6 +27,7 @@ view Page() {
   <main
     class="light"
     on.keydown={if @keys.press(event, commands) is some(command) { run(command) }}
+    on.pointerdown={hand.notice_pinch(event)}
   >
     <header>
       <h1>"Wind and Sun Tree"</h1>

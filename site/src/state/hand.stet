@@ -1,4 +1,5 @@
 // What the gardener is doing to the picture with her pointer or the keyboard.
+import browser
 import widgets/toasts
 import ../picture/camera { Camera }
 import ../picture/handles { Handle, Sighting, handle_at }
@@ -106,6 +107,17 @@ fn point_of(event: PointerEvent) -> Point {
   Point(event.x * scale, event.y * scale)
 }
 
+// Whether a finger landed before all the others on the page had lifted.
+fn is_extra_finger(event: PointerEvent) -> Bool {
+  event.touch and browser.event_of(event.handle)?.as<browser.PointerEvent>()?.is_primary == false
+}
+
+// A second finger makes the touch a pinch, wherever it lands. The page hears it after the picture
+// has, so that finger lets go of the saw too.
+pub fn notice_pinch(event: PointerEvent) {
+  if @job == :prune and is_extra_finger(event) { drop() }
+}
+
 pub fn press(event: PointerEvent) {
   put_crosshair_away()
   if event.button != 0 or @grip is not none { return }
@@ -122,6 +134,9 @@ pub fn press(event: PointerEvent) {
 
 pub fn move(event: PointerEvent) {
   if @grip is some(grip) and grip.pointer != event.id { return }
+
+  // A finger that has lost the saw turns nothing red.
+  if @job == :prune and event.touch and @grip is none { return }
 
   put_crosshair_away()
   @pointer = point_of(event)

@@ -9,7 +9,7 @@
 
 canvas { position: relative; grid-area: 1 / 1; width: 100%; height: auto; transition: opacity 0.2s }
 .faded { opacity: 0.4 }
-.sawing { cursor: crosshair; touch-action: none }
+.sawing { cursor: crosshair; touch-action: pinch-zoom }
 .movable { cursor: move }
 
 .crosshair {
