@@ -129,3 +129,58 @@ test "at one scale, Sea cliff's foot and gardener stay still as it regrows" {
 
   expect tab.is_visible("Year 80")
 }
+
+fn press_save(tab: BrowserTab) {
+  for step in ["Draw", "Save the ink drawing"] { tab.click(step) }
+}
+
+// Saves Pollard's year 20 while its view is settling.
+fn save_pollard_hastily() -> BrowserTab {
+  tab = open_at_one_scale(20, Example.farm.plan())
+  tab.click("Pollard")
+  press_save(tab)
+  expect tab.is_visible("The view is settling…") and tab.downloads().is_empty()
+  tab
+}
+
+fn file_names(tab: BrowserTab) -> List<Text> { tab.downloads().map(file => file.name) }
+
+test "two years that are saved while the view settles both come, in order, in the settled view" {
+  set_time_limit(300s)
+  tab = save_pollard_hastily()
+  tab.type("Year", "40")
+  press_save(tab)
+  wait(3s)
+  expect file_names(tab) == ["elm-year-20.png", "elm-year-40.png"]
+  for at, year in ["20", "40"] {
+    tab.type("Year", year)
+    expect save_drawing(tab) == tab.downloads()[at].body
+  }
+}
+
+test "a save that waits keeps its tree and its leaves, while the page goes on to a bare cedar" {
+  set_time_limit(300s)
+  tab = save_pollard_hastily()
+  for step in ["Leaves", "Plant", "Sea cliff"] { tab.click(step) }
+  wait(3s)
+  expect file_names(tab) == ["elm-year-20.png"]
+  expect tab.attribute(css("#tree"), "aria-label")?.starts_with("Cedar, 20 years old") == true
+  tab.click("Draw")
+  expect not tab.is_checked("Leaves")
+
+  for step in ["Leaves", "Plant", "Pollard"] { tab.click(step) }
+  wait(3s)
+  expect save_drawing(tab) == tab.downloads()[0].body
+}
+
+test "with One scale off, a save that waits for the tree keeps its year" {
+  set_time_limit(300s)
+  tab = open_at(80, plan: Example.farm.plan())
+  wait(1s)
+  tab.click("Courtyard")
+  press_save(tab)
+  expect tab.downloads().is_empty()
+  tab.type("Year", "40")
+  wait(3s)
+  expect file_names(tab) == ["elm-year-80.png"] and tab.is_visible("Year 40")
+}
