@@ -1,6 +1,7 @@
-import test_tabs { BrowserTab, TestColor, becomes_true, css, wait }
+import random
+import test_tabs { BrowserTab, TestColor, TestFile, becomes_true, css, wait }
 import ../helpers {
-  color_of, grown, open_at, open_at_one_scale, save_drawing, saved_plan, still_view,
+  color_of, dark, grown, open_at, open_at_one_scale, save_drawing, saved_plan, still_view,
 }
 import ../picture/camera { Camera }
 import ../picture/marks { Point }
@@ -183,4 +184,49 @@ test "with One scale off, a save that waits for the tree keeps its year" {
   tab.type("Year", "40")
   wait(3s)
   expect file_names(tab) == ["elm-year-80.png"] and tab.is_visible("Year 40")
+}
+
+// One change of each kind that a drawing shows. A control with no text is clicked.
+const changes: List<(Text, Text, Text)> = [
+  ("Plant", "Year", "35"),
+  ("Plant", "Sea cliff", ""),
+  ("Plant", "Wind", "20"),
+  ("Plant", "Undo", ""),
+  ("Draw", "Title", "Old Tom"),
+  ("Draw", "Leaves", ""),
+  ("Draw", "Color", ""),
+  ("Draw", "Ghosts", ""),
+  ("Draw", "One scale", ""),
+]
+
+// Picks Survivor, makes those changes in some order, and presses Save after each.
+fn files_after_changes(has_one_scale: Bool, whim: Int, is_patient: Bool) -> List<TestFile> {
+  var dice = random.new(u64(whim)), shuffled = copy changes
+  dice.shuffle(edit shuffled)
+  tab = if has_one_scale { open_at_one_scale(25, dark) } else { open_at(25, plan: dark) }
+  earlier = tab.downloads().size
+  for (job, control, typed) in [("Plant", "Survivor", "")] + shuffled {
+    tab.click(job)
+    if typed == "" { tab.click(control) } else { tab.type(control, typed) }
+    if control == "Wind" { tab.press("enter") }
+    wait(if is_patient { 1s } else { 10ms * dice.below(3) })
+    press_save(tab)
+    expect not is_patient or tab.attribute("Save the ink drawing", "aria-busy") == "false"
+  }
+
+  wait(5s)
+  files: List<TestFile> = tab.downloads()[earlier..]
+  tab.store(:local, "style", none)
+  tab.close()
+  files
+}
+
+test "whatever she changes between saves, she gets the files that she would by waiting each time" {
+  set_time_limit(300s)
+  (has_one_scale, whim) = each((true, 1), (false, 3))
+  hasty = files_after_changes(has_one_scale, whim, false)
+  patient = files_after_changes(has_one_scale, whim, true)
+  expect patient.size == changes.size + 1
+  expect hasty.map(file => file.name) == patient.map(file => file.name)
+  for at, file in hasty { expect file.body == patient[at].body }
 }
