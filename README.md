@@ -13,7 +13,7 @@ It's written in Stet, whose pages are experimental, and has only been tried in C
 - **Plant.** Start from an example or pick a branching habit, turn the dials for sun and wind, place the wall, and choose the years in which it goes up and comes down. You can also drag the sun in the picture, and the wall in a year when it stands. Escape calls off any drag, until you press again. Point at a limb to see its light and its route to the trunk.
 - **Prune.** Pick a year on the timeline. Then click a limb, or drag the saw across several. What will fall turns red, and Escape calls it off. One finger is the saw. Two zoom or move the page, and that touch then cuts nothing, even if one of them is off the picture. A trim button cuts at once. Until the tree has regrown to that year, no cut is added, and the page says so. A double click on a cut's remove button removes just that cut.
 - **Events.** Pick a year on the timeline, and schedule a storm. Storms and the wall's changes are listed by year with the shoots that each took, and each can be changed or removed there. On the timeline a storm is a blue cloud, a change to the wall is gray bricks with an arrow, and a cut is a red bar.
-- **Draw.** Give it a title, choose leaves, color and the ghosts of lost limbs, and save the year on show as a PNG. Turn on One scale to hang several years side by side. A break leaves a pale, splintered stub, a saw a round face, and shade a dark or gray snag. On a phone, the caption is shown as text under the picture.
+- **Draw.** Give it a title, choose leaves, color and the ghosts of lost limbs, and save the year on show as a PNG. Each press of Save gives the plan, year, title and switches as they were at that press, even if it has to wait for the tree or the view and you change them meanwhile. The files come in the order of the presses, and pressing twice running for a drawing that's still waiting gives one file. Turn on One scale to hang several years side by side. A break leaves a pale, splintered stub, a saw a round face, and shade a dark or gray snag. On a phone, the caption is shown as text under the picture.
 - **Without a mouse.** Tab to the picture. The arrow keys move a crosshair that stands in for the pointer, in finer steps with Shift. When pruning, Space begins a stroke, and Enter cuts.
 
 The tree is regrown after every change, and Regrow plays its life from the start. Undo and Redo cover planting, pruning and events.
@@ -75,7 +75,7 @@ With "One scale" on, all eighty years are drawn at one scale, with the foot of t
 - If the wall would keep that tree a seedling for good, the view takes in the wall and the tree that would grow without it, since she may take the wall down.
 - **Cuts, storms and the wall's years have no say,** apart from whether the wall stands from the start. Otherwise a cut in year 60 would change the portrait of year 20, against rules 3 and 7. So a tree that's kept small has spare sky. Pollard at eighty is drawn at 57% of its size with the switch off.
 - **A year won't fit** if the middle of a living shoot, the gardener or the near end of a standing wall would come within 30 units of the sheet's top or sides. It's then drawn just small enough, with the foot of the trunk at the same spot, and a note on the page says so. The note isn't in the saved drawing.
-- After a change to the garden, the old view stays until the tree has regrown and the new one is found, and the page says that it's settling. The first view of a visit is a guess. Saving waits for the new one.
+- After a change to the garden, the old view stays until the tree has regrown and the new one is found, and the page says that it's settling. The first view of a visit is a guess. A drawing that's saved meanwhile waits for the view that its own garden settles on.
 - During a drag or a stroke of the saw, the view only moves to draw back from what won't fit. A new one waits until she lets go.
 
 ## How a limb's light is measured

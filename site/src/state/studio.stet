@@ -8,13 +8,20 @@ import ../picture/camera { Camera }
 import ../picture/marks { sheet_width }
 import ../picture/portrait { Style, draw_portrait }
 import ../picture/survey { Survey }
-import ../tree/cut { last_year }
-import ../tree/plan { Garden }
+import ../tree/cut { Year, last_year }
+import ../tree/life { Life }
+import ../tree/plan { Garden, Plan }
 import ./planner
 import ./playback
 
 pub const print_width = 3600
 pub const print_height = 2640
+
+// All that decides what a saved drawing shows.
+data Order { plan: Plan, year: Year, style: Style }
+
+var latest_order: Order? = none
+pub live is_saving = fill_order.running
 
 live saved = storage.slot("style", Style {})
 pub live style = @saved.value
@@ -36,29 +43,56 @@ task find_view {
   restart on @planted
 
   await until not playback.is_out_of_date and playback.life.age() == last_year
-  var survey = Survey(playback.life)
-  loop {
-    if survey.camera() is some(camera) {
-      @found = camera
-      @surveyed = survey.garden()
-      return
-    }
+  garden = copy @planted
+  @found = await seek_view(playback.life)
+  @surveyed = garden
+}
 
+fn seek_view(take life: Life) -> Camera {
+  var survey = Survey(life)
+  loop {
+    if survey.camera() is some(camera) { return camera }
     _ = await Window.next_frame()
     survey.grow_for_a_frame()
   }
 }
 
-pub action save_drawing() {
-  skip if running
-
+// Pressing again for a drawing that's still to come gives no second file.
+pub fn save_drawing() {
   playback.pause()
-  await until not playback.is_catching_up and not @is_settling
-  name = "{playback.life.plan.garden.habit.name}-year-{playback.year}.png"
+  order = Order { plan: planner.plan, year: playback.wanted_year, style: @style }
+  if @is_saving and @latest_order == order { return }
+
+  @latest_order = order
+  fill_order(order)
+}
+
+// It waits for the page's tree and view while those are the ones that it needs. If she moves on, it
+// grows the rest itself.
+action fill_order(order: Order) {
+  queue if running
+
+  await until planner.plan != order.plan or not (playback.is_catching_up or @is_settling)
+  var life = copy playback.life
+  life.replan(order.plan)
+  while life.age() < order.year {
+    _ = await Window.next_frame()
+    life.grow_for_a_frame()
+  }
+
+  still_view: Camera? = if not order.style.has_one_scale {
+    none
+  } else if @surveyed == order.plan.garden_after(0) {
+    @found
+  } else {
+    await seek_view(life)
+  }
+
+  name = "{order.plan.garden.habit.name}-year-{order.year}.png"
   canvas = document.create_element("canvas")
   canvas.width = print_width
   canvas.height = print_height
-  paint(canvas, draw_portrait(playback.life, F64(playback.year), @style, still: @still))
+  paint(canvas, draw_portrait(life, F64(order.year), order.style, still: still_view))
   if encode_png(canvas) is some(bytes) {
     Files.download(Files.from_bytes(name, "image/png", bytes))
   } else {

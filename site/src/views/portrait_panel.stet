@@ -44,11 +44,7 @@ pub view PortraitPanel() {
     />
   </section>
   <section class="group">
-    <button
-      class="primary large"
-      aria-busy={studio.save_drawing.running}
-      on.click={studio.save_drawing()}
-    >
+    <button class="primary large" aria-busy={studio.is_saving} on.click={studio.save_drawing()}>
       <Icon name={icons.download}/>
       "Save the ink drawing"
     </button>
