@@ -6,8 +6,9 @@ import ../picture/camera { Camera }
 import ../picture/marks { Point }
 import ../tree/cut { Cut }
 import ../tree/examples { Example }
-import ../tree/plan { Plan }
+import ../tree/plan { Garden, Plan }
 import ../tree/space { Vec }
+import ../tree/wall { Wall }
 
 with test_tabs
 
@@ -236,4 +237,49 @@ test "in a regrowth, pruning adds just the cut that it would add afterward, or s
   patient = cuts_after(1s, is_old_tree_on_show, is_trim)
   expect patient.map(cut => cut.year) == [70]
   expect hasty.is_empty() or hasty == patient
+}
+
+const too_much = "That trim would take more than half of the tree, so no cut was added. You can use the saw instead."
+
+test "a side trim won't fell Survivor's leaning trunk, and says so, though the saw will" {
+  set_time_limit(120s)
+  survivor = Example.survivor.plan()
+  garden = Garden { ..survivor.garden, wall: Wall { ..survivor.garden.wall, side: :east } }
+  plan = Plan { ..survivor, garden }
+  tab = open_at(25, plan: plan)
+  for step in ["Prune", "Trim the east"] { tab.click(step) }
+  expect saved_plan(tab) == plan and tab.is_disabled("Undo") and tab.is_visible(too_much)
+  expect tab.attribute(css("#tree"), "aria-label")?.contains("It stands 6.0 m tall") == true
+
+  tab.type("Year", "40")
+  wait(1s)
+  tab.click("Trim the east")
+  wait(1s)
+  expect tab.texts(css(".outcome")) == ["takes 76 shoots"]
+
+  tab.click("Undo")
+  tab.type("Year", "25")
+  wait(1s)
+  point_to(tab, Point(100.0, 680.0))
+  tab.pointer_down()
+  point_to(tab, Point(1100.0, 680.0))
+  tab.pointer_up()
+  wait(1s)
+  expect tab.texts(css(".outcome")) == ["takes 279 shoots"]
+}
+
+test "a side trim may take exactly half of the tree, and no more" {
+  set_time_limit(120s)
+  (example, year, button, outcomes) = each(
+    (Example.cliff, 7, "Trim the west", ""),
+    (Example.cliff, 8, "Trim the west", "takes 20 shoots"),
+    (Example.farm, 40, "Trim the east", "takes 261 shoots"),
+  )
+
+  tab = open_at(year, plan: example.plan())
+  for step in ["Prune", button] { tab.click(step) }
+  wait(100ms)
+  expect tab.texts(css(".outcome")).join("") == outcomes
+  expect tab.is_visible(too_much) == (outcomes == "")
+    and tab.is_disabled("Undo") == (outcomes == "")
 }
