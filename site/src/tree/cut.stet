@@ -78,6 +78,7 @@ fn shoots_met(skeleton: Skeleton, cuts: [Cut]) -> List<Bool> {
 // The ids of all the shoots that these cuts would bring down.
 pub fn shoots_doomed(skeleton: Skeleton, cuts: [Cut]) -> List<Size> {
   claim every id: Size { result.has(id) == is_cut_off(skeleton, cuts, id) }
+  claim result.size == skeleton.living().count(id => is_cut_off(skeleton, cuts, id))
 
   var is_doomed = shoots_met(skeleton, cuts)
   for id, fate in skeleton.fates {

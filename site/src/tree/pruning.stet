@@ -1,10 +1,10 @@
 // Ways to aim a cut, and what each scheduled cut came to.
-import ./cut { Cut, Spot, Year }
+import ./cut { Cut, Spot, Year, is_cut_off, is_pruned }
 import ./life { Life }
 import ./plan { Plan }
 import ./skeleton { Skeleton }
 import ./space { Vec }
-import ./tree { Extent }
+import ./tree { Extent, extent_of }
 
 // A shoot that points at the gardener looks shorter than this, which is too short to aim at.
 const shortest_target = 0.03
@@ -25,6 +25,37 @@ pub fn Trim.cut(self, extent: Extent, year: Year) -> Cut {
   }
 
   Cut { year, from: Spot.near(from), to: Spot.near(to) }
+}
+
+// The cut that a trim's button adds. A trunk that leans may cross a side trim's line, so there's
+// none if that would take more than half of the tree.
+pub fn Trim.cut_on(self, skeleton: Skeleton, year: Year) -> Cut? {
+  spec line = @cut(extent_of(skeleton), year)
+  spec taken = skeleton.living().count(id => is_cut_off(skeleton, [line], id))
+  claim (result is none) == (self != :top and 2 * taken > skeleton.living().size)
+  claim if result is some(made) { made == line }
+
+  @cut(extent_of(skeleton), year)
+}
+
+// The harm that she fears is a button that fells her tree, with no red to warn her.
+pub proof fn a_side_trim_leaves_half_standing(
+  trim: Trim,
+  before: Skeleton,
+  after: Skeleton,
+  year: Year,
+) {
+  require trim != :top
+  claim if trim.cut_on(before, year) is some(cut) and is_pruned(before, after, [cut]) {
+    2 * before.living().count(id => after.has(id)) >= before.living().size
+  }
+
+  if trim.cut_on(before, year) is some(cut) and is_pruned(before, after, [cut]) {
+    prove every id in before.living() { after.has(id) == not is_cut_off(before, [cut], id) }
+    prove before.living().count(id => after.has(id))
+        + before.living().count(id => is_cut_off(before, [cut], id))
+      == before.living().size
+  }
 }
 
 // The shoot whose bark is nearest to a place in the picture, if any is within reach.

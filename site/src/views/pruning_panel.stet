@@ -3,7 +3,6 @@ import ../state/hand
 import ../state/planner
 import ../state/playback
 import ../tree/pruning { Outcome, Trim, outcomes }
-import ../tree/tree { extent_of }
 import ./remove_button { RemoveButton }
 
 pub view PruningPanel() {
@@ -11,7 +10,7 @@ pub view PruningPanel() {
 
   fn make(trim: Trim) {
     playback.pause()
-    hand.schedule(trim.cut(extent_of(playback.life.years[playback.year].skeleton), playback.year))
+    hand.schedule(trim.cut_on(playback.life.years[playback.year].skeleton, playback.year))
   }
 
   <section class="group">
