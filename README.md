@@ -11,7 +11,7 @@ It's written in Stet, whose pages are experimental, and has only been tried in C
 ## Using it
 
 - **Plant.** Start from an example or pick a branching habit, turn the dials for sun and wind, place the wall, and choose the years in which it goes up and comes down. You can also drag the sun in the picture, and the wall in a year when it stands. Escape calls off any drag, until you press again. Point at a limb to see its light and its route to the trunk.
-- **Prune.** Pick a year on the timeline. Then click a limb, or drag the saw across several. What will fall turns red, and Escape calls it off. One finger is the saw. Two zoom or move the page, and that touch then cuts nothing, even if one of them is off the picture. A trim button cuts at once. Until the tree has regrown to that year, no cut is added, and the page says so. A double click on a cut's remove button removes just that cut.
+- **Prune.** Pick a year on the timeline. Then click a limb, or drag the saw across several. What will fall turns red, and Escape calls it off. One finger is the saw. Two zoom or move the page, and that touch then cuts nothing, even if one of them is off the picture. A trim button cuts at once, unless it's a side trim that would take more than half of the living shoots on show. Until the tree has regrown to that year, no cut is added, and the page says so. A double click on a cut's remove button removes just that cut.
 - **Events.** Pick a year on the timeline, and schedule a storm. Storms and the wall's changes are listed by year with the shoots that each took, and each can be changed or removed there. On the timeline a storm is a blue cloud, a change to the wall is gray bricks with an arrow, and a cut is a red bar.
 - **Draw.** Give it a title, choose leaves, color and the ghosts of lost limbs, and save the year on show as a PNG. Each press of Save gives the plan, year, title and switches as they were at that press, even if it has to wait for the tree or the view and you change them meanwhile. The files come in the order of the presses, and pressing twice running for a drawing that's still waiting gives one file. Turn on One scale to hang several years side by side. A break leaves a pale, splintered stub, a saw a round face, and shade a dark or gray snag. On a phone, the caption is shown as text under the picture.
 - **Without a mouse.** Tab to the picture. The arrow keys move a crosshair that stands in for the pointer, in finer steps with Shift. When pruning, Space begins a stroke, and Enter cuts.
@@ -51,6 +51,9 @@ They're about the tree and the view that's worked out for it, and stop short of 
    - At the end of every year, the tip of each living shoot is on the sheet. This assumes that the tree is above the ground and within a kilometer of its foot. It also assumes that a meter takes 1 to 1,000 of the sheet's units, and that the foot is at least 31 units from either side.
 
    **That the scale stays the same from year to year is only tested,** and so is the note when it doesn't. Also only tested: that real trees and views meet those assumptions, that bark, the gardener and the wall are on the sheet, the moments between two years, and that the five examples look as they did with the switch off. (survey.stet, camera.stet)
+9. **A side trim never takes more than half of the tree on show.** One that would adds no cut and no step for Undo, and the page says to use the saw. Exactly half is allowed. It's proved that "Trim the west" and "Trim the east" are refused just when they'd take more than half of the living shoots, so that at least half are left, and that "Take the top" never is. The limit is only for the press. A cut that's already saved may take more once you change the garden or an earlier year.
+
+   Only tested: where a trim's line goes, and whether it crosses a shoot. (pruning.stet)
 
 It's also proved that all of a year's energy is handed out, if any bud wants some, and that each bud gets its proportion to within one unit. How light sets a bud's appetite, and how its share becomes shoots, are only tested.
 

@@ -1,5 +1,5 @@
 // Ways to aim a cut, and what each scheduled cut came to.
-import ./cut { Cut, Spot, Year, is_cut_off, is_pruned }
+import ./cut { Cut, Spot, Year, is_cut_off, is_pruned, shoots_doomed }
 import ./life { Life }
 import ./plan { Plan }
 import ./skeleton { Skeleton }
@@ -35,7 +35,10 @@ pub fn Trim.cut_on(self, skeleton: Skeleton, year: Year) -> Cut? {
   claim (result is none) == (self != :top and 2 * taken > skeleton.living().size)
   claim if result is some(made) { made == line }
 
-  @cut(extent_of(skeleton), year)
+  cut = @cut(extent_of(skeleton), year)
+  if self == :top { return cut }
+
+  if 2 * shoots_doomed(skeleton, [cut]).size > skeleton.living().size { none } else { cut }
 }
 
 // The harm that she fears is a button that fells her tree, with no red to warn her.

@@ -1,4 +1,5 @@
 import icons { Icon }
+import widgets/toasts
 import ../state/hand
 import ../state/planner
 import ../state/playback
@@ -10,7 +11,14 @@ pub view PruningPanel() {
 
   fn make(trim: Trim) {
     playback.pause()
-    hand.schedule(trim.cut_on(playback.life.years[playback.year].skeleton, playback.year))
+    cut = trim.cut_on(playback.life.years[playback.year].skeleton, playback.year)
+    if cut is none and not playback.is_catching_up {
+      toasts.show(
+        "That trim would take more than half of the tree, so no cut was added. You can use the saw instead."
+      )
+    } else {
+      hand.schedule(cut)
+    }
   }
 
   <section class="group">
