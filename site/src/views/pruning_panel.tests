@@ -1,6 +1,7 @@
 import test_tabs { BrowserTab, TestColor, css, wait }
 import ../helpers {
   color_of, dark, grown, open_at, point_to, save_drawing, saved_plan, screen_point, shows_tally_of,
+  touch,
 }
 import ../picture/camera { Camera }
 import ../picture/marks { Point }
@@ -282,4 +283,54 @@ test "a side trim may take exactly half of the tree, and no more" {
   expect tab.texts(css(".outcome")).join("") == outcomes
   expect tab.is_visible(too_much) == (outcomes == "")
     and tab.is_disabled("Undo") == (outcomes == "")
+}
+
+test "a double click or tap on Take the top makes one cut, and presses a second apart make two" {
+  set_time_limit(120s)
+  is_phone = each(false, true)
+  tab = open_at(40, plan: Example.farm.plan(), is_phone: is_phone)
+  tab.click("Prune")
+  wait(1s)
+  if is_phone {
+    tab.tap("Take the top")
+    wait(200ms)
+    tab.tap("Take the top")
+  } else {
+    tab.double_click("Take the top")
+  }
+
+  wait(1s)
+  expect tab.texts(css(".outcome")) == ["takes 1,306 shoots"]
+  expect not tab.screen().contains("no cut was added")
+  tab.click("Undo")
+  expect saved_plan(tab) == Example.farm.plan()
+  for _ in 0..2 {
+    wait(1s)
+    if is_phone { tab.tap("Take the top") } else { tab.click("Take the top") }
+  }
+
+  wait(1s)
+  expect tab.texts(css(".outcome")) == ["takes 1,306 shoots", "takes 527 shoots"]
+}
+
+test "a double click or tap on Courtyard's trunk spares the stump" {
+  set_time_limit(120s)
+  (is_phone, on_trunk) = (each(false, true), Point(470.0, 680.0))
+  tab = open_at(80, plan: Example.courtyard.plan(), is_phone: is_phone)
+  tab.click("Prune")
+  wait(1s)
+  if is_phone {
+    for _ in 0..2 {
+      touch(tab, on_trunk)
+      tab.finger_up()
+      wait(200ms)
+    }
+  } else {
+    point_to(tab, on_trunk)
+    tab.double_click(css(".sheet"))
+  }
+
+  wait(1s)
+  expect tab.texts(css(".outcome")) == ["takes 8,268 shoots"]
+  expect not tab.screen().contains("no cut was added")
 }
