@@ -8,6 +8,7 @@ import ../picture/marks { Point }
 import ../tree/cut { Cut }
 import ../tree/examples { Example }
 import ../tree/plan { Garden, Plan }
+import ../tree/pruning { Trim }
 import ../tree/space { Vec }
 import ../tree/wall { Wall }
 
@@ -333,4 +334,70 @@ test "a double click or tap on Courtyard's trunk spares the stump" {
   wait(1s)
   expect tab.texts(css(".outcome")) == ["takes 8,268 shoots"]
   expect not tab.screen().contains("no cut was added")
+}
+
+// Each trim button, the trunk and a limb, with a pixel of each to press.
+fn places_to_cut(tab: BrowserTab) -> List<(Text, Point)> {
+  skeleton = life_of_15.years[15].skeleton
+  limbs = [3, 20].map(id => {
+    stick = skeleton.stick(id)
+    screen_point(tab, framing.point(stick.base).toward(framing.point(stick.tip), 0.5))
+  })
+
+  Trim.all.map(trim => (Text(trim.label), Point(50.0, 15.0)))
+    + limbs.map(pixel => (css(".sheet"), pixel))
+}
+
+// A finger that lands at a pixel, and slips to the right before it lifts.
+fn tap_at(tab: BrowserTab, target: Str, pixel: Point, slip: F64 = 0.0) {
+  tab.finger_down(target, pixel.x, pixel.y)
+  if slip > 0.0 { tab.finger_move(target, pixel.x + slip, pixel.y) }
+  tab.finger_up()
+}
+
+type Repeat = click | tap | slow_tap | stray_tap | slipping_tap | triple_tap
+
+test "wherever a press cuts, the rest of a double click or tap adds nothing to it" {
+  set_time_limit(300s)
+  tab = pick_up_saw()
+  tab.set_frame_rate(1)
+  (target, pixel) = places_to_cut(tab)[each(0..5)]
+  tab.point_at(target, pixel.x, pixel.y)
+  tab.pointer_down()
+  tab.pointer_up()
+  [single] = saved_plan(tab).cuts else panic("one click makes one cut")
+
+  for repeat in Repeat.all {
+    tab.click("Undo")
+    wait(600ms)
+    if repeat == :click {
+      tab.point_at(target, pixel.x, pixel.y)
+      tab.double_click(target)
+    } else {
+      tap_at(tab, target, pixel)
+      for _ in 0..(if repeat == :triple_tap { 2 } else { 1 }) {
+        wait(if repeat is :slow_tap | :triple_tap { 400ms } else { 50ms })
+        stray = if repeat == :stray_tap { 8.0 } else { 0.0 }
+        slip = if repeat == :slipping_tap { 20.0 } else { 0.0 }
+        tap_at(tab, target, pixel.moved(stray, stray), slip: slip)
+      }
+    }
+
+    expect saved_plan(tab).cuts == [single] and not tab.screen().contains("no cut was added")
+  }
+}
+
+test "two separate presses make two cuts, even if the second comes at once" {
+  set_time_limit(120s)
+  tab = pick_up_saw()
+  tab.set_frame_rate(1)
+  (trunk, limb) = (screen_point(tab, on_third_shoot), places_to_cut(tab)[4].1)
+  match each(0..4) {
+    0 => for pixel in [limb, trunk] { tap_at(tab, css(".sheet"), pixel) }
+    1 => for button in ["Trim the east", "Take the top"] { tab.tap(button) }
+    2 => for _ in 0..2 { tab.press_in("Take the top", "enter") }
+    else => for slip in [0.0, 150.0] { tap_at(tab, css(".sheet"), Point(380.0, 378.0), slip: slip) }
+  }
+
+  expect saved_plan(tab).cuts.size == 2
 }
