@@ -11,7 +11,7 @@ It's written in Stet, whose pages are experimental, and has only been tried in C
 ## Using it
 
 - **Plant.** Start from an example or pick a branching habit, turn the dials for sun and wind, place the wall, and choose the years in which it goes up and comes down. You can also drag the sun in the picture, and the wall in a year when it stands. Escape calls off any drag, until you press again. Point at a limb to see its light and its route to the trunk.
-- **Prune.** Pick a year on the timeline. Then click a limb, or drag the saw across several. What will fall turns red, and Escape calls it off. One finger is the saw. Two zoom or move the page, and that touch then cuts nothing, even if one of them is off the picture. A trim button cuts at once, unless it's a side trim that would take more than half of the living shoots on show. Until the tree has regrown to that year, no cut is added, and the page says so. A double click on a cut's remove button removes just that cut.
+- **Prune.** Pick a year on the timeline. Then click a limb, or drag the saw across several. What will fall turns red, and Escape calls it off. One finger is the saw. Two zoom or move the page, and that touch then cuts nothing, even if one of them is off the picture. A trim button cuts at once, unless it's a side trim that would take more than half of the living shoots on show. Until the tree has regrown to that year, no cut is added, and the page says so. A double click or tap makes one cut on a trim button or a limb, and removes just one on a cut's remove button. On a trim button or a limb, a tap counts as the rest of a double tap if it's within half a second and 24 pixels of the last.
 - **Events.** Pick a year on the timeline, and schedule a storm. Storms and the wall's changes are listed by year with the shoots that each took, and each can be changed or removed there. On the timeline a storm is a blue cloud, a change to the wall is gray bricks with an arrow, and a cut is a red bar.
 - **Draw.** Give it a title, choose leaves, color and the ghosts of lost limbs, and save the year on show as a PNG. Each press of Save gives the plan, year, title and switches as they were at that press, even if it has to wait for the tree or the view and you change them meanwhile. The files come in the order of the presses, and pressing twice running for a drawing that's still waiting gives one file. Turn on One scale to hang several years side by side. A break leaves a pale, splintered stub, a saw a round face, and shade a dark or gray snag. On a phone, the caption is shown as text under the picture.
 - **Without a mouse.** Tab to the picture. The arrow keys move a crosshair that stands in for the pointer, in finer steps with Shift. When pruning, Space begins a stroke, and Enter cuts.

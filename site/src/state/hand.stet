@@ -10,6 +10,7 @@ import ../tree/pruning { cut_across, shoot_near }
 import ./planner
 import ./playback
 import ./studio
+import ./taps
 
 // These are lengths on the sheet. A stroke that's shorter than `shortest_stroke` is a click.
 const reach = 18.0
@@ -28,7 +29,8 @@ pub table Job | label: Str {
 type Held = saw | handle(handle: Handle, garden: Garden)
 
 // `pointer` is none for a stroke that the keyboard began. `start` was seen through `camera`.
-data Grip { pointer: Int?, start: Point, camera: Camera, held: Held }
+// `is_repeat` says that it began as the rest of a double click or tap.
+data Grip { pointer: Int?, start: Point, camera: Camera, held: Held, is_repeat: Bool = false }
 
 pub var job = Job.plant
 var pointer: Point? = none
@@ -126,10 +128,16 @@ pub fn press(event: PointerEvent) {
   if @job == :prune {
     playback.pause()
     @grip = Grip { pointer: event.id, start: point_of(event), camera: @framing, held: :saw }
+    notice_repeat(event)
   } else if @handle is some(handle) {
     held = Held.handle(handle, planner.garden)
     @grip = Grip { pointer: event.id, start: point_of(event), camera: @framing, held }
   }
+}
+
+// A mouse's clicks are only counted in the mousedown that follows its press.
+pub fn notice_repeat(event: PointerEvent) {
+  if taps.is_repeat(event) and edit @grip is some(grip) { grip.is_repeat = true }
 }
 
 pub fn move(event: PointerEvent) {
@@ -149,8 +157,16 @@ pub fn move(event: PointerEvent) {
 pub fn release(event: PointerEvent) {
   if @grip?.pointer != event.id { return }
 
-  if @grip?.held is some(:saw) { schedule(copy @aimed_cut) } else { planner.settle() }
+  if @grip is some(grip) and grip.held is :saw { lift_saw(grip, event) } else { planner.settle() }
   drop()
+}
+
+// The rest of a double click cuts nothing. It may slip a little, but beyond that it's a stroke.
+fn lift_saw(lifted: Grip, event: PointerEvent) {
+  pixels = lifted.start.distance_to(point_of(event)) * event.width / sheet_width
+  is_click = pixels < taps.most_slip
+  if is_click { taps.record(event) }
+  if not (is_click and lifted.is_repeat) { schedule(copy @aimed_cut) }
 }
 
 // A finger leaves as soon as it lifts, and the limb that it tapped should stay picked out.

@@ -3,13 +3,18 @@ import widgets/toasts
 import ../state/hand
 import ../state/planner
 import ../state/playback
+import ../state/taps
 import ../tree/pruning { Outcome, Trim, outcomes }
 import ./remove_button { RemoveButton }
 
 pub view PruningPanel() {
   live schedule = outcomes(planner.plan, playback.life)
 
-  fn make(trim: Trim) {
+  fn make(trim: Trim, event: PointerEvent) {
+    is_repeat = taps.is_repeat(event)
+    taps.record(event)
+    if is_repeat { return }
+
     playback.pause()
     cut = trim.cut_on(playback.life.years[playback.year].skeleton, playback.year)
     if cut is none and not playback.is_catching_up {
@@ -27,7 +32,9 @@ pub view PruningPanel() {
       "Pick a year on the timeline. Then click a limb, or drag the saw across several. What will fall turns red."
     </p>
     <div class="choices">
-      for trim in Trim.all { <button on.click={make(trim)}>{trim.label}</button> }
+      for trim in Trim.all {
+        <button on.click={make(trim, event)}>{trim.label}</button>
+      }
     </div>
     <p class="hint">
       "Or tab to the picture. The arrow keys aim, finely with Shift. Space begins a stroke, and Enter cuts."

@@ -24,6 +24,7 @@ pub view Sheet() {
     on.keydown={hand.press_key(event)}
     on.blur={hand.put_crosshair_away()}
     on.pointerdown={hand.press(event)}
+    on.mousedown={hand.notice_repeat(event)}
     on.pointermove={hand.move(event)}
     on.pointerup={hand.release(event)}
     on.pointerleave={hand.leave(event)}
