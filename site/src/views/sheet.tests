@@ -184,6 +184,46 @@ test "at one scale, a dragged wall stays under the pointer, and on the sheet" {
   expect color_of(tab, "#setting", Point(1192.0, 408.0)).b > 220
 }
 
+// Sea cliff's view has no room for this wall, so it draws back as the wall is dragged out.
+const walled_cliff = Plan {
+  garden: Garden {
+    ..Example.cliff.plan().garden,
+    wall: Wall { side: :east, distance: 47, height: 35 },
+  },
+  wall_years: WallYears { up: 30 },
+}
+
+const on_cliff_wall = Point(1155.0, 620.0)
+
+// Drags that wall through these offsets from the press, and gives the wall that's saved.
+fn wall_after_drag(tab: BrowserTab, path: [Point]) -> Wall {
+  point_to(tab, on_cliff_wall)
+  tab.pointer_down()
+  for offset in path { point_to(tab, on_cliff_wall.moved(offset.x, offset.y)) }
+  tab.pointer_up()
+  saved_plan(tab).garden.wall
+}
+
+fn steps_right(units: Int) -> List<Point> { List.filled_by(units + 1, at => Point(F64(at), 0.0)) }
+
+test "a wall that's dragged level at the sheet's edge, and back, is as it was" {
+  set_time_limit(300s)
+  tab = open_at_one_scale(40, walled_cliff)
+  path = steps_right(12) + steps_right(11).reversed()
+  expect wall_after_drag(tab, path) == walled_cliff.garden.wall and tab.is_disabled("Undo")
+}
+
+test "a hand that trembles at the sheet's edge gets the wall that a steady one does" {
+  set_time_limit(300s)
+  tab = open_at_one_scale(40, walled_cliff)
+  steady = wall_after_drag(tab, [Point(5.0, 0.0)])
+  expect steady == Wall { side: :east, distance: 48, height: 35 }
+  tab.click("Undo")
+  wait(2s)
+  trembling = List.filled_by(30, at => Point(5.0, if at % 2 == 0 { -1.0 } else { 0.0 }))
+  expect wall_after_drag(tab, steps_right(5) + trembling) == steady
+}
+
 test "a view that's found during a stroke of the saw doesn't move the stroke" {
   set_time_limit(300s)
   old_view = still_view(Life(Example.farm.plan()))
