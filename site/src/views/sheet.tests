@@ -1,3 +1,4 @@
+import random
 import test_tabs { BrowserTab, css, wait }
 import ../helpers {
   color_of, grown, open_at, open_at_one_scale, point_to, saved_plan, still_view, westerly,
@@ -222,6 +223,36 @@ test "a hand that trembles at the sheet's edge gets the wall that a steady one d
   wait(2s)
   trembling = List.filled_by(30, at => Point(5.0, if at % 2 == 0 { -1.0 } else { 0.0 }))
   expect wall_after_drag(tab, steps_right(5) + trembling) == steady
+}
+
+test "however a drag wanders, the wall is where one straight move would have put it" {
+  set_time_limit(300s)
+  tab = open_at_one_scale(31, walled_cliff)
+
+  // These go all over the sheet, and past its east edge.
+  var dice = random.new(u64(each(1..=2)))
+  path = List.filled_by(6, at => {
+    right = if at % 3 > 0 { 100.0 * dice.float() } else { -1100.0 * dice.float() }
+    Point(right, 100.0 - 600.0 * dice.float())
+  })
+
+  for end in [
+    Point(0.0, 0.0),
+    Point(10.0 + 30.0 * dice.float(), 0.0),
+    Point(20.0, -150.0),
+    path[0],
+  ] {
+    var walls = List<Wall>()
+    for detour in [path[..0], path] {
+      walls.push(wall_after_drag(tab, detour + [end]))
+      if not tab.is_disabled("Undo") { tab.click("Undo") }
+      wait(1s)
+    }
+
+    expect walls[1] == walls[0]
+    expect (walls[0] == walled_cliff.garden.wall) == (end == Point(0.0, 0.0))
+    if end.y == 0.0 { expect walls[0].height == 35 }
+  }
 }
 
 test "a view that's found during a stroke of the saw doesn't move the stroke" {
