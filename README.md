@@ -80,6 +80,7 @@ With "One scale" on, all eighty years are drawn at one scale, with the foot of t
 - **A year won't fit** if the middle of a living shoot, the gardener or the near end of a standing wall would come within 30 units of the sheet's top or sides. It's then drawn just small enough, with the foot of the trunk at the same spot, and a note on the page says so. The note isn't in the saved drawing.
 - After a change to the garden, the old view stays until the tree has regrown and the new one is found, and the page says that it's settling. The first view of a visit is a guess. A drawing that's saved meanwhile waits for the view that its own garden settles on.
 - During a drag or a stroke of the saw, the view only moves to draw back from what won't fit. A new one waits until she lets go.
+- A dragged wall goes by where she pressed and where the pointer is now, both measured in the view in which she pressed. So once the view draws back to keep its near end on the sheet, the wall is no longer right under the pointer.
 
 ## How a limb's light is measured
 

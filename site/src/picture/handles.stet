@@ -1,6 +1,5 @@
 // The sun and the wall can be dragged about in the picture.
 import ../tree/plan { Garden }
-import ../tree/space { Vec }
 import ../tree/wall { Wall, farthest, highest, lowest, nearest, thickness }
 import ./camera { Camera }
 import ./marks { Point }
@@ -13,13 +12,6 @@ const sun_reach = 50.0
 const wall_reach = 0.3
 
 pub type Handle = sun | wall
-
-// A point on the sheet, and the place in the garden that was drawn there at the time.
-pub data Sighting { point: Point, place: Vec }
-
-pub fn Sighting.new(point: Point, camera: Camera) -> Sighting {
-  Sighting { point, place: camera.place(point) }
-}
 
 pub fn handle_at(point: Point, garden: Garden, camera: Camera) -> Handle? {
   if point.distance_to(sun_point(garden.weather)) < sun_reach { return :sun }
@@ -36,16 +28,20 @@ fn is_on_wall(point: Point, wall: Wall, camera: Camera) -> Bool {
     and 0.0 < place.y < wall.top() * (1.0 - receded) + wall_reach
 }
 
-// Moves this handle, and nothing else, from where it was in `start`.
-pub fn Handle.drag(self, edit garden: Garden, start: Garden, from: Sighting, to: Sighting) {
+// Moves this handle, and nothing else, from where it was in `start`. `camera` is the view in which
+// she pressed. The one on show may draw back from the wall, which would then move the wall again.
+pub fn Handle.drag(
+  self,
+  edit garden: Garden,
+  start: Garden,
+  from: Point,
+  to: Point,
+  camera: Camera,
+) {
+  (right, down) = (to.x - from.x, to.y - from.y)
   match self {
-    :sun => {
-      sun = sun_point(start.weather).moved(to.point.x - from.point.x, to.point.y - from.point.y)
-      garden.weather.sun_angle = sun_angle_at(sun)
-    }
-    :wall => {
-      garden.wall = moved_wall(start.wall, to.place.x - from.place.x, to.place.y - from.place.y)
-    }
+    :sun => garden.weather.sun_angle = sun_angle_at(sun_point(start.weather).moved(right, down))
+    :wall => garden.wall = moved_wall(start.wall, right / camera.scale, -down / camera.scale)
   }
 }
 

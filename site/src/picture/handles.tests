@@ -1,3 +1,6 @@
+import ../tree/space { Vec }
+import ../tree/wall { Side }
+
 test "a wall can be held by its end or its length, but not by the sky above that" {
   close_up = Camera { scale: 100.0, foot: 600.0 }
   garden = Garden { wall: Wall { side: :west, distance: 20, height: 30 } }
@@ -5,4 +8,21 @@ test "a wall can be held by its end or its length, but not by the sky above that
   points = places.map(place => close_up.point(place))
   expect points.map(point => handle_at(point, garden, close_up)) == [:wall, :wall, none, none]
   expect points.all(point => handle_at(point, Garden {}, close_up) is none)
+}
+
+test "every wall keeps its height in a level drag, and is as it was if the pointer comes back" {
+  (camera, from) = (Camera { scale: 47.3, foot: 912.5 }, Point(1155.2, 620.7))
+  for distance in nearest..=farthest {
+    for height in lowest..=highest {
+      for start in [Side.west, :east].map(side => Garden {
+        wall: Wall { side, distance, height },
+      }) {
+        var garden = copy start
+        Handle.wall.drag(edit garden, start, from, from.moved(-30.0, 0.0), camera)
+        expect garden.wall.height == height
+        Handle.wall.drag(edit garden, start, from, from, camera)
+        expect garden == start
+      }
+    }
+  }
 }

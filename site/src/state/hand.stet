@@ -2,7 +2,7 @@
 import browser
 import widgets/toasts
 import ../picture/camera { Camera }
-import ../picture/handles { Handle, Sighting, handle_at }
+import ../picture/handles { Handle, handle_at }
 import ../picture/marks { Point, sheet_height, sheet_width }
 import ../tree/cut { Cut, Spot, shoots_doomed }
 import ../tree/plan { Garden }
@@ -149,8 +149,9 @@ pub fn move(event: PointerEvent) {
   put_crosshair_away()
   @pointer = point_of(event)
   if @grip is some(grip) and grip.held is :handle(held, garden) {
-    (from, to) = (Sighting(grip.start, grip.camera), Sighting(point_of(event), @framing))
-    planner.try_out((edit it) => held.drag(edit it, garden, from, to))
+    planner.try_out(
+      (edit it) => held.drag(edit it, garden, grip.start, point_of(event), grip.camera)
+    )
   }
 }
 
