@@ -2,7 +2,7 @@
 
 A web page that grows a tree for eighty years, and draws its portrait in ink. Each year the buds compete for the tree's energy, shaded limbs die and exposed shoots bend. Storms can break it, and a wall can come and go.
 
-It's written in Stet, whose pages are experimental, and has only been tried in Chromium.
+It's written in Stet, whose pages are experimental, and has only been tried in Chromium, with touch emulated.
 
     stet run --watch    # serves the page, and prints its address
     stet test           # runs the tests, some of them in Chromium
@@ -57,7 +57,7 @@ They're about the tree and the view that's worked out for it, and stop short of 
 
 It's also proved that all of a year's energy is handed out, if any bud wants some, and that each bud gets its proportion to within one unit. How light sets a bud's appetite, and how its share becomes shoots, are only tested.
 
-The proofs are about years that finish growing. That growing never panics, and never puts a shoot at a place that isn't a number, is only tested, on generated plans that are grown and pruned to eighty. So are the wind, the leaves' shelter, the shade and shelter that the wall gives only while it stands, the controls, Undo and saving.
+The proofs are about years that finish growing. That growing never panics, and never puts a shoot at a place that isn't a number, is only tested, on generated plans that are grown and pruned to eighty. So are the wind, the leaves' shelter, the shade and shelter that the wall gives only while it stands, the controls, Undo and saving. That includes that a pinch never cuts, that a double click cuts once, that a saved drawing is the one that she asked for, and where a dragged wall goes.
 
 ## Storms, and the wall's years
 
@@ -108,6 +108,15 @@ It comes along seven rays. Five from the sky bring 9% each, from overhead and fr
 - Bark may overlap the wall, since only a shoot's middle is kept out. That looks like a trunk pressed against it.
 - A page from before storms can open a plan that has them, but drops them and the wall's years when it saves. One from before One scale turns that off when it saves the title or a switch.
 - The gardener stands across the trunk from a standing wall, and to the east if there's none. So even at one scale, she changes sides when an east wall goes up or comes down.
+- A tree that its wall stunts, but doesn't keep a seedling, may not fit One scale for most of its life once that wall is down.
+- Neither a saved drawing nor its file's name says that its year was drawn smaller.
+- A tree that's right at the threshold can stall for decades, with no note to say why.
+- A click on a twig can take the trunk behind it. That turns red first, but a tap leaves no time to see it.
+- A tap that slips by a few pixels is a stroke of the saw, and may miss the limb.
+- Under Prune, a one-finger swipe on the picture saws and doesn't scroll, even on a phone held sideways, where the picture is taller than the screen.
+- A finger can't drag the wall straight up or down, or the sun along the steep part of its arc, since the page takes that for a scroll.
+- A scroll that begins on a slider moves it, and so changes the garden.
+- A saved plan that can't be read opens as Hill farm, with no message. Its text is kept in the browser's storage as `plan.unread`.
 - A browser that's killed may lose its last minute of saves.
 
 ## The code

@@ -1,5 +1,7 @@
 # Reviews
 
+The four bugs below have since been fixed, and so has the double click that made two cuts. The other points stand, and README.md gives them.
+
 ## 2027-01-08, of fa4fbde (a second look: touch, trims, storms and the controls)
 
 Two more bugs, both in pruning. Undo takes back each, and neither breaks a proved rule. The code hasn't changed since the review below, so its two bugs are still open. Touch was tried in Chromium's emulation, and not on a real phone.
