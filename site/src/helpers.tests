@@ -1,10 +1,11 @@
 import json
 import random
 import test_tabs { BrowserTab, TestColor, becomes_true, css, open_blank_tab, wait }
-import ./picture/marks { Point, sheet_width }
 import ./picture/camera { Camera }
+import ./picture/marks { Point, sheet_width }
 import ./picture/survey { Survey }
-import ./tree/cut { Cut, Spot, Year }
+import ./tree/calendar { Year }
+import ./tree/cut { Cut, Spot }
 import ./tree/life { Life }
 import ./tree/plan { Garden, Plan }
 import ./tree/pruning { Trim, cut_across }

@@ -1,7 +1,8 @@
 import ./helpers { grown, tended, westerly }
-import ./tree/plan { Garden, Plan }
-import ./tree/cut { Cut, Spot, Year }
+import ./tree/calendar { Year }
+import ./tree/cut { Cut, Spot }
 import ./tree/examples { Example }
+import ./tree/plan { Garden, Plan }
 import ./tree/storm { Storm }
 import ./tree/wall { Wall, WallYears }
 import ./tree/weather { Weather }

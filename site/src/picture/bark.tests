@@ -1,5 +1,5 @@
 import ../helpers { grown, tended }
-import ../tree/cut { Year }
+import ../tree/calendar { Year }
 import ../tree/examples { Example }
 import ../tree/life { Life }
 import ../tree/plan { Garden, Plan }

@@ -1,4 +1,4 @@
-import ../tree/cut { Year, last_year, year_at }
+import ../tree/calendar { Year, last_year, year_at }
 import ../tree/life { Life }
 import ../tree/space { Vec }
 import ../tree/tree { Extent, Tree, extent_of, is_earthbound }

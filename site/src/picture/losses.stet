@@ -1,5 +1,5 @@
 // The limbs that a tree no longer has.
-import ../tree/cut { year_at }
+import ../tree/calendar { year_at }
 import ../tree/life { Life }
 import ./camera { Camera }
 import ./marks { Layer, Mark }

@@ -1,6 +1,6 @@
 // The whole drawing, from the sky to the grass.
 import json { Json }
-import ../tree/cut { year_at }
+import ../tree/calendar { year_at }
 import ../tree/life { Life }
 import ../tree/plan { Garden }
 import ../tree/space { skyward }

@@ -1,5 +1,6 @@
 import ../helpers { aim_at, grown, still_view, tended, westerly }
-import ../tree/cut { Cut, Spot, Year }
+import ../tree/calendar { Year }
+import ../tree/cut { Cut, Spot }
 import ../tree/examples { Example }
 import ../tree/habit { Habit }
 import ../tree/plan { Plan }

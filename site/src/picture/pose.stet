@@ -1,6 +1,6 @@
 // The living tree, laid flat on the sheet.
 import ../tree/buds { count_children, find_leaders, is_leafy }
-import ../tree/cut { year_at }
+import ../tree/calendar { year_at }
 import ../tree/life { Life }
 import ../tree/skeleton { Skeleton, Stick, trunk }
 import ../tree/space { origin }

@@ -1,6 +1,6 @@
 // Finds the one view that's held for all eighty years. It's that of the tree as planted and then
 // left alone, so a cut, a storm or a change to the wall can't reach back into an earlier portrait.
-import ../tree/cut { last_year }
+import ../tree/calendar { last_year }
 import ../tree/life { Life, moving_the_wall_changes_no_earlier_year }
 import ../tree/plan { Garden, Plan }
 import ../tree/wall { Wall }

@@ -1,6 +1,7 @@
 // The gardener's plan, and its earlier versions for Undo. Both are kept in the browser.
 import storage
-import ../tree/cut { Cut, Year }
+import ../tree/calendar { Year }
+import ../tree/cut { Cut }
 import ../tree/examples { Example }
 import ../tree/plan { Garden, Plan }
 import ../tree/storm { Storm }

@@ -1,5 +1,5 @@
 // The life that's on show, and how far through it the picture is.
-import ../tree/cut { Year, last_year, year_at }
+import ../tree/calendar { Year, last_year, year_at }
 import ../tree/life { Life }
 import ../tree/plan { Plan }
 import ./planner

@@ -8,7 +8,7 @@ import ../picture/camera { Camera }
 import ../picture/marks { sheet_width }
 import ../picture/portrait { Style, draw_portrait }
 import ../picture/survey { Survey }
-import ../tree/cut { Year, last_year }
+import ../tree/calendar { Year, last_year }
 import ../tree/life { Life }
 import ../tree/plan { Garden, Plan }
 import ./planner

@@ -1,6 +1,7 @@
 import json
 import ../helpers { goes_through, grown, tended, westerly }
-import ./cut { Cut, Spot, Year }
+import ./calendar { Year }
+import ./cut { Cut, Spot }
 import ./examples { Example }
 import ./life { Life }
 import ./plan { Events, Garden, Plan }

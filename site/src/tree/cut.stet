@@ -1,15 +1,9 @@
 // A pruning cut is a line across the picture, and takes off whatever crosses it in its year. It
 // names no limb, so it still means something when a dial is turned and another tree grows.
 import json { Json }
+import ./calendar { Year }
 import ./skeleton { Skeleton, trunk }
 import ./space { Vec }
-
-pub const last_year = 80
-
-pub type Year = Int where 1 <= it <= last_year
-
-// The year that's under way at a time. Year 3 runs from just after 2.0 up to 3.0.
-pub fn year_at(time: F64) -> Year { time.ceil().to_int_clamped(1, last_year) }
 
 // A place in the picture, in centimeters east of the foot of the tree and above the ground.
 pub data Spot { x: i16, y: i16 }

@@ -1,5 +1,6 @@
 // Hard lives to start from.
-import ./cut { Cut, Spot, Year }
+import ./calendar { Year }
+import ./cut { Cut, Spot }
 import ./plan { Garden, Plan }
 import ./storm { Storm }
 import ./wall { Wall, WallYears }

@@ -1,6 +1,7 @@
 // A tree's years so far. It's grown a year at a time, so that the page can draw in between.
 import ./bending { stands_clear }
-import ./cut { Cut, Year, is_cut_off, is_pruned, last_year }
+import ./calendar { Year, last_year }
+import ./cut { Cut, is_cut_off, is_pruned }
 import ./plan { Events, Plan }
 import ./tree { Tree, follows, seedling }
 

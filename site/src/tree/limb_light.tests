@@ -1,8 +1,9 @@
 import ../helpers { grown, tended }
 import ../words { describe_life, describe_limb }
 import ./buds { find_buds, find_tufts }
+import ./calendar { Year }
 import ./climate { Climate }
-import ./cut { Cut, Spot, Year }
+import ./cut { Cut, Spot }
 import ./examples { Example }
 import ./habit { Habit }
 import ./life { Life }

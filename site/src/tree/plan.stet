@@ -1,5 +1,6 @@
 import json { Json }
-import ./cut { Cut, Year }
+import ./calendar { Year }
+import ./cut { Cut }
 import ./habit { Habit }
 import ./storm { Storm }
 import ./wall { Wall, WallYears }

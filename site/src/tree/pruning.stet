@@ -1,5 +1,6 @@
 // Ways to aim a cut, and what each scheduled cut came to.
-import ./cut { Cut, Spot, Year, is_cut_off, is_pruned, shoots_doomed }
+import ./calendar { Year }
+import ./cut { Cut, Spot, is_cut_off, is_pruned, shoots_doomed }
 import ./life { Life }
 import ./plan { Plan }
 import ./skeleton { Skeleton }

@@ -1,5 +1,5 @@
 // The storms and the wall's changes that a plan has, and what each came to.
-import ./cut { Year }
+import ./calendar { Year }
 import ./life { Life }
 import ./plan { Plan }
 

@@ -1,5 +1,6 @@
 import ../helpers { grown, tended, westerly }
-import ./cut { Cut, Spot, Year }
+import ./calendar { Year }
+import ./cut { Cut, Spot }
 import ./examples { Example }
 import ./plain_storm { survivors_of }
 import ./plan { Events, Garden, Plan }

@@ -1,6 +1,6 @@
 // The wall runs from north to south, so the picture shows it end on.
 import json { Json }
-import ./cut { Year, last_year }
+import ./calendar { Year, last_year }
 import ./space { Vec }
 
 pub const thickness = 0.7

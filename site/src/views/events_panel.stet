@@ -2,7 +2,7 @@
 import icons { Icon }
 import ../state/planner
 import ../state/playback
-import ../tree/cut { Year, last_year }
+import ../tree/calendar { Year, last_year }
 import ../tree/schedule { Event, list_events }
 import ../tree/storm { Quarter, Speed, Storm, speed_step, strongest, weakest }
 import ../words { count_shoots }

@@ -1,7 +1,7 @@
 import icons { Icon }
 import ../state/planner
 import ../state/playback
-import ../tree/cut { last_year }
+import ../tree/calendar { last_year }
 import ../tree/schedule { Event, list_events }
 import ../tree/tree { Tally }
 

@@ -1,6 +1,6 @@
 // The choices of the wall's years. Each offers only those that keep the two in order.
 import ../state/planner
-import ../tree/cut { Year, last_year }
+import ../tree/calendar { Year, last_year }
 import ../tree/wall { are_in_order }
 
 pub view WallUpChoice() {
