@@ -1,5 +1,6 @@
 import test_tabs { css, open_blank_tab, open_tab, wait }
-import ./helpers { grown, open_at, saved_plan }
+import ./helpers/driving { open_at, saved_plan }
+import ./helpers/lives { grown }
 import ./tree/examples { Example }
 import ./tree/plan { Plan }
 

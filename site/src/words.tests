@@ -1,4 +1,4 @@
-import ./helpers { grown, tended, westerly }
+import ./helpers/lives { grown, tended, westerly }
 import ./tree/calendar { Year }
 import ./tree/cut { Cut, Spot }
 import ./tree/examples { Example }

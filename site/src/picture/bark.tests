@@ -1,4 +1,4 @@
-import ../helpers { grown, tended }
+import ../helpers/lives { grown, tended }
 import ../tree/calendar { Year }
 import ../tree/examples { Example }
 import ../tree/life { Life }

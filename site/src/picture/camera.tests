@@ -1,4 +1,4 @@
-import ../helpers { grown, still_view, tended }
+import ../helpers/lives { grown, still_view, tended }
 import ../tree/examples { Example }
 import ../tree/habit { Habit }
 import ../tree/plan { Garden, Plan }

@@ -1,4 +1,4 @@
-import ../helpers { grown, tended }
+import ../helpers/lives { grown, tended }
 import ../tree/examples { Example }
 import ../tree/plan { Events, Garden, Plan }
 import ../tree/skeleton { Skeleton }

@@ -1,4 +1,4 @@
-import ../helpers { aim_at, grown, still_view, tended, westerly }
+import ../helpers/lives { aim_at, grown, still_view, tended, westerly }
 import ../tree/calendar { Year }
 import ../tree/cut { Cut, Spot }
 import ../tree/examples { Example }

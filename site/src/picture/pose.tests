@@ -1,4 +1,4 @@
-import ../helpers { grown }
+import ../helpers/lives { grown }
 import ../tree/habit { Habit }
 import ../tree/plan { Garden, Plan }
 import ../tree/weather { Weather }

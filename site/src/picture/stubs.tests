@@ -1,4 +1,4 @@
-import ../helpers { grown, westerly }
+import ../helpers/lives { grown, westerly }
 import ../tree/examples { Example }
 import ../tree/skeleton { Wood }
 import ../tree/space { up }

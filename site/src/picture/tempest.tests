@@ -1,4 +1,4 @@
-import ../helpers { grown, westerly }
+import ../helpers/lives { grown, westerly }
 import ../tree/plan { Plan }
 import ./portrait { Style, draw_portrait }
 

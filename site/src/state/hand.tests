@@ -1,6 +1,6 @@
 import random
 import test_tabs { BrowserTab, css, wait }
-import ../helpers { open_at, point_to, saved_plan, touch }
+import ../helpers/driving { open_at, point_to, saved_plan, touch }
 import ../tree/examples { Example }
 
 with test_tabs

@@ -1,7 +1,8 @@
 import json
 import random
 import test_tabs { BrowserTab, css, open_tab, wait }
-import ../helpers { dark, open_at, point_to, saved_plan }
+import ../helpers/driving { open_at, point_to, saved_plan }
+import ../helpers/lives { dark }
 import ../picture/marks { Point }
 import ../picture/portrait { Style }
 import ../tree/cut { Cut, Spot }

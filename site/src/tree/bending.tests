@@ -1,5 +1,6 @@
-import ../helpers { buried_shoots, grown }
+import ../helpers/lives { grown }
 import ./habit { Habit }
+import ./plain_wall { buried_shoots }
 import ./plan { Garden, Plan }
 import ./wall { Side }
 import ./weather { Weather }

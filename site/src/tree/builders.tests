@@ -1,9 +1,10 @@
 import json
-import ../helpers { goes_through, grown, tended, westerly }
+import ../helpers/lives { grown, tended, westerly }
 import ./calendar { Year }
 import ./cut { Cut, Spot }
 import ./examples { Example }
 import ./life { Life }
+import ./plain_wall { goes_through }
 import ./plan { Events, Garden, Plan }
 import ./space { Vec }
 import ./tree { extent_of }

@@ -1,4 +1,4 @@
-import ../helpers { grown }
+import ../helpers/lives { grown }
 import ../words { tell_story }
 import ./life { Life }
 

@@ -1,5 +1,6 @@
-import ../helpers { buried_shoots, tended }
+import ../helpers/lives { tended }
 import ./cut { Spot }
+import ./plain_wall { buried_shoots }
 import ./plan { Garden }
 import ./route { route }
 import ./skeleton { Skeleton }

@@ -1,4 +1,4 @@
-import ../helpers { grown, tended }
+import ../helpers/lives { grown, tended }
 import ../words { describe_life, describe_limb }
 import ./buds { find_buds, find_tufts }
 import ./calendar { Year }

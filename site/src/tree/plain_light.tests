@@ -1,7 +1,7 @@
 // A slow, plain model of the light that README.md describes. It shares no code or constant with
 // the canopy, the climate or the wall, and has to stay that way.
 import math { pi }
-import ../helpers { goes_through }
+import ./plain_wall { goes_through }
 import ./plan { Garden }
 import ./skeleton { Skeleton }
 import ./space { Vec }

@@ -1,4 +1,4 @@
-import ../helpers { grown }
+import ../helpers/lives { grown }
 import ../picture/portrait { Style, draw_portrait }
 import ./cut { shoots_doomed }
 import ./habit { Habit }

@@ -1,4 +1,4 @@
-import ../helpers { grown, tended, westerly }
+import ../helpers/lives { grown, tended, westerly }
 import ./calendar { Year }
 import ./cut { Cut, Spot }
 import ./examples { Example }

@@ -1,4 +1,4 @@
-import ../helpers { goes_through }
+import ./plain_wall { goes_through }
 import ./space { up }
 
 // It stands from 2 m to 2.7 m west of the tree, and is 3 m high.

@@ -1,6 +1,7 @@
 import json
 import test_tabs { BrowserTab, css, open_tab, wait }
-import ../helpers { dark, open_at, save_drawing, saved_plan, westerly }
+import ../helpers/driving { open_at, save_drawing, saved_plan }
+import ../helpers/lives { dark, westerly }
 import ../tree/examples { Example }
 import ../tree/plan { Garden, Plan }
 import ../tree/wall { Wall, WallYears }

@@ -1,5 +1,6 @@
 import test_tabs { css, open_tab, role, wait }
-import ../helpers { dark, grown, open_at, saved_plan, shows_tally_of }
+import ../helpers/driving { open_at, saved_plan, shows_tally_of }
+import ../helpers/lives { dark, grown }
 import ../tree/examples { Example }
 import ../tree/plan { Garden, Plan }
 import ../tree/wall { Wall }

@@ -1,8 +1,7 @@
 import random
 import test_tabs { BrowserTab, TestColor, TestFile, becomes_true, css, wait }
-import ../helpers {
-  color_of, dark, grown, open_at, open_at_one_scale, save_drawing, saved_plan, still_view,
-}
+import ../helpers/driving { color_of, open_at, open_at_one_scale, save_drawing, saved_plan }
+import ../helpers/lives { dark, grown, still_view }
 import ../picture/camera { Camera }
 import ../picture/marks { Point }
 import ../tree/examples { Example }

@@ -1,8 +1,8 @@
 import test_tabs { BrowserTab, TestColor, css, wait }
-import ../helpers {
-  color_of, dark, grown, open_at, point_to, save_drawing, saved_plan, screen_point, shows_tally_of,
-  touch,
+import ../helpers/driving {
+  color_of, open_at, point_to, save_drawing, saved_plan, screen_point, shows_tally_of, touch,
 }
+import ../helpers/lives { dark, grown }
 import ../picture/camera { Camera }
 import ../picture/marks { Point }
 import ../tree/cut { Cut }

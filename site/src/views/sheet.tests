@@ -1,8 +1,7 @@
 import random
 import test_tabs { BrowserTab, css, wait }
-import ../helpers {
-  color_of, grown, open_at, open_at_one_scale, point_to, saved_plan, still_view, westerly,
-}
+import ../helpers/driving { color_of, open_at, open_at_one_scale, point_to, saved_plan }
+import ../helpers/lives { grown, still_view, westerly }
 import ../picture/camera { Camera }
 import ../picture/marks { Point }
 import ../picture/sky { sun_point }

@@ -1,5 +1,6 @@
 import test_tabs { css, wait }
-import ../helpers { dark, open_at, westerly }
+import ../helpers/driving { open_at }
+import ../helpers/lives { dark, westerly }
 import ../tree/cut { Cut, Spot }
 import ../tree/examples { Example }
 import ../tree/plan { Garden, Plan }
