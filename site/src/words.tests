@@ -1,6 +1,5 @@
-import ./helpers/lives { grown, tended, westerly }
+import ./helpers/lives { grown, level_cut, tended, westerly }
 import ./tree/calendar { Year }
-import ./tree/cut { Cut, Spot }
 import ./tree/examples { Example }
 import ./tree/plan { Garden, Plan }
 import ./tree/storm { Storm }
@@ -17,7 +16,7 @@ test "a starving limb's story counts down to the year in which it falls" {
 }
 
 test "the caption gives the height that's left, and the losses up to its year" {
-  cut = Cut { year: 26, from: Spot { x: -900, y: 36 }, to: Spot { x: 900, y: 36 } }
+  cut = level_cut(26, 36)
   life = grown(Plan { cuts: [cut] }, 28)
   uncut = grown(Plan {}, 26).years[26].skeleton
   (shed, sawn) = (uncut.fates.size - uncut.living().size, uncut.living().size - 1)
@@ -85,7 +84,7 @@ test "the caption tells of each storm so far and what it broke, and sums up four
 
 test "the caption keeps what storms broke apart from what was shed or sawn" {
   set_time_limit(120s)
-  cut = Cut { year: 50, from: Spot { x: -900, y: 700 }, to: Spot { x: 900, y: 700 } }
+  cut = level_cut(50, 700)
   farm = Example.farm.plan()
   shed = grown(farm, 50).years.sum(tree => tree.tally.shed)
   expect describe_life(grown(farm.with_cut(cut).with_storm(50, westerly(100)), 50), 50)
@@ -96,7 +95,7 @@ test "the caption keeps what storms broke apart from what was shed or sawn" {
 const gloomy = Garden { weather: Weather { sunshine: 10 }, threshold: 50, patience: 3 }
 
 test "a stump isn't blamed on the dark because the crown that was sawn off it was dim" {
-  cut = Cut { year: 3, from: Spot { x: -900, y: 36 }, to: Spot { x: 900, y: 36 } }
+  cut = level_cut(3, 36)
   life = grown(Plan { garden: gloomy, cuts: [cut] }, 3)
   expect life.years[3].skeleton.living() == [trunk]
   expect life.years[3].skeleton.shoot(trunk).light < 50

@@ -4,6 +4,7 @@ import ../picture/camera { Camera }
 import ../picture/survey { Survey }
 import ../tree/calendar { Year }
 import ../tree/cut { Cut, Spot }
+import ../tree/examples { Example }
 import ../tree/life { Life }
 import ../tree/plan { Garden, Plan }
 import ../tree/pruning { Trim, cut_across }
@@ -11,7 +12,7 @@ import ../tree/skeleton { Skeleton }
 import ../tree/space { Vec }
 import ../tree/storm { Quarter, Speed, Storm }
 import ../tree/tree { extent_of }
-import ../tree/wall { WallYears }
+import ../tree/wall { Wall, WallYears }
 import ../tree/weather { Weather }
 
 // Nothing grows here, which keeps a test of many changes quick.
@@ -19,10 +20,27 @@ pub const dark = Plan { garden: Garden { weather: Weather { sunshine: 0 }, thres
 
 pub fn westerly(speed: Speed) -> Storm { Storm { from: :west, speed } }
 
+// Takes off all that's above a height, in centimeters.
+pub fn level_cut(year: Year, height: i16) -> Cut {
+  Cut { year, from: Spot { x: -900, y: height }, to: Spot { x: 900, y: height } }
+}
+
+pub fn cliff_with(wall: Wall, up: Year? = none, down: Year? = none) -> Plan {
+  garden = Garden { ..Example.cliff.plan().garden, wall }
+  Plan { garden, wall_years: WallYears { up, down } }
+}
+
+// Sea cliff's view has no room for this wall.
+pub const far_high_wall = Wall { side: :east, distance: 60, height: 80 }
+
 pub fn grown(plan: Plan, age: Int) -> Life {
   var life = Life(plan)
-  for _ in 0..age { life.grow() }
+  grow_to(edit life, age)
   life
+}
+
+pub fn grow_to(edit life: Life, age: Int) {
+  while life.age() < age { life.grow() }
 }
 
 // The view that One scale holds for this life's plan.

@@ -1,4 +1,5 @@
 import ../helpers/lives { grown, tended }
+import ../helpers/pictures { outline_of }
 import ../tree/calendar { Year }
 import ../tree/examples { Example }
 import ../tree/life { Life }
@@ -12,7 +13,7 @@ fn outlines_of(branch: Branch) -> List<List<Point>> {
   draw_wood([branch], Point(0.0, -1.0))
     .filter(layer => layer.color == ink and layer.opacity == 1.0)
     .flat_map(layer => layer.marks)
-    .map(mark => if mark is :shape(corners) { corners } else { panic("a branch isn't filled in") })
+    .map(outline_of)
 }
 
 // Whether a canvas fills this point, which it does if the outline winds around it.

@@ -1,24 +1,16 @@
-import ../helpers/lives { grown, still_view, tended }
+import ../helpers/lives { cliff_with, far_high_wall, grown, still_view, tended }
+import ../helpers/pictures { close_up, corners }
 import ../tree/examples { Example }
 import ../tree/habit { Habit }
 import ../tree/plan { Garden, Plan }
-import ../tree/wall { WallYears }
 import ./bark { draw_wood }
 import ./ground { draw_gardener }
 import ./marks { Layer, sheet_height }
 import ./masonry { draw_wall }
 import ./pose { pose }
 
-const close_up = Camera { scale: 100.0, foot: 600.0 }
-
 fn shown(life: Life, time: F64, still: Camera) -> Camera {
   Camera.showing(life, time, life.plan.garden_after(year_at(time)).wall, still)
-}
-
-fn corners(layers: [Layer]) -> List<Point> {
-  layers.flat_map(layer => {
-    layer.marks.flat_map(mark => if mark is :shape(outline) { outline } else { [] })
-  })
 }
 
 // Goes by what's inked, so it covers the bark, and the gardener's hat and spade.
@@ -55,9 +47,7 @@ test "Hill farm's tree fits in all of its years, whatever its habit" {
 
 test "a wall that won't fit makes just the years in which it stands smaller" {
   set_time_limit(120s)
-  wall = Wall { side: :east, distance: 60, height: 80 }
-  garden = Garden { ..Example.cliff.plan().garden, wall }
-  life = grown(Plan { garden, wall_years: WallYears { up: 10, down: 12 } }, 12)
+  life = grown(cliff_with(far_high_wall, up: 10, down: 12), 12)
   still = still_view(life)
   times = [9.0, 9.1, 10.0, 11.0, 11.1, 12.0]
   expect times.map(time => shown(life, time, still) == still)

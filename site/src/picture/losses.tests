@@ -1,10 +1,9 @@
 import ../helpers/lives { grown, tended }
+import ../helpers/pictures { close_up }
 import ../tree/examples { Example }
 import ../tree/plan { Events, Garden, Plan }
 import ../tree/skeleton { Skeleton }
 import ./marks { Point }
-
-const close_up = Camera { scale: 100.0, foot: 600.0 }
 
 test "the pollard has a ghost for each shoot that its caption says it has lost" {
   life = grown(Example.pollard.plan(), 80)

@@ -1,6 +1,8 @@
-import ../helpers/lives { aim_at, grown, still_view, tended, westerly }
+import ../helpers/lives {
+  aim_at, cliff_with, far_high_wall, grow_to, grown, level_cut, still_view, tended, westerly,
+}
+import ../helpers/pictures { bounds, close_up, outline_of }
 import ../tree/calendar { Year }
-import ../tree/cut { Cut, Spot }
 import ../tree/examples { Example }
 import ../tree/habit { Habit }
 import ../tree/plan { Plan }
@@ -12,15 +14,6 @@ import ../tree/weather { Weather }
 import ./camera { ground_line }
 import ./marks { sheet_height }
 import ./sky { sun_point }
-
-const close_up = Camera { scale: 100.0, foot: 600.0 }
-
-// The left, right and top edges of a layer's shapes, to the nearest unit.
-fn bounds(layer: Layer) -> (F64?, F64?, F64?) {
-  points = layer.marks.flat_map(mark => if mark is :shape(outline) { outline } else { [] })
-  (xs, ys) = (points.map(point => point.x.round()), points.map(point => point.y.round()))
-  (xs.min(), xs.max(), ys.min())
-}
 
 test "the wall is drawn where it stands, under a cap that juts out by 5 cm" {
   wall = Wall { side: :west, distance: 20, height: 30 }
@@ -100,7 +93,7 @@ test "an easterly's gusts are a westerly's in a mirror" {
 }
 
 test "a felled trunk has a sawn face, and only shed limbs leave snags" {
-  cut = Cut { year: 40, from: Spot { x: -900, y: 36 }, to: Spot { x: 900, y: 36 } }
+  cut = level_cut(40, 36)
   life = grown(Plan { cuts: [cut] }, 40)
   expect [39, 40].map(year => draw_saw_marks(life.years[year], close_up)[1].marks.size) == [0, 1]
   expect [39, 40].map(year => draw_snags(life.years[year], close_up).all(it => it.marks.is_empty()))
@@ -134,7 +127,7 @@ test "a cut at any age changes no mark of an earlier year's portrait, still or p
 fn expect_same_before(year: Year, life: Life, other: Plan, style: Style) {
   var replanned = copy life
   replanned.replan(other)
-  while replanned.age() < min(year + 2, 80) { replanned.grow() }
+  grow_to(edit replanned, min(year + 2, 80))
   fresh = grown(other, replanned.age())
   expect replanned.years == fresh.years and fresh.years[..year] == life.years[..year]
   for time in [1.0, max(F64(year) - 1.25, 1.0), F64(year - 1)] {
@@ -180,14 +173,8 @@ test "a change to a storm or the wall's years changes no earlier year, or mark o
 
 test "Sea cliff keeps its own portraits until a wall goes up, and has none once it's down" {
   set_time_limit(120s)
-  cliff = Example.cliff.plan()
   wall = Wall { side: each(Side.west, :east), distance: 30, height: 50 }
-  plan = Plan {
-    garden: Garden { ..cliff.garden, wall },
-    wall_years: WallYears { up: 40, down: 42 },
-  }
-
-  (open, walled) = (grown(cliff, 39), grown(plan, 42))
+  (open, walled) = (grown(Example.cliff.plan(), 39), grown(cliff_with(wall, up: 40, down: 42), 42))
   for year in 1..=39 {
     expect draw_portrait(walled, F64(year), Style {}) == draw_portrait(open, F64(year), Style {})
   }
@@ -235,7 +222,7 @@ test "any tree's portrait inks every living shoot, in strokes that each start on
   wood = layers.first_where(it => it.color == ink and it.opacity == 1.0) else panic("no wood")
   expect wood.marks.size == branches.size
   for at, branch in branches {
-    :shape(outline) = wood.marks[at] else panic("a branch isn't filled in")
+    outline = outline_of(wood.marks[at])
     (first, last) = (branch.parts[0].id, branch.parts[branch.parts.size - 1].id)
     fork = if first == trunk {
       origin
@@ -300,7 +287,7 @@ test "at one scale, Hill farm's wall, gardener and foot stay put, and it doubles
     portrait = draw_portrait(life, time, Style {}, still: still)
     expect portrait[..setting.size] == setting
     wood = portrait.first_where(it => it.color == ink and it.opacity == 1.0) else panic("no wood")
-    :shape(stem) = wood.marks[0] else panic("the trunk isn't filled in")
+    stem = outline_of(wood.marks[0])
     expect spans(stem[0], stem[stem.size - 1], Point(still.foot, ground_line))
     heights.push(ground_line - (bounds(wood).2 else ground_line))
   }
@@ -311,14 +298,13 @@ test "at one scale, Hill farm's wall, gardener and foot stay put, and it doubles
 test "at one scale too, a cut, a storm or the wall's years change no earlier portrait" {
   set_time_limit(120s)
   (farm, cliff) = (Example.farm.plan(), Example.cliff.plan())
-  walled = Garden { ..cliff.garden, wall: Wall { side: :east, distance: 60, height: 80 } }
-  wall_in_40 = Plan { garden: walled, wall_years: WallYears { up: 40 } }
+  wall_in_40 = cliff_with(far_high_wall, up: 40)
   (one, other) = each(
-    (farm, farm.with_cut(Cut { ..Example.pollard.plan().cuts[0], year: 40 })),
+    (farm, farm.with_cut(level_cut(40, 260))),
     (farm, farm.with_storm(40, westerly(160))),
     (farm, Plan { ..farm, wall_years: WallYears { down: 40 } }),
     (cliff, wall_in_40),
-    (wall_in_40, Plan { ..wall_in_40, wall_years: WallYears { up: 70 } }),
+    (wall_in_40, cliff_with(far_high_wall, up: 70)),
   )
 
   portraits = [one, other].map(plan => {

@@ -1,14 +1,11 @@
 import ../helpers/lives { grown, westerly }
+import ../helpers/pictures { close_up, outline_of }
 import ../tree/examples { Example }
 import ../tree/skeleton { Wood }
 import ../tree/space { up }
 import ../tree/tree { seedling }
 import ./marks { in_black }
 import ./portrait { Style, draw_portrait }
-
-fn corners_of(mark: Mark) -> List<Point> {
-  if mark is :shape(outline) { outline } else { panic("a stub is a shape") }
-}
 
 test "a break leaves a pale, spiked stub, which is over the wood and leaves thirty years on" {
   set_time_limit(120s)
@@ -26,7 +23,7 @@ test "a break leaves a pale, spiked stub, which is over the wood and leaves thir
   expect faces.color == (if has_color { torn_wood } else { in_black(torn_wood) })
   expect faces.marks.size == stumps.size > 0
   for at, stump in stumps {
-    reaches = corners_of(faces.marks[at]).map(it => it.distance_to(camera.point(stump.tip)))
+    reaches = outline_of(faces.marks[at]).map(it => it.distance_to(camera.point(stump.tip)))
     peaks =
       List.filled_by(reaches.size - 2, it => reaches[it + 1] > max(reaches[it], reaches[it + 2]))
     expect peaks.count(it => it) >= 3 and reaches.any(it => it > stump.radius * camera.scale + 10.0)
@@ -40,7 +37,7 @@ test "a thin snag is solid ink, and a thick one is gray wood with an edge and a 
   (radius, counts) = each((0.015, [1, 0, 0]), (0.02, [0, 1, 2]), (0.1, [0, 1, 7]))
   wood = Wood { tip: up, heading: up, length: 0.2, radius }
   tree = Tree { ..seedling(), scars: [Scar { on: 0, wood, year: 1, cause: :shade }] }
-  layers = draw_snags(tree, Camera { scale: 100.0, foot: 600.0 })
+  layers = draw_snags(tree, close_up)
   expect layers.map(layer => Int(layer.marks.size)) == counts
   expect not [ink, torn_wood, sawn_wood].has(layers[1].color)
 }

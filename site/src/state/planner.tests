@@ -2,10 +2,9 @@ import json
 import random
 import test_tabs { BrowserTab, css, open_tab, wait }
 import ../helpers/driving { open_at, point_to, saved_plan }
-import ../helpers/lives { dark }
+import ../helpers/lives { dark, level_cut }
 import ../picture/marks { Point }
 import ../picture/portrait { Style }
-import ../tree/cut { Cut, Spot }
 import ../tree/weather { Weather }
 
 with test_tabs
@@ -35,7 +34,7 @@ test "dragging the sun doesn't take back a turn of the wind that's made meanwhil
 }
 
 const quick_to_grow = Garden { threshold: 60, patience: 1 }
-const late_cut = Cut { year: 70, from: Spot { x: -900, y: 500 }, to: Spot { x: 900, y: 500 } }
+const late_cut = level_cut(70, 500)
 
 // Uses a control after another tab has saved, and returns what's saved then.
 fn use_after_other_tab(job: Str, control: Str, typed: Str, is_heard: Bool) -> List<Text?> {
@@ -44,7 +43,7 @@ fn use_after_other_tab(job: Str, control: Str, typed: Str, is_heard: Bool) -> Li
 
   var newer = saved_plan(tab)
   newer.garden.patience = 2
-  newer.cuts.insert(0, Cut { ..late_cut, year: 60 })
+  newer.cuts.insert(0, level_cut(60, 500))
   tab.store(:local, "plan", json.encode(newer), is_heard: is_heard)
   style = Style { title: "Old Tom", has_color: false }
   tab.store(:local, "style", json.encode(style), is_heard: is_heard)
@@ -200,7 +199,7 @@ test "twenty steps outlast a reload, even if some newer ones were undone before 
   expect_undo_to_retrace(paused(tab), past[2..22])
 }
 
-const twice_cut = dark.with_cut(Cut { ..late_cut, year: 60 }).with_cut(late_cut)
+const twice_cut = dark.with_cut(level_cut(60, 500)).with_cut(late_cut)
 
 fn expect_two_cuts_and_no_steps(tab: BrowserTab) {
   expect paused(tab).is_disabled("Undo")

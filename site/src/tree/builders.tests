@@ -1,5 +1,5 @@
 import json
-import ../helpers/lives { grown, tended, westerly }
+import ../helpers/lives { cliff_with, grown, tended, westerly }
 import ./calendar { Year }
 import ./cut { Cut, Spot }
 import ./examples { Example }
@@ -12,11 +12,7 @@ import ./wall { WallYears }
 
 const farm = Example.farm.plan()
 const cliff = Example.cliff.plan()
-
-const walled_cliff = Plan {
-  garden: Garden { ..cliff.garden, wall: Wall { side: :west, distance: 30, height: 50 } },
-  wall_years: WallYears { up: 40 },
-}
+const walled_cliff = cliff_with(Wall { side: :west, distance: 30, height: 50 }, up: 40)
 
 test "a wall shelters the tree from a storm in the year that it comes down, and not after" {
   (down, broken) = each((none, 0), (some(20), 0), (some(19), 751))

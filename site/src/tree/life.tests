@@ -1,4 +1,4 @@
-import ../helpers/lives { tended }
+import ../helpers/lives { grow_to, grown, level_cut, tended }
 import ./cut { Spot }
 import ./plain_wall { buried_shoots }
 import ./plan { Garden }
@@ -8,36 +8,28 @@ import ./wall { Wall }
 
 type EarlyYear = Int where 1 <= it <= 14
 
-fn grown(take life: Life, age: Int) -> Life {
-  while life.age() < age { life.grow() }
-  life
-}
-
-fn topping(year: EarlyYear) -> Cut {
-  Cut { year, from: Spot { x: -900, y: 60 }, to: Spot { x: 900, y: 60 } }
-}
-
 test "a cut leaves the years before it alone" (
   garden: Garden,
   first: EarlyYear,
   second: EarlyYear,
 ) {
-  plan = Plan { garden, cuts: [topping(first)] }
-  uncut = grown(Life(plan), 14)
-  pruned = grown(Life(plan.with_cut(topping(second))), 14)
+  plan = Plan { garden, cuts: [level_cut(first, 60)] }
+  uncut = grown(plan, 14)
+  pruned = grown(plan.with_cut(level_cut(second, 60)), 14)
   expect pruned.years[..second] == uncut.years[..second]
 }
 
 test "a new cut keeps the years before it, and changes its own" {
-  uncut = grown(Life(Plan {}), 14)
-  var life = uncut
-  life.replan(Plan {}.with_cut(topping(9)))
+  uncut = grown(Plan {}, 14)
+  var life = copy uncut
+  life.replan(Plan {}.with_cut(level_cut(9, 60)))
   expect life.age() == 8
-  expect grown(life, 14).years[9].skeleton != uncut.years[9].skeleton
+  grow_to(edit life, 14)
+  expect life.years[9].skeleton != uncut.years[9].skeleton
 }
 
 test "the same plan keeps every year, and another garden keeps none" {
-  var life = grown(Life(Plan {}), 14)
+  var life = grown(Plan {}, 14)
   life.replan(Plan {})
   expect life.age() == 14
   life.replan(Plan { garden: Garden { patience: 9 } })
@@ -45,7 +37,7 @@ test "the same plan keeps every year, and another garden keeps none" {
 }
 
 test "in a shady life, limbs are shed, each after exactly three dim years" {
-  life = grown(Life(Plan { garden: Garden { threshold: 35, patience: 3 } }), 30)
+  life = grown(Plan { garden: Garden { threshold: 35, patience: 3 } }, 30)
   var limbs_shed = 0
   for id, fate in life.years[30].skeleton.fates {
     if fate is not :shed { continue }

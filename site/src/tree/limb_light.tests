@@ -1,9 +1,8 @@
-import ../helpers/lives { grown, tended }
+import ../helpers/lives { grown, level_cut, tended }
 import ../words { describe_life, describe_limb }
 import ./buds { find_buds, find_tufts }
 import ./calendar { Year }
 import ./climate { Climate }
-import ./cut { Cut, Spot }
 import ./examples { Example }
 import ./habit { Habit }
 import ./life { Life }
@@ -78,10 +77,7 @@ test "in any garden, pruned or not, every limb reads light that reaches it" (
 ) {
   set_time_limit(120s)
   var plan = Plan { garden }
-  if height is some(y) {
-    plan.cuts.push(Cut { year: 12, from: Spot { x: -900, y }, to: Spot { x: 900, y } })
-  }
-
+  if height is some(y) { plan.cuts.push(level_cut(12, y)) }
   expect_true_readings(tended(plan, whim))
 }
 

@@ -1,6 +1,5 @@
-import ../helpers/lives { grown, tended, westerly }
+import ../helpers/lives { grown, level_cut, tended, westerly }
 import ./calendar { Year }
-import ./cut { Cut, Spot }
 import ./examples { Example }
 import ./plain_storm { survivors_of }
 import ./plan { Events, Garden, Plan }
@@ -36,7 +35,7 @@ test "the strongest storm leaves a tree with no thick wood just as it would have
 
 test "a year's storm comes before its cut, whichever was scheduled first" {
   set_time_limit(120s)
-  cut = Cut { year: 50, from: Spot { x: -900, y: 700 }, to: Spot { x: 900, y: 700 } }
+  cut = level_cut(50, 700)
   plan = farm.with_cut(cut).with_storm(50, westerly(100))
   expect plan == farm.with_storm(50, westerly(100)).with_cut(cut)
   tree = grown(plan, 50).years[50]

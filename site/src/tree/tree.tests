@@ -1,13 +1,11 @@
+import ../helpers/lives { grown, level_cut }
 import ./cut { Spot }
 import ./habit { Habit }
+import ./plan { Plan }
 import ./wall { Wall }
 import ./weather { Weather }
 
-fn grown(garden: Garden, years: Int) -> Tree {
-  var tree = seedling()
-  for _ in 0..years { tree = tree.next_year(garden, Events {}) }
-  tree
-}
+fn tree_at(garden: Garden, age: Int) -> Tree { grown(Plan { garden }, age).years[age] }
 
 fn tips(tree: Tree) -> List<Vec> {
   tree.skeleton.living().map(id => tree.skeleton.shoot(id).wood.tip)
@@ -15,12 +13,8 @@ fn tips(tree: Tree) -> List<Vec> {
 
 // How far east of its foot the middle of the tree is.
 fn lean(weather: Weather) -> F64 {
-  places = tips(grown(Garden { weather }, 20))
+  places = tips(tree_at(Garden { weather }, 20))
   places.sum(tip => tip.x) / F64(places.size)
-}
-
-fn level_cut(height: i16) -> Cut {
-  Cut { year: 16, from: Spot { x: -2000, y: height }, to: Spot { x: 2000, y: height } }
 }
 
 test "a tree leans with the wind, and toward the sun" {
@@ -32,33 +26,33 @@ test "a tree leans with the wind, and toward the sun" {
 
 test "no shoot ends in the wall or the ground, even when a gale drives it there" {
   wall = Wall { side: :east, distance: 8, height: 15 }
-  places = tips(grown(Garden { habit: each(Habit.all), wall, weather: Weather { wind: 60 } }, 25))
+  places = tips(tree_at(Garden { habit: each(Habit.all), wall, weather: Weather { wind: 60 } }, 25))
   expect places.any(tip => tip.x > 1.5)
   expect places.all(tip => tip.y > 0.0 and not (0.8 < tip.x < 1.5 and tip.y < 1.5))
 }
 
 test "limbs are shed in the shade, but none if no light is too dim" {
-  expect grown(Garden { threshold: 40 }, 25).skeleton.fates.any(fate => fate is :shed)
-  expect grown(Garden { threshold: 0 }, 25).skeleton.fates.all(fate => fate is :living(_))
+  expect tree_at(Garden { threshold: 40 }, 25).skeleton.fates.any(fate => fate is :shed)
+  expect tree_at(Garden { threshold: 0 }, 25).skeleton.fates.all(fate => fate is :living(_))
 }
 
 test "a level cut takes all that's above it, and is counted as it was foretold" {
-  young = grown(Garden {}, 15)
+  young = tree_at(Garden {}, 15)
   uncut = young.next_year(Garden {}, Events {})
-  pruned = young.next_year(Garden {}, Events { cuts: [level_cut(150), level_cut(200)] })
+  pruned = young.next_year(Garden {}, Events { cuts: [level_cut(16, 150), level_cut(16, 200)] })
   lost = uncut.skeleton.living().filter(id => not pruned.skeleton.has(id))
   expect tips(uncut).any(tip => tip.y > 2.0) and tips(pruned).all(tip => tip.y <= 1.5)
-  expect lost == shoots_doomed(uncut.skeleton, [level_cut(150)])
+  expect lost == shoots_doomed(uncut.skeleton, [level_cut(16, 150)])
   expect pruned.tally.sawn == [lost.size, 0]
 }
 
 test "a cut that stops short of the tree takes nothing" {
   cut = Cut { year: 16, from: Spot { x: 900, y: 100 }, to: Spot { x: 2000, y: 100 } }
-  expect grown(Garden {}, 15).next_year(Garden {}, Events { cuts: [cut] }).tally.sawn == [0]
+  expect tree_at(Garden {}, 15).next_year(Garden {}, Events { cuts: [cut] }).tally.sawn == [0]
 }
 
 test "a felled tree comes back from its stump" {
-  var tree = grown(Garden {}, 15).next_year(Garden {}, Events { cuts: [level_cut(36)] })
+  var tree = tree_at(Garden {}, 15).next_year(Garden {}, Events { cuts: [level_cut(16, 36)] })
   expect tips(tree).all(tip => tip.y <= 0.36)
   for _ in 0..5 { tree = tree.next_year(Garden {}, Events {}) }
   expect tree.skeleton.living().size > 20
@@ -66,7 +60,7 @@ test "a felled tree comes back from its stump" {
 
 // How far the first shoot turns toward the east in the year after it grew.
 fn second_year_bend(garden: Garden) -> F64 {
-  heading = [1, 2].map(age => grown(garden, age).skeleton.shoot(1).wood.heading.x)
+  heading = [1, 2].map(age => tree_at(garden, age).skeleton.shoot(1).wood.heading.x)
   heading[1] - heading[0]
 }
 

@@ -2,7 +2,7 @@ import test_tabs { BrowserTab, TestColor, css, wait }
 import ../helpers/driving {
   color_of, open_at, point_to, save_drawing, saved_plan, screen_point, shows_tally_of, touch,
 }
-import ../helpers/lives { dark, grown }
+import ../helpers/lives { dark, grown, level_cut }
 import ../picture/camera { Camera }
 import ../picture/marks { Point }
 import ../tree/cut { Cut }
@@ -164,7 +164,7 @@ fn remove_button(row: Int) -> Text { css("li:nth-child({row + 1}) button.icon") 
 test "in any row of any list, a double click removes just that cut, and two presses remove two" {
   set_time_limit(120s)
   (years, row) = (each([2, 3, 4, 5], [5, 2, 4, 3], [3, 3, 3, 3]), each(0..4))
-  cuts = years.map(year => Cut { ..Example.pollard.plan().cuts[0], year })
+  cuts = years.map(year => level_cut(year, 260))
   tab = open_at(1, plan: Plan { ..dark, cuts })
   tab.click("Prune")
   listed = tab.texts(css("li .link"))

@@ -1,7 +1,7 @@
 import random
 import test_tabs { BrowserTab, css, wait }
 import ../helpers/driving { color_of, open_at, open_at_one_scale, point_to, saved_plan }
-import ../helpers/lives { grown, still_view, westerly }
+import ../helpers/lives { cliff_with, far_high_wall, grown, still_view, westerly }
 import ../picture/camera { Camera }
 import ../picture/marks { Point }
 import ../picture/sky { sun_point }
@@ -167,8 +167,7 @@ test "at one scale, the pointer, the crosshair, the saw and the handles act on w
 
 test "at one scale, a dragged wall stays under the pointer, and on the sheet" {
   set_time_limit(300s)
-  wall = Wall { side: :east, distance: 20, height: 30 }
-  plan = Plan { garden: Garden { ..Example.cliff.plan().garden, wall } }
+  plan = cliff_with(Wall { side: :east, distance: 20, height: 30 })
   still = still_view(Life(plan))
   tab = open_at_one_scale(3, plan)
   drag(tab, still.point(Vec(2.35, 1.0, 0.0)), still.point(Vec(-5.35, 5.0, 0.0)))
@@ -185,14 +184,7 @@ test "at one scale, a dragged wall stays under the pointer, and on the sheet" {
 }
 
 // Sea cliff's view has no room for this wall, so it draws back as the wall is dragged out.
-const walled_cliff = Plan {
-  garden: Garden {
-    ..Example.cliff.plan().garden,
-    wall: Wall { side: :east, distance: 47, height: 35 },
-  },
-  wall_years: WallYears { up: 30 },
-}
-
+const walled_cliff = cliff_with(Wall { side: :east, distance: 47, height: 35 }, up: 30)
 const on_cliff_wall = Point(1155.0, 620.0)
 
 // Drags that wall through these offsets from the press, and gives the wall that's saved.
@@ -271,16 +263,14 @@ const wont_fit = "This year won’t fit at one scale, so it’s drawn smaller."
 
 test "at one scale, a note says which years won't fit, even while she points at a limb" {
   set_time_limit(300s)
-  wall = Wall { side: :east, distance: 60, height: 80 }
-  garden = Garden { ..Example.cliff.plan().garden, wall }
-  life = grown(Plan { garden, wall_years: WallYears { up: 10, down: 12 } }, 11)
+  life = grown(cliff_with(far_high_wall, up: 10, down: 12), 11)
   tab = open_at_one_scale(9, life.plan)
   for (year, fits) in [(9, true), (10, false), (12, true), (11, false)] {
     tab.type("Year", "{year}")
     expect tab.texts(css(".note")) == (if fits { [] } else { [wont_fit] })
   }
 
-  camera = Camera.showing(life, 11.0, wall, still_view(life))
+  camera = Camera.showing(life, 11.0, far_high_wall, still_view(life))
   tips = [1, 2].map(id => camera.point(life.years[11].skeleton.shoot(id).wood.tip))
   point_to(tab, tips[0].toward(tips[1], 0.5))
   expect tab.texts(css(".note")) == [describe_limb(life, 11, 2), wont_fit]

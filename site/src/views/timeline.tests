@@ -1,18 +1,18 @@
 import test_tabs { css, wait }
 import ../helpers/driving { open_at }
-import ../helpers/lives { dark, westerly }
-import ../tree/cut { Cut, Spot }
+import ../helpers/lives { dark, level_cut, westerly }
 import ../tree/examples { Example }
 import ../tree/plan { Garden, Plan }
 import ../tree/wall { Wall, WallYears }
 
 with test_tabs
 
-const level_cut = Cut { year: 50, from: Spot { x: -900, y: 700 }, to: Spot { x: 900, y: 700 } }
-
 test "a year's figures keep what was broken apart from what was shed or sawn" {
   set_time_limit(120s)
-  tab = open_at(50, plan: Example.farm.plan().with_cut(level_cut).with_storm(50, westerly(100)))
+  tab = open_at(
+    50,
+    plan: Example.farm.plan().with_cut(level_cut(50, 700)).with_storm(50, westerly(100)),
+  )
   wait(1s)
   expect tab.texts(css(".tally li"))
     == ["144 shoots grown", "99 shed", "941 broken", "994 sawn off"]
@@ -22,7 +22,7 @@ test "storms, the wall's changes and cuts each have their own mark, over their o
   set_time_limit(120s)
   plan = Plan {
     garden: Garden { ..dark.garden, wall: Wall { side: :east } },
-    cuts: [level_cut],
+    cuts: [level_cut(50, 700)],
     wall_years: WallYears { up: 1, down: 80 },
   }
 
