@@ -15,6 +15,9 @@ import ../tree/tree { extent_of }
 import ../tree/wall { Wall, WallYears }
 import ../tree/weather { Weather }
 
+// Generated numbers tend to be small, so a test that wants old trees counts back from eighty.
+pub type YearsLeft = Int where 0 <= it <= 78
+
 // Nothing grows here, which keeps a test of many changes quick.
 pub const dark = Plan { garden: Garden { weather: Weather { sunshine: 0 }, threshold: 60 } }
 

@@ -5,7 +5,7 @@ import ../tree/habit { Habit }
 import ../tree/plan { Garden, Plan }
 import ./bark { draw_wood }
 import ./ground { draw_gardener }
-import ./marks { Layer, sheet_height }
+import ./marks { sheet_height }
 import ./masonry { draw_wall }
 import ./pose { pose }
 

@@ -1,4 +1,5 @@
 import ../helpers/lives { grown }
+import ../helpers/pictures { close_up }
 import ../tree/plan { Garden, Plan }
 import ../tree/weather { Weather }
 import ./camera { Camera, ground_line }
@@ -28,4 +29,12 @@ test "each of a seedling's leaves starts on its wood, and clear of the ground" {
       expect tufts.any(tuft => is_on(tuft, start)) and start.y < ground_line - 10.0
     }
   }
+}
+
+test "each starving tuft has three rust-colored leaves, and no other tuft has any" {
+  life = grown(Plan {}, 30)
+  tufts = pose(life, 30.0, close_up).flat_map(branch => branch.parts.filter(part => part.is_leafy))
+  starving = tufts.count(tuft => life.years[30].skeleton.shoot(tuft.id).dim_years > 0)
+  rusty = draw_leaves(tufts, :oak, 100.0, 0.0).filter(layer => layer.color == 0xb0692c)
+  expect 0 < starving < tufts.size / 2 and rusty[0].marks.size == 3 * starving
 }

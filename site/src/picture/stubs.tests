@@ -1,6 +1,7 @@
-import ../helpers/lives { grown, westerly }
+import ../helpers/lives { grown, level_cut, westerly }
 import ../helpers/pictures { close_up, outline_of }
 import ../tree/examples { Example }
+import ../tree/plan { Plan }
 import ../tree/skeleton { Wood }
 import ../tree/space { up }
 import ../tree/tree { seedling }
@@ -40,4 +41,12 @@ test "a thin snag is solid ink, and a thick one is gray wood with an edge and a 
   layers = draw_snags(tree, close_up)
   expect layers.map(layer => Int(layer.marks.size)) == counts
   expect not [ink, torn_wood, sawn_wood].has(layers[1].color)
+}
+
+test "a felled trunk has a sawn face, and only shed limbs leave snags" {
+  cut = level_cut(40, 36)
+  life = grown(Plan { cuts: [cut] }, 40)
+  expect [39, 40].map(year => draw_saw_marks(life.years[year], close_up)[1].marks.size) == [0, 1]
+  expect [39, 40].map(year => draw_snags(life.years[year], close_up).all(it => it.marks.is_empty()))
+    == [false, true]
 }

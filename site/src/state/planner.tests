@@ -211,7 +211,7 @@ fn expect_two_cuts_and_no_steps(tab: BrowserTab) {
   expect saved_plan(tab) == dark.with_cut(late_cut)
 }
 
-test "a plan from the page that kept no steps opens with none, even beside another plan's" {
+test "a plan that's saved without its steps opens with none, even beside another plan's" {
   set_time_limit(120s)
   tab = open_at(1, plan: dark)
   if each(false, true) { tab.click("West") }
@@ -224,7 +224,7 @@ test "a plan from the page that kept no steps opens with none, even beside anoth
   expect_two_cuts_and_no_steps(tab)
 }
 
-test "a plan and a step from the page that had no storms still open, and grow the same trees" {
+test "a saved plan and step that name no storms or wall's years open, and grow their known trees" {
   set_time_limit(120s)
   pollard = `{"garden":{"seed":2,"habit":"elm","weather":{"sun_angle":35,"sunshine":70,"wind":-10},`
     + `"wall":{"side":"nowhere","distance":20,"height":35},"threshold":30,"patience":4},"cuts":[`

@@ -1,5 +1,5 @@
 import ../helpers/lives { grown }
-import ../words { tell_story }
+import ../words { describe_life, tell_story }
 import ./life { Life }
 
 // Changes if any shoot of any year is another, or moves or thickens by a micron.
@@ -17,7 +17,7 @@ fn fingerprint(life: Life) -> u32 {
   mixed
 }
 
-test "the first four examples grow the trees that they did before there were storms" {
+test "the four examples that have no storms grow their known trees, shoot for shoot" {
   set_time_limit(120s)
   (example, known) = each(
     (Example.farm, 0x2f7b64ab),
@@ -38,4 +38,15 @@ test "Survivor's first storm breaks 737 of 2,140 shoots, and the year before tel
   expect ["storm", "came down"].all(
     word => not story.contains(word) and tell_story(life, 72).join(" ").contains(word)
   )
+}
+
+test "the examples grow to their known heights and losses" {
+  set_time_limit(120s)
+  (example, story) = each(
+    (Example.farm, "It stands 11.7 m tall, and has lost 4,546 shoots to shade."),
+    (Example.cliff, "It stands 12.3 m tall, and has lost 4,631 shoots to shade."),
+    (Example.courtyard, "It stands 15.0 m tall, and has lost 1,085 shoots to shade."),
+  )
+
+  expect describe_life(grown(example.plan(), 80), 80) == story
 }

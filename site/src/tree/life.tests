@@ -1,5 +1,4 @@
 import ../helpers/lives { grow_to, grown, level_cut, tended }
-import ./cut { Spot }
 import ./plain_wall { buried_shoots }
 import ./plan { Garden }
 import ./route { route }

@@ -1,5 +1,5 @@
 import ../helpers/lives { grown, level_cut, tended }
-import ../words { describe_life, describe_limb }
+import ../words { describe_limb }
 import ./buds { find_buds, find_tufts }
 import ./calendar { Year }
 import ./climate { Climate }
@@ -296,15 +296,4 @@ test "a willow sheds no limb that was lately all in the light, and keeps none th
 
   expect (wrongly_shed, wrongly_kept) == (0, 0)
   expect starved > 500
-}
-
-test "the examples grow to their known heights and losses" {
-  set_time_limit(120s)
-  (example, story) = each(
-    (Example.farm, "It stands 11.7 m tall, and has lost 4,546 shoots to shade."),
-    (Example.cliff, "It stands 12.3 m tall, and has lost 4,631 shoots to shade."),
-    (Example.courtyard, "It stands 15.0 m tall, and has lost 1,085 shoots to shade."),
-  )
-
-  expect describe_life(grown(example.plan(), 80), 80) == story
 }

@@ -13,7 +13,7 @@ test "a cut that's aimed at a shoot always takes it" {
   expect shoot_near(skeleton, Vec(20.0, 1.0, 0.0), 1.0) is none
 }
 
-test "a trim takes a third off, and keeps clear of the trunk" {
+test "a trim's line is a third of the way in, and a side trim's is at least 30 cm from the foot" {
   extent = Extent { west: 0.0, east: 6.0, height: 9.0 }
   expect Trim.top.cut(extent, 5)
     == Cut { year: 5, from: Spot { x: -50, y: 600 }, to: Spot { x: 650, y: 600 } }

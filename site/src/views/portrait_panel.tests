@@ -51,7 +51,7 @@ test "without color the sun turns gray, and each switch keeps its own setting" {
   expect ["Leaves", "Color", "Ghosts"].map(label => tab.is_checked(label)) == [true, false, true]
 }
 
-test "One scale starts off for older work, is kept between visits, and is no step for Undo" {
+test "One scale is off unless it's saved as on, is kept between visits, and is no step for Undo" {
   set_time_limit(120s)
   tab = open_at(5, plan: Example.farm.plan())
   tab.store(
