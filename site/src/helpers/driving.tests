@@ -5,6 +5,9 @@ import ../picture/marks { Point, sheet_width }
 import ../tree/life { Life }
 import ../tree/plan { Plan }
 
+// This is on the sheet in Courtyard's year 80.
+pub const courtyard_trunk = Point(470.0, 680.0)
+
 // Opens the page on a saved plan, stopped at a year.
 pub fn open_at(year: Int, plan: Plan = Plan {}, is_phone: Bool = false) -> BrowserTab {
   tab = open_blank_tab()
@@ -50,7 +53,7 @@ pub fn shows_tally_of(tab: BrowserTab, life: Life) -> Bool {
 }
 
 // A point of the sheet, in the screen's pixels from the sheet's corner.
-pub fn screen_point(tab: BrowserTab, point: Point) -> Point {
+fn screen_point(tab: BrowserTab, point: Point) -> Point {
   scale = tab.bounding_box(css(".sheet")).width / sheet_width
   Point(point.x * scale, point.y * scale)
 }
@@ -60,12 +63,34 @@ pub fn point_to(tab: BrowserTab, point: Point) {
   tab.point_at(css(".sheet"), pixel.x, pixel.y)
 }
 
-pub fn touch(tab: BrowserTab, point: Point, finger: Int = 1) {
-  pixel = screen_point(tab, point)
-  tab.finger_down(css(".sheet"), pixel.x, pixel.y, finger: finger)
-}
-
 pub fn color_of(tab: BrowserTab, canvas: Str, point: Point) -> TestColor {
   pixel = screen_point(tab, point)
   tab.color_at(css(canvas), pixel.x, pixel.y)
+}
+
+// A spot on an element, in the screen's pixels from its top left corner.
+pub data Place { target: Text, x: F64, y: F64 }
+
+pub fn on_sheet(tab: BrowserTab, point: Point) -> Place {
+  pixel = screen_point(tab, point)
+  Place { target: css(".sheet"), x: pixel.x, y: pixel.y }
+}
+
+pub fn Place.moved(self, right: F64, down: F64) -> Place {
+  Place { ..self, x: @x + right, y: @y + down }
+}
+
+pub fn put_finger(tab: BrowserTab, place: Place, finger: Int = 1) {
+  tab.finger_down(place.target, place.x, place.y, finger: finger)
+}
+
+pub fn slide_finger(tab: BrowserTab, place: Place, finger: Int = 1) {
+  tab.finger_move(place.target, place.x, place.y, finger: finger)
+}
+
+// The finger slips this many pixels to the right before it lifts.
+pub fn tap_at(tab: BrowserTab, place: Place, slip: F64 = 0.0) {
+  put_finger(tab, place)
+  if slip > 0.0 { slide_finger(tab, place.moved(slip, 0.0)) }
+  tab.finger_up()
 }

@@ -1,6 +1,8 @@
 import random
-import test_tabs { BrowserTab, css, wait }
-import ../helpers/driving { open_at, point_to, saved_plan, touch }
+import test_tabs { BoundingBox, BrowserTab, css, wait }
+import ../helpers/driving {
+  Place, courtyard_trunk, on_sheet, open_at, point_to, put_finger, saved_plan, slide_finger, tap_at,
+}
 import ../tree/examples { Example }
 
 with test_tabs
@@ -105,7 +107,8 @@ test "holding Enter makes one cut, and the mouse can take over from a stroke tha
   expect saved_plan(tab).cuts.size == 2 and tab.count(css(".crosshair")) == 0
 }
 
-const courtyard_trunk = Point(470.0, 680.0)
+// How far each finger of a pinch moves outward, in the phone's pixels.
+const spread = 55.0
 
 test "a pinch on Courtyard's crown cuts nothing, and a tap on its trunk then does" {
   set_time_limit(120s)
@@ -114,57 +117,70 @@ test "a pinch on Courtyard's crown cuts nothing, and a tap on its trunk then doe
   tab.click("Prune")
   wait(1s)
   width = tab.bounding_box(css(".sheet")).width
-  touch(tab, Point(520.0, 400.0))
-  touch(tab, Point(640.0, 400.0), finger: 2)
+  (west, east) = (on_sheet(tab, Point(520.0, 400.0)), on_sheet(tab, Point(640.0, 400.0)))
+  put_finger(tab, west)
+  put_finger(tab, east, finger: 2)
   if is_spread {
-    // Each goes 55 of the phone's pixels outward.
-    tab.finger_move(css(".sheet"), 103.6, 122.0)
-    tab.finger_move(css(".sheet"), 250.2, 122.0, finger: 2)
+    slide_finger(tab, west.moved(-spread, 0.0))
+    slide_finger(tab, east.moved(spread, 0.0), finger: 2)
   }
 
   expect (tab.bounding_box(css(".sheet")).width > width) == is_spread
   for finger in lifts { tab.finger_up(finger: finger) }
   expect saved_plan(tab).cuts == [] and not tab.screen().contains("no cut was added")
-  touch(tab, courtyard_trunk)
-  tab.finger_up()
+  tap_at(tab, on_sheet(tab, courtyard_trunk))
   wait(100ms)
   expect tab.texts(css(".outcome")) == ["takes 8,268 shoots"]
 }
 
-// These are pixels of a window of 1,280 by 800, by the tree of `open_at(15)`. The page's heading is
-// off the picture.
-table Place | pixel: Point {
-  trunk     | Point(444.0, 485.0)
-  west      | Point(339.0, 398.0)
-  east      | Point(549.0, 398.0)
-  heading   | Point(940.0, 37.0)
-}
-
-// A pinch zooms the page under the fingers, so this finds what's at their place now.
-fn reach_for(tab: BrowserTab, place: Place, finger: Int, is_down: Bool = false) {
-  page = tab.bounding_box(css("main"))
-  zoom = page.width / 1280.0
-  (x, y) = ((place.pixel.x - page.x) / zoom, (place.pixel.y - page.y) / zoom)
-  if is_down {
-    tab.finger_move(css("main"), x, y, finger: finger)
-  } else {
-    tab.finger_down(css("main"), x, y, finger: finger)
-  }
+// The trunk is that of `open_at(15)`, and west and east are on either side of its crown. They're in
+// the sheet's units, though the page's heading is off its right edge.
+table Landmark | point: Point {
+  trunk        | Point(600.0, 664.0)
+  west         | Point(450.0, 540.0)
+  east         | Point(750.0, 540.0)
+  heading      | Point(1310.0, 24.0)
 }
 
 // This limb falls if the trunk does, or if the saw goes from west to east.
-fn is_red(tab: BrowserTab) -> Bool { tab.color_at(css("#notes"), 443.8, 350.0).a > 0 }
+const high_limb = Point(634.0, 500.0)
+
+// Where the page and its sheet are in the window, before a pinch has zoomed them.
+data Glass { tab: BrowserTab, page: BoundingBox, sheet: BoundingBox }
+
+fn Glass.new(tab: BrowserTab) -> Glass {
+  Glass { tab, page: tab.bounding_box(css("main")), sheet: tab.bounding_box(css(".sheet")) }
+}
+
+fn Glass.pixels(self, units: F64) -> F64 { units * @sheet.width / sheet_width }
+
+// A pinch zooms the page under the fingers, so this finds what's now where a landmark was.
+fn Glass.at(self, landmark: Landmark) -> Place {
+  zoomed = @tab.bounding_box(css("main"))
+  zoom = zoomed.width / @page.width
+  Place {
+    target: css("main"),
+    x: (@sheet.x + @pixels(landmark.point.x) - zoomed.x) / zoom,
+    y: (@sheet.y + @pixels(landmark.point.y) - zoomed.y) / zoom,
+  }
+}
+
+fn Glass.shows_red(self) -> Bool {
+  @tab.color_at(css("#notes"), @pixels(high_limb.x), @pixels(high_limb.y)).a > 0
+}
 
 test "once a touch has had two fingers, nothing is red or cut until all have lifted" {
   set_time_limit(300s)
-  (first, second) = (each(Place.trunk, Place.west, Place.heading), each(Place.east, Place.heading))
+  first = each(Landmark.trunk, Landmark.west, Landmark.heading)
+  second = each(Landmark.east, Landmark.heading)
   has_slid = each(false, true)
   tab = open_at(15)
   tab.click("Prune")
-  reach_for(tab, first, 1)
-  if has_slid { reach_for(tab, :east, 1, is_down: true) }
-  reach_for(tab, second, 2)
-  expect not is_red(tab)
+  glass = Glass(tab)
+  put_finger(tab, glass.at(first))
+  if has_slid { slide_finger(tab, glass.at(:east)) }
+  put_finger(tab, glass.at(second), finger: 2)
+  expect not glass.shows_red()
 
   // Three fingers then land, slide and lift at random.
   var down: List<Int> = [1, 2]
@@ -174,21 +190,23 @@ test "once a touch has had two fingers, nothing is red or cut until all have lif
     at = down.find(finger)
     if at is some(lifted) and down.size > 1 and dice.below(2) == 0 {
       tab.finger_up(finger: down.remove(lifted))
+    } else if at is none {
+      put_finger(tab, glass.at(Landmark.all[dice.below(4)]), finger: finger)
+      down.push(finger)
     } else {
-      reach_for(tab, Place.all[dice.below(4)], finger, is_down: at is not none)
-      if at is none { down.push(finger) }
+      slide_finger(tab, glass.at(Landmark.all[dice.below(4)]), finger: finger)
     }
 
-    expect not is_red(tab)
+    expect not glass.shows_red()
   }
 
   for finger in down { tab.finger_up(finger: finger) }
   expect saved_plan(tab).cuts == [] and not tab.screen().contains("no cut was added")
 
   // One finger is still the saw.
-  reach_for(tab, :west, 1)
-  reach_for(tab, :east, 1, is_down: true)
-  expect is_red(tab)
+  put_finger(tab, glass.at(:west))
+  slide_finger(tab, glass.at(:east))
+  expect glass.shows_red()
   tab.finger_up()
   expect saved_plan(tab).cuts.size == 1
 }

@@ -1,6 +1,7 @@
 import test_tabs { BrowserTab, TestColor, css, wait }
 import ../helpers/driving {
-  color_of, open_at, point_to, save_drawing, saved_plan, screen_point, shows_tally_of, touch,
+  Place, color_of, courtyard_trunk, on_sheet, open_at, point_to, put_finger, save_drawing,
+  saved_plan, shows_tally_of, tap_at,
 }
 import ../helpers/lives { dark, grown, level_cut }
 import ../picture/camera { Camera }
@@ -17,9 +18,15 @@ with test_tabs
 const life_of_15 = grown(Plan {}, 15)
 const framing = Camera.following(life_of_15, 15.0)
 
+fn middle_of_shoot(id: Size) -> Point {
+  stick = life_of_15.years[15].skeleton.stick(id)
+  framing.point(stick.base).toward(framing.point(stick.tip), 0.5)
+}
+
 // The trunk is a single stem this low, and its shoots are numbered from the ground up.
-const on_third_shoot = framing.point(life_of_15.years[15].skeleton.shoot(2).wood.tip)
-  .toward(framing.point(life_of_15.years[15].skeleton.shoot(3).wood.tip), 0.5)
+const on_third_shoot = middle_of_shoot(3)
+const on_limb = middle_of_shoot(20)
+const on_low_limb = Point(543.0, 540.0)
 
 const shoots_from_third = life_of_15.years[15].skeleton.living().size - 3
 const higher_up = framing.point(life_of_15.years[15].skeleton.shoot(5).wood.tip)
@@ -67,8 +74,7 @@ test "nothing is cut after Escape, by an interrupted touch, or without the saw" 
   tab.press("escape")
   tab.pointer_up()
 
-  touched = screen_point(tab, on_third_shoot)
-  tab.finger_down(css(".sheet"), touched.x, touched.y)
+  put_finger(tab, on_sheet(tab, on_third_shoot))
   tab.cancel_touch()
 
   tab.click("Plant")
@@ -316,18 +322,17 @@ test "a double click or tap on Take the top makes one cut, and presses a second 
 
 test "a double click or tap on Courtyard's trunk spares the stump" {
   set_time_limit(120s)
-  (is_phone, on_trunk) = (each(false, true), Point(470.0, 680.0))
+  is_phone = each(false, true)
   tab = open_at(80, plan: Example.courtyard.plan(), is_phone: is_phone)
   tab.click("Prune")
   wait(1s)
   if is_phone {
     for _ in 0..2 {
-      touch(tab, on_trunk)
-      tab.finger_up()
+      tap_at(tab, on_sheet(tab, courtyard_trunk))
       wait(200ms)
     }
   } else {
-    point_to(tab, on_trunk)
+    point_to(tab, courtyard_trunk)
     tab.double_click(css(".sheet"))
   }
 
@@ -336,23 +341,10 @@ test "a double click or tap on Courtyard's trunk spares the stump" {
   expect not tab.screen().contains("no cut was added")
 }
 
-// Each trim button, the trunk and a limb, with a pixel of each to press.
-fn places_to_cut(tab: BrowserTab) -> List<(Text, Point)> {
-  skeleton = life_of_15.years[15].skeleton
-  limbs = [3, 20].map(id => {
-    stick = skeleton.stick(id)
-    screen_point(tab, framing.point(stick.base).toward(framing.point(stick.tip), 0.5))
-  })
-
-  Trim.all.map(trim => (Text(trim.label), Point(50.0, 15.0)))
-    + limbs.map(pixel => (css(".sheet"), pixel))
-}
-
-// A finger that lands at a pixel, and slips to the right before it lifts.
-fn tap_at(tab: BrowserTab, target: Str, pixel: Point, slip: F64 = 0.0) {
-  tab.finger_down(target, pixel.x, pixel.y)
-  if slip > 0.0 { tab.finger_move(target, pixel.x + slip, pixel.y) }
-  tab.finger_up()
+// Each trim button, the trunk and a limb.
+fn places_to_cut(tab: BrowserTab) -> List<Place> {
+  Trim.all.map(trim => Place { target: trim.label, x: 50.0, y: 15.0 })
+    + [on_third_shoot, on_limb].map(point => on_sheet(tab, point))
 }
 
 type Repeat = click | tap | slow_tap | stray_tap | slipping_tap | triple_tap
@@ -361,8 +353,8 @@ test "wherever a press cuts, the rest of a double click or tap adds nothing to i
   set_time_limit(300s)
   tab = pick_up_saw()
   tab.set_frame_rate(1)
-  (target, pixel) = places_to_cut(tab)[each(0..5)]
-  tab.point_at(target, pixel.x, pixel.y)
+  place = places_to_cut(tab)[each(0..5)]
+  tab.point_at(place.target, place.x, place.y)
   tab.pointer_down()
   tab.pointer_up()
   [single] = saved_plan(tab).cuts else panic("one click makes one cut")
@@ -371,15 +363,15 @@ test "wherever a press cuts, the rest of a double click or tap adds nothing to i
     tab.click("Undo")
     wait(600ms)
     if repeat == :click {
-      tab.point_at(target, pixel.x, pixel.y)
-      tab.double_click(target)
+      tab.point_at(place.target, place.x, place.y)
+      tab.double_click(place.target)
     } else {
-      tap_at(tab, target, pixel)
+      tap_at(tab, place)
       for _ in 0..(if repeat == :triple_tap { 2 } else { 1 }) {
         wait(if repeat is :slow_tap | :triple_tap { 400ms } else { 50ms })
         stray = if repeat == :stray_tap { 8.0 } else { 0.0 }
         slip = if repeat == :slipping_tap { 20.0 } else { 0.0 }
-        tap_at(tab, target, pixel.moved(stray, stray), slip: slip)
+        tap_at(tab, place.moved(stray, stray), slip: slip)
       }
     }
 
@@ -387,16 +379,19 @@ test "wherever a press cuts, the rest of a double click or tap adds nothing to i
   }
 }
 
+type TwoPresses = limb_then_trunk | two_buttons | enter_twice | tap_then_stroke
+
 test "two separate presses make two cuts, even if the second comes at once" {
   set_time_limit(120s)
   tab = pick_up_saw()
   tab.set_frame_rate(1)
-  (trunk, limb) = (screen_point(tab, on_third_shoot), places_to_cut(tab)[4].1)
-  match each(0..4) {
-    0 => for pixel in [limb, trunk] { tap_at(tab, css(".sheet"), pixel) }
-    1 => for button in ["Trim the east", "Take the top"] { tab.tap(button) }
-    2 => for _ in 0..2 { tab.press_in("Take the top", "enter") }
-    else => for slip in [0.0, 150.0] { tap_at(tab, css(".sheet"), Point(380.0, 378.0), slip: slip) }
+  match each(TwoPresses.all) {
+    :limb_then_trunk => for point in [on_limb, on_third_shoot] { tap_at(tab, on_sheet(tab, point)) }
+    :two_buttons => for button in ["Trim the east", "Take the top"] { tab.tap(button) }
+    :enter_twice => for _ in 0..2 { tab.press_in("Take the top", "enter") }
+    :tap_then_stroke => for slip in [0.0, 150.0] {
+      tap_at(tab, on_sheet(tab, on_low_limb), slip: slip)
+    }
   }
 
   expect saved_plan(tab).cuts.size == 2
