@@ -1,6 +1,6 @@
-import test_tabs { css, open_blank_tab, open_tab, wait }
-import ./helpers/driving { open_at, saved_plan }
-import ./helpers/lives { grown }
+import test_tabs { BrowserTab, css, open_blank_tab, open_tab, wait }
+import ./helpers/driving { open_at, save_drawing, saved_plan }
+import ./helpers/lives { dark, grown }
 import ./tree/examples { Example }
 import ./tree/plan { Plan }
 
@@ -19,6 +19,35 @@ test "the tree grows to eighty by itself, and can be regrown and paused" {
   paused = tab.value("Year")
   wait(1s)
   expect tab.value("Year") == paused and paused != "1" and tab.is_visible("Grow on")
+}
+
+// Presses Regrow, and lets it play for a second.
+fn open_playing() -> BrowserTab {
+  tab = open_at(80, plan: dark)
+  tab.set_frame_rate(4)
+  tab.click("Regrow")
+  wait(1s)
+  tab
+}
+
+test "Regrow plays on under Plant and Draw, and is paused by Prune and Events" {
+  set_time_limit(120s)
+  (job, plays_on) = each(("Plant", true), ("Draw", true), ("Prune", false), ("Events", false))
+  tab = open_playing()
+  for step in ["Draw", job] { tab.click(step) }
+  year = tab.value("Year")
+  wait(1s)
+  expect (tab.value("Year") != year) == plays_on and tab.is_visible("Pause") == plays_on
+}
+
+test "Save pauses Regrow, and gives the year that it stopped at" {
+  set_time_limit(120s)
+  tab = open_playing()
+  drawing = save_drawing(tab)
+  year = tab.value("Year")
+  wait(1s)
+  expect tab.value("Year") == year and year != "1" and tab.is_visible("Grow on")
+  expect tab.downloads()[0].name == "oak-year-{year}.png" and save_drawing(tab) == drawing
 }
 
 test "a year's figures are the difference between its tree and the one before" {

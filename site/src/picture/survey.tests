@@ -27,6 +27,19 @@ test "a tree that's left alone is as large at eighty as with the switch off, and
   expect still.foot + extent.east * still.scale < sheet_width
 }
 
+test "each example's view has its known scale, and its known spot for the foot" {
+  set_time_limit(120s)
+  (example, scale, foot) = each(
+    (Example.farm, "54.1", "466.1"),
+    (Example.cliff, "51.4", "899.3"),
+    (Example.courtyard, "42.0", "472.0"),
+    (Example.pollard, "40.0", "566.5"),
+  )
+
+  still = still_view(Life(example.plan()))
+  expect still.scale.to_fixed(1) == scale and still.foot.to_fixed(1) == foot
+}
+
 test "Pollard has the view of the elm that was never cut" {
   set_time_limit(120s)
   life = grown(Example.pollard.plan(), 80)

@@ -107,6 +107,28 @@ test "holding Enter makes one cut, and the mouse can take over from a stroke tha
   expect saved_plan(tab).cuts.size == 2 and tab.count(css(".crosshair")) == 0
 }
 
+test "a mouse that drifts leaves the keyboard's stroke alone, and keys leave the mouse's alone" {
+  set_time_limit(120s)
+  tab = open_at(15)
+  tab.click("Prune")
+  tab.focus(css(".sheet"))
+  press_arrows(tab, 16, -72)
+  tab.press("space")
+  point_to(tab, Point(100.0, 100.0))
+  press_arrows(tab, 32, 0)
+  expect tab.count(css(".crosshair")) == 1
+  tab.press("enter")
+  point_to(tab, Point(570.0, 664.0))
+  expect saved_plan(tab).cuts.size == 1 and tab.count(css(".crosshair")) == 0
+
+  tab.pointer_down()
+  point_to(tab, Point(630.0, 664.0))
+  for name in ["up", "space", "enter"] { tab.press(name) }
+  expect saved_plan(tab).cuts.size == 1 and tab.count(css(".crosshair")) == 0
+  tab.pointer_up()
+  expect saved_plan(tab).cuts.size == 2
+}
+
 // How far each finger of a pinch moves outward, in the phone's pixels.
 const spread = 55.0
 
@@ -209,4 +231,16 @@ test "once a touch has had two fingers, nothing is red or cut until all have lif
   expect glass.shows_red()
   tab.finger_up()
   expect saved_plan(tab).cuts.size == 1
+}
+
+test "under Prune, even a second finger on the picture pauses the tree's growing" {
+  set_time_limit(120s)
+  tab = open_at(15)
+  tab.set_frame_rate(1)
+  for step in ["Prune", "Grow on"] { tab.click(step) }
+  glass = Glass(tab)
+  put_finger(tab, glass.at(:heading))
+  expect tab.is_visible("Pause")
+  put_finger(tab, glass.at(:trunk), finger: 2)
+  expect tab.is_visible("Grow on")
 }

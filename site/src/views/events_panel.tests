@@ -172,6 +172,21 @@ test "a double click or a double tap removes one event" {
   expect listed_years(tab).size == 4
 }
 
+test "Survivor's events are said to be regrowing until it has, and then what each takes" {
+  set_time_limit(120s)
+  tab = open_at(80, plan: Example.pollard.plan())
+  wait(1s)
+  for step in ["Survivor", "Events"] { tab.click(step) }
+  expect tab.texts(css(".outcome")) == List.filled(4, "regrowing…")
+  wait(1s)
+  expect tab.texts(css(".outcome")) == [
+    "builders take nothing",
+    "storm breaks 737 shoots",
+    "pulling down takes nothing",
+    "storm breaks 1,438 shoots",
+  ]
+}
+
 test "a tab that slept through another's changes keeps them, and the wall's years in order" {
   set_time_limit(120s)
   newer = Plan {

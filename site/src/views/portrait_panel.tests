@@ -158,6 +158,21 @@ test "two years that are saved while the view settles both come, in order, in th
   }
 }
 
+test "only a press for the drawing that she last asked for, while it's waiting, gives no file" {
+  set_time_limit(300s)
+  tab = save_pollard_hastily()
+  for year in ["20", "40", "20"] {
+    tab.type("Year", year)
+    tab.click("Save the ink drawing")
+  }
+
+  expect tab.is_visible("The view is settling…") and tab.downloads().is_empty()
+  wait(3s)
+  expect file_names(tab) == ["elm-year-20.png", "elm-year-40.png", "elm-year-20.png"]
+  expect tab.downloads()[2].body == tab.downloads()[0].body
+  expect save_drawing(tab) == tab.downloads()[0].body and tab.downloads().size == 4
+}
+
 test "a save that waits keeps its tree and its leaves, while the page goes on to a bare cedar" {
   set_time_limit(300s)
   tab = save_pollard_hastily()

@@ -15,6 +15,10 @@ import ../tree/wall { Wall }
 
 with test_tabs
 
+const missed = "The saw met no limb there, so no cut was added."
+const still_regrowing = "The tree was still regrowing, so no cut was added."
+const too_much = "That trim would take more than half of the tree, so no cut was added. You can use the saw instead."
+
 const life_of_15 = grown(Plan {}, 15)
 const framing = Camera.following(life_of_15, 15.0)
 
@@ -63,7 +67,7 @@ test "a click cuts the limb under it, and a click on the sky cuts nothing" {
     tab.pointer_up()
   }
 
-  expect tab.is_visible("The saw met no limb there, so no cut was added.")
+  expect tab.is_visible(missed)
   expect tab.texts(css(".outcome")) == ["takes {shoots_from_third} shoots"]
 }
 
@@ -195,6 +199,30 @@ test "a double tap removes one cut, and a later tap removes another" {
   expect tab.texts(css("li .link")) == ["Year 58"]
 }
 
+test "two taps on a remove button are one press up to half a second apart, and two after that" {
+  set_time_limit(120s)
+  (gap, removed) = each((490ms, 1), (510ms, 2))
+  tab = open_at(1, plan: Example.pollard.plan())
+  tab.click("Prune")
+  tab.tap(remove_button(0))
+  wait(gap)
+  tab.tap(remove_button(0))
+  expect saved_plan(tab).cuts == Example.pollard.plan().cuts[removed..]
+}
+
+test "on a remove button, a tap may stray 28 pixels, and the half second runs from the removal" {
+  set_time_limit(120s)
+  (stray, taps, removed) = each((28.0, 2, 1), (0.0, 3, 2))
+  tab = open_at(1, plan: Plan { ..dark, cuts: Example.pollard.plan().cuts }, is_phone: true)
+  tab.click("Prune")
+  for tap in 0..taps {
+    tap_at(tab, Place { target: remove_button(0), x: 3.0 + stray * F64(tap), y: 18.0 })
+    wait(400ms)
+  }
+
+  expect saved_plan(tab).cuts.size == 3 - removed
+}
+
 test "a cut says so if the tree no longer reaches it" {
   set_time_limit(120s)
   tab = pick_up_saw()
@@ -247,8 +275,6 @@ test "in a regrowth, pruning adds just the cut that it would add afterward, or s
   expect hasty.is_empty() or hasty == patient
 }
 
-const too_much = "That trim would take more than half of the tree, so no cut was added. You can use the saw instead."
-
 test "a side trim won't fell Survivor's leaning trunk, and says so, though the saw will" {
   set_time_limit(120s)
   survivor = Example.survivor.plan()
@@ -292,6 +318,64 @@ test "a side trim may take exactly half of the tree, and no more" {
     and tab.is_disabled("Undo") == (outcomes == "")
 }
 
+test "a trim that's too large for the tree on show is told to wait, if that's being replaced" {
+  set_time_limit(120s)
+  tab = open_at(70, plan: Example.farm.plan())
+  for step in ["Willow weeping", "East"] { tab.click(step) }
+  for (label, setting) in [
+    ("Sunshine", "25"), ("Wind", "-15"), ("Distance", "45"), ("Height", "76"),
+    ("stays below", "50"), ("for as long as", "6"),
+  ] {
+    tab.type(label, setting)
+  }
+
+  tab.click("Prune")
+  wait(1s)
+  tab.click("Trim the east")
+  expect tab.is_visible(too_much) and saved_plan(tab).cuts == []
+
+  wait(10s)
+  for step in ["Plant", "Courtyard", "Prune", "Trim the east"] { tab.click(step) }
+  expect tab.attribute(css("#tree"), "aria-label")?.starts_with("Willow, 70 years old") == true
+  expect tab.is_visible(still_regrowing) and not tab.is_visible(too_much)
+  expect saved_plan(tab) == Example.courtyard.plan()
+}
+
+test "no trim meets a seedling, and each says so" {
+  set_time_limit(120s)
+  tab = open_at(40, plan: Example.farm.plan())
+  tab.type("Distance", "16")
+  tab.click("Prune")
+  wait(1s)
+  tab.click(each(Trim.all).label)
+  expect tab.is_visible(missed) and saved_plan(tab).cuts == []
+}
+
+test "a right click on Courtyard's trunk does nothing, and a left click then fells it" {
+  set_time_limit(120s)
+  tab = open_at(80, plan: Example.courtyard.plan())
+  tab.click("Prune")
+  wait(1s)
+  point_to(tab, courtyard_trunk)
+  tab.right_click(css(".sheet"))
+  expect saved_plan(tab).cuts == [] and not tab.screen().contains("no cut was added")
+  tab.pointer_down()
+  tab.pointer_up()
+  wait(100ms)
+  expect tab.texts(css(".outcome")) == ["takes 8,268 shoots"]
+}
+
+test "Pollard's cuts are said to be regrowing until it has, and then what each takes" {
+  set_time_limit(120s)
+  tab = open_at(80, plan: Example.farm.plan())
+  wait(1s)
+  for step in ["Pollard", "Prune"] { tab.click(step) }
+  expect tab.texts(css(".outcome")) == List.filled(3, "regrowing…")
+  wait(1s)
+  expect tab.texts(css(".outcome"))
+    == ["takes 895 shoots", "takes 1,183 shoots", "takes 1,391 shoots"]
+}
+
 test "a double click or tap on Take the top makes one cut, and presses a second apart make two" {
   set_time_limit(120s)
   is_phone = each(false, true)
@@ -318,6 +402,18 @@ test "a double click or tap on Take the top makes one cut, and presses a second 
 
   wait(1s)
   expect tab.texts(css(".outcome")) == ["takes 1,306 shoots", "takes 527 shoots"]
+}
+
+test "two taps on Take the top are one press up to half a second apart, and two after that" {
+  set_time_limit(120s)
+  (gap, cuts) = each((490ms, 1), (510ms, 2))
+  tab = open_at(40, plan: Example.farm.plan())
+  tab.click("Prune")
+  wait(1s)
+  tab.tap("Take the top")
+  wait(gap)
+  tab.tap("Take the top")
+  expect saved_plan(tab).cuts.size == cuts
 }
 
 test "a double click or tap on Courtyard's trunk spares the stump" {
