@@ -1,8 +1,8 @@
 // How the page puts a garden and its tree into words.
+import ./tree/extent { extent_of }
 import ./tree/life { Life }
 import ./tree/plan { Plan }
 import ./tree/skeleton { trunk }
-import ./tree/tree { extent_of }
 
 // Any more than this are summed up, so that the caption fits the sheet.
 const most_storms_named = 3

@@ -5,13 +5,13 @@ import ../picture/survey { Survey }
 import ../tree/calendar { Year }
 import ../tree/cut { Cut, Spot }
 import ../tree/examples { Example }
+import ../tree/extent { extent_of }
 import ../tree/life { Life }
 import ../tree/plan { Garden, Plan }
 import ../tree/pruning { Trim, cut_across }
 import ../tree/skeleton { Skeleton }
 import ../tree/space { Vec }
 import ../tree/storm { Quarter, Speed, Storm }
-import ../tree/tree { extent_of }
 import ../tree/wall { Wall, WallYears }
 import ../tree/weather { Weather }
 

@@ -1,7 +1,8 @@
 import ../tree/calendar { Year, last_year, year_at }
+import ../tree/extent { Extent, extent_of, is_earthbound }
 import ../tree/life { Life }
 import ../tree/space { Vec }
-import ../tree/tree { Extent, Tree, extent_of, is_earthbound }
+import ../tree/tree { Tree }
 import ../tree/wall { Wall }
 import ./marks { Point, blend, sheet_width }
 

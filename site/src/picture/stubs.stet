@@ -1,8 +1,9 @@
 // What's left of lost limbs: a weathered snag if one was shed, a pale, splintered stub if it was
 // broken, and a clean face if it was sawn.
 import ../tree/luck { luck }
+import ../tree/scars { Scar }
 import ../tree/space { Vec }
-import ../tree/tree { Scar, Tree }
+import ../tree/tree { Tree }
 import ./camera { Camera }
 import ./marks { Layer, Mark, Point, ink }
 

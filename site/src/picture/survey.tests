@@ -1,7 +1,7 @@
 import ../helpers/lives { grown, still_view, tended }
 import ../tree/examples { Example }
+import ../tree/extent { extent_of }
 import ../tree/habit { Habit }
-import ../tree/tree { extent_of }
 import ../tree/wall { WallYears }
 import ./camera { ground_line }
 import ./marks { sheet_width }

@@ -3,11 +3,11 @@ import ../helpers/lives { cliff_with, grown, tended, westerly }
 import ./calendar { Year }
 import ./cut { Cut, Spot }
 import ./examples { Example }
+import ./extent { extent_of }
 import ./life { Life }
 import ./plain_wall { goes_through }
 import ./plan { Events, Garden, Plan }
 import ./space { Vec }
-import ./tree { extent_of }
 import ./wall { WallYears }
 
 const farm = Example.farm.plan()

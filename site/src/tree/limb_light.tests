@@ -4,6 +4,7 @@ import ./buds { find_buds, find_tufts }
 import ./calendar { Year }
 import ./climate { Climate }
 import ./examples { Example }
+import ./extent { extent_of }
 import ./habit { Habit }
 import ./life { Life }
 import ./plain_light { PlainLight, leafy_shoots }
@@ -11,7 +12,7 @@ import ./plan { Events, Garden, Plan }
 import ./route { route }
 import ./skeleton { Skeleton, Wood, trunk }
 import ./space { Vec, up }
-import ./tree { Tree, extent_of }
+import ./tree { Tree }
 import ./wall { Wall }
 import ./weather { Weather }
 

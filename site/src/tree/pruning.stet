@@ -1,11 +1,11 @@
 // Ways to aim a cut, and what each scheduled cut came to.
 import ./calendar { Year }
 import ./cut { Cut, Spot, is_cut_off, is_pruned, shoots_doomed }
+import ./extent { Extent, extent_of }
 import ./life { Life }
 import ./plan { Plan }
 import ./skeleton { Skeleton }
 import ./space { Vec }
-import ./tree { Extent, extent_of }
 
 // A shoot that points at the gardener looks shorter than this, which is too short to aim at.
 const shortest_target = 0.03

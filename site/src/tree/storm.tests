@@ -3,9 +3,11 @@ import ./calendar { Year }
 import ./examples { Example }
 import ./plain_storm { survivors_of }
 import ./plan { Events, Garden, Plan }
+import ./scars { Scar }
 import ./skeleton { Wood }
 import ./space { Vec, up }
-import ./tree { Scar, Tally, Tree }
+import ./tally { Tally }
+import ./tree { Tree }
 import ./wall { Wall }
 import ./weather { Weather }
 

@@ -3,39 +3,19 @@ import ./bending { is_upright, stands_clear, thicken_and_bend }
 import ./buds { Season, find_buds, find_leafy_shoots, find_tufts }
 import ./builders { make_room, shoots_in }
 import ./climate { Climate }
-import ./cut { Cut, is_pruned, prune, shoots_doomed }
+import ./cut { is_pruned, prune }
+import ./extent { Extent, extent_of }
 import ./growth { grow_shoots }
 import ./limb_light { limb_lights, reaches_limb }
 import ./plan { Events, Garden }
+import ./scars { Scar, find_wounds, new_scars }
 import ./skeleton { Skeleton, Stick, Wood, choosing_more_takes_more, has_lost_just, trunk }
 import ./space { Vec, up }
 import ./storm { Storm, a_stronger_storm_snaps_more }
+import ./tally { Tally, count_sawn }
 import ./wall { Wall }
 
 const seedling_height = 0.35
-const smallest_snag = 0.011
-const years_to_heal = 2
-
-pub type Cause = shade | storm | saw
-
-// The stub of a lost limb. `on` is the living shoot that the limb grew from.
-pub data Scar { on: Size, wood: Wood, year: Int, cause: Cause }
-
-// How many shoots a year added, how many it shed, how many its storm broke, how many the wall's
-// builders cleared, and how many each of its cuts took.
-pub data Tally {
-  grown: Int = 0,
-  shed: Int = 0,
-  broken: Int = 0,
-  cleared: Int = 0,
-  sawn: List<Int> = [],
-}
-
-// By her saw or the builders'.
-pub fn Tally.all_sawn(self) -> Int { @cleared + @sawn.sum() }
-
-// How far a tree reaches, in meters from its foot. `west` is 0 or less.
-pub data Extent { west: F64 = 0.0, east: F64 = 0.0, height: F64 = 0.0 }
 
 // `room` is the most that it has reached in any year so far, before any storm or saw. `fallen` has
 // the shoots that were lost this year, as they last stood.
@@ -197,7 +177,7 @@ fn Tree.after_summer(self, take skeleton: Skeleton, garden: Garden) -> Skeleton 
   year = @year + 1
   climate = climate_in(skeleton, garden, year)
   season = Season { year, seed: garden.seed, nature: garden.habit.nature(), climate }
-  buds = find_buds(skeleton, season, @wounds().filter(id => skeleton.has(id)))
+  buds = find_buds(skeleton, season, find_wounds(@scars, @year).filter(id => skeleton.has(id)))
   skeleton.record_light(limb_lights(skeleton, buds, season), garden.threshold)
   grow_shoots(edit skeleton, buds, season, garden.threshold)
   thicken_and_bend(edit skeleton, season, garden.wall)
@@ -258,79 +238,6 @@ spec fn takes_wood(events: Events) -> Bool {
   events.storm is not none or events.new_wall is not none or not events.cuts.is_empty()
 }
 
-// Whether every living tip is above the ground, and within a kilometer of the foot each way.
-pub spec fn is_earthbound(skeleton: Skeleton) -> Bool {
-  every fate in skeleton.fates {
-    if fate is :living(shoot) {
-      -1000.0 <= shoot.wood.tip.x <= 1000.0 and 0.0 <= shoot.wood.tip.y <= 1000.0
-    }
-  }
-}
-
-pub fn extent_of(skeleton: Skeleton) -> Extent {
-  claim if is_earthbound(skeleton) {
-    -1000.0 <= result.west <= 0.0 <= result.east <= 1000.0 and 0.0 <= result.height <= 1000.0
-  }
-
-  claim if is_earthbound(skeleton) {
-    every id in skeleton.living() {
-      result.west <= skeleton.shoot(id).wood.tip.x <= result.east
-        and skeleton.shoot(id).wood.tip.y <= result.height
-    }
-  }
-
-  var extent = Extent {}
-  for id in skeleton.living() {
-    tip = skeleton.shoot(id).wood.tip
-    extent = extent.with_room_for(Extent { west: tip.x, east: tip.x, height: tip.y })
-  }
-
-  extent
-}
-
-pub fn Extent.with_room_for(self, other: Extent) -> Extent {
-  Extent {
-    west: min(@west, other.west),
-    east: max(@east, other.east),
-    height: max(@height, other.height),
-  }
-}
-
-fn Tree.wounds(self) -> List<Size> {
-  @scars
-    .filter(scar => scar.cause != :shade and @year - scar.year < years_to_heal)
-    .map(scar => scar.on)
-}
-
-fn new_scars(before: Skeleton, after: Skeleton, year: Int) -> List<Scar> {
-  var scars = List<Scar>()
-  for id in before.living() {
-    shoot = before.shoot(id)
-    cause: Cause = match after.fates[id] {
-      :shed if shoot.wood.radius >= smallest_snag => :shade
-      :broken => :storm
-      :sawn => :saw
-      else => continue
-    }
-
-    scars.push(Scar { on: shoot.parent, wood: shoot.wood, year, cause })
-  }
-
-  scars
-}
-
 fn sticks_lost(before: Skeleton, after: Skeleton) -> List<Stick> {
   before.living().filter(id => not after.has(id)).map(id => before.stick(id))
-}
-
-// Wood that two cuts would each bring down is counted for the first.
-fn count_sawn(skeleton: Skeleton, cuts: [Cut]) -> List<Int> {
-  var is_counted = List.filled(skeleton.fates.size, false), counts = List<Int>()
-  for cut in cuts {
-    taken = shoots_doomed(skeleton, [cut]).filter(id => not is_counted[id])
-    for id in taken { is_counted[id] = true }
-    counts.push(taken.size)
-  }
-
-  counts
 }

@@ -1,5 +1,5 @@
 import ../helpers/lives { grown, level_cut }
-import ./cut { Spot }
+import ./cut { Cut, Spot, shoots_doomed }
 import ./habit { Habit }
 import ./plan { Plan }
 import ./wall { Wall }

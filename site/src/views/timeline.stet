@@ -3,7 +3,7 @@ import ../state/planner
 import ../state/playback
 import ../tree/calendar { last_year }
 import ../tree/schedule { Event, list_events }
-import ../tree/tree { Tally }
+import ../tree/tally { Tally }
 
 // The chart gives each year a column 10 wide. Growth rises from this line, and losses hang below
 // it.
