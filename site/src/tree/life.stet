@@ -3,7 +3,8 @@ import ./bending { stands_clear }
 import ./calendar { Year, last_year }
 import ./cut { Cut, is_cut_off, is_pruned }
 import ./plan { Events, Plan }
-import ./tree { Tree, follows, seedling }
+import ./tree { Tree, seedling }
+import ./year_rules { follows }
 
 // Growing stops for a frame after it has gone over this many shoots, to keep the page responsive.
 const shoots_a_frame = 12_000
