@@ -1,7 +1,8 @@
 // Finds the one view that's held for all eighty years. It's that of the tree as planted and then
 // left alone, so a cut, a storm or a change to the wall can't reach back into an earlier portrait.
 import ../tree/calendar { last_year }
-import ../tree/life { Life, moving_the_wall_changes_no_earlier_year }
+import ../tree/earlier_years { the_same_plan_grows_the_same_tree }
+import ../tree/life { Life }
 import ../tree/plan { Garden, Plan }
 import ../tree/wall { Wall }
 import ./camera { Camera }
@@ -53,12 +54,11 @@ pub proof fn what_befalls_a_tree_never_moves_its_view(
     identical(view, other_view)
   }
 
-  // The same plan always grows the same tree.
   if one.planted.age() == last_year and other.planted.age() == last_year {
-    moving_the_wall_changes_no_earlier_year(one.planted, other.planted, last_year)
+    the_same_plan_grows_the_same_tree(one.planted, other.planted, last_year)
   }
 
   if one.unwalled.age() == last_year and other.unwalled.age() == last_year {
-    moving_the_wall_changes_no_earlier_year(one.unwalled, other.unwalled, last_year)
+    the_same_plan_grows_the_same_tree(one.unwalled, other.unwalled, last_year)
   }
 }

@@ -1,6 +1,7 @@
 import ../helpers/lives { grow_to, grown, level_cut, tended }
+import ./cut { Cut }
 import ./plain_wall { buried_shoots }
-import ./plan { Garden }
+import ./plan { Events, Garden }
 import ./route { route }
 import ./skeleton { Skeleton }
 import ./wall { Wall }

@@ -28,5 +28,7 @@ pub fn new_scars(before: Skeleton, after: Skeleton, year: Int) -> List<Scar> {
 
 // The shoots that a storm or a saw has left raw at the end of this year.
 pub fn find_wounds(scars: [Scar], year: Int) -> List<Size> {
-  scars.filter(scar => scar.cause != :shade and year - scar.year < years_to_heal).map(scar => scar.on)
+  scars
+    .filter(scar => scar.cause != :shade and year - scar.year < years_to_heal)
+    .map(scar => scar.on)
 }

@@ -49,7 +49,12 @@ spec fn takes_wood(events: Events) -> Bool {
 }
 
 // Whether each shoot that had leaves in `standing` reads at least the light that they got there.
-pub spec fn credits_all_leaves(standing: Skeleton, after: Skeleton, garden: Garden, year: Int) -> Bool {
+pub spec fn credits_all_leaves(
+  standing: Skeleton,
+  after: Skeleton,
+  garden: Garden,
+  year: Int,
+) -> Bool {
   every id in find_leafy_shoots(standing, year) {
     if after.has(id) {
       after.shoot(id).light
