@@ -1,4 +1,4 @@
-// README's rules 3 and 7, that nothing she plans for a year changes an earlier one. None of it runs.
+// Nothing that she plans for a year changes an earlier one. These are README's rules 3 and 7.
 import ./calendar { Year }
 import ./cut { Cut }
 import ./life { Life }

@@ -1,9 +1,7 @@
-// Ways to aim a cut, and what each scheduled cut came to.
+// Ways to aim a cut.
 import ./calendar { Year }
 import ./cut { Cut, Spot, is_cut_off, is_pruned, shoots_doomed }
 import ./extent { Extent, extent_of }
-import ./life { Life }
-import ./plan { Plan }
 import ./skeleton { Skeleton }
 import ./space { Vec }
 
@@ -97,20 +95,4 @@ fn as_seen(skeleton: Skeleton, id: Size) -> (Vec, Vec) {
     Vec((base.x + tip.x) / 2.0, (base.y + tip.y) / 2.0, 0.0),
     Vec(tip.x - base.x, tip.y - base.y, 0.0),
   )
-}
-
-// `index` is the cut's place in the plan. `shoots` is none until its year has been regrown.
-pub data Outcome { key index: Size, year: Year, shoots: Int? }
-
-// The plan's cuts, in order of their years.
-pub fn outcomes(plan: Plan, life: Life) -> List<Outcome> {
-  var found = List<Outcome>()
-  for index, cut in plan.cuts {
-    turn = plan.cuts[..index].count(earlier => earlier.year == cut.year)
-    is_known = life.plan == plan and cut.year <= life.age()
-    shoots = if is_known { some(life.years[cut.year].tally.sawn[turn]) } else { none }
-    found.push(Outcome { index, year: cut.year, shoots })
-  }
-
-  found.sorted_by(outcome => outcome.year)
 }

@@ -2,9 +2,11 @@ import ../helpers/lives { grown }
 import ../picture/portrait { Style, draw_portrait }
 import ./cut { shoots_doomed }
 import ./habit { Habit }
+import ./outcomes { cut_outcomes }
+import ./plan { Events, Garden, Plan }
 
 test "a cut that's aimed at a shoot always takes it" {
-  skeleton = grown(Plan { garden: plan.Garden { habit: each(Habit.all) } }, 16).years[16].skeleton
+  skeleton = grown(Plan { garden: Garden { habit: each(Habit.all) } }, 16).years[16].skeleton
   for id in skeleton.living() {
     target = shoot_near(skeleton, Vec { ..skeleton.shoot(id).wood.tip, z: 0.0 }, 1.0) else never
     expect shoots_doomed(skeleton, [cut_across(skeleton, target, 16)]).has(target)
@@ -25,7 +27,7 @@ test "a year with six hundred snips doesn't hang the page" {
   uncut = grown(Plan {}, 80)
   skeleton = uncut.years[80].skeleton
   cuts = skeleton.living().reversed()[..600].map(id => cut_across(skeleton, id, 80))
-  expect uncut.years[79].next_year(uncut.plan.garden, plan.Events { cuts }).tally.sawn.size == 600
+  expect uncut.years[79].next_year(uncut.plan.garden, Events { cuts }).tally.sawn.size == 600
 }
 
 // This sets no time limit, since it relies on the limit that a test otherwise has on its steps.
@@ -38,6 +40,6 @@ test "a thousand cuts can be grown, listed and drawn, however they're spread ove
   })
 
   life = grown(Plan { cuts }, 80)
-  expect outcomes(life.plan, life).count(outcome => outcome.shoots is not none) == 1000
+  expect cut_outcomes(life.plan, life).count(outcome => outcome.shoots is not none) == 1000
   expect draw_portrait(life, 80.0, Style { has_ghosts: true }).size > 20
 }

@@ -3,16 +3,16 @@ import icons { Icon }
 import ../state/planner
 import ../state/playback
 import ../tree/calendar { Year, last_year }
-import ../tree/schedule { Event, list_events }
+import ../tree/outcomes { upheaval_outcomes }
 import ../tree/storm { Quarter, Speed, Storm, speed_step, strongest, weakest }
 import ../words { count_shoots }
-import ./remove_button { RemoveButton }
+import ./outcome_list { OutcomeList, OutcomeRow }
 import ./wall_years { WallDownChoice, WallUpChoice }
 
 var next_storm = Storm { from: :west, speed: 110 }
 
 pub view EventsPanel() {
-  live events = list_events(planner.plan, playback.life)
+  live outcomes = upheaval_outcomes(planner.plan, playback.life)
 
   fn schedule_storm() {
     playback.pause()
@@ -45,85 +45,85 @@ pub view EventsPanel() {
       }
     </button>
   </section>
-  <section class="group" tabindex="-1">
-    <h2>"Storms and the wall’s changes"</h2>
-    <ul>
-      for event in @events {
-        <li class.storm={event.kind is :storm(_)}>
-          match event.kind {
-            :storm(_) => <StormRow event={event}/>
-            :wall_up => <WallUpRow event={event}/>
-            :wall_down => <WallDownRow event={event}/>
-          }
-        </li>
+  <OutcomeList
+    heading="Storms and the wall’s changes"
+    hint="The wall and its years are set under Plant. In each year the storm comes first, then any change to the wall, and then your cuts."
+    is_empty={@outcomes.is_empty()}
+  >
+    for outcome in @outcomes {
+      match outcome.of {
+        :storm(_) => <StormRow year={outcome.year} shoots={outcome.shoots}/>
+        :wall_up => <WallUpRow year={outcome.year} shoots={outcome.shoots}/>
+        :wall_down => <WallDownRow year={outcome.year} shoots={outcome.shoots}/>
       }
-    </ul>
-    <p class="hint">
-      if @events.is_empty() { "None yet. " }
-      "The wall and its years are set under Plant. In each year the storm comes first, then any change to the wall, and then your cuts."
-    </p>
-  </section>
+    }
+  </OutcomeList>
 }
 
-view StormRow(event: Event) {
-  fn move_to(year: Year) {
-    planner.move_storm(event.year, year)
-    Window.focus("storm-{year}")
+view StormRow(year: Year, shoots: Int?) {
+  fn move_to(chosen: Year) {
+    planner.move_storm(year, chosen)
+    Window.focus("storm-{chosen}")
   }
 
-  storm = planner.plan.storms.get(event.year) else return
-  name = "the storm in year {event.year}"
+  storm = planner.plan.storms.get(year) else return
+  name = "the storm in year {year}"
 
-  <Summary event={event} doing="storm breaks"><Icon name={icons.cloud_lightning}/></Summary>
-  <RemoveButton label="Remove {name}" on.remove={planner.remove_storm(event.year)}/>
-  <div class="fields">
-    // Other storms' years are left out, or an arrow key would replace each one that it passed.
-    <select
-      id="storm-{event.year}"
-      aria-label="Year of {name}"
-      value={event.year}
-      on.change={move_to(value)}
-    >
-      for year in 1..=last_year {
-        if year == event.year or not planner.plan.storms.has(year) {
-          <option value={year}>"year {year}"</option>
+  <OutcomeRow
+    class="storm"
+    icon={icons.cloud_lightning}
+    year={year}
+    told={shoots.map(it => "storm breaks {count_shoots(it)}")}
+    remove_label="Remove {name}"
+    on.remove={planner.remove_storm(year)}
+  >
+    <div class="fields">
+      // Other storms' years are left out, or an arrow key would replace each one that it passed.
+      <select id="storm-{year}" aria-label="Year of {name}" value={year} on.change={move_to(value)}>
+        for choice in 1..=last_year {
+          if choice == year or not planner.plan.storms.has(choice) {
+            <option value={choice}>"year {choice}"</option>
+          }
         }
-      }
-    </select>
-    <QuarterChoice
-      label="Side of {name}"
-      from={storm.from}
-      on.pick={planner.change_storm(event.year, (edit it) => it.from = value)}
-    />
-    <SpeedChoice
-      label="Speed of {name}"
-      speed={storm.speed}
-      on.pick={planner.change_storm(event.year, (edit it) => it.speed = value)}
-    />
-  </div>
+      </select>
+      <QuarterChoice
+        label="Side of {name}"
+        from={storm.from}
+        on.pick={planner.change_storm(year, (edit it) => it.from = value)}
+      />
+      <SpeedChoice
+        label="Speed of {name}"
+        speed={storm.speed}
+        on.pick={planner.change_storm(year, (edit it) => it.speed = value)}
+      />
+    </div>
+  </OutcomeRow>
 }
 
-view WallUpRow(event: Event) {
-  <Summary event={event} doing="builders take"><Icon name={icons.brick_wall}/></Summary>
-  <RemoveButton
-    label="Remove the wall’s going up, so it stands from the start"
+view WallUpRow(year: Year, shoots: Int?) {
+  <OutcomeRow
+    class="wall"
+    icon={icons.brick_wall}
+    year={year}
+    told={shoots.map(it => "builders take {count_shoots(it)}")}
+    remove_label="Remove the wall’s going up, so it stands from the start"
     on.remove={planner.put_wall_up(none)}
-  />
-  <div class="fields"><span>"The wall goes up"</span><WallUpChoice/></div>
+  >
+    <div class="fields"><span>"The wall goes up"</span><WallUpChoice/></div>
+  </OutcomeRow>
 }
 
-view WallDownRow(event: Event) {
-  <Summary event={event} doing="pulling down takes"><Icon name={icons.brick_wall}/></Summary>
-  <RemoveButton label="Remove the wall’s coming down" on.remove={planner.take_wall_down(none)}/>
-  <div class="fields"><span>"The wall comes down"</span><WallDownChoice/></div>
-}
-
-view Summary(event: Event, doing: Str, children: view()) {
-  children()
-  <button class="link" on.click={playback.go_to(event.year)}>"Year {event.year}"</button>
-  <span class="outcome">
-    if event.shoots is some(shoots) { "{doing} {count_shoots(shoots)}" } else { "regrowing…" }
-  </span>
+view WallDownRow(year: Year, shoots: Int?) {
+  <OutcomeRow
+    class="wall"
+    icon={icons.brick_wall}
+    year={year}
+    told={shoots.map(it => "pulling down takes {count_shoots(it)}")}
+    remove_label="Remove the wall’s coming down"
+    on.remove={planner.take_wall_down(none)}
+  >
+    <div class="fields"><span>"The wall comes down"</span><WallDownChoice/></div>
+  </OutcomeRow>
 }
 
 view QuarterChoice(label: Str, from: Quarter, on.pick: Quarter) {

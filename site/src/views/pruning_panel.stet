@@ -1,14 +1,16 @@
-import icons { Icon }
+import icons
 import widgets/toasts
 import ../state/hand
 import ../state/planner
 import ../state/playback
 import ../state/taps
-import ../tree/pruning { Outcome, Trim, outcomes }
-import ./remove_button { RemoveButton }
+import ../tree/outcomes { Outcome, cut_outcomes }
+import ../tree/pruning { Trim }
+import ../words { count_shoots }
+import ./outcome_list { OutcomeList, OutcomeRow }
 
 pub view PruningPanel() {
-  live schedule = outcomes(planner.plan, playback.life)
+  live outcomes = cut_outcomes(planner.plan, playback.life)
 
   fn make(trim: Trim, event: PointerEvent) {
     is_repeat = taps.is_repeat(event)
@@ -40,32 +42,26 @@ pub view PruningPanel() {
       "Or tab to the picture. The arrow keys aim, finely with Shift. Space begins a stroke, and Enter cuts."
     </p>
   </section>
-  <section class="group" tabindex="-1">
-    <h2>"Scheduled cuts"</h2>
-    <ul>
-      for outcome in @schedule { <ScheduledCut outcome={outcome}/> }
-    </ul>
-    <p class="hint">
-      if @schedule.is_empty() { "None yet. " }
-      "A cut never changes the years before it. It stays at its place in the garden, so it may miss a tree that grows another way."
-    </p>
-  </section>
+  <OutcomeList
+    heading="Scheduled cuts"
+    hint="A cut never changes the years before it. It stays at its place in the garden, so it may miss a tree that grows another way."
+    is_empty={@outcomes.is_empty()}
+  >
+    for outcome in @outcomes { <CutRow outcome={outcome}/> }
+  </OutcomeList>
 }
 
-view ScheduledCut(outcome: Outcome) {
-  <li>
-    <Icon name={icons.scissors}/>
-    <button class="link" on.click={playback.go_to(outcome.year)}>"Year {outcome.year}"</button>
-    <span class="outcome">
-      match outcome.shoots {
-        none => "regrowing…"
-        some(0) => "misses this tree"
-        some(shoots) => "takes {shoots.with_noun("shoot", "shoots")}"
-      }
-    </span>
-    <RemoveButton
-      label="Remove the cut in year {outcome.year}"
-      on.remove={planner.remove_cut(outcome.index)}
-    />
-  </li>
+view CutRow(outcome: Outcome<Size>) {
+  <OutcomeRow
+    class="cut"
+    icon={icons.scissors}
+    year={outcome.year}
+    told={outcome.shoots.map(describe_cut)}
+    remove_label="Remove the cut in year {outcome.year}"
+    on.remove={planner.remove_cut(outcome.of)}
+  />
+}
+
+fn describe_cut(shoots: Int) -> Text {
+  if shoots == 0 { "misses this tree" } else { "takes {count_shoots(shoots)}" }
 }

@@ -1,8 +1,8 @@
 import icons { Icon }
 import ../state/planner
 import ../state/playback
-import ../tree/calendar { last_year }
-import ../tree/schedule { Event, list_events }
+import ../tree/calendar { Year, last_year }
+import ../tree/outcomes { Upheaval, upheaval_outcomes }
 import ../tree/tally { Tally }
 
 // The chart gives each year a column 10 wide. Growth rises from this line, and losses hang below
@@ -16,7 +16,9 @@ pub view Timeline() {
     <PlayButton/>
     <div class="track">
       <Chart/>
-      for event in list_events(planner.plan, playback.life) { <Marker event={event}/> }
+      for outcome in upheaval_outcomes(planner.plan, playback.life) {
+        <Marker upheaval={outcome.of} year={outcome.year}/>
+      }
       <input
         type="range"
         aria-label="Year"
@@ -72,19 +74,19 @@ view Column(x: Int, tally: Tally) {
 }
 
 // A cut is a plain red bar, so these are a dashed line with a badge.
-view Marker(event: Event) {
-  is_storm = event.kind is :storm(_)
+view Marker(upheaval: Upheaval, year: Year) {
+  is_storm = upheaval is :storm(_)
 
   <span
     class="marker"
     class.storm={is_storm}
     class.wall={not is_storm}
-    style.left="{100.0 * (F64(event.year) - 0.5) / F64(last_year)}%"
+    style.left="{100.0 * (F64(year) - 0.5) / F64(last_year)}%"
   >
     <span>
       <Icon name={if is_storm { icons.cloud_lightning } else { icons.brick_wall }}/>
-      if event.kind == :wall_up { <Icon name={icons.arrow_up}/> }
-      if event.kind == :wall_down { <Icon name={icons.arrow_down}/> }
+      if upheaval == :wall_up { <Icon name={icons.arrow_up}/> }
+      if upheaval == :wall_down { <Icon name={icons.arrow_down}/> }
     </span>
   </span>
 }
