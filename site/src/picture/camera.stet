@@ -4,6 +4,7 @@ import ../tree/life { Life }
 import ../tree/space { Vec }
 import ../tree/tree { Tree }
 import ../tree/wall { Wall }
+import ./gardener { gardeners_height, gardeners_reach, spades_reach }
 import ./marks { Point, blend, sheet_width }
 
 pub const ground_line = 735.0
@@ -16,8 +17,8 @@ const headroom = 2.5
 // With One scale, this much of the sheet's edge is kept for bark and leaves.
 const edge = 30.0
 
-// The gardener may stand on either side of the tree.
-const gardeners_room = Extent { west: -3.2, east: 3.2, height: 1.8 }
+// A view that has drawn back has only that edge to spare, so it makes room for her spade too.
+const gardeners_room = Extent { west: -spades_reach, east: spades_reach, height: gardeners_height }
 
 // `scale` is the length of a meter on the sheet, and `foot` is how far across the tree stands.
 pub data Camera { scale: F64, foot: F64 }
@@ -37,11 +38,13 @@ pub fn Camera.following(life: Life, time: F64) -> Camera {
   Camera { scale: blend(from.scale, to.scale, progress), foot: blend(from.foot, to.foot, progress) }
 }
 
-// Takes in the tree and any wall that's standing, and leaves a young tree some sky to grow into.
+// Takes in the tree, the gardener and any wall that's standing, and leaves a young tree some sky to
+// grow into. Her spade may jut into the wide margin that this leaves.
 pub fn Camera.fitting(tree: Tree, wall: Wall) -> Camera {
   wall_x = (wall.far_face() + 1.0) * wall.side.sign
   wall_height = if wall.is_built() { wall.top() + 1.0 } else { 0.0 }
-  (west, east) = (min(min(tree.room.west, wall_x), -3.0), max(max(tree.room.east, wall_x), 3.0))
+  west = min(min(tree.room.west, wall_x), -gardeners_reach)
+  east = max(max(tree.room.east, wall_x), gardeners_reach)
   height =
     max(tree.room.height + headroom * F64(last_year - tree.year) / F64(last_year), least_height)
   scale = min(room_across / (east - west), room_above / max(height, wall_height))

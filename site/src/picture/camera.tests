@@ -3,8 +3,9 @@ import ../helpers/pictures { close_up, corners }
 import ../tree/examples { Example }
 import ../tree/habit { Habit }
 import ../tree/plan { Garden, Plan }
+import ../tree/wall { Side }
 import ./bark { draw_wood }
-import ./ground { draw_gardener }
+import ./gardener { draw_gardener }
 import ./marks { sheet_height }
 import ./masonry { draw_wall }
 import ./pose { pose }
@@ -18,7 +19,7 @@ fn expect_whole(life: Life, time: F64, still: Camera) {
   camera = shown(life, time, still)
   layers = draw_wood(pose(life, time, camera), Point(0.0, -1.0))
     + draw_wall(life.plan.garden_after(year_at(time)).wall, camera)
-    + [-2.6, 2.6].flat_map(x => draw_gardener(x, camera))
+    + [Side.east, :west].flat_map(side => draw_gardener(Wall { side }, camera))
   points = corners(layers)
   expect points.all(point => 0.0 < point.x < sheet_width and 0.0 < point.y < sheet_height)
   expect camera.foot == still.foot and camera.scale <= still.scale

@@ -1,7 +1,7 @@
 import ../tree/luck { luck, wobble }
-import ../tree/space { Vec, skyward }
+import ../tree/space { skyward }
 import ../tree/weather { Weather }
-import ./camera { Camera, ground_line }
+import ./camera { ground_line }
 import ./marks { Layer, Mark, Point, blend, ink, sheet_width }
 import ./pose { Part }
 
@@ -57,29 +57,4 @@ pub fn draw_grass(weather: Weather) -> List<Layer> {
   }
 
   [Layer(ink, 0.75, marks)]
-}
-
-// Her outline, in centimeters from between her feet.
-const gardener_outline = [
-  (-15, 0), (-3, 0), (-2, 42), (3, 42), (5, 0), (21, 0), (13, 7), (13, 42), (27, 45), (13, 103),
-  (14, 118), (24, 104), (43, 102), (43, 108), (28, 112), (16, 137), (5, 143), (9, 150), (9, 157),
-  (26, 160), (10, 164), (7, 173), (-9, 171), (-11, 162), (-27, 155), (-9, 155), (-6, 143),
-  (-17, 136), (-28, 113), (-14, 99), (-27, 45), (-12, 42),
-]
-
-const spade_outline = [
-  (40, 112), (43, 112), (45, 26), (53, 26), (52, 0), (37, 0), (35, 26), (42, 26),
-]
-
-// The gardener stands `x` meters east of the tree, to give it a scale.
-pub fn draw_gardener(x: F64, camera: Camera) -> List<Layer> {
-  [Layer(ink, 0.85, [figure(gardener_outline, x, camera), figure(spade_outline, x, camera)])]
-}
-
-fn figure(outline: [(Int, Int)], x: F64, camera: Camera) -> Mark {
-  :shape(
-    outline.map(
-      ((right, high)) => camera.point(Vec(x + F64(right) / 100.0, F64(high) / 100.0, 0.0))
-    )
-  )
 }

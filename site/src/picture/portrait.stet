@@ -9,7 +9,8 @@ import ../tree/weather { strongest_wind }
 import ../words { name_tree, tell_story }
 import ./bark { draw_wood }
 import ./camera { Camera }
-import ./ground { draw_gardener, draw_grass, draw_hills, draw_shadow }
+import ./gardener { draw_gardener }
+import ./ground { draw_grass, draw_hills, draw_shadow }
 import ./leaves { draw_leaves, draw_wash }
 import ./losses { draw_fading, draw_ghosts }
 import ./marks { Layer, Mark, Point, blank_sheet, in_black, ink, sheet_width }
@@ -52,7 +53,7 @@ pub fn draw_setting(garden: Garden, storm: Storm?, camera: Camera, style: Style)
   layers.append(draw_wall_shade(garden.wall, garden.weather, camera))
   layers.append(draw_wall_beyond(garden.wall, camera))
   layers.append(draw_wall(garden.wall, camera))
-  layers.append(draw_gardener(if garden.wall.side == :east { -2.6 } else { 2.6 }, camera))
+  layers.append(draw_gardener(garden.wall, camera))
   layers.append(draw_grass(weather))
   style.tint(layers)
 }
