@@ -26,7 +26,6 @@ pub data Style {
   has_leaves: Bool = true,
   has_color: Bool = true,
   has_ghosts: Bool = false,
-  has_one_scale: Bool = false,
 }
 
 Style is Json

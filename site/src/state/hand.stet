@@ -9,8 +9,8 @@ import ../tree/plan { Garden }
 import ../tree/pruning { cut_across, shoot_near }
 import ./planner
 import ./playback
-import ./studio
 import ./taps
+import ./viewfinder
 
 // These are lengths on the sheet. A stroke that's shorter than `shortest_stroke` is a click.
 const reach = 18.0
@@ -26,15 +26,15 @@ pub table Job | label: Str {
 }
 
 // A handle comes with the garden as it was when she took hold of it.
-type Held = saw | handle(handle: Handle, garden: Garden)
+pub type Held = saw | handle(handle: Handle, garden: Garden)
 
 // `pointer` is none for a stroke that the keyboard began. `start` was seen through `camera`.
 // `is_repeat` says that it began as the rest of a double click or tap.
-data Grip { pointer: Int?, start: Point, camera: Camera, held: Held, is_repeat: Bool = false }
+pub data Grip { pointer: Int?, start: Point, camera: Camera, held: Held, is_repeat: Bool = false }
 
 pub var job = Job.plant
 var pointer: Point? = none
-var grip: Grip? = none
+pub var grip: Grip? = none
 var is_keyed = false
 
 // A dial or a slider that she's holding lets go whenever this changes.
@@ -42,20 +42,6 @@ pub var times_called_off = 0
 
 // Where the keyboard is pointing.
 pub live crosshair = if @is_keyed { @pointer } else { none }
-
-// The camera keeps still during a drag, or the wall would slide out from under the pointer. With
-// One scale it does so for the saw too, and only draws back from what won't fit.
-pub live framing = match @grip {
-  some(grip) if studio.still is not none => frame(grip.camera)
-  some(grip) if grip.held is not :saw => grip.camera
-  else => @unheld
-}
-
-live unheld = frame(studio.still)
-
-// Whether One scale has a view to come, which is still being sought or waits for her to let go.
-pub live is_view_unsettled =
-  studio.is_settling or (studio.still is not none and @framing != @unheld)
 
 pub live handle = find_handle()
 
@@ -65,21 +51,17 @@ pub live target = find_target()
 // The cut that she'd make by letting go, or by clicking.
 pub live aimed_cut = aim()
 
-fn frame(still: Camera?) -> Camera {
-  Camera.showing(playback.life, playback.time, playback.garden.wall, still)
-}
-
 fn find_handle() -> Handle? {
   if @job != :plant { return none }
-  handle_at(try @pointer, playback.garden, @framing)
+  handle_at(try @pointer, playback.garden, viewfinder.camera)
 }
 
 fn find_target() -> Size? {
   if playback.is_playing or @handle is not none { return none }
   shoot_near(
     playback.life.years[playback.year].skeleton,
-    @framing.place(try @pointer),
-    reach / @framing.scale,
+    viewfinder.camera.place(try @pointer),
+    reach / viewfinder.camera.scale,
   )
 }
 
@@ -90,8 +72,8 @@ fn aim() -> Cut? {
   if @grip is some(grip) and grip.start.distance_to(end) >= shortest_stroke {
     return Cut {
       year: playback.year,
-      from: Spot.near(@framing.place(grip.start)),
-      to: Spot.near(@framing.place(end)),
+      from: Spot.near(viewfinder.camera.place(grip.start)),
+      to: Spot.near(viewfinder.camera.place(end)),
     }
   }
 
@@ -127,11 +109,17 @@ pub fn press(event: PointerEvent) {
   @pointer = point_of(event)
   if @job == :prune {
     playback.pause()
-    @grip = Grip { pointer: event.id, start: point_of(event), camera: @framing, held: :saw }
+    @grip = Grip {
+      pointer: event.id,
+      start: point_of(event),
+      camera: viewfinder.camera,
+      held: :saw,
+    }
+
     notice_repeat(event)
   } else if @handle is some(handle) {
     held = Held.handle(handle, planner.garden)
-    @grip = Grip { pointer: event.id, start: point_of(event), camera: @framing, held }
+    @grip = Grip { pointer: event.id, start: point_of(event), camera: viewfinder.camera, held }
   }
 }
 
@@ -187,7 +175,12 @@ pub fn press_key(event: KeyEvent) {
     ("ArrowRight", _) => steer(step, 0.0)
     ("ArrowUp", _) => steer(0.0, -step)
     ("ArrowDown", _) => steer(0.0, step)
-    (" ", some(start)) => @grip = Grip { pointer: none, start, camera: @framing, held: :saw }
+    (" ", some(start)) => @grip = Grip {
+      pointer: none,
+      start,
+      camera: viewfinder.camera,
+      held: :saw,
+    }
     ("Enter", some(_)) => if not event.repeat {
       schedule(copy @aimed_cut)
       @grip = none

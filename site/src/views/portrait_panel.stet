@@ -1,6 +1,7 @@
 import icons { Icon }
 import ../state/playback
-import ../state/studio { print_height, print_width, restyle }
+import ../state/printer { print_height, print_width }
+import ../state/studio { restyle }
 import ../words { name_tree }
 
 pub view PortraitPanel() {
@@ -39,12 +40,12 @@ pub view PortraitPanel() {
     <Switch
       label="One scale"
       hint="for all eighty years"
-      is_on={@style.has_one_scale}
-      on.flip={restyle((edit it) => it.has_one_scale = value)}
+      is_on={studio.has_one_scale}
+      on.flip={studio.set_one_scale(value)}
     />
   </section>
   <section class="group">
-    <button class="primary large" aria-busy={studio.is_saving} on.click={studio.save_drawing()}>
+    <button class="primary large" aria-busy={printer.is_saving} on.click={printer.save_drawing()}>
       <Icon name={icons.download}/>
       "Save the ink drawing"
     </button>

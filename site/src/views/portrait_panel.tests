@@ -73,6 +73,21 @@ test "One scale is off unless it's saved as on, is kept between visits, and is n
   expect tab.is_checked("One scale") and saved_plan(tab) == Example.farm.plan()
 }
 
+test "the title and all four switches are saved side by side, and are read back from there" {
+  set_time_limit(120s)
+  saved =
+    `{"title":"Old Tom","has_leaves":false,"has_color":true,"has_ghosts":true,"has_one_scale":true}`
+  tab = open_at(1, plan: dark)
+  tab.store(:local, "style", saved)
+  tab.reload()
+  tab.click("Draw")
+  expect tab.value("Title") == "Old Tom"
+  expect ["Leaves", "Color", "Ghosts", "One scale"].map(label => tab.is_checked(label))
+    == [false, true, true, true]
+  tab.click("Leaves")
+  expect tab.stored(:local, "style") == saved.replace("false", "true")
+}
+
 test "One scale changes the saved drawing but not its caption, and turning it off puts that back" {
   set_time_limit(300s)
   tab = open_at(20, plan: Example.farm.plan())

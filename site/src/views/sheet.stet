@@ -10,6 +10,7 @@ import ../picture/pose { trace_shoots }
 import ../state/hand
 import ../state/playback
 import ../state/studio
+import ../state/viewfinder
 import ../tree/cut { shoots_doomed }
 import ../words { describe_limb, explain_darkness, name_tree, tell_story }
 
@@ -57,12 +58,12 @@ view Caption() {
 
 view Setting() {
   task repaint {
-    restart on playback.garden, playback.storm, hand.framing, studio.style
+    restart on playback.garden, playback.storm, viewfinder.camera, studio.style
 
     await next_draw()
     paint(
       document.element("canvas#setting"),
-      draw_setting(playback.garden, playback.storm, hand.framing, studio.style),
+      draw_setting(playback.garden, playback.storm, viewfinder.camera, studio.style),
     )
   }
 
@@ -71,12 +72,12 @@ view Setting() {
 
 view Subject() {
   task repaint {
-    restart on playback.life.plan, playback.time, hand.framing, studio.style
+    restart on playback.life.plan, playback.time, viewfinder.camera, studio.style
 
     await next_draw()
     paint(
       document.element("canvas#tree"),
-      draw_tree(playback.life, playback.time, hand.framing, studio.style),
+      draw_tree(playback.life, playback.time, viewfinder.camera, studio.style),
     )
   }
 
@@ -94,7 +95,7 @@ view Notes() {
   task repaint {
     restart on playback.life.plan,
       playback.year,
-      hand.framing,
+      viewfinder.camera,
       hand.job,
       hand.target,
       hand.aimed_cut
@@ -115,10 +116,11 @@ view Notes() {
 
 // This has a place of its own, so that it still shows while she points at a limb.
 view ScaleNote() {
-  if hand.is_view_unsettled {
-    <p class="note scale">"The view is settling…"</p>
-  } else if studio.still is some(still) and hand.framing != still {
-    <p class="note scale" role="status">
+  lapse = viewfinder.lapse else return
+
+  match lapse {
+    :settling => <p class="note scale">"The view is settling…"</p>
+    :wont_fit => <p class="note scale" role="status">
       "This year won’t fit at one scale, so it’s drawn smaller."
     </p>
   }
@@ -128,15 +130,15 @@ fn draw_notes() -> List<Layer> {
   skeleton = playback.life.years[playback.year].skeleton
   if hand.job != :prune {
     twig = hand.target else return []
-    return [Layer(red_ink, 1.0, [trace_route(skeleton, twig, hand.framing)])]
+    return [Layer(red_ink, 1.0, [trace_route(skeleton, twig, viewfinder.camera)])]
   }
 
   var layers =
-    playback.life.plan.cuts_in(playback.year).map(made => draw_cut_line(made, hand.framing))
+    playback.life.plan.cuts_in(playback.year).map(made => draw_cut_line(made, viewfinder.camera))
   if hand.aimed_cut is some(aimed) {
     doomed = shoots_doomed(skeleton, [aimed]).map(id => skeleton.stick(id))
-    layers.push(Layer(red_ink, 1.0, trace_shoots(doomed, hand.framing, 1.6)))
-    layers.push(draw_cut_line(aimed, hand.framing))
+    layers.push(Layer(red_ink, 1.0, trace_shoots(doomed, viewfinder.camera, 1.6)))
+    layers.push(draw_cut_line(aimed, viewfinder.camera))
   }
 
   layers
