@@ -1,14 +1,14 @@
 // What the gardener is doing to the picture with her pointer or the keyboard.
 import browser
-import widgets/toasts
 import ../picture/camera { Camera }
 import ../picture/handles { Handle, handle_at }
 import ../picture/marks { Point, sheet_height, sheet_width }
-import ../tree/cut { Cut, Spot, shoots_doomed }
+import ../tree/cut { Cut, Spot }
 import ../tree/plan { Garden }
 import ../tree/pruning { cut_across, shoot_near }
 import ./planner
 import ./playback
+import ./saw
 import ./taps
 import ./viewfinder
 
@@ -155,7 +155,7 @@ fn lift_saw(lifted: Grip, event: PointerEvent) {
   pixels = lifted.start.distance_to(point_of(event)) * event.width / sheet_width
   is_click = pixels < taps.most_slip
   if is_click { taps.record(event) }
-  if not (is_click and lifted.is_repeat) { schedule(copy @aimed_cut) }
+  if not (is_click and lifted.is_repeat) { saw.ask(:aimed(@aimed_cut)) }
 }
 
 // A finger leaves as soon as it lifts, and the limb that it tapped should stay picked out.
@@ -182,7 +182,7 @@ pub fn press_key(event: KeyEvent) {
       held: :saw,
     }
     ("Enter", some(_)) => if not event.repeat {
-      schedule(copy @aimed_cut)
+      saw.ask(:aimed(@aimed_cut))
       @grip = none
     }
     else => return
@@ -217,16 +217,4 @@ pub fn drop() {
 pub fn call_off() {
   drop()
   @times_called_off += 1
-}
-
-// Adds a cut to the plan, if the tree that she asked for is on show and the cut takes some of it.
-pub fn schedule(aimed: Cut?) {
-  skeleton = playback.life.years[playback.year].skeleton
-  if playback.is_catching_up {
-    toasts.show("The tree was still regrowing, so no cut was added.")
-  } else if aimed is some(cut) and not shoots_doomed(skeleton, [cut]).is_empty() {
-    planner.add_cut(cut)
-  } else {
-    toasts.show("The saw met no limb there, so no cut was added.")
-  }
 }

@@ -1,8 +1,7 @@
 import icons
-import widgets/toasts
-import ../state/hand
 import ../state/planner
 import ../state/playback
+import ../state/saw
 import ../state/taps
 import ../tree/outcomes { Outcome, cut_outcomes }
 import ../tree/pruning { Trim }
@@ -18,14 +17,7 @@ pub view PruningPanel() {
     if is_repeat { return }
 
     playback.pause()
-    cut = trim.cut_on(playback.life.years[playback.year].skeleton, playback.year)
-    if cut is none and not playback.is_catching_up {
-      toasts.show(
-        "That trim would take more than half of the tree, so no cut was added. You can use the saw instead."
-      )
-    } else {
-      hand.schedule(cut)
-    }
+    saw.ask(:trim(trim))
   }
 
   <section class="group">
