@@ -8,8 +8,8 @@ import ../tree/plan { Garden }
 import ../tree/pruning { cut_across, shoot_near }
 import ./planner
 import ./playback
+import ./presses
 import ./saw
-import ./taps
 import ./viewfinder
 
 // These are lengths on the sheet. A stroke that's shorter than `shortest_stroke` is a click.
@@ -29,8 +29,7 @@ pub table Job | label: Str {
 pub type Held = saw | handle(handle: Handle, garden: Garden)
 
 // `pointer` is none for a stroke that the keyboard began. `start` was seen through `camera`.
-// `is_repeat` says that it began as the rest of a double click or tap.
-pub data Grip { pointer: Int?, start: Point, camera: Camera, held: Held, is_repeat: Bool = false }
+pub data Grip { pointer: Int?, start: Point, camera: Camera, held: Held }
 
 pub var job = Job.plant
 var pointer: Point? = none
@@ -116,16 +115,11 @@ pub fn press(event: PointerEvent) {
       held: :saw,
     }
 
-    notice_repeat(event)
+    presses.land(event)
   } else if @handle is some(handle) {
     held = Held.handle(handle, planner.garden)
     @grip = Grip { pointer: event.id, start: point_of(event), camera: viewfinder.camera, held }
   }
-}
-
-// A mouse's clicks are only counted in the mousedown that follows its press.
-pub fn notice_repeat(event: PointerEvent) {
-  if taps.is_repeat(event) and edit @grip is some(grip) { grip.is_repeat = true }
 }
 
 pub fn move(event: PointerEvent) {
@@ -150,12 +144,9 @@ pub fn release(event: PointerEvent) {
   drop()
 }
 
-// The rest of a double click cuts nothing. It may slip a little, but beyond that it's a stroke.
 fn lift_saw(lifted: Grip, event: PointerEvent) {
-  pixels = lifted.start.distance_to(point_of(event)) * event.width / sheet_width
-  is_click = pixels < taps.most_slip
-  if is_click { taps.record(event) }
-  if not (is_click and lifted.is_repeat) { saw.ask(:aimed(@aimed_cut)) }
+  slip = lifted.start.distance_to(point_of(event)) * event.width / sheet_width
+  if not presses.lift_is_repeat(event, slip) { saw.ask(:aimed(@aimed_cut)) }
 }
 
 // A finger leaves as soon as it lifts, and the limb that it tapped should stay picked out.

@@ -1,12 +1,13 @@
 // The list that Prune has of her cuts, and Events has of her storms and the wall's changes.
+import browser
 import icons { Icon }
 import ../state/playback
+import ../state/presses
 import ../tree/calendar { Year }
-import ./remove_button { RemoveButton }
 
 // It takes the focus when a row that had it is removed.
 pub view OutcomeList(heading: Str, hint: Str, is_empty: Bool, children: view()) {
-  <section class="group" tabindex="-1">
+  <section id="outcomes" class="group" tabindex="-1">
     <h2>{heading}</h2>
     <ul>children()</ul>
     <p class="hint">
@@ -33,4 +34,22 @@ pub view OutcomeRow(
     <RemoveButton label={remove_label} on.remove={on.remove()}/>
     children()
   </li>
+}
+
+// The next row moves up under the pointer, where the rest of a double click would remove it too.
+view RemoveButton(label: Str, on.remove) {
+  fn remove(event: PointerEvent) {
+    if presses.click_is_repeat(event, :remover) { return }
+
+    // So would a stray key, after a tap that has left the focus here unseen.
+    if event.touch {
+      document.element("section#outcomes").focus(prevent_scroll: true)
+    }
+
+    on.remove()
+  }
+
+  <button class="ghost icon small" aria-label={label} on.click={remove(event)}>
+    <Icon name={icons.x}/>
+  </button>
 }

@@ -1,8 +1,8 @@
 import icons
 import ../state/planner
 import ../state/playback
+import ../state/presses
 import ../state/saw
-import ../state/taps
 import ../tree/outcomes { Outcome, cut_outcomes }
 import ../tree/pruning { Trim }
 import ../words { count_shoots }
@@ -11,10 +11,8 @@ import ./outcome_list { OutcomeList, OutcomeRow }
 pub view PruningPanel() {
   live outcomes = cut_outcomes(planner.plan, playback.life)
 
-  fn make(trim: Trim, event: PointerEvent) {
-    is_repeat = taps.is_repeat(event)
-    taps.record(event)
-    if is_repeat { return }
+  fn press_trim(trim: Trim, event: PointerEvent) {
+    if presses.click_is_repeat(event, :cutter) { return }
 
     playback.pause()
     saw.ask(:trim(trim))
@@ -27,7 +25,7 @@ pub view PruningPanel() {
     </p>
     <div class="choices">
       for trim in Trim.all {
-        <button on.click={make(trim, event)}>{trim.label}</button>
+        <button on.click={press_trim(trim, event)}>{trim.label}</button>
       }
     </div>
     <p class="hint">

@@ -197,6 +197,7 @@ test "a double tap removes one cut, and a later tap removes another" {
   wait(1s)
   tab.tap(remove_button(0))
   expect tab.texts(css("li .link")) == ["Year 58"]
+  expect tab.is_focused(css("section[tabindex]"))
 }
 
 test "two taps on a remove button are one press up to half a second apart, and two after that" {

@@ -9,6 +9,7 @@ import ../picture/portrait { draw_setting, draw_tree }
 import ../picture/pose { trace_shoots }
 import ../state/hand
 import ../state/playback
+import ../state/presses
 import ../state/studio
 import ../state/viewfinder
 import ../tree/cut { shoots_doomed }
@@ -25,7 +26,7 @@ pub view Sheet() {
     on.keydown={hand.press_key(event)}
     on.blur={hand.put_crosshair_away()}
     on.pointerdown={hand.press(event)}
-    on.mousedown={hand.notice_repeat(event)}
+    on.mousedown={presses.count_clicks(event)}
     on.pointermove={hand.move(event)}
     on.pointerup={hand.release(event)}
     on.pointerleave={hand.leave(event)}
