@@ -3,6 +3,7 @@ import widgets/toasts { ToastList }
 import widgets/tooltips { Tooltips }
 import ./state/hand
 import ./state/planner
+import ./state/pointer
 import ./views/bench { Bench }
 import ./views/sheet { Sheet }
 import ./views/timeline { Timeline }
@@ -16,7 +17,8 @@ const commands = [
 ]
 
 fn run(shortcut: Shortcut) {
-  hand.call_off()
+  hand.drop()
+  planner.call_off_draft()
   if shortcut == :undo { planner.step_back() }
   if shortcut == :redo { planner.step_forward() }
 }
@@ -27,7 +29,7 @@ view Page() {
   <main
     class="light"
     on.keydown={if @keys.press(event, commands) is some(command) { run(command) }}
-    on.pointerdown={hand.notice_pinch(event)}
+    on.pointerdown={pointer.drop_saw_for_pinch(event)}
   >
     <header>
       <h1>"Wind and Sun Tree"</h1>

@@ -14,6 +14,9 @@ var history = load_steps(@saved.value)
 // The garden while a control is being dragged. The whole drag is saved as one step when it ends.
 var draft: Garden? = none
 
+// A dial or a slider that she's holding lets go whenever this changes.
+pub var times_called_off = 0
+
 pub live garden = @draft else @saved.value.garden
 pub live plan = Plan { ..@saved.value, garden: @garden }
 pub live can_undo = @history.can_undo()
@@ -37,6 +40,12 @@ pub fn settle() {
 }
 
 pub fn discard_draft() { @draft = none }
+
+// The control that was making the draft has to let go too, or its next move would make another.
+pub fn call_off_draft() {
+  discard_draft()
+  @times_called_off += 1
+}
 
 pub fn choose(change: fn(edit Garden)) {
   try_out(change)

@@ -1,7 +1,7 @@
 // The panel beside the picture.
 import icons { Icon }
 import widgets/tabs
-import ../state/hand { Job }
+import ../state/jobs { Job }
 import ../state/planner
 import ./events_panel { EventsPanel }
 import ./planting { Planting }
@@ -16,8 +16,8 @@ pub view Bench() {
         class="jobs"
         aria-label="Jobs"
         items={Job.all}
-        selected={hand.job}
-        on.select={hand.take_up(value)}
+        selected={jobs.current}
+        on.select={jobs.take_up(value)}
       >
         view label(job) { {job.label} }
       </tabs.Tabs>
@@ -41,7 +41,7 @@ pub view Bench() {
       </button>
     </div>
     <tabs.Panel id="jobs" class="panel">
-      match hand.job {
+      match jobs.current {
         :plant => <Planting/>
         :prune => <PruningPanel/>
         :events => <EventsPanel/>

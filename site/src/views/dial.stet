@@ -1,5 +1,5 @@
 import math { pi }
-import ../state/hand
+import ../state/planner
 
 const notch = 5
 
@@ -20,7 +20,7 @@ pub view Dial(
   live angle = sweep * (2.0 * F64(setting - least) / F64(most - least) - 1.0)
 
   task call_off {
-    restart on hand.times_called_off
+    restart on planner.times_called_off
 
     @is_held = false
   }

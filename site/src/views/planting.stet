@@ -1,6 +1,5 @@
 // The controls for the garden.
 import icons { Icon }
-import ../state/hand
 import ../state/planner
 import ../tree/examples { Example }
 import ../tree/habit { Habit }
@@ -184,7 +183,7 @@ view Slider(
 
   // The browser goes on dragging a slider until it's let go, or replaced.
   task call_off {
-    restart on hand.times_called_off
+    restart on planner.times_called_off
 
     if @is_held { @replacements += 1 }
     @is_held = false

@@ -7,8 +7,12 @@ import ../picture/marks { Layer, red_ink, sheet_width }
 import ../picture/notes { draw_cut_line, trace_route }
 import ../picture/portrait { draw_setting, draw_tree }
 import ../picture/pose { trace_shoots }
+import ../state/aim
 import ../state/hand
+import ../state/jobs
+import ../state/keyboard
 import ../state/playback
+import ../state/pointer
 import ../state/presses
 import ../state/studio
 import ../state/viewfinder
@@ -18,25 +22,25 @@ import ../words { describe_limb, explain_darkness, name_tree, tell_story }
 pub view Sheet() {
   <div
     class="sheet"
-    class.sawing={hand.job == :prune}
-    class.movable={hand.handle is not none}
+    class.sawing={jobs.current == :prune}
+    class.movable={aim.handle is not none}
     tabindex="0"
     role="group"
     aria-label="The picture. The arrow keys point at its limbs."
-    on.keydown={hand.press_key(event)}
-    on.blur={hand.put_crosshair_away()}
-    on.pointerdown={hand.press(event)}
+    on.keydown={keyboard.press(event)}
+    on.blur={keyboard.put_crosshair_away()}
+    on.pointerdown={pointer.press(event)}
     on.mousedown={presses.count_clicks(event)}
-    on.pointermove={hand.move(event)}
-    on.pointerup={hand.release(event)}
-    on.pointerleave={hand.leave(event)}
+    on.pointermove={pointer.move(event)}
+    on.pointerup={pointer.release(event)}
+    on.pointerleave={pointer.leave(event)}
     on.pointercancel={hand.drop()}
   >
     <Setting/>
     <Subject/>
     <Notes/>
     <ScaleNote/>
-    if hand.crosshair is some(point) {
+    if keyboard.crosshair is some(point) {
       <span
         class="crosshair"
         style.left="{100.0 * point.x / sheet_width}%"
@@ -97,9 +101,9 @@ view Notes() {
     restart on playback.life.plan,
       playback.year,
       viewfinder.camera,
-      hand.job,
-      hand.target,
-      hand.aimed_cut
+      jobs.current,
+      aim.shoot,
+      aim.cut
 
     await next_draw()
     paint(document.element("canvas#notes"), draw_notes())
@@ -110,7 +114,7 @@ view Notes() {
     <p class="note" role="status">
       "{reason} Let in more sun, or lower the light that a limb needs."
     </p>
-  } else if hand.target is some(id) {
+  } else if aim.shoot is some(id) {
     <p class="note">{describe_limb(playback.life, playback.year, id)}</p>
   }
 }
@@ -129,14 +133,14 @@ view ScaleNote() {
 
 fn draw_notes() -> List<Layer> {
   skeleton = playback.life.years[playback.year].skeleton
-  if hand.job != :prune {
-    twig = hand.target else return []
+  if jobs.current != :prune {
+    twig = aim.shoot else return []
     return [Layer(red_ink, 1.0, [trace_route(skeleton, twig, viewfinder.camera)])]
   }
 
   var layers =
     playback.life.plan.cuts_in(playback.year).map(made => draw_cut_line(made, viewfinder.camera))
-  if hand.aimed_cut is some(aimed) {
+  if aim.cut is some(aimed) {
     doomed = shoots_doomed(skeleton, [aimed]).map(id => skeleton.stick(id))
     layers.push(Layer(red_ink, 1.0, trace_shoots(doomed, viewfinder.camera, 1.6)))
     layers.push(draw_cut_line(aimed, viewfinder.camera))
