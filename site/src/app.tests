@@ -21,6 +21,33 @@ test "the tree grows to eighty by itself, and can be regrown and paused" {
   expect tab.value("Year") == paused and paused != "1" and tab.is_visible("Grow on")
 }
 
+test "README's example gives the figures and the file that it says" {
+  set_time_limit(300s)
+  tab = open_tab("/")
+  for step in ["Hill farm", "Elm fanning"] { tab.click(step) }
+  tab.type("Year", "40")
+  wait(1s)
+  expect caption(tab)
+    == "Elm, 40 years old. It stands 10.9 m tall, and has lost 855 shoots to shade."
+
+  for step in ["Prune", "Take the top"] { tab.click(step) }
+  wait(1s)
+  expect tab.texts(css(".outcome")) == ["takes 1,050 shoots"]
+  expect caption(tab).contains("It stands 7.3 m tall")
+
+  tab.type("Year", "80")
+  expect caption(tab)
+    == "Elm, 80 years old. It stands 11.2 m tall, and has lost 3,712 shoots to shade and 1,050 to the saw."
+
+  drawing = save_drawing(tab)
+  expect tab.downloads()[0].name == "elm-year-80.png"
+  expect (drawing.be32(16), drawing.be32(20)) == (3600, 2640)
+}
+
+fn caption(tab: BrowserTab) -> Text {
+  tab.attribute(css("#tree"), "aria-label") else panic("the picture has no label")
+}
+
 // Presses Regrow, and lets it play for a second.
 fn open_playing() -> BrowserTab {
   tab = open_at(80, plan: dark)
