@@ -1,6 +1,6 @@
-// How far a tree reaches, in meters from its foot. `west` is 0 or less.
 import ./skeleton { Skeleton }
 
+// How far a tree reaches, in meters from its foot. `west` is 0 or less.
 pub data Extent { west: F64 = 0.0, east: F64 = 0.0, height: F64 = 0.0 }
 
 pub fn Extent.with_room_for(self, other: Extent) -> Extent {

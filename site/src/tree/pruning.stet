@@ -53,6 +53,7 @@ pub proof fn a_side_trim_leaves_half_standing(
   }
 
   if trim.cut_on(before, year) is some(cut) and is_pruned(before, after, [cut]) {
+    // Each shoot is either left or cut off, so the two counts add up to the whole tree.
     prove every id in before.living() { after.has(id) == not is_cut_off(before, [cut], id) }
     prove before.living().count(id => after.has(id))
         + before.living().count(id => is_cut_off(before, [cut], id))

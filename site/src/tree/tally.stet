@@ -1,8 +1,8 @@
-// How many shoots a year added, how many it shed, how many its storm broke, how many the wall's
-// builders cleared, and how many each of its cuts took.
 import ./cut { Cut, shoots_doomed }
 import ./skeleton { Skeleton }
 
+// How many shoots a year added, how many it shed, how many its storm broke, how many the wall's
+// builders cleared, and how many each of its cuts took.
 pub data Tally {
   grown: Int = 0,
   shed: Int = 0,
